@@ -1,0 +1,25 @@
+// Phone numbers, in one spelling, so that they can be compared and grouped into ranges.
+
+// E.164 allows 15 digits, and the shortest numbers in use have 7, with their country code.
+pub const max_digits = 15
+const min_digits = 7
+
+// A plus sign and then digits, as in +14155550123.
+pub type Number = Text where is_prefix(it) and it.size > min_digits
+
+// Says whether a number could begin with this text. A plus sign alone begins every number.
+pub fn is_prefix(text: Str) -> Bool {
+  digits = text.bytes.strip_prefix("+") else return false
+  digits.size <= max_digits and not digits.starts_with("0") and digits.all(c => c.is_digit())
+}
+
+// Reads an international number, with or without the usual punctuation.
+pub fn parse(typed: Str) -> Number? {
+  // In "+44 (0) 20", the 0 isn't dialed from abroad. Keeping it would give one phone two numbers.
+  spelled = typed.replace("(0)", "")
+  Number.of(try spelled.bytes.filter(c => c is not (' ' | '-' | '.' | '(' | ')')).into_text())
+}
+
+// Names a number's range by its leading digits. Dropping the last few instead would let a sender
+// reach a fresh range by adding digits, which some networks ignore.
+pub fn range_of(number: Str, digits: Size) -> Str { number.first_bytes(digits + 1) }

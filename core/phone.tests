@@ -1,0 +1,20 @@
+test "every spelling of a number reads the same" {
+  typed = each("+442079460123", " +44 20 7946 0123 ", "+44 (0) 20-7946.0123", "+44 (20) 79460123")
+  expect parse(typed) == "+442079460123"
+}
+
+test "what isn't an international number is refused" {
+  typed = each("", "+", "4155550123", "+04155550123", "++14155550123", "+1415555012x", "+١٢٣٤٥٦٧٨")
+  expect parse(typed) is none
+}
+
+test "a number has 7 to 15 digits" {
+  digits = each(1..20)
+  expect (parse("+" + "7".repeat(digits)) is not none) == (7 <= digits <= 15)
+}
+
+test "a range is a number's leading digits" {
+  expect range_of("+14155550123", 7) == "+1415555"
+  expect range_of("+1415555012399", 7) == "+1415555"
+  expect range_of("+6834002", 9) == "+6834002"
+}
