@@ -1,0 +1,43 @@
+// The ways to reach a number, and what each one costs.
+
+import ./phone
+
+pub type Channel = text | voice
+
+// What one carrier charges to reach some numbers by one channel.
+pub data Route {
+  carrier: Text,
+  channel: Channel,
+  // The numbers that it reaches begin with this, as in "+44". A "+" alone means all of them.
+  prefix: Text,
+  // Round a fraction of a cent up, so that the allowances cover the real bill.
+  price_cents: Int,
+}
+
+// Returns each carrier's route to a number. As on a price list, its longest matching prefix
+// applies.
+pub fn serving(routes: [Route], number: Str, channel: Channel) -> List<Route> {
+  matching = routes.filter(route => route.channel == channel and number.starts_with(route.prefix))
+  matching.filter(route => not matching.any(other => {
+    other.carrier == route.carrier and other.prefix.size > route.prefix.size
+  }))
+}
+
+// Says what's wrong with a price list, if anything is.
+pub fn fault_in(routes: [Route]) -> Text? {
+  if routes.is_empty() { return "there are no routes" }
+
+  var seen = Set<(Text, Channel, Text)>()
+  for at, route in routes {
+    if route.carrier.is_empty() { return "route {at} has no carrier" }
+    if not phone.is_prefix(route.prefix) { return "route {at} needs a prefix such as + or +44" }
+
+    // No allowance would limit a message that's free.
+    if route.price_cents < 1 { return "route {at} must cost at least a cent" }
+    if not seen.add((route.carrier, route.channel, route.prefix)) {
+      return "route {at} repeats an earlier one"
+    }
+  }
+
+  none
+}
