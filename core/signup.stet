@@ -1,0 +1,124 @@
+// One person's signup: the codes that were sent, what they cost, and the guesses that were made.
+
+import ./phone
+import ./routes { Route }
+
+// A text or a call that carries a code. The service keeps the code itself.
+pub data Message {
+  to: phone.Number,
+  route: Route,
+  sent_at: Moment,
+  expires_at: Moment,
+  is_canceled: Bool = false,
+}
+
+pub type State = open | verified | locked | expired
+
+pub type Verdict = wrong_code | expired_code | canceled_code | accepted
+
+// A signup keeps the allowance and the limit on guesses that it began with.
+pub type Signup {
+  pub readonly number: phone.Number,
+  pub readonly allowance_cents: Int,
+  pub readonly max_wrong_guesses: Int,
+  pub readonly ends_at: Moment,
+  pub readonly messages: List<Message> = [],
+  pub readonly wrong_guesses: Int = 0,
+  pub readonly is_verified: Bool = false,
+}
+  claim @messages.sum(message => message.route.price_cents) <= @allowance_cents
+  claim 0 <= @wrong_guesses <= @max_wrong_guesses
+
+  // Only a code that went to the present number can work, and the signup outlasts it.
+  claim every message in @messages { message.is_canceled or message.to == @number }
+  claim every message in @messages { message.expires_at <= @ends_at }
+
+  // Nothing gives guesses back, raises a limit, or revives a canceled code.
+  claim every method { @wrong_guesses >= old @wrong_guesses }
+  claim every method { @max_wrong_guesses == old @max_wrong_guesses }
+  claim every method { @allowance_cents == old @allowance_cents }
+  claim every method {
+    @messages.size >= (old @messages).size and every at, message in old @messages {
+      @messages[at].route == message.route
+        and (@messages[at].is_canceled or not message.is_canceled)
+    }
+  }
+
+pub fn Signup.new(
+  number: phone.Number,
+  allowance_cents: Int,
+  max_wrong_guesses: Int,
+  ends_at: Moment,
+) -> Signup {
+  require allowance_cents >= 0 and max_wrong_guesses >= 0
+
+  Signup { number, allowance_cents, max_wrong_guesses, ends_at }
+}
+
+pub fn Signup.state(self, now: Moment) -> State {
+  if @is_verified { return :verified }
+  if @wrong_guesses >= @max_wrong_guesses { return :locked }
+  if now >= @ends_at { :expired } else { :open }
+}
+
+pub fn Signup.spent_cents(self) -> Int { @messages.sum(message => message.route.price_cents) }
+
+pub fn Signup.can_afford(self, route: Route) -> Bool {
+  route.price_cents <= @allowance_cents - @spent_cents()
+}
+
+// Says whether entering the code of the message at this position would verify the signup.
+pub fn Signup.accepts(self, at: Int, now: Moment) -> Bool {
+  message = @messages.get(at) else return false
+  @state(now) == :open and not message.is_canceled and now < message.expires_at
+}
+
+// Records a message to the present number.
+pub fn Signup.send(edit self, route: Route, now: Moment, expires_at: Moment) {
+  proved require @can_afford(route)
+
+  claim @messages == old @messages + [Message { to: @number, route, sent_at: now, expires_at }]
+  claim @wrong_guesses == old @wrong_guesses
+  claim every at: Int, time: Moment {
+    if (old self).accepts(at, time) { @accepts(at, time) }
+  }
+
+  @ends_at = max(@ends_at, expires_at)
+  @messages.push(Message { to: @number, route, sent_at: now, expires_at })
+}
+
+pub fn Signup.change_number(edit self, number: phone.Number) {
+  claim @number == number and @wrong_guesses == old @wrong_guesses
+  claim if number == old @number { self == old self }
+  claim if number != old @number {
+    every message in @messages { message.is_canceled }
+  }
+
+  if number == @number { return }
+  @messages = @messages.map(message => Message { ..message, is_canceled: true })
+  @number = number
+}
+
+// Judges an entry, given the positions of the messages whose code it equals.
+pub fn Signup.enter(edit self, matches: [Int], now: Moment) -> Verdict {
+  require @state(now) == :open
+  require every at in matches { 0 <= at < @messages.size }
+
+  spec has_live_match = matches.any(at => (old self).accepts(at, now))
+  spec has_canceled_match = matches.any(at => (old @messages)[at].is_canceled)
+
+  claim (result == :accepted) == (has_live_match and not has_canceled_match)
+  claim @is_verified == (result == :accepted)
+  claim @wrong_guesses == old @wrong_guesses + if result == :accepted { 0 } else { 1 }
+
+  verdict = @judge(matches, now)
+  if verdict == :accepted { @is_verified = true } else { @wrong_guesses += 1 }
+  verdict
+}
+
+fn Signup.judge(self, matches: [Int], now: Moment) -> Verdict {
+  // If the service sent the same digits to an old number too, whoever has that phone knows them.
+  if matches.any(at => @messages[at].is_canceled) { return :canceled_code }
+  if matches.any(at => @accepts(at, now)) { return :accepted }
+  if matches.is_empty() { :wrong_code } else { :expired_code }
+}
