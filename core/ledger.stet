@@ -1,0 +1,130 @@
+// What has been spent on each number range, over a rolling window of time.
+
+pub data Charge { at: Moment, cents: Int } where cents > 0
+
+// A charge as the proofs remember it, long after the ledger has dropped it.
+pub data Entry { range: Text, charge: Charge }
+
+// One range's charges, oldest first.
+type Account { charges: List<Charge> = [], total: Int = 0 }
+  claim @total == @charges.sum(charge => charge.cents)
+
+pub type Ledger {
+  pub readonly allowance_cents: Int,
+  pub readonly window: Duration,
+  // The ledger's clock, which never goes back.
+  pub readonly now: Moment,
+  accounts: Map<Text, Account> = Map(),
+  pub readonly history: ProofOnly<List<Entry>> = proof_only([]),
+}
+  // No window, wherever it's placed, holds more than the allowance.
+  claim every range: Text, end: Moment {
+    spent_in_window(@history, range, @window, end) <= @allowance_cents
+  }
+
+  // The accounts have every charge that still counts.
+  claim every range: Text, time: Moment {
+    if time >= @now {
+      unexpired_in(@history, range, @window, time) <= counted(@accounts, range, @window, time)
+    }
+  }
+
+pub spec fn spent_in_window(history: [Entry], range: Text, window: Duration, end: Moment) -> Int {
+  history.sum(entry => if entry.range == range and entry.charge.at <= end {
+    weight(entry.charge, window, end)
+  } else {
+    0
+  })
+}
+
+spec fn unexpired_in(history: [Entry], range: Text, window: Duration, time: Moment) -> Int {
+  history.sum(entry => if entry.range == range { weight(entry.charge, window, time) } else { 0 })
+}
+
+spec fn counted(accounts: Map<Text, Account>, range: Text, window: Duration, time: Moment) -> Int {
+  account = accounts.get(range) else return 0
+  unexpired(account.charges, window, time)
+}
+
+spec fn unexpired(charges: [Charge], window: Duration, time: Moment) -> Int {
+  charges.sum(charge => weight(charge, window, time))
+}
+
+// What a charge counts for at some time: all of it until the window has passed, and then nothing.
+spec fn weight(charge: Charge, window: Duration, time: Moment) -> Int {
+  if time < charge.at + window { charge.cents } else { 0 }
+}
+
+pub fn Ledger.new(allowance_cents: Int, window: Duration, now: Moment) -> Ledger {
+  require allowance_cents >= 0
+
+  Ledger { allowance_cents, window, now }
+}
+
+pub spec fn Ledger.has_room(self, range: Text, cents: Int) -> Bool {
+  counted(@accounts, range, @window, @now) + cents <= @allowance_cents
+}
+
+// Returns the first time, from now on, at which a range can afford a price.
+pub fn Ledger.affordable_at(self, range: Str, cents: Int) -> Moment {
+  require 0 < cents <= @allowance_cents
+
+  claim if result <= @now { @has_room(range, cents) }
+
+  account = @accounts.get(range) else return @now
+  account.falls_to(@allowance_cents - cents, @window, @now)
+}
+
+// Returns the first time, from now on, at which no more than `limit` cents still count.
+fn Account.falls_to(self, limit: Int, window: Duration, now: Moment) -> Moment {
+  require limit >= 0
+
+  claim if result <= now { unexpired(@charges, window, now) <= limit }
+
+  var left = @total, time = now
+  for at, charge in @charges {
+    invariant left == @charges[at..].sum(each => each.cents)
+    invariant if time <= now { unexpired(@charges[..at], window, now) == 0 }
+
+    if left <= limit { break }
+    left -= charge.cents
+    time = max(time, charge.at + window)
+  }
+
+  time
+}
+
+pub fn Ledger.charge(edit self, range: Str, cents: Int) {
+  require cents > 0
+  proved require @has_room(range, cents)
+
+  claim @history == old @history + [Entry { range, charge: Charge { at: @now, cents } }]
+
+  charge = Charge { at: @now, cents }
+  @accounts.get_or_insert(range, Account {}).add(charge)
+  @history = proof_only(@history + [Entry { range, charge }])
+}
+
+fn Account.add(edit self, charge: Charge) {
+  @total += charge.cents
+  @charges.push(charge)
+}
+
+pub fn Ledger.advance(edit self, now: Moment) { @now = max(@now, now) }
+
+// Frees the memory of the charges that no longer count.
+pub fn Ledger.sweep(edit self) {
+  for _, edit account in @accounts { account.sweep(@window, @now) }
+  @accounts.retain((_, account) => not account.charges.is_empty())
+}
+
+fn Account.sweep(edit self, window: Duration, now: Moment) {
+  claim every time: Moment {
+    if time >= now {
+      unexpired(@charges, window, time) == unexpired(old @charges, window, time)
+    }
+  }
+
+  @charges.retain(charge => now < charge.at + window)
+  @total = @charges.sum(charge => charge.cents)
+}

@@ -1,0 +1,34 @@
+fn minute(n: Int) -> Moment { Moment.epoch() + 1m * n }
+
+fn Ledger.charge_at(edit self, n: Int, range: Str, cents: Int) {
+  @advance(minute(n))
+  @charge(range, cents)
+}
+
+test "a range's cents come back as each charge leaves the window" {
+  var ledger = Ledger.new(10, 1h, minute(0))
+  ledger.charge_at(0, "+1", 3)
+  ledger.charge_at(20, "+1", 5)
+  expect ledger.affordable_at("+1", 2) == minute(20)
+  expect ledger.affordable_at("+1", each(3..=5)) == minute(60)
+  expect ledger.affordable_at("+1", each(6..=10)) == minute(80)
+  expect ledger.affordable_at("+2", 10) == minute(20)
+}
+
+test "a sweep drops only what no longer counts" {
+  var ledger = Ledger.new(10, 1h, minute(0))
+  ledger.charge_at(0, "+1", 3)
+  ledger.charge_at(0, "+2", 3)
+  ledger.charge_at(1, "+1", 5)
+  ledger.advance(minute(60))
+  ledger.sweep()
+  expect ledger.accounts.keys() == ["+1"]
+  expect ledger.affordable_at("+1", 5) == minute(60)
+  expect ledger.affordable_at("+1", 6) == minute(61)
+}
+
+test "a clock that goes back doesn't backdate a charge" {
+  var ledger = Ledger.new(10, 1h, minute(100))
+  ledger.charge_at(0, "+1", 10)
+  expect ledger.affordable_at("+1", 1) == minute(160)
+}
