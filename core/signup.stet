@@ -73,6 +73,15 @@ pub fn Signup.accepts(self, at: Int, now: Moment) -> Bool {
   @state(now) == :open and not message.is_canceled and now < message.expires_at
 }
 
+pub fn Signup.live_messages(self, now: Moment) -> List<Int> {
+  var live = List<Int>()
+  for at in 0..@messages.size {
+    if @accepts(at, now) { live.push(at) }
+  }
+
+  live
+}
+
 // Records a message to the present number.
 pub fn Signup.send(edit self, route: Route, now: Moment, expires_at: Moment) {
   proved require @can_afford(route)

@@ -1,0 +1,36 @@
+// The settings that a service chooses.
+
+import ./phone
+import ./routes { Route }
+
+pub data Policy {
+  routes: List<Route> = [],
+
+  // The most that one signup may cost, over all its numbers and channels.
+  signup_allowance_cents: Int = 50,
+
+  // The most that one range may cost in any stretch of time as long as range_window.
+  range_allowance_cents: Int = 2_000,
+  range_window: Duration = 24h,
+
+  // Numbers are in the same range if this many digits match, from the country code on.
+  range_digits: Int = 7,
+
+  code_lifetime: Duration = 10m,
+
+  // A signup expires this long after it starts, or with its last code if that's later.
+  signup_lifetime: Duration = 1h,
+  max_wrong_guesses: Int = 5,
+}
+
+// Says what's wrong with a policy, if anything is.
+pub fn fault_in(policy: Policy) -> Text? {
+  if policy.signup_allowance_cents < 0 { return "the signup allowance can't be negative" }
+  if policy.range_allowance_cents < 0 { return "the range allowance can't be negative" }
+  if policy.range_window <= 0s { return "the range window must be positive" }
+  if not 1 <= policy.range_digits <= phone.max_digits { return "a range must have 1 to 15 digits" }
+  if policy.code_lifetime <= 0s { return "the code lifetime must be positive" }
+  if policy.signup_lifetime <= 0s { return "the signup lifetime must be positive" }
+  if policy.max_wrong_guesses < 1 { return "at least one guess must be allowed" }
+  routes.fault_in(policy.routes)
+}
