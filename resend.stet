@@ -6,6 +6,7 @@
 pub module
 
 import ./core/ledger { Ledger }
+import ./core/offers { Candidate, Offer }
 import ./core/phone
 import ./core/policy as policies
 import ./core/routes
@@ -14,6 +15,8 @@ import ./core/signup as signups { Signup }
 pub type Policy = policies.Policy
 pub type Route = routes.Route
 pub type Channel = routes.Channel
+pub type Hold = offers.Hold
+pub type Reason = offers.Reason
 pub type State = signups.State
 pub type Verdict = signups.Verdict
 
@@ -61,6 +64,75 @@ export fn Guide.start(edit self, id: Str, number: Str, time: Moment) fails Probl
   )
 }
 
+// A message that the service should send now. It has already been charged for.
+pub data Order {
+  // The message's position among its signup's, from 0. Keep it with the code.
+  message: Int,
+  to: Text,
+  route: Route,
+  expires_at: Moment,
+}
+
+pub type Decision = send(Order) | hold(Hold)
+
+// Asks for a code to be sent, for the first time or again.
+export fn Guide.request(edit self, id: Str, channel: Channel, time: Moment) -> Decision
+    fails Problem {
+  now = @advance(time)
+  signup = @signups.get(id) else fail :unknown_signup
+  check_open(signup, now)
+
+  match @offer(signup, channel, now) {
+    :ready(route) => :send(@send(id, route))
+    :held(hold) => :hold(hold)
+  }
+}
+
+fn Guide.send(edit self, id: Str, route: Route) -> Order {
+  require @signups.has(id) and route.price_cents > 0
+  proved require @signups[id].can_afford(route)
+  proved require @ledger.has_room(@range_of(@signups[id]), route.price_cents)
+
+  now = @ledger.now
+  expires_at = now + @policy.code_lifetime
+  range = copy @range_of(@signups[id])
+  @ledger.charge(range, route.price_cents)
+
+  edit signup = @signups[id]
+  signup.send(route, now, expires_at)
+  Order { message: signup.messages.size - 1, to: signup.number, route, expires_at }
+}
+
+fn Guide.range_of(self, signup: Signup) -> Text {
+  phone.range_of(signup.number, @policy.range_digits)
+}
+
+// Both `request` and `status` ask this, so that a screen shows what a request would get.
+fn Guide.offer(self, signup: Signup, channel: Channel, now: Moment) -> Offer {
+  claim if result is :ready(route) { signup.can_afford(route) }
+  claim if result is :ready(route) and now == @ledger.now {
+    @ledger.has_room(@range_of(signup), route.price_cents)
+  }
+
+  serving = routes.serving(@policy.routes, signup.number, channel)
+  if serving.is_empty() { return :held(Hold { reason: :no_carrier }) }
+
+  affordable = serving.filter(route => signup.can_afford(route))
+  if affordable.is_empty() { return :held(Hold { reason: :signup_allowance }) }
+
+  usable = affordable.filter(route => route.price_cents <= @ledger.allowance_cents)
+  if usable.is_empty() { return :held(Hold { reason: :range_allowance }) }
+
+  range = @range_of(signup)
+  candidates = usable.map(route => Candidate {
+    route,
+    ready_at: @ledger.affordable_at(range, route.price_cents),
+    reason: :range_allowance,
+  })
+
+  offers.choose(candidates, now)
+}
+
 // Corrects a signup's number, which cancels every code so far. The same number changes nothing.
 export fn Guide.change_number(edit self, id: Str, number: Str, time: Moment) fails Problem {
   now = @advance(time)
@@ -83,6 +155,9 @@ export fn Guide.enter(edit self, id: Str, matches: [Int], time: Moment) -> Verdi
 pub data Status {
   state: State,
   number: Text,
+  // What stands in the way of a text or a call. These are none if a request would be granted.
+  text: Hold?,
+  voice: Hold?,
   // The messages whose codes would be accepted now.
   live_messages: List<Int>,
   guesses_left: Int,
@@ -97,10 +172,17 @@ export fn Guide.status(self, id: Str, time: Moment) -> Status fails Problem {
   Status {
     state: signup.state(now),
     number: signup.number,
+    text: @hold_on(signup, :text, now),
+    voice: @hold_on(signup, :voice, now),
     live_messages: signup.live_messages(now),
     guesses_left: signup.max_wrong_guesses - signup.wrong_guesses,
     spent_cents: signup.spent_cents(),
   }
+}
+
+fn Guide.hold_on(self, signup: Signup, channel: Channel, now: Moment) -> Hold? {
+  if signup.state(now) != :open { return Hold { reason: :signup_closed } }
+  if @offer(signup, channel, now) is :held(hold) { hold } else { none }
 }
 
 fn check_open(signup: Signup, now: Moment) fails Problem {

@@ -18,6 +18,16 @@ fn guide_for_ann(policy: Policy = usual) -> Guide {
   guide
 }
 
+// Requests a message that has to be granted.
+fn Guide.order(edit self, id: Str, n: Int, channel: Channel = :text) -> Order {
+  match @request(id, channel, second(n)) {
+    :send(order) => order
+    :hold(hold) => panic("held: {hold.reason}")
+  }
+}
+
+fn held(reason: Reason, wait: Duration? = none) -> Decision { :hold(Hold { reason, wait }) }
+
 test "a bad policy is refused" {
   policy = each(
     Policy {},
@@ -58,4 +68,59 @@ test "a signup expires, and is then forgotten" {
   expect guide.status("ann", second(3599)).number == bob
   expect guide.enter("ann", [], second(3600)) fails :signup_expired
   expect guide.enter("ann", [], second(3660)) fails :unknown_signup
+}
+
+test "the first code still works after a resend, and only once" {
+  var guide = guide_for_ann()
+  first = Order { message: 0, to: ann, route: route("acme", :text, 2), expires_at: second(600) }
+  expect guide.order("ann", 0) == first
+  expect guide.enter("ann", [], second(50)) == :wrong_code
+  expect guide.order("ann", 100).message == 1
+
+  status = guide.status("ann", second(100))
+  expect status.live_messages == [0, 1] and status.guesses_left == 4
+  expect guide.enter("ann", [0], second(599)) == :accepted
+  expect guide.enter("ann", [0], second(599)) fails :signup_verified
+  expect guide.request("ann", :text, second(599)) fails :signup_verified
+  expect guide.status("ann", second(599)).text == Hold { reason: :signup_closed }
+}
+
+test "a correction cancels the codes, but another spelling doesn't" {
+  var guide = guide_for_ann()
+  _ = guide.order("ann", 0)
+  guide.change_number("ann", "+1 (415) 555-0123", second(1))
+  expect guide.status("ann", second(1)).live_messages == [0]
+  guide.change_number("ann", bob, second(2))
+  expect guide.order("ann", 2).to == bob
+  expect guide.enter("ann", [0], second(3)) == :canceled_code
+  expect guide.enter("ann", [1], second(3)) == :accepted
+}
+
+test "a signup's last cents go to a carrier that it can afford" {
+  var guide = guide_for_ann(Policy { ..usual, signup_allowance_cents: 4 })
+  expect guide.order("ann", 0).route.carrier == "acme"
+  expect guide.order("ann", 100).route.carrier == "acme"
+  expect guide.request("ann", :text, second(500)) == held(:signup_allowance)
+  expect guide.status("ann", second(500)).spent_cents == 4
+}
+
+test "signups in a range share its allowance, and others don't" {
+  var guide = guide_for_ann(Policy { ..usual, range_allowance_cents: 3, range_window: 30m })
+  guide.start("neighbor", "+14155559999", second(0))
+  guide.start("bob", bob, second(0))
+  _ = guide.order("ann", 0)
+  _ = guide.order("bob", 0)
+  expect guide.request("neighbor", :text, second(600)) == held(:range_allowance, 20m)
+  expect guide.order("neighbor", 1800).route.price_cents == 2
+}
+
+test "waiting doesn't help if no carrier serves a number, or its range could never pay" {
+  var guide = guide_for_ann(Policy {
+    routes: [route("acme", :text, 2_001, "+44")],
+    signup_allowance_cents: 5_000,
+  })
+
+  expect guide.request("ann", :text, second(0)) == held(:no_carrier)
+  guide.change_number("ann", bob, second(0))
+  expect guide.request("ann", :text, second(0)) == held(:range_allowance)
 }

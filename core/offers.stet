@@ -1,0 +1,30 @@
+// Works out whether a signup may have a message, and by which route.
+
+import ./routes { Route }
+
+// Why a message can't be sent now.
+pub type Reason = signup_closed | no_carrier | signup_allowance | range_allowance
+
+// `wait` is none if time alone won't help.
+pub data Hold { reason: Reason, wait: Duration? = none }
+
+// A route that a signup can afford, with when it may be used and what holds it up until then.
+pub data Candidate { route: Route, ready_at: Moment, reason: Reason }
+
+pub type Offer = ready(Route) | held(Hold)
+
+// Picks the cheapest route that's ready. If none is, says when the first one will be.
+pub fn choose(candidates: [Candidate], now: Moment) -> Offer {
+  require not candidates.is_empty()
+
+  claim (result is :ready(_)) == candidates.any(each => each.ready_at <= now)
+  claim if result is :ready(route) {
+    candidates.any(each => each.route == route and each.ready_at <= now)
+  }
+
+  ready = candidates.filter(each => each.ready_at <= now)
+  if ready.min_by(each => each.route.price_cents) is some(best) { return :ready(best.route) }
+
+  first = candidates.min_by(each => each.ready_at) else panic("there's a candidate")
+  :held(Hold { reason: first.reason, wait: first.ready_at - now })
+}
