@@ -1,0 +1,177 @@
+package resend
+
+import (
+	"errors"
+	"fmt"
+	"reflect"
+	"sync"
+	"sync/atomic"
+	"testing"
+	"time"
+)
+
+const ann, bob = "+14155550123", "+447700900123"
+
+var acme, bolt, call = Route{"acme", Text, "+", 2}, Route{"bolt", Text, "+", 3}, Route{"acme", Voice, "+1", 10}
+
+func usual() Policy {
+	policy := DefaultPolicy()
+	policy.Routes = []Route{acme, bolt, call}
+	return policy
+}
+
+// fixture has one signup, "ann", and a clock that moves only when it's told to.
+type fixture struct {
+	*Guide
+	t   testing.TB
+	now time.Time
+}
+
+func setUp(t testing.TB, policy Policy) *fixture {
+	f := &fixture{t: t, now: time.Unix(1_800_000_000, 0)}
+	guide, err := NewWithClock(policy, f.clock)
+	f.is(err, nil)
+	t.Cleanup(guide.Close)
+	f.Guide = guide
+	f.is(f.Start("ann", ann), nil)
+	return f
+}
+
+func (f *fixture) clock() time.Time     { return f.now }
+func (f *fixture) wait(d time.Duration) { f.now = f.now.Add(d) }
+
+func (f *fixture) is(got, want error) {
+	f.t.Helper()
+	if !errors.Is(got, want) {
+		f.t.Fatalf("got error %v, want %v", got, want)
+	}
+}
+
+func (f *fixture) equal(got, want any) {
+	f.t.Helper()
+	if !reflect.DeepEqual(got, want) {
+		f.t.Fatalf("got %+v, want %+v", got, want)
+	}
+}
+
+func (f *fixture) order(id string, channel Channel) Order {
+	f.t.Helper()
+	order, err := f.Request(id, channel)
+	f.is(err, nil)
+	return order
+}
+
+func (f *fixture) held(id string, channel Channel, reason Reason, wait time.Duration) {
+	f.t.Helper()
+	_, err := f.Request(id, channel)
+	f.equal(err, &Hold{reason, wait})
+}
+
+func (f *fixture) status(id string) Status {
+	f.t.Helper()
+	status, err := f.Status(id)
+	f.is(err, nil)
+	return status
+}
+
+// together runs n calls at once, and counts those that succeed.
+func together(n int, f func(i int) error) int {
+	var group sync.WaitGroup
+	var succeeded atomic.Int64
+	for i := range n {
+		group.Add(1)
+		go func() {
+			defer group.Done()
+			if f(i) == nil {
+				succeeded.Add(1)
+			}
+		}()
+	}
+	group.Wait()
+	return int(succeeded.Load())
+}
+
+func TestResendAndCorrection(t *testing.T) {
+	f := setUp(t, usual())
+	f.equal(f.order("ann", Text), Order{0, ann, acme, f.now.Add(10 * time.Minute)})
+	f.is(f.Enter("ann", nil), ErrWrongCode)
+	f.wait(9 * time.Minute)
+	f.order("ann", Text)
+	f.equal(f.status("ann").LiveMessages, []int{0, 1})
+	f.wait(time.Minute)
+	f.is(f.Enter("ann", []int{0}), ErrExpiredCode)
+
+	f.is(f.ChangeNumber("ann", "+44 7700 900123"), nil)
+	f.is(f.Enter("ann", []int{1}), ErrCanceledCode)
+	f.held("ann", Voice, NoCarrier, 0)
+	f.equal(f.order("ann", Text).To, bob)
+	f.is(f.Enter("ann", []int{2}), nil)
+
+	status := f.status("ann")
+	f.equal([]any{status.State, status.GuessesLeft, status.Text}, []any{Verified, 2, &Hold{SignupClosed, 0}})
+}
+
+func TestBadArgumentsLeaveTheGuideWorking(t *testing.T) {
+	f := setUp(t, usual())
+	f.is(f.Start("\xff", ann), ErrInvalidArgument)
+	f.is(f.Start("bob", "+44\xff"), ErrInvalidNumber)
+	f.is(f.Start("bob", ""), ErrInvalidNumber)
+	f.is(f.Start("ann", ann), ErrDuplicateSignup)
+	f.is(f.ChangeNumber("ann", "\xff"), ErrInvalidNumber)
+	f.is(f.Enter("", nil), ErrUnknownSignup)
+	f.is(f.Enter("ann", []int{-1}), ErrUnknownMessage)
+	_, err := f.Request("ann", "pigeon")
+	f.is(err, ErrInvalidArgument)
+
+	now := f.now
+	f.now = time.Date(50_000, 1, 1, 0, 0, 0, 0, time.UTC)
+	f.is(f.Start("bob", bob), ErrInvalidArgument)
+	f.now = now
+	f.order("ann", Text)
+
+	f.Close()
+	f.is(f.Start("bob", bob), ErrClosed)
+}
+
+func TestBadPolicies(t *testing.T) {
+	for _, routes := range [][]Route{nil, {{}}, {{"\xff", Text, "+", 1}}, {{"", Text, "", 1}}, {acme, acme}} {
+		policy := DefaultPolicy()
+		policy.Routes = routes
+		if _, err := New(policy); !errors.Is(err, ErrInvalidPolicy) {
+			t.Errorf("%v: got %v", routes, err)
+		}
+	}
+}
+
+func TestRacingSignupsShareOneAllowance(t *testing.T) {
+	policy := usual()
+	policy.Routes, policy.RangeAllowanceCents = []Route{acme}, 21
+	f := setUp(t, policy)
+	f.equal(together(200, func(i int) error {
+		id := fmt.Sprint(i)
+		if err := f.Start(id, fmt.Sprintf("+1415555%04d", i)); err != nil {
+			return err
+		}
+		_, err := f.Request(id, Text)
+		return err
+	}), 10)
+	f.held("ann", Text, RangeAllowance, 24*time.Hour)
+}
+
+func TestRacingGuessesAreAllCounted(t *testing.T) {
+	f := setUp(t, usual())
+	f.order("ann", Text)
+	f.equal(together(200, func(int) error {
+		if err := f.Enter("ann", nil); err != ErrWrongCode {
+			return err
+		}
+		return nil
+	}), 5)
+	f.is(f.Enter("ann", []int{0}), ErrSignupLocked)
+}
+
+func TestRacingEntriesUseACodeOnce(t *testing.T) {
+	f := setUp(t, usual())
+	f.order("ann", Text)
+	f.equal(together(200, func(int) error { return f.Enter("ann", []int{0}) }), 1)
+}

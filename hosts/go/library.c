@@ -1,0 +1,2 @@
+#include "lib/resend_rt.c"
+#include "lib/resend_try.c"

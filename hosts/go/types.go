@@ -1,0 +1,121 @@
+package resend
+
+import (
+	"errors"
+	"time"
+)
+
+// Channel is how a code travels.
+type Channel string
+
+const (
+	Text  Channel = "text"
+	Voice Channel = "voice"
+)
+
+// Route is what one carrier charges to reach some numbers by one channel.
+type Route struct {
+	Carrier string
+	Channel Channel
+	// Prefix begins the numbers that the route reaches, as in "+44". A "+" alone means all of them.
+	// A carrier's longest matching prefix applies.
+	Prefix string
+	// PriceCents is at least 1. Round a fraction up, so that the allowances cover the real bill.
+	PriceCents int64
+}
+
+// Policy holds a Guide's settings. Start from DefaultPolicy.
+type Policy struct {
+	Routes []Route
+	// SignupAllowanceCents is the most that one signup may cost, over all its numbers and channels.
+	SignupAllowanceCents int64
+	// RangeAllowanceCents is the most that one range may cost in any stretch as long as RangeWindow.
+	RangeAllowanceCents int64
+	RangeWindow         time.Duration
+	// Numbers are in the same range if RangeDigits digits match, from the country code on.
+	RangeDigits  int
+	CodeLifetime time.Duration
+	// A signup expires SignupLifetime after it starts, or with its last code if that's later.
+	SignupLifetime  time.Duration
+	MaxWrongGuesses int
+}
+
+// Order is a message that the service should send now. It has already been charged for.
+type Order struct {
+	// Message is its position among its signup's messages, from 0. Keep it with the code.
+	Message   int
+	To        string
+	Route     Route
+	ExpiresAt time.Time
+}
+
+// Reason says why a message can't be sent now.
+type Reason string
+
+const (
+	SignupClosed    Reason = "signup closed"
+	NoCarrier       Reason = "no carrier"
+	SignupAllowance Reason = "signup allowance"
+	RangeAllowance  Reason = "range allowance"
+)
+
+// Hold stands in the way of a message. Request returns one as its error.
+type Hold struct {
+	Reason Reason
+	// Wait is the countdown to show. It's 0 if time alone won't help.
+	Wait time.Duration
+}
+
+func (h *Hold) Error() string {
+	if h.Wait == 0 {
+		return "resend: held: " + string(h.Reason)
+	}
+	return "resend: held for " + h.Wait.String() + ": " + string(h.Reason)
+}
+
+// State says whether a signup is still open, or how it ended.
+type State string
+
+const (
+	Open     State = "open"
+	Verified State = "verified"
+	Locked   State = "locked"
+	Expired  State = "expired"
+)
+
+// Status is what a signup's screen should show.
+type Status struct {
+	State  State
+	Number string
+	// Text and Voice are nil if a request by that channel would be granted now.
+	Text, Voice *Hold
+	// LiveMessages are the messages whose codes would be accepted now.
+	LiveMessages []int
+	GuessesLeft  int
+	SpentCents   int64
+}
+
+// Enter returns one of these for an entry that used up a guess.
+var (
+	ErrWrongCode    = errors.New("resend: wrong code")
+	ErrExpiredCode  = errors.New("resend: that code has expired")
+	ErrCanceledCode = errors.New("resend: that code was sent before the number changed")
+)
+
+// A call that returns one of these has cost nothing.
+var (
+	ErrInvalidPolicy   = errors.New("resend: invalid policy")
+	ErrInvalidArgument = errors.New("resend: invalid argument")
+	ErrInvalidNumber   = errors.New("resend: not an international phone number")
+	ErrDuplicateSignup = errors.New("resend: that signup has already started")
+	ErrUnknownSignup   = errors.New("resend: no such signup")
+	ErrUnknownMessage  = errors.New("resend: no such message")
+	ErrSignupVerified  = errors.New("resend: the signup is already verified")
+	ErrSignupLocked    = errors.New("resend: too many wrong guesses")
+	ErrSignupExpired   = errors.New("resend: the signup has expired")
+	ErrClosed          = errors.New("resend: the guide is closed")
+)
+
+// ErrBroken means that the library panicked or ran out of memory. The Guide's state is lost, and it
+// refuses every later call.
+var ErrBroken = errors.New("resend: the guide is broken")
