@@ -6,9 +6,10 @@
 pub module
 
 import ./core/ledger { Ledger }
-import ./core/offers { Candidate, Offer }
+import ./core/offers { Candidate, Merit, Offer }
 import ./core/phone
 import ./core/policy as policies
+import ./core/ratings { Ratings }
 import ./core/routes
 import ./core/signup as signups { Signup }
 
@@ -35,6 +36,7 @@ pub type Guide {
   policy: Policy,
   signups: Map<Text, Signup> = Map(),
   ledger: Ledger,
+  ratings: Ratings,
   next_sweep: Moment,
 }
 
@@ -47,7 +49,7 @@ export fn default_policy() -> Policy { Policy {} }
 export fn Guide.new(policy: Policy, now: Moment) -> Guide fails BadPolicy {
   if policies.fault_in(policy) is some(reason) { fail BadPolicy { reason } }
   ledger = Ledger.new(policy.range_allowance_cents, policy.range_window, now)
-  Guide { policy, ledger, next_sweep: now }
+  Guide { policy, ledger, ratings: Ratings.new(policy.rating_window), next_sweep: now }
 }
 
 // Begins a signup, under an id that the service chooses. Nothing is sent until it's requested.
@@ -97,6 +99,7 @@ fn Guide.send(edit self, id: Str, route: Route) -> Order {
   expires_at = now + @policy.code_lifetime
   range = copy @range_of(@signups[id])
   @ledger.charge(range, route.price_cents)
+  @ratings.add(route, now)
 
   edit signup = @signups[id]
   signup.send(route, now, expires_at)
@@ -124,10 +127,15 @@ fn Guide.offer(self, signup: Signup, channel: Channel, now: Moment) -> Offer {
   if usable.is_empty() { return :held(Hold { reason: :range_allowance }) }
 
   range = @range_of(signup)
+  attempts = signup.attempts()
   candidates = usable.map(route => Candidate {
     route,
     ready_at: @ledger.affordable_at(range, route.price_cents),
     reason: :range_allowance,
+    merit: Merit {
+      tries: attempts.count(message => message.route.id() == route.id()),
+      completion_rate: @ratings.rate(route, now),
+    },
   })
 
   offers.choose(candidates, now)
@@ -149,7 +157,16 @@ export fn Guide.enter(edit self, id: Str, matches: [Int], time: Moment) -> Verdi
   edit signup = @signups.get(id) else fail :unknown_signup
   check_open(signup, now)
   if not matches.all(at => 0 <= at < signup.messages.size) { fail :unknown_message }
-  signup.enter(matches, now)
+
+  // If one code went in several messages, the last of them probably did the job.
+  credited = matches.filter(at => signup.accepts(at, now)).max()
+  verdict = signup.enter(matches, now)
+  if verdict == :accepted and credited is some(at) {
+    message = signup.messages[at]
+    @ratings.complete(message.route, message.sent_at)
+  }
+
+  verdict
 }
 
 pub data Status {
@@ -201,6 +218,7 @@ fn Guide.advance(edit self, time: Moment) -> Moment {
   if now >= @next_sweep {
     @signups.retain((_, signup) => now < signup.ends_at)
     @ledger.sweep()
+    @ratings.sweep(now)
     @next_sweep = now + sweep_interval
   }
 

@@ -38,6 +38,7 @@ test "a bad policy is refused" {
     Policy { ..usual, code_lifetime: 0s },
     Policy { ..usual, signup_lifetime: 0s },
     Policy { ..usual, max_wrong_guesses: 0 },
+    Policy { ..usual, rating_window: 0s },
   )
 
   expect Guide.new(policy, second(0)) fails BadPolicy { .. }
@@ -123,4 +124,50 @@ test "waiting doesn't help if no carrier serves a number, or its range could nev
   expect guide.request("ann", :text, second(0)) == held(:no_carrier)
   guide.change_number("ann", bob, second(0))
   expect guide.request("ann", :text, second(0)) == held(:range_allowance)
+}
+
+// Runs signups a second apart, each in its own range, in which only one carrier's codes get
+// entered. Returns how many went to the other.
+fn Guide.count_lost(edit self, working: Str, from: Int, count: Int) -> Int {
+  var lost = 0
+  for n in from..from + count {
+    id = "user {n}"
+    @start(id, "+1{200_000 + n}0000", second(n))
+    if @order(id, n).route.carrier == working {
+      expect @enter(id, [0], second(n)) == :accepted
+    } else {
+      lost += 1
+    }
+  }
+
+  lost
+}
+
+test "traffic leaves a carrier whose codes aren't entered, and tries it again later" {
+  var guide = Guide.new(usual, second(0))
+  expect guide.count_lost("bolt", from: 0, count: 3600) == 1
+  expect guide.count_lost("bolt", from: 3600, count: 100) == 1
+
+  // Acme is at 5 in 6, so bolt has to fall to that.
+  expect guide.count_lost("acme", from: 3700, count: 1000) == 601
+}
+
+test "a resend switches carrier, even to one that's dearer and rated lower" {
+  var guide = guide_for_ann()
+  guide.start("bob", bob, second(0))
+  expect guide.order("bob", 0).route.carrier == "acme"
+  expect guide.order("bob", 100).route.carrier == "bolt"
+  expect guide.enter("bob", [0], second(101)) == :accepted
+
+  carriers = [200, 500, 800].map(n => guide.order("ann", n).route.carrier)
+  expect carriers == ["acme", "bolt", "acme"]
+}
+
+test "a code that went by two carriers is credited to the later one" {
+  var guide = guide_for_ann()
+  guide.start("bob", bob, second(0))
+  _ = guide.order("bob", 0)
+  _ = guide.order("bob", 100)
+  expect guide.enter("bob", [1, 0], second(101)) == :accepted
+  expect guide.order("ann", 102).route.carrier == "bolt"
 }

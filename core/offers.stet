@@ -9,11 +9,17 @@ pub type Reason = signup_closed | no_carrier | signup_allowance | range_allowanc
 pub data Hold { reason: Reason, wait: Duration? = none }
 
 // A route that a signup can afford, with when it may be used and what holds it up until then.
-pub data Candidate { route: Route, ready_at: Moment, reason: Reason }
+pub data Candidate { route: Route, ready_at: Moment, reason: Reason, merit: Merit }
+
+pub data Merit {
+  // How many of the signup's messages to this number took the route.
+  tries: Int,
+  completion_rate: Int,
+}
 
 pub type Offer = ready(Route) | held(Hold)
 
-// Picks the cheapest route that's ready. If none is, says when the first one will be.
+// Picks the best route that's ready. If none is, says when the first one will be.
 pub fn choose(candidates: [Candidate], now: Moment) -> Offer {
   require not candidates.is_empty()
 
@@ -23,8 +29,15 @@ pub fn choose(candidates: [Candidate], now: Moment) -> Offer {
   }
 
   ready = candidates.filter(each => each.ready_at <= now)
-  if ready.min_by(each => each.route.price_cents) is some(best) { return :ready(best.route) }
+  if ready.min_by(rank) is some(best) { return :ready(best.route) }
 
   first = candidates.min_by(each => each.ready_at) else panic("there's a candidate")
   :held(Hold { reason: first.reason, wait: first.ready_at - now })
+}
+
+// The lowest rank wins. A resend goes to another carrier if there's one, since the first may be
+// unable to reach this phone, whatever its rate.
+fn rank(candidate: Candidate) -> (Int, Int, Int) {
+  merit = candidate.merit
+  (merit.tries, -merit.completion_rate, candidate.route.price_cents)
 }

@@ -21,6 +21,9 @@ pub data Policy {
   // A signup expires this long after it starts, or with its last code if that's later.
   signup_lifetime: Duration = 1h,
   max_wrong_guesses: Int = 5,
+
+  // Carriers are rated by the messages that they were given within this time.
+  rating_window: Duration = 1h,
 }
 
 // Says what's wrong with a policy, if anything is.
@@ -32,5 +35,6 @@ pub fn fault_in(policy: Policy) -> Text? {
   if policy.code_lifetime <= 0s { return "the code lifetime must be positive" }
   if policy.signup_lifetime <= 0s { return "the signup lifetime must be positive" }
   if policy.max_wrong_guesses < 1 { return "at least one guess must be allowed" }
+  if policy.rating_window <= 0s { return "the rating window must be positive" }
   routes.fault_in(policy.routes)
 }

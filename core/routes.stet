@@ -14,6 +14,11 @@ pub data Route {
   price_cents: Int,
 }
 
+// Identifies a route, whatever its price.
+pub type Id = (Text, Channel, Text)
+
+pub fn Route.id(self) -> Id { (@carrier, @channel, @prefix) }
+
 // Returns each carrier's route to a number. As on a price list, its longest matching prefix
 // applies.
 pub fn serving(routes: [Route], number: Str, channel: Channel) -> List<Route> {
@@ -27,16 +32,14 @@ pub fn serving(routes: [Route], number: Str, channel: Channel) -> List<Route> {
 pub fn fault_in(routes: [Route]) -> Text? {
   if routes.is_empty() { return "there are no routes" }
 
-  var seen = Set<(Text, Channel, Text)>()
+  var seen = Set<Id>()
   for at, route in routes {
     if route.carrier.is_empty() { return "route {at} has no carrier" }
     if not phone.is_prefix(route.prefix) { return "route {at} needs a prefix such as + or +44" }
 
     // No allowance would limit a message that's free.
     if route.price_cents < 1 { return "route {at} must cost at least a cent" }
-    if not seen.add((route.carrier, route.channel, route.prefix)) {
-      return "route {at} repeats an earlier one"
-    }
+    if not seen.add(route.id()) { return "route {at} repeats an earlier one" }
   }
 
   none

@@ -82,6 +82,10 @@ pub fn Signup.live_messages(self, now: Moment) -> List<Int> {
   live
 }
 
+// Returns the messages to the present number, including any from before it was changed and changed
+// back.
+pub fn Signup.attempts(self) -> List<Message> { @messages.filter(message => message.to == @number) }
+
 // Records a message to the present number.
 pub fn Signup.send(edit self, route: Route, now: Moment, expires_at: Moment) {
   proved require @can_afford(route)

@@ -107,6 +107,7 @@ func cPolicy(p Policy, pins *runtime.Pinner) (C.resend_Policy, error) {
 		code_lifetime:          cDuration(p.CodeLifetime),
 		signup_lifetime:        cDuration(p.SignupLifetime),
 		max_wrong_guesses:      C.int64_t(p.MaxWrongGuesses),
+		rating_window:          cDuration(p.RatingWindow),
 	}, nil
 }
 
@@ -121,6 +122,7 @@ func DefaultPolicy() Policy {
 		CodeLifetime:         goDuration(p.code_lifetime),
 		SignupLifetime:       goDuration(p.signup_lifetime),
 		MaxWrongGuesses:      int(p.max_wrong_guesses),
+		RatingWindow:         goDuration(p.rating_window),
 	}
 }
 

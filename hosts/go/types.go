@@ -38,6 +38,8 @@ type Policy struct {
 	// A signup expires SignupLifetime after it starts, or with its last code if that's later.
 	SignupLifetime  time.Duration
 	MaxWrongGuesses int
+	// Carriers are rated by the messages that they were given within the last RatingWindow.
+	RatingWindow time.Duration
 }
 
 // Order is a message that the service should send now. It has already been charged for.
