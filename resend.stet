@@ -12,6 +12,7 @@ import ./core/policy as policies
 import ./core/ratings { Ratings }
 import ./core/routes
 import ./core/signup as signups { Signup }
+import ./core/timing
 
 pub type Policy = policies.Policy
 pub type Route = routes.Route
@@ -126,19 +127,35 @@ fn Guide.offer(self, signup: Signup, channel: Channel, now: Moment) -> Offer {
   usable = affordable.filter(route => route.price_cents <= @ledger.allowance_cents)
   if usable.is_empty() { return :held(Hold { reason: :range_allowance }) }
 
-  range = @range_of(signup)
+  offers.choose(usable.map(route => @candidate(signup, route, now)), now)
+}
+
+fn Guide.candidate(self, signup: Signup, route: Route, now: Moment) -> Candidate {
+  claim result.route == route
+  claim if result.ready_at <= @ledger.now { @ledger.has_room(@range_of(signup), route.price_cents) }
+
   attempts = signup.attempts()
-  candidates = usable.map(route => Candidate {
+  var candidate = Candidate {
     route,
-    ready_at: @ledger.affordable_at(range, route.price_cents),
+    ready_at: @ledger.affordable_at(@range_of(signup), route.price_cents),
     reason: :range_allowance,
     merit: Merit {
       tries: attempts.count(message => message.route.id() == route.id()),
       completion_rate: @ratings.rate(route, now),
     },
-  })
+  }
 
-  offers.choose(candidates, now)
+  candidate.delay(timing.countdown_end(attempts, route, @policy), :countdown)
+  candidate
+}
+
+// Reports a carrier's receipt for a message. If the carrier refused to take it, report a failure.
+export fn Guide.receipt(edit self, id: Str, message: Int, is_delivered: Bool, time: Moment)
+    fails Problem {
+  _ = @advance(time)
+  edit signup = @signups.get(id) else fail :unknown_signup
+  if not 0 <= message < signup.messages.size { fail :unknown_message }
+  signup.note_receipt(message, is_delivered)
 }
 
 // Corrects a signup's number, which cancels every code so far. The same number changes nothing.

@@ -39,6 +39,8 @@ test "a bad policy is refused" {
     Policy { ..usual, signup_lifetime: 0s },
     Policy { ..usual, max_wrong_guesses: 0 },
     Policy { ..usual, rating_window: 0s },
+    Policy { ..usual, first_countdown: 0s },
+    Policy { ..usual, longest_countdown: 29s },
   )
 
   expect Guide.new(policy, second(0)) fails BadPolicy { .. }
@@ -170,4 +172,54 @@ test "a code that went by two carriers is credited to the later one" {
   _ = guide.order("bob", 100)
   expect guide.enter("bob", [1, 0], second(101)) == :accepted
   expect guide.order("ann", 102).route.carrier == "bolt"
+}
+
+test "the countdown doubles up to its limit" {
+  var guide = guide_for_ann(), n = 0
+  for wait in [30, 60, 120, 240, 300, 300] {
+    _ = guide.order("ann", n)
+    expect guide.status("ann", second(n)).text == Hold { reason: :countdown, wait: 1s * wait }
+    n += wait
+    expect guide.request("ann", :text, second(n) - 1us) == held(:countdown, 1us)
+  }
+}
+
+test "the countdown stays at its limit after a hundred messages" {
+  var guide = guide_for_ann(Policy { ..usual, signup_allowance_cents: 1_000 })
+  for n in 0..100 {
+    guide.receipt("ann", guide.order("ann", n * 300).message, true, second(n * 300))
+  }
+
+  expect guide.status("ann", second(99 * 300)).text == Hold { reason: :countdown, wait: 5m }
+}
+
+test "a corrected number needn't wait, but changing back skips no countdown" {
+  var guide = guide_for_ann()
+  _ = guide.order("ann", 0)
+  guide.change_number("ann", bob, second(5))
+  _ = guide.order("ann", 5)
+  guide.change_number("ann", ann, second(10))
+  expect guide.request("ann", :text, second(10)) == held(:countdown, 20s)
+}
+
+test "after a failure, only a carrier that hasn't been tried skips the countdown" {
+  var guide = guide_for_ann()
+  _ = guide.order("ann", 0)
+  guide.receipt("ann", 0, false, second(1))
+  expect guide.order("ann", 1).route.carrier == "bolt"
+  guide.receipt("ann", 1, false, second(2))
+  expect guide.request("ann", :text, second(2)) == held(:countdown, 59s)
+
+  // The receipt was wrong, and the code did arrive.
+  expect guide.enter("ann", [0], second(3)) == :accepted
+  guide.receipt("ann", 0, true, second(4))
+}
+
+test "a delivery outweighs a failure, in either order" {
+  var guide = guide_for_ann()
+  _ = guide.order("ann", 0)
+  first = each(true, false)
+  guide.receipt("ann", 0, first, second(1))
+  guide.receipt("ann", 0, not first, second(2))
+  expect guide.request("ann", :text, second(2)) == held(:countdown, 28s)
 }

@@ -3,7 +3,7 @@
 import ./routes { Route }
 
 // Why a message can't be sent now.
-pub type Reason = signup_closed | no_carrier | signup_allowance | range_allowance
+pub type Reason = signup_closed | no_carrier | signup_allowance | range_allowance | countdown
 
 // `wait` is none if time alone won't help.
 pub data Hold { reason: Reason, wait: Duration? = none }
@@ -15,6 +15,14 @@ pub data Merit {
   // How many of the signup's messages to this number took the route.
   tries: Int,
   completion_rate: Int,
+}
+
+// Holds a candidate back until `time`, unless something else already holds it longer.
+pub fn Candidate.delay(edit self, time: Moment?, reason: Reason) {
+  if time is some(until) and until > @ready_at {
+    @ready_at = until
+    @reason = reason
+  }
 }
 
 pub type Offer = ready(Route) | held(Hold)

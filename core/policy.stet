@@ -24,6 +24,10 @@ pub data Policy {
 
   // Carriers are rated by the messages that they were given within this time.
   rating_window: Duration = 1h,
+
+  // The wait after a number's first message. It doubles with each one, up to longest_countdown.
+  first_countdown: Duration = 30s,
+  longest_countdown: Duration = 5m,
 }
 
 // Says what's wrong with a policy, if anything is.
@@ -36,5 +40,10 @@ pub fn fault_in(policy: Policy) -> Text? {
   if policy.signup_lifetime <= 0s { return "the signup lifetime must be positive" }
   if policy.max_wrong_guesses < 1 { return "at least one guess must be allowed" }
   if policy.rating_window <= 0s { return "the rating window must be positive" }
+  if policy.first_countdown <= 0s { return "the first countdown must be positive" }
+  if policy.longest_countdown < policy.first_countdown {
+    return "the longest countdown can't be shorter than the first"
+  }
+
   routes.fault_in(policy.routes)
 }

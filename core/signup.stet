@@ -3,6 +3,8 @@
 import ./phone
 import ./routes { Route }
 
+pub type Delivery = unknown | failed | delivered
+
 // A text or a call that carries a code. The service keeps the code itself.
 pub data Message {
   to: phone.Number,
@@ -10,6 +12,7 @@ pub data Message {
   sent_at: Moment,
   expires_at: Moment,
   is_canceled: Bool = false,
+  delivery: Delivery = :unknown,
 }
 
 pub type State = open | verified | locked | expired
@@ -98,6 +101,18 @@ pub fn Signup.send(edit self, route: Route, now: Moment, expires_at: Moment) {
 
   @ends_at = max(@ends_at, expires_at)
   @messages.push(Message { to: @number, route, sent_at: now, expires_at })
+}
+
+// Receipts come late, twice and out of order, and some are wrong. So a delivery outweighs a
+// failure, and neither affects the code.
+pub fn Signup.note_receipt(edit self, at: Int, is_delivered: Bool) {
+  require 0 <= at < @messages.size
+
+  claim @wrong_guesses == old @wrong_guesses
+  claim every other: Int, time: Moment { @accepts(other, time) == (old self).accepts(other, time) }
+
+  if @messages[at].delivery == :delivered { return }
+  @messages[at].delivery = if is_delivered { :delivered } else { :failed }
 }
 
 pub fn Signup.change_number(edit self, number: phone.Number) {

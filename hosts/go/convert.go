@@ -25,6 +25,7 @@ var reasons = [...]Reason{
 	C.resend_Reason_no_carrier:       NoCarrier,
 	C.resend_Reason_signup_allowance: SignupAllowance,
 	C.resend_Reason_range_allowance:  RangeAllowance,
+	C.resend_Reason_countdown:        Countdown,
 }
 
 var problems = [...]error{
@@ -108,6 +109,8 @@ func cPolicy(p Policy, pins *runtime.Pinner) (C.resend_Policy, error) {
 		signup_lifetime:        cDuration(p.SignupLifetime),
 		max_wrong_guesses:      C.int64_t(p.MaxWrongGuesses),
 		rating_window:          cDuration(p.RatingWindow),
+		first_countdown:        cDuration(p.FirstCountdown),
+		longest_countdown:      cDuration(p.LongestCountdown),
 	}, nil
 }
 
@@ -123,6 +126,8 @@ func DefaultPolicy() Policy {
 		SignupLifetime:       goDuration(p.signup_lifetime),
 		MaxWrongGuesses:      int(p.max_wrong_guesses),
 		RatingWindow:         goDuration(p.rating_window),
+		FirstCountdown:       goDuration(p.first_countdown),
+		LongestCountdown:     goDuration(p.longest_countdown),
 	}
 }
 

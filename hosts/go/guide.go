@@ -134,6 +134,19 @@ func (g *Guide) Request(id string, channel Channel) (order Order, err error) {
 	return order, err
 }
 
+// Receipt reports whether a carrier delivered a message. If the carrier refused to take it, report
+// that it wasn't delivered.
+func (g *Guide) Receipt(id string, message int, delivered bool) error {
+	return g.callOn(id, func(id C.resend_Str, now C.resend_Moment) error {
+		var result C.resend_NothingOrProblem
+		status := C.resend_try_Guide_receipt(g.heap, g.handle, id, C.int64_t(message), C.bool(delivered), now, &result)
+		if err := g.check(status); err != nil {
+			return err
+		}
+		return errorIn(result)
+	})
+}
+
 // ChangeNumber corrects a signup's number, which cancels every code so far. Giving the same number
 // again changes nothing.
 func (g *Guide) ChangeNumber(id, number string) error {

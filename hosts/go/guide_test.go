@@ -111,6 +111,18 @@ func TestResendAndCorrection(t *testing.T) {
 	f.equal([]any{status.State, status.GuessesLeft, status.Text}, []any{Verified, 2, &Hold{SignupClosed, 0}})
 }
 
+func TestAFailureSkipsTheCountdown(t *testing.T) {
+	f := setUp(t, usual())
+	f.order("ann", Text)
+	f.wait(10 * time.Second)
+	f.held("ann", Text, Countdown, 20*time.Second)
+	f.is(f.Receipt("ann", 0, false), nil)
+	f.equal(f.order("ann", Text).Route, bolt)
+	f.is(f.Receipt("ann", 1, true), nil)
+	f.is(f.Receipt("ann", 2, true), ErrUnknownMessage)
+	f.equal(f.status("ann").Text, &Hold{Countdown, time.Minute})
+}
+
 func TestBadArgumentsLeaveTheGuideWorking(t *testing.T) {
 	f := setUp(t, usual())
 	f.is(f.Start("\xff", ann), ErrInvalidArgument)
@@ -174,4 +186,12 @@ func TestRacingEntriesUseACodeOnce(t *testing.T) {
 	f := setUp(t, usual())
 	f.order("ann", Text)
 	f.equal(together(200, func(int) error { return f.Enter("ann", []int{0}) }), 1)
+}
+
+func TestRacingRequestsSendOneMessage(t *testing.T) {
+	f := setUp(t, usual())
+	f.equal(together(200, func(int) error {
+		_, err := f.Request("ann", Text)
+		return err
+	}), 1)
 }

@@ -40,6 +40,9 @@ type Policy struct {
 	MaxWrongGuesses int
 	// Carriers are rated by the messages that they were given within the last RatingWindow.
 	RatingWindow time.Duration
+	// FirstCountdown follows a number's first message. It doubles with each, up to LongestCountdown.
+	FirstCountdown   time.Duration
+	LongestCountdown time.Duration
 }
 
 // Order is a message that the service should send now. It has already been charged for.
@@ -59,6 +62,7 @@ const (
 	NoCarrier       Reason = "no carrier"
 	SignupAllowance Reason = "signup allowance"
 	RangeAllowance  Reason = "range allowance"
+	Countdown       Reason = "countdown"
 )
 
 // Hold stands in the way of a message. Request returns one as its error.
