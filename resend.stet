@@ -127,10 +127,22 @@ fn Guide.offer(self, signup: Signup, channel: Channel, now: Moment) -> Offer {
   usable = affordable.filter(route => route.price_cents <= @ledger.allowance_cents)
   if usable.is_empty() { return :held(Hold { reason: :range_allowance }) }
 
-  offers.choose(usable.map(route => @candidate(signup, route, now)), now)
+  var opens_at = now
+  if channel == :voice and @can_text(signup) {
+    stuck_from = timing.stuck_from(signup.attempts(), @policy, now)
+    opens_at = stuck_from else return :held(Hold { reason: :texts_not_stuck })
+  }
+
+  offers.choose(usable.map(route => @candidate(signup, route, opens_at, now)), now)
 }
 
-fn Guide.candidate(self, signup: Signup, route: Route, now: Moment) -> Candidate {
+fn Guide.can_text(self, signup: Signup) -> Bool {
+  routes.serving(@policy.routes, signup.number, :text).any(route => {
+    signup.can_afford(route) and route.price_cents <= @ledger.allowance_cents
+  })
+}
+
+fn Guide.candidate(self, signup: Signup, route: Route, opens_at: Moment, now: Moment) -> Candidate {
   claim result.route == route
   claim if result.ready_at <= @ledger.now { @ledger.has_room(@range_of(signup), route.price_cents) }
 
@@ -145,6 +157,7 @@ fn Guide.candidate(self, signup: Signup, route: Route, now: Moment) -> Candidate
     },
   }
 
+  candidate.delay(opens_at, :texts_not_stuck)
   candidate.delay(timing.countdown_end(attempts, route, @policy), :countdown)
   candidate
 }

@@ -41,6 +41,8 @@ test "a bad policy is refused" {
     Policy { ..usual, rating_window: 0s },
     Policy { ..usual, first_countdown: 0s },
     Policy { ..usual, longest_countdown: 29s },
+    Policy { ..usual, stuck_after: 0s },
+    Policy { ..usual, texts_before_call: -1 },
   )
 
   expect Guide.new(policy, second(0)) fails BadPolicy { .. }
@@ -222,4 +224,40 @@ test "a delivery outweighs a failure, in either order" {
   guide.receipt("ann", 0, first, second(1))
   guide.receipt("ann", 0, not first, second(2))
   expect guide.request("ann", :text, second(2)) == held(:countdown, 28s)
+}
+
+test "a call is offered when a text has had no receipt, and leaves its code working" {
+  var guide = guide_for_ann()
+  expect guide.request("ann", :voice, second(0)) == held(:texts_not_stuck)
+  _ = guide.order("ann", 0)
+  expect guide.request("ann", :voice, second(44)) == held(:texts_not_stuck, 1s)
+  expect guide.order("ann", 45, :voice).route == route("acme", :voice, 10)
+  expect guide.status("ann", second(45)).live_messages == [0, 1]
+  expect guide.request("ann", :text, second(45)) == held(:countdown, 1m)
+}
+
+test "a call is offered at once when a text fails" {
+  var guide = guide_for_ann()
+  _ = guide.order("ann", 0)
+  guide.receipt("ann", 0, false, second(1))
+  expect guide.status("ann", second(1)).voice is none
+
+  // The next number's texts may be fine.
+  guide.change_number("ann", bob, second(2))
+  expect guide.status("ann", second(2)).voice == Hold { reason: :texts_not_stuck }
+}
+
+test "a call is offered after two texts, even if both were delivered" {
+  var guide = guide_for_ann()
+  guide.receipt("ann", guide.order("ann", 0).message, true, second(1))
+  expect guide.request("ann", :voice, second(99)) == held(:texts_not_stuck)
+  guide.receipt("ann", guide.order("ann", 100).message, true, second(101))
+  expect guide.request("ann", :voice, second(110)) == held(:countdown, 50s)
+  expect guide.order("ann", 160, :voice).message == 2
+}
+
+test "a number that can't be texted is called first" {
+  text = each(route("acme", :text, 2, "+44"), route("acme", :text, 51))
+  var guide = guide_for_ann(Policy { routes: [text, route("acme", :voice, 10)] })
+  expect guide.order("ann", 0, :voice).message == 0
 }

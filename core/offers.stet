@@ -3,7 +3,13 @@
 import ./routes { Route }
 
 // Why a message can't be sent now.
-pub type Reason = signup_closed | no_carrier | signup_allowance | range_allowance | countdown
+pub type Reason =
+  | signup_closed
+  | no_carrier
+  | signup_allowance
+  | range_allowance
+  | countdown
+  | texts_not_stuck
 
 // `wait` is none if time alone won't help.
 pub data Hold { reason: Reason, wait: Duration? = none }

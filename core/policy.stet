@@ -28,6 +28,11 @@ pub data Policy {
   // The wait after a number's first message. It doubles with each one, up to longest_countdown.
   first_countdown: Duration = 30s,
   longest_countdown: Duration = 5m,
+
+  // A call is offered once a text has failed, or has had no receipt for stuck_after, or once
+  // texts_before_call have been sent.
+  stuck_after: Duration = 45s,
+  texts_before_call: Int = 2,
 }
 
 // Says what's wrong with a policy, if anything is.
@@ -45,5 +50,7 @@ pub fn fault_in(policy: Policy) -> Text? {
     return "the longest countdown can't be shorter than the first"
   }
 
+  if policy.stuck_after <= 0s { return "the time until a text is stuck must be positive" }
+  if policy.texts_before_call < 0 { return "the texts before a call can't be negative" }
   routes.fault_in(policy.routes)
 }

@@ -22,3 +22,19 @@ fn countdown(sent: Int, policy: Policy) -> Duration {
   for _ in 1..sent { wait *= 2 }
   min(wait, policy.longest_countdown)
 }
+
+// Returns the time from which texts seem stuck, or none if they seem to be getting through.
+pub fn stuck_from(attempts: [Message], policy: Policy, now: Moment) -> Moment? {
+  // Carriers report some texts as delivered that a filter has dropped, so asking again is a sign
+  // too.
+  if attempts.size >= policy.texts_before_call { return now }
+  if attempts.any(message => message.route.channel == :voice) { return now }
+
+  attempts
+    .filter_map(message => match message.delivery {
+      :failed => now
+      :unknown => message.sent_at + policy.stuck_after
+      :delivered => none
+    })
+    .min()
+}

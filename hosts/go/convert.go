@@ -26,6 +26,7 @@ var reasons = [...]Reason{
 	C.resend_Reason_signup_allowance: SignupAllowance,
 	C.resend_Reason_range_allowance:  RangeAllowance,
 	C.resend_Reason_countdown:        Countdown,
+	C.resend_Reason_texts_not_stuck:  TextsNotStuck,
 }
 
 var problems = [...]error{
@@ -111,6 +112,8 @@ func cPolicy(p Policy, pins *runtime.Pinner) (C.resend_Policy, error) {
 		rating_window:          cDuration(p.RatingWindow),
 		first_countdown:        cDuration(p.FirstCountdown),
 		longest_countdown:      cDuration(p.LongestCountdown),
+		stuck_after:            cDuration(p.StuckAfter),
+		texts_before_call:      C.int64_t(p.TextsBeforeCall),
 	}, nil
 }
 
@@ -128,6 +131,8 @@ func DefaultPolicy() Policy {
 		RatingWindow:         goDuration(p.rating_window),
 		FirstCountdown:       goDuration(p.first_countdown),
 		LongestCountdown:     goDuration(p.longest_countdown),
+		StuckAfter:           goDuration(p.stuck_after),
+		TextsBeforeCall:      int(p.texts_before_call),
 	}
 }
 

@@ -123,6 +123,16 @@ func TestAFailureSkipsTheCountdown(t *testing.T) {
 	f.equal(f.status("ann").Text, &Hold{Countdown, time.Minute})
 }
 
+func TestACallIsOfferedForAStuckText(t *testing.T) {
+	f := setUp(t, usual())
+	f.held("ann", Voice, TextsNotStuck, 0)
+	f.order("ann", Text)
+	f.equal(f.status("ann").Voice, &Hold{TextsNotStuck, 45 * time.Second})
+	f.wait(45 * time.Second)
+	f.equal(f.status("ann").Voice, (*Hold)(nil))
+	f.equal(f.order("ann", Voice).Route, call)
+}
+
 func TestBadArgumentsLeaveTheGuideWorking(t *testing.T) {
 	f := setUp(t, usual())
 	f.is(f.Start("\xff", ann), ErrInvalidArgument)

@@ -43,6 +43,10 @@ type Policy struct {
 	// FirstCountdown follows a number's first message. It doubles with each, up to LongestCountdown.
 	FirstCountdown   time.Duration
 	LongestCountdown time.Duration
+	// A call is offered once a text has failed, or has had no receipt for StuckAfter, or once
+	// TextsBeforeCall have been sent.
+	StuckAfter      time.Duration
+	TextsBeforeCall int
 }
 
 // Order is a message that the service should send now. It has already been charged for.
@@ -63,6 +67,7 @@ const (
 	SignupAllowance Reason = "signup allowance"
 	RangeAllowance  Reason = "range allowance"
 	Countdown       Reason = "countdown"
+	TextsNotStuck   Reason = "texts not stuck"
 )
 
 // Hold stands in the way of a message. Request returns one as its error.
