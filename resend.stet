@@ -7,6 +7,7 @@ pub module
 
 import ./core/ledger { Ledger }
 import ./core/offers { Candidate, Merit, Offer }
+import ./core/pacing { Pacing }
 import ./core/phone
 import ./core/policy as policies
 import ./core/ratings { Ratings }
@@ -38,6 +39,7 @@ pub type Guide {
   signups: Map<Text, Signup> = Map(),
   ledger: Ledger,
   ratings: Ratings,
+  pacing: Pacing,
   next_sweep: Moment,
 }
 
@@ -50,7 +52,13 @@ export fn default_policy() -> Policy { Policy {} }
 export fn Guide.new(policy: Policy, now: Moment) -> Guide fails BadPolicy {
   if policies.fault_in(policy) is some(reason) { fail BadPolicy { reason } }
   ledger = Ledger.new(policy.range_allowance_cents, policy.range_window, now)
-  Guide { policy, ledger, ratings: Ratings.new(policy.rating_window), next_sweep: now }
+  Guide {
+    policy,
+    ledger,
+    ratings: Ratings.new(policy.rating_window),
+    pacing: Pacing.new(),
+    next_sweep: now,
+  }
 }
 
 // Begins a signup, under an id that the service chooses. Nothing is sent until it's requested.
@@ -100,10 +108,14 @@ fn Guide.send(edit self, id: Str, route: Route) -> Order {
   expires_at = now + @policy.code_lifetime
   range = copy @range_of(@signups[id])
   @ledger.charge(range, route.price_cents)
-  @ratings.add(route, now)
+
+  // It isn't the carrier's fault that nobody finishes in a slowed range.
+  is_rated = not @pacing.is_slowed(range, @policy, now)
+  if is_rated { @ratings.add(route, now) }
+  @pacing.add(range, @policy, now)
 
   edit signup = @signups[id]
-  signup.send(route, now, expires_at)
+  signup.send(route, now, expires_at, is_rated)
   Order { message: signup.messages.size - 1, to: signup.number, route, expires_at }
 }
 
@@ -146,10 +158,11 @@ fn Guide.candidate(self, signup: Signup, route: Route, opens_at: Moment, now: Mo
   claim result.route == route
   claim if result.ready_at <= @ledger.now { @ledger.has_room(@range_of(signup), route.price_cents) }
 
+  range = @range_of(signup)
   attempts = signup.attempts()
   var candidate = Candidate {
     route,
-    ready_at: @ledger.affordable_at(@range_of(signup), route.price_cents),
+    ready_at: @ledger.affordable_at(range, route.price_cents),
     reason: :range_allowance,
     merit: Merit {
       tries: attempts.count(message => message.route.id() == route.id()),
@@ -157,6 +170,7 @@ fn Guide.candidate(self, signup: Signup, route: Route, opens_at: Moment, now: Mo
     },
   }
 
+  candidate.delay(@pacing.next_at(range), :range_slowed)
   candidate.delay(opens_at, :texts_not_stuck)
   candidate.delay(timing.countdown_end(attempts, route, @policy), :countdown)
   candidate
@@ -193,7 +207,9 @@ export fn Guide.enter(edit self, id: Str, matches: [Int], time: Moment) -> Verdi
   verdict = signup.enter(matches, now)
   if verdict == :accepted and credited is some(at) {
     message = signup.messages[at]
-    @ratings.complete(message.route, message.sent_at)
+    if message.is_rated { @ratings.complete(message.route, message.sent_at) }
+    range = phone.range_of(message.to, @policy.range_digits)
+    @pacing.complete(range, message.sent_at, @policy, now)
   }
 
   verdict
@@ -249,6 +265,7 @@ fn Guide.advance(edit self, time: Moment) -> Moment {
     @signups.retain((_, signup) => now < signup.ends_at)
     @ledger.sweep()
     @ratings.sweep(now)
+    @pacing.sweep(@policy, now)
     @next_sweep = now + sweep_interval
   }
 

@@ -43,6 +43,10 @@ test "a bad policy is refused" {
     Policy { ..usual, longest_countdown: 29s },
     Policy { ..usual, stuck_after: 0s },
     Policy { ..usual, texts_before_call: -1 },
+    Policy { ..usual, unslowed_messages: 0 },
+    Policy { ..usual, messages_per_completion: 0 },
+    Policy { ..usual, slowdown_step: -1s },
+    Policy { ..usual, longest_slowdown: 29s },
   )
 
   expect Guide.new(policy, second(0)) fails BadPolicy { .. }
@@ -187,7 +191,8 @@ test "the countdown doubles up to its limit" {
 }
 
 test "the countdown stays at its limit after a hundred messages" {
-  var guide = guide_for_ann(Policy { ..usual, signup_allowance_cents: 1_000 })
+  var guide =
+    guide_for_ann(Policy { ..usual, signup_allowance_cents: 1_000, unslowed_messages: 1_000 })
   for n in 0..100 {
     guide.receipt("ann", guide.order("ann", n * 300).message, true, second(n * 300))
   }
@@ -260,4 +265,49 @@ test "a number that can't be texted is called first" {
   text = each(route("acme", :text, 2, "+44"), route("acme", :text, 51))
   var guide = guide_for_ann(Policy { routes: [text, route("acme", :voice, 10)] })
   expect guide.order("ann", 0, :voice).message == 0
+}
+
+// Starts a signup in Ann's range and requests its first text.
+fn Guide.request_nearby(edit self, id: Str, n: Int) -> Decision {
+  @start(id, "+14155559999", second(n))
+  @request(id, :text, second(n))
+}
+
+const strict = Policy {
+  ..usual,
+  unslowed_messages: 2,
+  messages_per_completion: 2,
+  longest_slowdown: 80s,
+}
+
+test "a range where nobody finishes gets slower, up to a limit, and recovers with time" {
+  var guide = guide_for_ann(strict), n = 0
+  for at, gap in [0, 30, 60, 80, 80] {
+    expect guide.request_nearby("bot {at}", n) is :send(_)
+    expect guide.status("ann", second(n)).text
+      == if gap > 0 { Hold { reason: :range_slowed, wait: 1s * gap } } else { none }
+    n += gap
+  }
+
+  guide.start("bob", bob, second(n - 1))
+  _ = guide.order("bob", n - 1)
+
+  expect guide.request_nearby("next day", n + 86_400) is :send(_)
+  expect guide.request_nearby("and another", n + 86_400) is :send(_)
+}
+
+test "a range where people finish is never slowed" {
+  var guide =
+    Guide.new(Policy { ..strict, messages_per_completion: each(1, Int.max_value()) }, second(0))
+  for n in 0..100 {
+    expect guide.request_nearby("user {n}", 0) is :send(_)
+    expect guide.enter("user {n}", [0], second(0)) == :accepted
+  }
+}
+
+test "a slowed range's messages don't count against a carrier" {
+  var guide = Guide.new(strict, second(0))
+  for n in 0..20 { expect guide.request_nearby("bot {n}", n * 100) is :send(_) }
+  rates = usual.routes.map(each => guide.ratings.rate(each, second(2000)))
+  expect rates == [833_333, 833_333, 1_000_000]
 }

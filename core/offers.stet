@@ -8,6 +8,7 @@ pub type Reason =
   | no_carrier
   | signup_allowance
   | range_allowance
+  | range_slowed
   | countdown
   | texts_not_stuck
 

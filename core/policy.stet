@@ -33,6 +33,15 @@ pub data Policy {
   // texts_before_call have been sent.
   stuck_after: Duration = 45s,
   texts_before_call: Int = 2,
+
+  // Within range_window, a range gets unslowed_messages at full speed, and messages_per_completion
+  // more for each finished signup.
+  unslowed_messages: Int = 20,
+  messages_per_completion: Int = 4,
+
+  // After those, the gap between its messages grows by a step for each, up to longest_slowdown.
+  slowdown_step: Duration = 30s,
+  longest_slowdown: Duration = 30m,
 }
 
 // Says what's wrong with a policy, if anything is.
@@ -52,5 +61,12 @@ pub fn fault_in(policy: Policy) -> Text? {
 
   if policy.stuck_after <= 0s { return "the time until a text is stuck must be positive" }
   if policy.texts_before_call < 0 { return "the texts before a call can't be negative" }
+  if policy.unslowed_messages < 1 { return "a range must get at least one unslowed message" }
+  if policy.messages_per_completion < 1 { return "a completion must earn at least one message" }
+  if policy.slowdown_step < 0s { return "the slowdown step can't be negative" }
+  if policy.longest_slowdown < policy.slowdown_step {
+    return "the longest slowdown can't be shorter than a step"
+  }
+
   routes.fault_in(policy.routes)
 }

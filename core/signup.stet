@@ -11,6 +11,8 @@ pub data Message {
   route: Route,
   sent_at: Moment,
   expires_at: Moment,
+  // Whether it counts toward its route's completion rate.
+  is_rated: Bool,
   is_canceled: Bool = false,
   delivery: Delivery = :unknown,
 }
@@ -90,17 +92,18 @@ pub fn Signup.live_messages(self, now: Moment) -> List<Int> {
 pub fn Signup.attempts(self) -> List<Message> { @messages.filter(message => message.to == @number) }
 
 // Records a message to the present number.
-pub fn Signup.send(edit self, route: Route, now: Moment, expires_at: Moment) {
+pub fn Signup.send(edit self, route: Route, now: Moment, expires_at: Moment, is_rated: Bool) {
   proved require @can_afford(route)
 
-  claim @messages == old @messages + [Message { to: @number, route, sent_at: now, expires_at }]
+  claim @messages
+    == old @messages + [Message { to: @number, route, sent_at: now, expires_at, is_rated }]
   claim @wrong_guesses == old @wrong_guesses
   claim every at: Int, time: Moment {
     if (old self).accepts(at, time) { @accepts(at, time) }
   }
 
   @ends_at = max(@ends_at, expires_at)
-  @messages.push(Message { to: @number, route, sent_at: now, expires_at })
+  @messages.push(Message { to: @number, route, sent_at: now, expires_at, is_rated })
 }
 
 // Receipts come late, twice and out of order, and some are wrong. So a delivery outweighs a

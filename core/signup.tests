@@ -7,7 +7,7 @@ fn minute(n: Int) -> Moment { Moment.epoch() + 1m * n }
 // Has 10 cents, 3 guesses and an hour.
 fn new_signup() -> Signup { Signup.new(mistyped, 10, 3, minute(60)) }
 
-fn Signup.send_at(edit self, n: Int) { @send(route, minute(n), minute(n + 10)) }
+fn Signup.send_at(edit self, n: Int) { @send(route, minute(n), minute(n + 10), is_rated: true) }
 
 test "after a resend, each code works until its own expiry" {
   var signup = new_signup()

@@ -25,6 +25,7 @@ var reasons = [...]Reason{
 	C.resend_Reason_no_carrier:       NoCarrier,
 	C.resend_Reason_signup_allowance: SignupAllowance,
 	C.resend_Reason_range_allowance:  RangeAllowance,
+	C.resend_Reason_range_slowed:     RangeSlowed,
 	C.resend_Reason_countdown:        Countdown,
 	C.resend_Reason_texts_not_stuck:  TextsNotStuck,
 }
@@ -101,19 +102,23 @@ func cPolicy(p Policy, pins *runtime.Pinner) (C.resend_Policy, error) {
 	pins.Pin(unsafe.SliceData(routes))
 
 	return C.resend_Policy{
-		routes:                 C.resend_RouteList{data: unsafe.SliceData(routes), size: C.size_t(len(routes))},
-		signup_allowance_cents: C.int64_t(p.SignupAllowanceCents),
-		range_allowance_cents:  C.int64_t(p.RangeAllowanceCents),
-		range_window:           cDuration(p.RangeWindow),
-		range_digits:           C.int64_t(p.RangeDigits),
-		code_lifetime:          cDuration(p.CodeLifetime),
-		signup_lifetime:        cDuration(p.SignupLifetime),
-		max_wrong_guesses:      C.int64_t(p.MaxWrongGuesses),
-		rating_window:          cDuration(p.RatingWindow),
-		first_countdown:        cDuration(p.FirstCountdown),
-		longest_countdown:      cDuration(p.LongestCountdown),
-		stuck_after:            cDuration(p.StuckAfter),
-		texts_before_call:      C.int64_t(p.TextsBeforeCall),
+		routes:                  C.resend_RouteList{data: unsafe.SliceData(routes), size: C.size_t(len(routes))},
+		signup_allowance_cents:  C.int64_t(p.SignupAllowanceCents),
+		range_allowance_cents:   C.int64_t(p.RangeAllowanceCents),
+		range_window:            cDuration(p.RangeWindow),
+		range_digits:            C.int64_t(p.RangeDigits),
+		code_lifetime:           cDuration(p.CodeLifetime),
+		signup_lifetime:         cDuration(p.SignupLifetime),
+		max_wrong_guesses:       C.int64_t(p.MaxWrongGuesses),
+		rating_window:           cDuration(p.RatingWindow),
+		first_countdown:         cDuration(p.FirstCountdown),
+		longest_countdown:       cDuration(p.LongestCountdown),
+		stuck_after:             cDuration(p.StuckAfter),
+		texts_before_call:       C.int64_t(p.TextsBeforeCall),
+		unslowed_messages:       C.int64_t(p.UnslowedMessages),
+		messages_per_completion: C.int64_t(p.MessagesPerCompletion),
+		slowdown_step:           cDuration(p.SlowdownStep),
+		longest_slowdown:        cDuration(p.LongestSlowdown),
 	}, nil
 }
 
@@ -121,18 +126,22 @@ func cPolicy(p Policy, pins *runtime.Pinner) (C.resend_Policy, error) {
 func DefaultPolicy() Policy {
 	p := C.resend_default_policy()
 	return Policy{
-		SignupAllowanceCents: int64(p.signup_allowance_cents),
-		RangeAllowanceCents:  int64(p.range_allowance_cents),
-		RangeWindow:          goDuration(p.range_window),
-		RangeDigits:          int(p.range_digits),
-		CodeLifetime:         goDuration(p.code_lifetime),
-		SignupLifetime:       goDuration(p.signup_lifetime),
-		MaxWrongGuesses:      int(p.max_wrong_guesses),
-		RatingWindow:         goDuration(p.rating_window),
-		FirstCountdown:       goDuration(p.first_countdown),
-		LongestCountdown:     goDuration(p.longest_countdown),
-		StuckAfter:           goDuration(p.stuck_after),
-		TextsBeforeCall:      int(p.texts_before_call),
+		SignupAllowanceCents:  int64(p.signup_allowance_cents),
+		RangeAllowanceCents:   int64(p.range_allowance_cents),
+		RangeWindow:           goDuration(p.range_window),
+		RangeDigits:           int(p.range_digits),
+		CodeLifetime:          goDuration(p.code_lifetime),
+		SignupLifetime:        goDuration(p.signup_lifetime),
+		MaxWrongGuesses:       int(p.max_wrong_guesses),
+		RatingWindow:          goDuration(p.rating_window),
+		FirstCountdown:        goDuration(p.first_countdown),
+		LongestCountdown:      goDuration(p.longest_countdown),
+		StuckAfter:            goDuration(p.stuck_after),
+		TextsBeforeCall:       int(p.texts_before_call),
+		UnslowedMessages:      int(p.unslowed_messages),
+		MessagesPerCompletion: int(p.messages_per_completion),
+		SlowdownStep:          goDuration(p.slowdown_step),
+		LongestSlowdown:       goDuration(p.longest_slowdown),
 	}
 }
 

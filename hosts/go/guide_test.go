@@ -133,6 +133,17 @@ func TestACallIsOfferedForAStuckText(t *testing.T) {
 	f.equal(f.order("ann", Voice).Route, call)
 }
 
+func TestARangeIsSlowedUntilSomeoneFinishes(t *testing.T) {
+	f := setUp(t, usual())
+	for i := range 20 {
+		f.is(f.Start(fmt.Sprint(i), fmt.Sprintf("+1415555%04d", i)), nil)
+		f.order(fmt.Sprint(i), Text)
+	}
+	f.held("ann", Text, RangeSlowed, 30*time.Second)
+	f.is(f.Enter("7", []int{0}), nil)
+	f.order("ann", Text)
+}
+
 func TestBadArgumentsLeaveTheGuideWorking(t *testing.T) {
 	f := setUp(t, usual())
 	f.is(f.Start("\xff", ann), ErrInvalidArgument)

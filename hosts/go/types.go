@@ -47,6 +47,13 @@ type Policy struct {
 	// TextsBeforeCall have been sent.
 	StuckAfter      time.Duration
 	TextsBeforeCall int
+	// Within RangeWindow, a range gets UnslowedMessages at full speed, and MessagesPerCompletion more
+	// for each finished signup.
+	UnslowedMessages      int
+	MessagesPerCompletion int
+	// After those, the gap between its messages grows by SlowdownStep for each, up to LongestSlowdown.
+	SlowdownStep    time.Duration
+	LongestSlowdown time.Duration
 }
 
 // Order is a message that the service should send now. It has already been charged for.
@@ -66,6 +73,7 @@ const (
 	NoCarrier       Reason = "no carrier"
 	SignupAllowance Reason = "signup allowance"
 	RangeAllowance  Reason = "range allowance"
+	RangeSlowed     Reason = "range slowed"
 	Countdown       Reason = "countdown"
 	TextsNotStuck   Reason = "texts not stuck"
 )
