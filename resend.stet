@@ -5,6 +5,9 @@
 
 pub module
 
+// A panic would cost the service every signup in progress.
+must only panic explicitly
+
 import ./core/ledger { Ledger }
 import ./core/offers { Candidate, Merit, Offer }
 import ./core/pacing { Pacing }
@@ -42,6 +45,26 @@ pub type Guide {
   pacing: Pacing,
   next_sweep: Moment,
 }
+  claim @policy.is_sound()
+  claim @ledger.allowance_cents == @policy.range_allowance_cents
+  claim @ledger.window == @policy.range_window
+  claim every method { @policy == old @policy }
+
+  // Only a request spends anything.
+  claim every pub method except [request] { @ledger.history == old @ledger.history }
+
+  // Until a signup has expired, no call forgets it, gives its guesses back or raises its limits.
+  claim every pub method {
+    every id, before in old @signups {
+      if @ledger.now < before.ends_at {
+        @signups.get(id) is some(after) and after.continues(before)
+      }
+    }
+  }
+
+spec fn Guide.accepts(self, id: Text, message: Int, time: Moment) -> Bool {
+  @signups.get(id) is some(signup) and signup.accepts(message, time)
+}
 
 // A sweep visits everything, so it's done now and then, and not in every call.
 const sweep_interval = 1m
@@ -50,11 +73,12 @@ const sweep_interval = 1m
 export fn default_policy() -> Policy { Policy {} }
 
 export fn Guide.new(policy: Policy, now: Moment) -> Guide fails BadPolicy {
+  claim if succeeds { result.policy == policy }
+
   if policies.fault_in(policy) is some(reason) { fail BadPolicy { reason } }
-  ledger = Ledger.new(policy.range_allowance_cents, policy.range_window, now)
   Guide {
     policy,
-    ledger,
+    ledger: Ledger.new(policy.range_allowance_cents, policy.range_window, now),
     ratings: Ratings.new(policy.rating_window),
     pacing: Pacing.new(),
     next_sweep: now,
@@ -63,6 +87,12 @@ export fn Guide.new(policy: Policy, now: Moment) -> Guide fails BadPolicy {
 
 // Begins a signup, under an id that the service chooses. Nothing is sent until it's requested.
 export fn Guide.start(edit self, id: Str, number: Str, time: Moment) fails Problem {
+  claim if succeeds {
+    @signups.get(id) is some(signup)
+      and signup.allowance_cents == @policy.signup_allowance_cents
+      and signup.max_wrong_guesses == @policy.max_wrong_guesses
+  }
+
   now = @advance(time)
   destination = phone.parse(number) else fail :invalid_number
   if @signups.has(id) { fail :duplicate_signup }
@@ -89,6 +119,26 @@ pub type Decision = send(Order) | hold(Hold)
 // Asks for a code to be sent, for the first time or again.
 export fn Guide.request(edit self, id: Str, channel: Channel, time: Moment) -> Decision
     fails Problem {
+  // Every code that would have worked, now or later, still does.
+  claim every other: Text, message: Int, later: Moment {
+    if later >= @ledger.now and (old self).accepts(other, message, later) {
+      @accepts(other, message, later)
+    }
+  }
+
+  claim every other, after in @signups {
+    after.wrong_guesses == (old @signups)[other].wrong_guesses
+  }
+
+  // An order is charged in full to its signup and to its range, and nothing else is.
+  claim if succeeds and result is :send(order) {
+    @signups[id].spent_cents == (old @signups)[id].spent_cents + order.route.price_cents
+      and order.to == @signups[id].number
+      and @ledger.history == old @ledger.history + [@entry_for(order)]
+  } else {
+    @ledger.history == old @ledger.history
+  }
+
   now = @advance(time)
   signup = @signups.get(id) else fail :unknown_signup
   check_open(signup, now)
@@ -97,6 +147,11 @@ export fn Guide.request(edit self, id: Str, channel: Channel, time: Moment) -> D
     :ready(route) => :send(@send(id, route))
     :held(hold) => :hold(hold)
   }
+}
+
+spec fn Guide.entry_for(self, order: Order) -> ledger.Entry {
+  charge = ledger.Charge { at: @ledger.now, cents: order.route.price_cents }
+  ledger.Entry { range: phone.range_of(order.to, @policy.range_digits), charge }
 }
 
 fn Guide.send(edit self, id: Str, route: Route) -> Order {
@@ -125,7 +180,7 @@ fn Guide.range_of(self, signup: Signup) -> Text {
 
 // Both `request` and `status` ask this, so that a screen shows what a request would get.
 fn Guide.offer(self, signup: Signup, channel: Channel, now: Moment) -> Offer {
-  claim if result is :ready(route) { signup.can_afford(route) }
+  claim if result is :ready(route) { route.price_cents > 0 and signup.can_afford(route) }
   claim if result is :ready(route) and now == @ledger.now {
     @ledger.has_room(@range_of(signup), route.price_cents)
   }
@@ -155,6 +210,8 @@ fn Guide.can_text(self, signup: Signup) -> Bool {
 }
 
 fn Guide.candidate(self, signup: Signup, route: Route, opens_at: Moment, now: Moment) -> Candidate {
+  require 0 < route.price_cents <= @ledger.allowance_cents
+
   claim result.route == route
   claim if result.ready_at <= @ledger.now { @ledger.has_room(@range_of(signup), route.price_cents) }
 
@@ -187,6 +244,11 @@ export fn Guide.receipt(edit self, id: Str, message: Int, is_delivered: Bool, ti
 
 // Corrects a signup's number, which cancels every code so far. The same number changes nothing.
 export fn Guide.change_number(edit self, id: Str, number: Str, time: Moment) fails Problem {
+  claim if succeeds { phone.parse(number) == @signups[id].number }
+  claim if succeeds and @signups[id].number != (old @signups)[id].number {
+    every message in @signups[id].messages { message.is_canceled }
+  }
+
   now = @advance(time)
   destination = phone.parse(number) else fail :invalid_number
   edit signup = @signups.get(id) else fail :unknown_signup
@@ -197,6 +259,25 @@ export fn Guide.change_number(edit self, id: Str, number: Str, time: Moment) fai
 // Judges a code that was entered. `matches` lists the signup's messages whose code it equals, and
 // so is empty for a wrong guess. Any verdict but `accepted` uses up a guess.
 export fn Guide.enter(edit self, id: Str, matches: [Int], time: Moment) -> Verdict fails Problem {
+  // Nobody gets in without an unexpired code that went to the number that's being verified.
+  claim if succeeds and result == :accepted {
+    before = (old @signups)[id]
+    before.wrong_guesses < before.max_wrong_guesses
+      and not before.is_verified
+      and any at in matches {
+        message = before.messages[at]
+        message.to == before.number and not message.is_canceled and time < message.expires_at
+      }
+  }
+
+  claim if matches is [at] and (old self).accepts(id, at, @ledger.now) {
+    succeeds and result == :accepted
+  }
+
+  claim if succeeds and result != :accepted {
+    @signups[id].wrong_guesses == (old @signups)[id].wrong_guesses + 1
+  }
+
   now = @advance(time)
   edit signup = @signups.get(id) else fail :unknown_signup
   check_open(signup, now)
@@ -239,7 +320,7 @@ export fn Guide.status(self, id: Str, time: Moment) -> Status fails Problem {
     voice: @hold_on(signup, :voice, now),
     live_messages: signup.live_messages(now),
     guesses_left: signup.max_wrong_guesses - signup.wrong_guesses,
-    spent_cents: signup.spent_cents(),
+    spent_cents: signup.spent_cents,
   }
 }
 

@@ -5,8 +5,9 @@ pub data Charge { at: Moment, cents: Int } where cents > 0
 // A charge as the proofs remember it, long after the ledger has dropped it.
 pub data Entry { range: Text, charge: Charge }
 
-// One range's charges, oldest first.
-type Account { charges: List<Charge> = [], total: Int = 0 }
+// One range's charges, oldest first. Until a sweep, the total includes some that have left the
+// window, so it may be more than the largest allowance.
+type Account { charges: List<Charge> = [], total: i128 = 0 }
   claim @total == @charges.sum(charge => charge.cents)
 
 pub type Ledger {
@@ -126,5 +127,5 @@ fn Account.sweep(edit self, window: Duration, now: Moment) {
   }
 
   @charges.retain(charge => now < charge.at + window)
-  @total = @charges.sum(charge => charge.cents)
+  @total = @charges.sum(charge => i128(charge.cents))
 }

@@ -32,3 +32,11 @@ test "a clock that goes back doesn't backdate a charge" {
   ledger.charge_at(0, "+1", 10)
   expect ledger.affordable_at("+1", 1) == minute(160)
 }
+
+test "the largest allowance can be spent in each window, with no sweep between" {
+  var ledger = Ledger.new(Int.max_value(), 1m, minute(0))
+  for n in 0..3 {
+    ledger.charge_at(n, "+1", Int.max_value())
+    expect ledger.affordable_at("+1", 1) == minute(n + 1)
+  }
+}

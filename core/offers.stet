@@ -1,5 +1,6 @@
 // Works out whether a signup may have a message, and by which route.
 
+import ./ratings
 import ./routes { Route }
 
 // Why a message can't be sent now.
@@ -21,7 +22,7 @@ pub data Candidate { route: Route, ready_at: Moment, reason: Reason, merit: Meri
 pub data Merit {
   // How many of the signup's messages to this number took the route.
   tries: Int,
-  completion_rate: Int,
+  completion_rate: ratings.Rate,
 }
 
 // Holds a candidate back until `time`, unless something else already holds it longer.
@@ -52,7 +53,7 @@ pub fn choose(candidates: [Candidate], now: Moment) -> Offer {
 
 // The lowest rank wins. A resend goes to another carrier if there's one, since the first may be
 // unable to reach this phone, whatever its rate.
-fn rank(candidate: Candidate) -> (Int, Int, Int) {
+fn rank(candidate: Candidate) -> (Int, i128, Int) {
   merit = candidate.merit
   (merit.tries, -merit.completion_rate, candidate.route.price_cents)
 }

@@ -48,5 +48,7 @@ fn Pace.due_gap(self, policy: Policy, now: Moment) -> Duration {
 fn gap_after(counts: Counts, policy: Policy) -> Duration {
   earned = i128(counts.completed) * policy.messages_per_completion + policy.unslowed_messages
   if counts.sent < earned { return 0s }
-  min(policy.slowdown_step * Int(counts.sent - earned + 1), policy.longest_slowdown)
+
+  steps = Int.of(counts.sent - earned + 1) else panic("a policy earns no negative amounts")
+  min(policy.slowdown_step * steps, policy.longest_slowdown)
 }

@@ -44,8 +44,19 @@ pub data Policy {
   longest_slowdown: Duration = 30m,
 }
 
+// What the rest of the library's proofs rely on.
+pub spec fn Policy.is_sound(self) -> Bool {
+  @signup_allowance_cents >= 0
+    and @range_allowance_cents >= 0
+    and @max_wrong_guesses >= 1
+    and 1 <= @range_digits <= phone.max_digits
+    and every route in @routes { route.price_cents >= 1 }
+}
+
 // Says what's wrong with a policy, if anything is.
 pub fn fault_in(policy: Policy) -> Text? {
+  claim if result is none { policy.is_sound() }
+
   if policy.signup_allowance_cents < 0 { return "the signup allowance can't be negative" }
   if policy.range_allowance_cents < 0 { return "the range allowance can't be negative" }
   if policy.range_window <= 0s { return "the range window must be positive" }

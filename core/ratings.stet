@@ -7,6 +7,9 @@ import ./tally { Counts, Tally }
 // few times, and stays in use only if those are completed.
 const head_start = 5
 
+// In parts per million.
+pub type Rate = i128 where it >= 0
+
 pub type Ratings { window: Duration, tallies: Map<routes.Id, Tally> = Map() }
 
 pub fn Ratings.new(window: Duration) -> Ratings { Ratings { window } }
@@ -21,10 +24,9 @@ pub fn Ratings.complete(edit self, route: Route, sent_at: Moment) {
   if edit @tallies.get(route.id()) is some(tally) { tally.complete(sent_at) }
 }
 
-// Returns a route's completion rate, in parts per million.
-pub fn Ratings.rate(self, route: Route, now: Moment) -> Int {
+pub fn Ratings.rate(self, route: Route, now: Moment) -> Rate {
   counts = @tallies.get(route.id())?.counts(now - @window) else Counts {}
-  (counts.completed + head_start) * 1_000_000 / (counts.sent + head_start)
+  (i128(counts.completed) + head_start) * 1_000_000 / (counts.sent + head_start)
 }
 
 pub fn Ratings.sweep(edit self, now: Moment) {

@@ -30,6 +30,10 @@ pub fn serving(routes: [Route], number: Str, channel: Channel) -> List<Route> {
 
 // Says what's wrong with a price list, if anything is.
 pub fn fault_in(routes: [Route]) -> Text? {
+  claim if result is none {
+    every route in routes { route.price_cents >= 1 }
+  }
+
   if routes.is_empty() { return "there are no routes" }
 
   var seen = Set<Id>()

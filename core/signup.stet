@@ -28,26 +28,38 @@ pub type Signup {
   pub readonly max_wrong_guesses: Int,
   pub readonly ends_at: Moment,
   pub readonly messages: List<Message> = [],
+  pub readonly spent_cents: Int = 0,
   pub readonly wrong_guesses: Int = 0,
   pub readonly is_verified: Bool = false,
 }
-  claim @messages.sum(message => message.route.price_cents) <= @allowance_cents
+  claim @spent_cents == @messages.sum(message => message.route.price_cents)
+  claim 0 <= @spent_cents <= @allowance_cents
   claim 0 <= @wrong_guesses <= @max_wrong_guesses
 
   // Only a code that went to the present number can work, and the signup outlasts it.
   claim every message in @messages { message.is_canceled or message.to == @number }
   claim every message in @messages { message.expires_at <= @ends_at }
 
-  // Nothing gives guesses back, raises a limit, or revives a canceled code.
-  claim every method { @wrong_guesses >= old @wrong_guesses }
-  claim every method { @max_wrong_guesses == old @max_wrong_guesses }
-  claim every method { @allowance_cents == old @allowance_cents }
-  claim every method {
-    @messages.size >= (old @messages).size and every at, message in old @messages {
-      @messages[at].route == message.route
-        and (@messages[at].is_canceled or not message.is_canceled)
+  claim every method { @continues(old self) }
+
+// Says that no guess was given back, no limit raised, no message dropped and no canceled code
+// revived.
+pub spec fn Signup.continues(self, before: Signup) -> Bool {
+  @wrong_guesses >= before.wrong_guesses
+    and @max_wrong_guesses == before.max_wrong_guesses
+    and @allowance_cents == before.allowance_cents
+    and @spent_cents >= before.spent_cents
+    and @ends_at >= before.ends_at
+    and (@is_verified or not before.is_verified)
+    and @messages.size >= before.messages.size
+    and every at, was in before.messages {
+      message = @messages[at]
+      message.to == was.to
+        and message.route == was.route
+        and message.expires_at == was.expires_at
+        and (message.is_canceled or not was.is_canceled)
     }
-  }
+}
 
 pub fn Signup.new(
   number: phone.Number,
@@ -66,10 +78,8 @@ pub fn Signup.state(self, now: Moment) -> State {
   if now >= @ends_at { :expired } else { :open }
 }
 
-pub fn Signup.spent_cents(self) -> Int { @messages.sum(message => message.route.price_cents) }
-
 pub fn Signup.can_afford(self, route: Route) -> Bool {
-  route.price_cents <= @allowance_cents - @spent_cents()
+  route.price_cents <= @allowance_cents - @spent_cents
 }
 
 // Says whether entering the code of the message at this position would verify the signup.
@@ -93,7 +103,7 @@ pub fn Signup.attempts(self) -> List<Message> { @messages.filter(message => mess
 
 // Records a message to the present number.
 pub fn Signup.send(edit self, route: Route, now: Moment, expires_at: Moment, is_rated: Bool) {
-  proved require @can_afford(route)
+  proved require route.price_cents > 0 and @can_afford(route)
 
   claim @messages
     == old @messages + [Message { to: @number, route, sent_at: now, expires_at, is_rated }]
@@ -102,6 +112,7 @@ pub fn Signup.send(edit self, route: Route, now: Moment, expires_at: Moment, is_
     if (old self).accepts(at, time) { @accepts(at, time) }
   }
 
+  @spent_cents += route.price_cents
   @ends_at = max(@ends_at, expires_at)
   @messages.push(Message { to: @number, route, sent_at: now, expires_at, is_rated })
 }
@@ -148,6 +159,8 @@ pub fn Signup.enter(edit self, matches: [Int], now: Moment) -> Verdict {
 }
 
 fn Signup.judge(self, matches: [Int], now: Moment) -> Verdict {
+  require every at in matches { 0 <= at < @messages.size }
+
   // If the service sent the same digits to an old number too, whoever has that phone knows them.
   if matches.any(at => @messages[at].is_canceled) { return :canceled_code }
   if matches.any(at => @accepts(at, now)) { return :accepted }

@@ -1,6 +1,6 @@
 // Counts recent messages, and how many of them had their code entered.
 
-pub data Counts { sent: Int = 0, completed: Int = 0 }
+pub data Counts { sent: Size = 0, completed: Size = 0 }
 
 // Both lists hold the times when messages were sent, in order. So a completion leaves the window
 // along with its message.
@@ -31,5 +31,7 @@ pub fn Tally.forget_until(edit self, time: Moment) {
 pub fn Tally.is_empty(self) -> Bool { @sent.is_empty() }
 
 fn count_until(times: [Moment], limit: Moment) -> Int {
+  claim 0 <= result <= times.size
+
   times.partition_point(time => time <= limit)
 }
