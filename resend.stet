@@ -8,6 +8,7 @@ pub module
 // A panic would cost the service every signup in progress.
 must only panic explicitly
 
+import bytes
 import ./core/ledger { Ledger }
 import ./core/offers { Candidate, Merit, Offer }
 import ./core/pacing { Pacing }
@@ -16,6 +17,7 @@ import ./core/policy as policies
 import ./core/ratings { Ratings }
 import ./core/routes
 import ./core/signup as signups { Signup }
+import ./core/snapshot { Snapshot }
 import ./core/timing
 
 pub type Policy = policies.Policy
@@ -26,7 +28,8 @@ pub type Reason = offers.Reason
 pub type State = signups.State
 pub type Verdict = signups.Verdict
 
-pub data BadPolicy { reason: Text }
+// Why a Guide couldn't be made.
+pub type SetupError = bad_policy(Text) | bad_snapshot(Text)
 
 pub type Problem =
   | invalid_number
@@ -72,15 +75,55 @@ const sweep_interval = 1m
 // Returns the usual settings. They have no routes.
 export fn default_policy() -> Policy { Policy {} }
 
-export fn Guide.new(policy: Policy, now: Moment) -> Guide fails BadPolicy {
+export fn Guide.new(policy: Policy, now: Moment) -> Guide fails SetupError {
   claim if succeeds { result.policy == policy }
 
-  if policies.fault_in(policy) is some(reason) { fail BadPolicy { reason } }
+  if policies.fault_in(policy) is some(reason) { fail :bad_policy(reason) }
   Guide {
     policy,
     ledger: Ledger.new(policy.range_allowance_cents, policy.range_window, now),
-    ratings: Ratings.new(policy.rating_window),
+    ratings: Ratings.new(),
     pacing: Pacing.new(),
+    next_sweep: now,
+  }
+}
+
+// Returns everything that the Guide remembers, apart from its policy. That includes phone numbers.
+export fn Guide.save(self) -> List<u8> {
+  bytes.encode(Snapshot {
+    taken_at: @ledger.now,
+    range_digits: @policy.range_digits,
+    range_window: @policy.range_window,
+    charges: @ledger.charges(),
+    signups: @signups,
+    ratings: @ratings,
+    pacing: @pacing,
+  })
+}
+
+// Carries on from what `save` returned. The policy may have changed, except in what a range is and
+// in its window. Signups in progress keep the allowance and the guesses that they began with.
+export fn Guide.restore(policy: Policy, saved: [u8], now: Moment) -> Guide fails SetupError {
+  claim if succeeds { result.policy == policy }
+
+  if policies.fault_in(policy) is some(reason) { fail :bad_policy(reason) }
+  snapshot = bytes.try_decode<Snapshot>(saved) else fail :bad_snapshot("it can't be read")
+  if snapshot.range_digits != policy.range_digits or snapshot.range_window != policy.range_window {
+    fail :bad_snapshot("it has other range digits or another range window")
+  }
+
+  // Time would stand still until the clock caught up, so that no code expired and no countdown
+  // ended.
+  if snapshot.taken_at > now {
+    fail :bad_snapshot("it's from the future, at {snapshot.taken_at}")
+  }
+
+  Guide {
+    policy,
+    signups: snapshot.signups,
+    ledger: Ledger.resume(policy.range_allowance_cents, policy.range_window, now, snapshot.charges),
+    ratings: snapshot.ratings,
+    pacing: snapshot.pacing,
     next_sweep: now,
   }
 }
@@ -223,7 +266,7 @@ fn Guide.candidate(self, signup: Signup, route: Route, opens_at: Moment, now: Mo
     reason: :range_allowance,
     merit: Merit {
       tries: attempts.count(message => message.route.id() == route.id()),
-      completion_rate: @ratings.rate(route, now),
+      completion_rate: @ratings.rate(route, @policy.rating_window, now),
     },
   }
 
@@ -345,7 +388,7 @@ fn Guide.advance(edit self, time: Moment) -> Moment {
   if now >= @next_sweep {
     @signups.retain((_, signup) => now < signup.ends_at)
     @ledger.sweep()
-    @ratings.sweep(now)
+    @ratings.sweep(@policy.rating_window, now)
     @pacing.sweep(@policy, now)
     @next_sweep = now + sweep_interval
   }

@@ -49,7 +49,8 @@ test "a bad policy is refused" {
     Policy { ..usual, longest_slowdown: 29s },
   )
 
-  expect Guide.new(policy, second(0)) fails BadPolicy { .. }
+  expect Guide.new(policy, second(0)) fails :bad_policy(_)
+  expect Guide.restore(policy, guide_for_ann().save(), second(0)) fails :bad_policy(_)
 }
 
 test "a caller's mistakes are refused, and cost no guess" {
@@ -308,6 +309,31 @@ test "a range where people finish is never slowed" {
 test "a slowed range's messages don't count against a carrier" {
   var guide = Guide.new(strict, second(0))
   for n in 0..20 { expect guide.request_nearby("bot {n}", n * 100) is :send(_) }
-  rates = usual.routes.map(each => guide.ratings.rate(each, second(2000)))
+  rates = usual.routes.map(each => guide.ratings.rate(each, 1h, second(2000)))
   expect rates == [833_333, 833_333, 1_000_000]
+}
+
+test "a restart keeps what was spent, even if the allowances are lowered" {
+  var before = guide_for_ann()
+  _ = before.order("ann", 0)
+  _ = before.order("ann", 30)
+
+  lowered = Policy { ..usual, signup_allowance_cents: 1, range_allowance_cents: 4 }
+  var guide = Guide.restore(lowered, before.save(), second(100))
+  expect guide.request("ann", :text, second(100)) == held(:range_allowance, 24h - 70s)
+  expect guide.request_nearby("neighbor", 100) == held(:signup_allowance)
+  expect guide.enter("ann", [0], second(100)) == :accepted
+}
+
+test "a snapshot is refused if it's cut short, from the future, or about other ranges" {
+  var guide = guide_for_ann()
+  _ = guide.order("ann", 10)
+  saved = guide.save()
+  for size in 0..saved.size {
+    expect Guide.restore(usual, saved[..size], second(10)) fails :bad_snapshot(_)
+  }
+
+  expect Guide.restore(usual, saved, second(9)) fails :bad_snapshot(_)
+  other = each(Policy { ..usual, range_digits: 6 }, Policy { ..usual, range_window: 48h })
+  expect Guide.restore(other, saved, second(10)) fails :bad_snapshot(_)
 }

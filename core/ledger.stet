@@ -129,3 +129,25 @@ fn Account.sweep(edit self, window: Duration, now: Moment) {
   @charges.retain(charge => now < charge.at + window)
   @total = @charges.sum(charge => i128(charge.cents))
 }
+
+pub fn Ledger.charges(self) -> Map<Text, List<Charge>> {
+  Map.of_pairs(@accounts.map((range, account) => (copy range, copy account.charges)))
+}
+
+// Makes a ledger that counts an earlier one's charges. They may exceed an allowance that has been
+// lowered since, and the range then gets nothing until enough of them have left the window.
+pub fn Ledger.resume(
+  allowance_cents: Int,
+  window: Duration,
+  now: Moment,
+  charges: Map<Text, List<Charge>>,
+) -> Ledger {
+  require allowance_cents >= 0
+
+  var accounts = Map<Text, Account>()
+  for range, earlier in charges {
+    accounts[range] = Account { charges: earlier, total: earlier.sum(charge => i128(charge.cents)) }
+  }
+
+  Ledger { allowance_cents, window, now, accounts }
+}

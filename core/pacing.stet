@@ -1,13 +1,16 @@
 // Spaces out the messages to ranges that consume them without completing signups.
 
+import bytes { Bytes }
 import ./policy { Policy }
 import ./tally { Counts, Tally }
 
 // The gap is set when a message is sent, and can then only shrink. If it were worked out afresh,
 // an old completion leaving the window would stretch a countdown that someone is watching.
 type Pace { tally: Tally, last_sent: Moment, gap: Duration = 0s }
+pub Pace is Bytes
 
 pub type Pacing { ranges: Map<Text, Pace> = Map() }
+pub Pacing is Bytes
 
 pub fn Pacing.new() -> Pacing { Pacing {} }
 

@@ -1,5 +1,6 @@
 // How often each route's recent messages led to a finished signup.
 
+import bytes { Bytes }
 import ./routes { Route }
 import ./tally { Counts, Tally }
 
@@ -10,9 +11,10 @@ const head_start = 5
 // In parts per million.
 pub type Rate = i128 where it >= 0
 
-pub type Ratings { window: Duration, tallies: Map<routes.Id, Tally> = Map() }
+pub type Ratings { tallies: Map<routes.Id, Tally> = Map() }
+pub Ratings is Bytes
 
-pub fn Ratings.new(window: Duration) -> Ratings { Ratings { window } }
+pub fn Ratings.new() -> Ratings { Ratings {} }
 
 // A message counts against its route until it's completed, so an outage shows from its first
 // minute.
@@ -24,12 +26,12 @@ pub fn Ratings.complete(edit self, route: Route, sent_at: Moment) {
   if edit @tallies.get(route.id()) is some(tally) { tally.complete(sent_at) }
 }
 
-pub fn Ratings.rate(self, route: Route, now: Moment) -> Rate {
-  counts = @tallies.get(route.id())?.counts(now - @window) else Counts {}
+pub fn Ratings.rate(self, route: Route, window: Duration, now: Moment) -> Rate {
+  counts = @tallies.get(route.id())?.counts(now - window) else Counts {}
   (i128(counts.completed) + head_start) * 1_000_000 / (counts.sent + head_start)
 }
 
-pub fn Ratings.sweep(edit self, now: Moment) {
-  for _, edit tally in @tallies { tally.forget_until(now - @window) }
+pub fn Ratings.sweep(edit self, window: Duration, now: Moment) {
+  for _, edit tally in @tallies { tally.forget_until(now - window) }
   @tallies.retain((_, tally) => not tally.is_empty())
 }

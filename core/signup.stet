@@ -1,5 +1,6 @@
 // One person's signup: the codes that were sent, what they cost, and the guesses that were made.
 
+import bytes { Bytes }
 import ./phone
 import ./routes { Route }
 
@@ -41,6 +42,8 @@ pub type Signup {
   claim every message in @messages { message.expires_at <= @ends_at }
 
   claim every method { @continues(old self) }
+
+pub Signup is Bytes
 
 // Says that no guess was given back, no limit raised, no message dropped and no canceled code
 // revived.

@@ -1,10 +1,13 @@
 // Counts recent messages, and how many of them had their code entered.
 
+import bytes { Bytes }
+
 pub data Counts { sent: Size = 0, completed: Size = 0 }
 
 // Both lists hold the times when messages were sent, in order. So a completion leaves the window
 // along with its message.
 pub type Tally { sent: List<Moment> = [], completed: List<Moment> = [] }
+pub Tally is Bytes
 
 pub fn Tally.new() -> Tally { Tally {} }
 

@@ -202,13 +202,15 @@ fn Model.compare(self, guide: Guide, user: Int) {
   })
 }
 
-test "long runs agree with the model, and keep within the allowances" {
+test "long runs with restarts agree with the model, and keep within the allowances" {
   var rng = random.new(u64(each(0..40))), model = Model {}
   var guide = Guide.new(policy, model.now)
 
   for _ in 0..500 {
     // Multiples of 5 s often land exactly on a limit.
     model.now += 5s * if rng.below(40) == 0 { rng.below(150) } else { rng.below(3) }
+    if rng.below(50) == 0 { guide = Guide.restore(policy, guide.save(), model.now) }
+
     number = numbers[rng.below(3)]
     if model.users.size < 4 or rng.below(15) == 0 {
       guide.start("{model.users.size}", number, model.now)

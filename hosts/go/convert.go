@@ -151,6 +151,14 @@ func goString(t C.resend_Text) string {
 
 func goDuration(d C.resend_Duration) time.Duration { return time.Duration(d) * time.Microsecond }
 
+func goSetupError(e *C.resend_SetupError) error {
+	kind := ErrInvalidPolicy
+	if e.kind == C.resend_SetupError_bad_snapshot {
+		kind = ErrInvalidSnapshot
+	}
+	return fmt.Errorf("%w: %s", kind, goString(*payload[C.resend_Text](&e.anon0)))
+}
+
 func goOrder(o *C.resend_Order) Order {
 	return Order{
 		Message: int(o.message),

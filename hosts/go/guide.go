@@ -10,6 +10,7 @@ package resend
 import "C"
 
 import (
+	"bytes"
 	_ "embed"
 	"fmt"
 	"runtime"
@@ -42,6 +43,29 @@ func New(policy Policy) (*Guide, error) { return NewWithClock(policy, steadyCloc
 // NewWithClock is New with a clock of your own, as for a test. If that goes back, the Guide's time
 // stands still until it has caught up.
 func NewWithClock(policy Policy, clock func() time.Time) (*Guide, error) {
+	return open(policy, clock, func(heap *C.resend_Heap, settings *C.resend_Policy, now C.resend_Moment, result *opened) C.resend_TryStatus {
+		return C.resend_try_Guide_new(heap, settings, now, result)
+	})
+}
+
+// Restore returns a Guide that carries on from what Save returned. The policy may have changed,
+// apart from RangeDigits and RangeWindow.
+func Restore(policy Policy, saved []byte) (*Guide, error) {
+	return RestoreWithClock(policy, saved, steadyClock())
+}
+
+// RestoreWithClock is Restore with a clock of your own.
+func RestoreWithClock(policy Policy, saved []byte, clock func() time.Time) (*Guide, error) {
+	lent := C.resend_Bytes{data: (*C.uint8_t)(unsafe.SliceData(saved)), size: C.size_t(len(saved))}
+	return open(policy, clock, func(heap *C.resend_Heap, settings *C.resend_Policy, now C.resend_Moment, result *opened) C.resend_TryStatus {
+		return C.resend_try_Guide_restore(heap, settings, lent, now, result)
+	})
+}
+
+type opened = C.resend_GuideOrSetupError
+type opener func(*C.resend_Heap, *C.resend_Policy, C.resend_Moment, *opened) C.resend_TryStatus
+
+func open(policy Policy, clock func() time.Time, build opener) (*Guide, error) {
 	var pins runtime.Pinner
 	defer pins.Unpin()
 	settings, err := cPolicy(policy, &pins)
@@ -57,13 +81,12 @@ func NewWithClock(policy Policy, clock func() time.Time) (*Guide, error) {
 	clear(unsafe.Slice((*byte)(unsafe.Pointer(g.heap)), C.sizeof_resend_Heap))
 
 	err = g.call(func(now C.resend_Moment) error {
-		var result C.resend_GuideOrBadPolicy
-		if err := g.check(C.resend_try_Guide_new(g.heap, &settings, now, &result)); err != nil {
+		var result opened
+		if err := g.check(build(g.heap, &settings, now, &result)); err != nil {
 			return err
 		}
-		if result.kind != C.resend_GuideOrBadPolicy_ok {
-			reason := payload[C.resend_BadPolicy](&result.anon0).reason
-			return fmt.Errorf("%w: %s", ErrInvalidPolicy, goString(reason))
+		if result.kind != C.resend_GuideOrSetupError_ok {
+			return goSetupError(payload[C.resend_SetupError](&result.anon0))
 		}
 		*g.handle = *payload[C.resend_Guide](&result.anon0)
 		return nil
@@ -93,6 +116,20 @@ func (g *Guide) Close() {
 	C.resend_free_heap(g.heap)
 	C.free(unsafe.Pointer(g.heap))
 	C.free(unsafe.Pointer(g.handle))
+}
+
+// Save returns everything that the Guide remembers, apart from its policy, for Restore. That includes
+// phone numbers. Other calls wait while it runs.
+func (g *Guide) Save() (saved []byte, err error) {
+	err = g.call(func(C.resend_Moment) error {
+		var list C.resend_U8List
+		if err := g.check(C.resend_try_Guide_save(g.heap, g.handle, &list)); err != nil {
+			return err
+		}
+		saved = bytes.Clone(unsafe.Slice((*byte)(list.data), list.size))
+		return g.check(C.resend_try_drop_U8List(g.heap, &list))
+	})
+	return saved, err
 }
 
 // Start begins a signup under an id that you choose. Nothing is sent until it's requested.

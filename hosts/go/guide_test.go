@@ -144,6 +144,27 @@ func TestARangeIsSlowedUntilSomeoneFinishes(t *testing.T) {
 	f.order("ann", Text)
 }
 
+func TestARestartKeepsCodesGuessesAndSpending(t *testing.T) {
+	f := setUp(t, usual())
+	f.order("ann", Text)
+	f.is(f.Enter("ann", nil), ErrWrongCode)
+	before := f.status("ann")
+	saved, err := f.Save()
+	f.is(err, nil)
+
+	for _, damaged := range [][]byte{nil, saved[:len(saved)/2]} {
+		_, err = RestoreWithClock(usual(), damaged, f.clock)
+		f.is(err, ErrInvalidSnapshot)
+	}
+
+	f.Guide, err = RestoreWithClock(usual(), saved, f.clock)
+	f.is(err, nil)
+	defer f.Close()
+	clear(saved)
+	f.equal(f.status("ann"), before)
+	f.is(f.Enter("ann", []int{0}), nil)
+}
+
 func TestBadArgumentsLeaveTheGuideWorking(t *testing.T) {
 	f := setUp(t, usual())
 	f.is(f.Start("\xff", ann), ErrInvalidArgument)

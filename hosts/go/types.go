@@ -124,6 +124,7 @@ var (
 // A call that returns one of these has cost nothing.
 var (
 	ErrInvalidPolicy   = errors.New("resend: invalid policy")
+	ErrInvalidSnapshot = errors.New("resend: invalid snapshot")
 	ErrInvalidArgument = errors.New("resend: invalid argument")
 	ErrInvalidNumber   = errors.New("resend: not an international phone number")
 	ErrDuplicateSignup = errors.New("resend: that signup has already started")
