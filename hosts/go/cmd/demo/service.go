@@ -1,0 +1,65 @@
+package main
+
+import (
+	"crypto/rand"
+	"crypto/subtle"
+	"fmt"
+	"math/big"
+	"sync"
+
+	"resend"
+)
+
+// service is the app's side of the job. It makes and compares the codes, and talks to the carriers.
+type service struct {
+	guide *resend.Guide
+	// carry hands a message to its carrier, which may refuse it.
+	carry func(order resend.Order, code string) error
+
+	mu sync.Mutex
+	// codes has each signup's codes by message. A real service would drop them as signups end.
+	codes map[string]map[int]string
+}
+
+// sendCode handles the buttons "Send code", "Resend" and "Call me".
+func (s *service) sendCode(id string, channel resend.Channel) error {
+	n, err := rand.Int(rand.Reader, big.NewInt(1_000_000))
+	if err != nil {
+		return err
+	}
+	code := fmt.Sprintf("%06d", n)
+
+	order, err := s.guide.Request(id, channel)
+	if err != nil {
+		return err
+	}
+
+	// The new code goes beside the earlier ones, since those still work.
+	s.mu.Lock()
+	if s.codes[id] == nil {
+		s.codes[id] = map[int]string{}
+	}
+	s.codes[id][order.Message] = code
+	s.mu.Unlock()
+
+	if refusal := s.carry(order, code); refusal != nil {
+		if err := s.guide.Receipt(id, order.Message, false); err != nil {
+			return err
+		}
+		return refusal
+	}
+	return nil
+}
+
+// checkCode returns nil if the number is now verified. A match isn't enough: the Guide decides.
+func (s *service) checkCode(id, typed string) error {
+	var matches []int
+	s.mu.Lock()
+	for message, code := range s.codes[id] {
+		if subtle.ConstantTimeCompare([]byte(code), []byte(typed)) == 1 {
+			matches = append(matches, message)
+		}
+	}
+	s.mu.Unlock()
+	return s.guide.Enter(id, matches)
+}
