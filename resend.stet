@@ -56,6 +56,15 @@ pub type Guide {
   // Only a request spends anything.
   claim every pub method except [request] { @ledger.history == old @ledger.history }
 
+  // Unless a number is changed or a code is entered, every code that would have worked still does.
+  claim every pub method except [change_number, enter] {
+    every id: Text, message: Int, later: Moment {
+      if later >= @ledger.now and (old self).accepts(id, message, later) {
+        @accepts(id, message, later)
+      }
+    }
+  }
+
   // Until a signup has expired, no call forgets it, gives its guesses back or raises its limits.
   claim every pub method {
     every id, before in old @signups {
@@ -162,15 +171,15 @@ pub type Decision = send(Order) | hold(Hold)
 // Asks for a code to be sent, for the first time or again.
 export fn Guide.request(edit self, id: Str, channel: Channel, time: Moment) -> Decision
     fails Problem {
-  // Every code that would have worked, now or later, still does.
-  claim every other: Text, message: Int, later: Moment {
-    if later >= @ledger.now and (old self).accepts(other, message, later) {
-      @accepts(other, message, later)
-    }
-  }
-
   claim every other, after in @signups {
     after.wrong_guesses == (old @signups)[other].wrong_guesses
+  }
+
+  // The new code works for its whole lifetime.
+  claim if succeeds and result is :send(order) {
+    order.expires_at == @ledger.now + @policy.code_lifetime and every later: Moment {
+      if later < order.expires_at { @accepts(id, order.message, later) }
+    }
   }
 
   // An order is charged in full to its signup and to its range, and nothing else is.
@@ -347,6 +356,8 @@ pub data Status {
   voice: Hold?,
   // The messages whose codes would be accepted now.
   live_messages: List<Int>,
+  // A countdown that ends after this is of no use to this signup.
+  expires_at: Moment,
   guesses_left: Int,
   spent_cents: Int,
 }
@@ -362,6 +373,7 @@ export fn Guide.status(self, id: Str, time: Moment) -> Status fails Problem {
     text: @hold_on(signup, :text, now),
     voice: @hold_on(signup, :voice, now),
     live_messages: signup.live_messages(now),
+    expires_at: signup.ends_at,
     guesses_left: signup.max_wrong_guesses - signup.wrong_guesses,
     spent_cents: signup.spent_cents,
   }

@@ -76,6 +76,7 @@ test "a signup expires, and is then forgotten" {
   var guide = guide_for_ann()
   guide.change_number("ann", "+44 7700 900123", second(3599))
   expect guide.status("ann", second(3599)).number == bob
+  expect guide.status("ann", second(3599)).expires_at == second(3600)
   expect guide.enter("ann", [], second(3600)) fails :signup_expired
   expect guide.enter("ann", [], second(3660)) fails :unknown_signup
 }

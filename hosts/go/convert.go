@@ -185,6 +185,7 @@ func goStatus(s *C.resend_Status) Status {
 	status := Status{
 		State:       states[s.state],
 		Number:      goString(s.number),
+		ExpiresAt:   time.UnixMicro(int64(s.expires_at)),
 		GuessesLeft: int(s.guesses_left),
 		SpentCents:  int64(s.spent_cents),
 	}

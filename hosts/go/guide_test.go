@@ -210,6 +210,7 @@ func TestRacingSignupsShareOneAllowance(t *testing.T) {
 		return err
 	}), 10)
 	f.held("ann", Text, RangeAllowance, 24*time.Hour)
+	f.equal(f.status("ann").ExpiresAt, f.now.Add(time.Hour))
 }
 
 func TestRacingGuessesAreAllCounted(t *testing.T) {

@@ -110,8 +110,10 @@ type Status struct {
 	Text, Voice *Hold
 	// LiveMessages are the messages whose codes would be accepted now.
 	LiveMessages []int
-	GuessesLeft  int
-	SpentCents   int64
+	// ExpiresAt is when the signup ends. A countdown that ends later is of no use to it.
+	ExpiresAt   time.Time
+	GuessesLeft int
+	SpentCents  int64
 }
 
 // Enter returns one of these for an entry that used up a guess.
