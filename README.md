@@ -100,15 +100,16 @@ These hold for every sequence of calls on one Guide.
   an unexpired, uncanceled code that went to the present number, in a signup that has guesses left.
 - Every order is charged in full to its signup and its range. A signup never costs more than its
   allowance, and nor does a range, in any window of time.
-- No sum overflows and no index is out of range.
+- The library can't panic, except at the checks named below.
 
 **Only tested:** reading a number and naming its range; that a request is granted when it should be;
 the choice of carrier, countdowns, calls and slowing; what `Status` shows; that the rules carry across
 `Save` and `Restore`; and all the Go code, including calls that race. Long random runs compare the
 decisions with a [plain model](tests/model.tests).
 
-**Checked at run time:** two internal assumptions, about choosing a route and sizing a gap. If one
-broke, or memory ran out, the Guide would lose its state and return `ErrBroken` from then on.
+**Checked at run time:** that one running total doesn't overflow, and that the policy gives a
+slowed range a valid gap. If either check failed, or memory ran out, the Guide would lose its state
+and return `ErrBroken` from then on.
 
 At a million signups an hour, a signup took about 7 µs and the Guide held 1.2 GB. One call a minute
 took up to 80 ms to forget old signups, and `Save` took a second.
