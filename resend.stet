@@ -65,6 +65,31 @@ pub type Guide {
     }
   }
 
+  // Whatever the call, a code only stops working early if its own signup has been verified or
+  // locked, or has another number.
+  claim every pub method {
+    every id: Text, message: Int, later: Moment {
+      if later >= @ledger.now and (old self).accepts(id, message, later) {
+        @signups.get(id) is some(after)
+          and (after.accepts(message, later)
+            or after.is_verified
+            or after.wrong_guesses == after.max_wrong_guesses
+            or after.number != (old @signups)[id].number)
+      }
+    }
+  }
+
+  // Only an entry verifies a signup or uses up a guess.
+  claim every pub method except [enter] {
+    every id, before in old @signups {
+      if @ledger.now < before.ends_at {
+        @signups.get(id) is some(after)
+          and after.is_verified == before.is_verified
+          and after.wrong_guesses == before.wrong_guesses
+      }
+    }
+  }
+
   // Until a signup has expired, no call forgets it, gives its guesses back or raises its limits.
   claim every pub method {
     every id, before in old @signups {
@@ -78,6 +103,23 @@ spec fn Guide.accepts(self, id: Text, message: Int, time: Moment) -> Bool {
   @signups.get(id) is some(signup) and signup.accepts(message, time)
 }
 
+spec fn Guide.is_open(self, id: Text, time: Moment) -> Bool {
+  @signups.get(id) is some(signup) and signup.state(time) == :open
+}
+
+// Says that an id has the signup that it had before, if any, unless that's over and was forgotten.
+spec fn Guide.leaves_alone(self, before: Guide, id: Text) -> Bool {
+  was = before.signups.get(id) else return not @signups.has(id)
+  if @signups.get(id) is some(signup) { signup == was } else { was.ends_at <= @ledger.now }
+}
+
+// Says what every call about one signup does: it sets the clock by the time that it's given, and
+// leaves the other signups alone.
+spec fn Guide.only_touches(self, before: Guide, id: Text, time: Moment) -> Bool {
+  @ledger.now == max(before.ledger.now, time)
+    and every other: Text { other == id or @leaves_alone(before, other) }
+}
+
 // A sweep visits everything, so it's done now and then, and not in every call.
 const sweep_interval = 1m
 
@@ -85,7 +127,8 @@ const sweep_interval = 1m
 export fn default_policy() -> Policy { Policy {} }
 
 export fn Guide.new(policy: Policy, now: Moment) -> Guide fails SetupError {
-  claim if succeeds { result.policy == policy }
+  claim if succeeds { result.policy == policy and result.ledger.now == now }
+  claim if succeeds { result.signups.is_empty() }
 
   if policies.fault_in(policy) is some(reason) { fail :bad_policy(reason) }
   Guide {
@@ -139,10 +182,18 @@ export fn Guide.restore(policy: Policy, saved: [u8], now: Moment) -> Guide fails
 
 // Begins a signup, under an id that the service chooses. Nothing is sent until it's requested.
 export fn Guide.start(edit self, id: Str, number: Str, time: Moment) fails Problem {
+  claim @only_touches(old self, id, time)
+  claim if fails { @leaves_alone(old self, id) }
+  claim if phone.parse(number) is not none and not (old @signups).has(id) { succeeds }
   claim if succeeds {
     @signups.get(id) is some(signup)
+      and phone.parse(number) == signup.number
       and signup.allowance_cents == @policy.signup_allowance_cents
       and signup.max_wrong_guesses == @policy.max_wrong_guesses
+      and signup.ends_at == @ledger.now + @policy.signup_lifetime
+      and signup.messages.is_empty()
+      and signup.wrong_guesses == 0
+      and not signup.is_verified
   }
 
   now = @advance(time)
@@ -171,6 +222,8 @@ pub type Decision = send(Order) | hold(Hold)
 // Asks for a code to be sent, for the first time or again.
 export fn Guide.request(edit self, id: Str, channel: Channel, time: Moment) -> Decision
     fails Problem {
+  claim @only_touches(old self, id, time)
+  claim if fails or result is :hold(_) { @leaves_alone(old self, id) }
   claim every other, after in @signups {
     after.wrong_guesses == (old @signups)[other].wrong_guesses
   }
@@ -288,6 +341,9 @@ fn Guide.candidate(self, signup: Signup, route: Route, opens_at: Moment, now: Mo
 // Reports a carrier's receipt for a message. If the carrier refused to take it, report a failure.
 export fn Guide.receipt(edit self, id: Str, message: Int, is_delivered: Bool, time: Moment)
     fails Problem {
+  claim @only_touches(old self, id, time)
+  claim if fails { @leaves_alone(old self, id) }
+
   _ = @advance(time)
   edit signup = @signups.get(id) else fail :unknown_signup
   if not 0 <= message < signup.messages.size { fail :unknown_message }
@@ -296,6 +352,11 @@ export fn Guide.receipt(edit self, id: Str, message: Int, is_delivered: Bool, ti
 
 // Corrects a signup's number, which cancels every code so far. The same number changes nothing.
 export fn Guide.change_number(edit self, id: Str, number: Str, time: Moment) fails Problem {
+  claim @only_touches(old self, id, time)
+  claim if fails or @signups[id].number == (old @signups)[id].number { @leaves_alone(old self, id) }
+
+  // An open signup can always be corrected.
+  claim succeeds == (phone.parse(number) is not none and (old self).is_open(id, @ledger.now))
   claim if succeeds { phone.parse(number) == @signups[id].number }
   claim if succeeds and @signups[id].number != (old @signups)[id].number {
     every message in @signups[id].messages { message.is_canceled }
@@ -311,6 +372,9 @@ export fn Guide.change_number(edit self, id: Str, number: Str, time: Moment) fai
 // Judges a code that was entered. `matches` lists the signup's messages whose code it equals, and
 // so is empty for a wrong guess. Any verdict but `accepted` uses up a guess.
 export fn Guide.enter(edit self, id: Str, matches: [Int], time: Moment) -> Verdict fails Problem {
+  claim @only_touches(old self, id, time)
+  claim if fails { @leaves_alone(old self, id) }
+
   // Nobody gets in without an unexpired code that went to the number that's being verified.
   claim if succeeds and result == :accepted {
     before = (old @signups)[id]
@@ -322,8 +386,24 @@ export fn Guide.enter(edit self, id: Str, matches: [Int], time: Moment) -> Verdi
       }
   }
 
+  // A live code is accepted.
   claim if matches is [at] and (old self).accepts(id, at, @ledger.now) {
     succeeds and result == :accepted
+  }
+
+  // So is a code that went in several messages, if one of them is live and none was canceled.
+  claim if matches.any(at => (old self).accepts(id, at, @ledger.now)) {
+    messages = (old @signups)[id].messages
+    if matches.all(at => 0 <= at < messages.size and not messages[at].is_canceled) {
+      succeeds and result == :accepted
+    }
+  }
+
+  // Only an accepted entry verifies the signup, and no entry touches its codes or its number.
+  claim if succeeds {
+    @signups[id].is_verified == (result == :accepted)
+      and @signups[id].messages == (old @signups)[id].messages
+      and @signups[id].number == (old @signups)[id].number
   }
 
   claim if succeeds and result != :accepted {

@@ -60,6 +60,11 @@ test "a caller's mistakes are refused, and cost no guess" {
   expect guide.start("bob", "0770", second(1)) fails :invalid_number
   expect guide.change_number("ann", "0770", second(1)) fails :invalid_number
   expect guide.enter("bob", [], second(1)) fails :unknown_signup
+  expect guide.request("bob", :text, second(1)) fails :unknown_signup
+  expect guide.receipt("bob", 0, true, second(1)) fails :unknown_signup
+  expect guide.change_number("bob", bob, second(1)) fails :unknown_signup
+  expect guide.status("bob", second(1)) fails :unknown_signup
+  expect guide.receipt("ann", each(-1, 0), true, second(1)) fails :unknown_message
   expect guide.enter("ann", [each(-1, 0)], second(1)) fails :unknown_message
   expect guide.status("ann", second(1)) == before
 }
@@ -94,6 +99,22 @@ test "the first code still works after a resend, and only once" {
   expect guide.enter("ann", [0], second(599)) fails :signup_verified
   expect guide.request("ann", :text, second(599)) fails :signup_verified
   expect guide.status("ann", second(599)).text == Hold { reason: :signup_closed }
+}
+
+test "a code outlasts every wrong guess but the last, and whatever other signups do" {
+  var guide = guide_for_ann()
+  _ = guide.order("ann", 0)
+  for _ in 0..4 { expect guide.enter("ann", [], second(1)) == :wrong_code }
+
+  for id in ["moved", "locked", "verified"] {
+    guide.start(id, ann, second(2))
+    _ = guide.order(id, 2)
+  }
+
+  guide.change_number("moved", bob, second(3))
+  for _ in 0..5 { _ = guide.enter("locked", [], second(3)) }
+  expect guide.enter("verified", [0], second(3)) == :accepted
+  expect guide.enter("ann", [0], second(599)) == :accepted
 }
 
 test "a correction cancels the codes, but another spelling doesn't" {

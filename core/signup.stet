@@ -76,6 +76,11 @@ pub fn Signup.new(
 }
 
 pub fn Signup.state(self, now: Moment) -> State {
+  claim (result == :verified) == @is_verified
+  claim (result == :locked) == (not @is_verified and @wrong_guesses == @max_wrong_guesses)
+  claim if result == :open { now < @ends_at }
+  claim if result == :expired { now >= @ends_at }
+
   if @is_verified { return :verified }
   if @wrong_guesses >= @max_wrong_guesses { return :locked }
   if now >= @ends_at { :expired } else { :open }
@@ -87,6 +92,14 @@ pub fn Signup.can_afford(self, route: Route) -> Bool {
 
 // Says whether entering the code of the message at this position would verify the signup.
 pub fn Signup.accepts(self, at: Int, now: Moment) -> Bool {
+  // The other claims use this function, so this one says what it means.
+  claim result
+    == (0 <= at < @messages.size
+      and now < @messages[at].expires_at
+      and not @messages[at].is_canceled
+      and not @is_verified
+      and @wrong_guesses < @max_wrong_guesses)
+
   message = @messages.get(at) else return false
   @state(now) == :open and not message.is_canceled and now < message.expires_at
 }
