@@ -235,6 +235,20 @@ export fn Guide.request(edit self, id: Str, channel: Channel, time: Moment) -> D
     }
   }
 
+  // An order takes the policy's route to the signup's number, by the channel that was asked for.
+  claim if succeeds and result is :send(order) {
+    order.to == (old @signups)[id].number and order.route.applies(@policy.routes, order.to, channel)
+  }
+
+  // It's remembered as the signup's next message.
+  claim if succeeds and result is :send(order) {
+    order.message == (old @signups)[id].messages.size
+      and @signups[id].messages.size == order.message + 1
+      and @signups[id].messages.last() is some(message)
+      and (message.to, message.route) == (order.to, order.route)
+      and (message.sent_at, message.expires_at) == (@ledger.now, order.expires_at)
+  }
+
   // An order is charged in full to its signup and to its range, and nothing else is.
   claim if succeeds and result is :send(order) {
     @signups[id].spent_cents == (old @signups)[id].spent_cents + order.route.price_cents
@@ -286,6 +300,7 @@ fn Guide.range_of(self, signup: Signup) -> Text {
 // Both `request` and `status` ask this, so that a screen shows what a request would get.
 fn Guide.offer(self, signup: Signup, channel: Channel, now: Moment) -> Offer {
   claim if result is :ready(route) { route.price_cents > 0 and signup.can_afford(route) }
+  claim if result is :ready(route) { route.applies(@policy.routes, signup.number, channel) }
   claim if result is :ready(route) and now == @ledger.now {
     @ledger.has_room(@range_of(signup), route.price_cents)
   }

@@ -128,6 +128,18 @@ test "a correction cancels the codes, but another spelling doesn't" {
   expect guide.enter("ann", [1], second(3)) == :accepted
 }
 
+test "an order is priced by the number that it goes to, even after a correction" {
+  mobile = route("acme", :text, 9, "+447")
+  var guide = guide_for_ann(Policy {
+    routes: [route("acme", :voice, 1, "+4477"), route("acme", :text, 2), mobile],
+  })
+
+  expect guide.order("ann", 0).route == route("acme", :text, 2)
+  guide.change_number("ann", bob, second(1))
+  expect guide.order("ann", 1).route == mobile
+  expect guide.status("ann", second(1)).spent_cents == 11
+}
+
 test "a signup's last cents go to a carrier that it can afford" {
   var guide = guide_for_ann(Policy { ..usual, signup_allowance_cents: 4 })
   expect guide.order("ann", 0).route.carrier == "acme"

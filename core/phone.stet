@@ -22,4 +22,10 @@ pub fn parse(typed: Str) -> Number? {
 
 // Names a number's range by its leading digits. Dropping the last few instead would let a sender
 // reach a fresh range by adding digits, which some networks ignore.
-pub fn range_of(number: Str, digits: Size) -> Str { number.first_bytes(digits + 1) }
+pub fn range_of(number: Str, digits: Size) -> Str {
+  // The ledger's claims are about whatever this names, so it mustn't name too small a range.
+  claim number.starts_with(result) and result.size <= digits + 1
+  claim if is_prefix(number) { result.size == min(number.size, digits + 1) }
+
+  number.first_bytes(digits + 1)
+}

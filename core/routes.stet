@@ -19,9 +19,28 @@ pub type Id = (Text, Channel, Text)
 
 pub fn Route.id(self) -> Id { (@carrier, @channel, @prefix) }
 
-// Returns each carrier's route to a number. As on a price list, its longest matching prefix
-// applies.
+// Says that a route is the one that its carrier would bill a message by. As on a price list, the
+// carrier's longest matching prefix applies.
+pub spec fn Route.applies(self, routes: [Route], number: Str, channel: Channel) -> Bool {
+  routes.has(self)
+    and @channel == channel
+    and number.starts_with(@prefix)
+    and every other in routes {
+      if other.carrier == @carrier
+          and other.channel == channel
+          and number.starts_with(other.prefix) {
+        other.prefix.size <= @prefix.size
+      }
+    }
+}
+
+// Returns each carrier's route to a number.
 pub fn serving(routes: [Route], number: Str, channel: Channel) -> List<Route> {
+  claim every route in result { route.applies(routes, number, channel) }
+  claim every route in routes {
+    if route.applies(routes, number, channel) { result.has(route) }
+  }
+
   matching = routes.filter(route => route.channel == channel and number.starts_with(route.prefix))
   matching.filter(route => not matching.any(other => {
     other.carrier == route.carrier and other.prefix.size > route.prefix.size
