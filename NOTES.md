@@ -10,6 +10,9 @@
   ordered, and nothing is refunded.
 - **Should guesses be limited for a number, across signups?** Here they aren't. A new signup has new
   guesses and a new allowance, so only the range's limits hold back someone who keeps starting over.
+- **Does any service still hold a snapshot from before they had a checksum?** Here it may, so `Restore`
+  still reads those, and can't tell if one is damaged. If none is left, stop reading them. A version
+  from before the checksum can't read what's saved now, so a rollback needs an older snapshot.
 
 ## Rules that must always hold
 1. Asking for another code never stops one that hasn't expired from working.
@@ -42,4 +45,4 @@
 - If the clock goes back, the Guide's time stands still until it catches up. `New` and `Restore` use a
   clock that can't go back.
 - `Restore` takes a changed policy, but signups in progress keep their allowance and limit on guesses.
-  It refuses other range digits, another range window, or a snapshot from the future.
+  It refuses other range digits, another range window, or a snapshot that's damaged or from the future.

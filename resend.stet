@@ -8,7 +8,6 @@ pub module
 // A panic would cost the service every signup in progress.
 must only panic explicitly
 
-import bytes
 import ./core/ledger { Ledger }
 import ./core/offers { Candidate, Merit, Offer }
 import ./core/pacing { Pacing }
@@ -17,7 +16,7 @@ import ./core/policy as policies
 import ./core/ratings { Ratings }
 import ./core/routes
 import ./core/signup as signups { Signup }
-import ./core/snapshot { Snapshot }
+import ./core/snapshot as snapshots { Snapshot }
 import ./core/timing
 
 pub type Policy = policies.Policy
@@ -142,7 +141,9 @@ export fn Guide.new(policy: Policy, now: Moment) -> Guide fails SetupError {
 
 // Returns everything that the Guide remembers, apart from its policy. That includes phone numbers.
 export fn Guide.save(self) -> List<u8> {
-  bytes.encode(Snapshot {
+  claim snapshots.is_intact(result)
+
+  Snapshot {
     taken_at: @ledger.now,
     range_digits: @policy.range_digits,
     range_window: @policy.range_window,
@@ -150,16 +151,17 @@ export fn Guide.save(self) -> List<u8> {
     signups: @signups,
     ratings: @ratings,
     pacing: @pacing,
-  })
+  }.encode()
 }
 
 // Carries on from what `save` returned. The policy may have changed, except in what a range is and
 // in its window. Signups in progress keep the allowance and the guesses that they began with.
 export fn Guide.restore(policy: Policy, saved: [u8], now: Moment) -> Guide fails SetupError {
   claim if succeeds { result.policy == policy }
+  claim if succeeds { snapshots.is_intact(saved) or snapshots.is_bare(saved) }
 
   if policies.fault_in(policy) is some(reason) { fail :bad_policy(reason) }
-  snapshot = bytes.try_decode<Snapshot>(saved) else fail :bad_snapshot("it can't be read")
+  snapshot = snapshots.decode(saved) else fail :bad_snapshot("it's damaged, or isn't a snapshot")
   if snapshot.range_digits != policy.range_digits or snapshot.range_window != policy.range_window {
     fail :bad_snapshot("it has other range digits or another range window")
   }

@@ -371,3 +371,49 @@ test "a snapshot is refused if it's cut short, from the future, or about other r
   other = each(Policy { ..usual, range_digits: 6 }, Policy { ..usual, range_window: 48h })
   expect Guide.restore(other, saved, second(10)) fails :bad_snapshot(_)
 }
+
+// Ann has made two wrong guesses, and has a canceled code and a live one. Her first range is full.
+const tight = Policy { ..usual, range_allowance_cents: 2 }
+
+fn guide_with_a_past() -> Guide {
+  var guide = guide_for_ann(tight)
+  _ = guide.order("ann", 0)
+  for _ in 0..2 { _ = guide.enter("ann", [], second(1)) }
+  guide.change_number("ann", bob, second(2))
+  _ = guide.order("ann", 2)
+  guide
+}
+
+test "a snapshot is refused if any bit is flipped" {
+  saved = guide_with_a_past().save()
+  for at in 0..saved.size {
+    for bit in 0..8 {
+      var damaged = copy saved
+      damaged[at] ^= u8(1) << bit
+      expect Guide.restore(tight, damaged, second(10)) fails :bad_snapshot(_)
+    }
+  }
+}
+
+test "a snapshot is refused if a stretch of it is zeroed, lost or repeated" {
+  saved = guide_with_a_past().save()
+  for at in 1..saved.size - 16 {
+    (before, stretch, after) = (saved[..at], saved[at..at + 16], saved[at + 16..])
+    for middle in [List.filled(16, u8(0)), [], stretch + stretch] {
+      expect Guide.restore(tight, before + middle + after, second(10)) fails :bad_snapshot(_)
+    }
+  }
+}
+
+// What `guide_with_a_past` saved before snapshots had a checksum, and since. Don't remake them.
+const bare_snapshot: [u8] = embed "tests/golden/bare.snapshot"
+const checked_snapshot: [u8] = embed "tests/golden/checked.snapshot"
+
+test "what earlier versions saved keeps its guesses, canceled codes and spending" {
+  var guide = Guide.restore(tight, each(bare_snapshot, checked_snapshot), second(10))
+  expect guide.status("ann", second(10)) == guide_with_a_past().status("ann", second(10))
+  expect guide.status("ann", second(10)).guesses_left == 3
+  expect guide.request_nearby("neighbor", 10) == held(:range_allowance, 24h - 10s)
+  expect guide.enter("ann", [0], second(10)) == :canceled_code
+  expect guide.enter("ann", [1], second(10)) == :accepted
+}

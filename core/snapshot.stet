@@ -1,6 +1,7 @@
 // A Guide's state as bytes, so that a restart doesn't reset allowances, guesses or codes.
 
 import bytes { Bytes }
+import crc
 import ./ledger { Charge }
 import ./pacing { Pacing }
 import ./ratings { Ratings }
@@ -18,3 +19,58 @@ pub data Snapshot {
 }
 
 pub Snapshot is Bytes
+
+// What's saved is this mark, the snapshot, and a checksum of both. One flipped bit often leaves a
+// snapshot that's valid in itself, with a guess given back or a charge moved to another range.
+const mark: [u8] = "resend 2"
+const checksum_size = 8
+
+// The first version saved a bare snapshot, which began like this. It's still read, so that an
+// upgrade resets nothing.
+const bare_start: [u8] = [0x87, 0x11, 0x60, 0xf8]
+
+pub fn Snapshot.encode(self) -> List<u8> {
+  claim is_intact(result)
+
+  var saved = copy mark
+  bytes.encode_to(self, edit saved)
+  saved.put_le64(crc.crc64(0, saved))
+  saved
+}
+
+pub fn decode(saved: [u8]) -> Snapshot? {
+  claim if result is not none { is_intact(saved) or is_bare(saved) }
+
+  if saved.starts_with(bare_start) { return bytes.try_decode<Snapshot>(saved) }
+
+  end = saved.size - checksum_size
+  if end < mark.size or not saved.starts_with(mark) { return none }
+  if saved.le64(end) != crc.crc64(0, saved[..end]) { return none }
+  bytes.try_decode<Snapshot>(saved[mark.size..end])
+}
+
+pub spec fn is_bare(saved: [u8]) -> Bool { saved.starts_with(bare_start) }
+
+pub spec fn is_intact(saved: [u8]) -> Bool {
+  end = saved.size - checksum_size
+  end >= mark.size
+    and saved.starts_with(mark)
+    and little_endian(saved[end..]) == crc.crc64_of(0, saved[..end])
+}
+
+// Whichever byte is damaged, and however, what's left is refused.
+pub proof fn damage_shows(saved: [u8], at: Int, byte: u8) {
+  require is_intact(saved) and 0 <= at < saved.size and byte != saved[at]
+
+  claim not is_intact(saved.with_item_at(at, byte)) and not is_bare(saved.with_item_at(at, byte))
+
+  end = saved.size - checksum_size
+  damaged = saved.with_item_at(at, byte)
+  if at < end {
+    crc.crc64_shows_change(0, saved[..end], at, byte)
+    prove damaged[..end] == saved[..end].with_item_at(at, byte)
+    prove damaged[end..] == saved[end..]
+  } else {
+    prove damaged[..end] == saved[..end]
+  }
+}

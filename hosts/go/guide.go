@@ -49,7 +49,7 @@ func NewWithClock(policy Policy, clock func() time.Time) (*Guide, error) {
 }
 
 // Restore returns a Guide that carries on from what Save returned. The policy may have changed,
-// apart from RangeDigits and RangeWindow.
+// apart from RangeDigits and RangeWindow. If saved is damaged, the error is ErrInvalidSnapshot.
 func Restore(policy Policy, saved []byte) (*Guide, error) {
 	return RestoreWithClock(policy, saved, steadyClock())
 }

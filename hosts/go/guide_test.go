@@ -4,6 +4,7 @@ import (
 	"errors"
 	"fmt"
 	"reflect"
+	"slices"
 	"sync"
 	"sync/atomic"
 	"testing"
@@ -152,7 +153,13 @@ func TestARestartKeepsCodesGuessesAndSpending(t *testing.T) {
 	saved, err := f.Save()
 	f.is(err, nil)
 
-	for _, damaged := range [][]byte{nil, saved[:len(saved)/2]} {
+	damages := [][]byte{nil, saved[:len(saved)/2]}
+	for bit := range 8 * len(saved) {
+		flipped := slices.Clone(saved)
+		flipped[bit/8] ^= 1 << (bit % 8)
+		damages = append(damages, flipped)
+	}
+	for _, damaged := range damages {
 		_, err = RestoreWithClock(usual(), damaged, f.clock)
 		f.is(err, ErrInvalidSnapshot)
 	}
