@@ -8,6 +8,8 @@ pub module
 // A panic would cost the service every signup in progress.
 must only panic explicitly
 
+part laws
+
 import ./core/ledger { Ledger }
 import ./core/offers { Candidate, Merit, Offer }
 import ./core/pacing { Pacing }

@@ -62,6 +62,22 @@ pub fn Ledger.new(allowance_cents: Int, window: Duration, now: Moment) -> Ledger
   Ledger { allowance_cents, window, now }
 }
 
+// What still counts against a range at some time, from now on.
+pub spec fn Ledger.owed(self, range: Text, time: Moment) -> Int {
+  counted(@accounts, range, @window, time)
+}
+
+// The same, for charges that were saved.
+pub spec fn owed_in(
+  charges: Map<Text, List<Charge>>,
+  range: Text,
+  window: Duration,
+  time: Moment,
+) -> Int {
+  own = charges.get(range) else return 0
+  unexpired(own, window, time)
+}
+
 pub spec fn Ledger.has_room(self, range: Text, cents: Int) -> Bool {
   counted(@accounts, range, @window, @now) + cents <= @allowance_cents
 }
@@ -131,6 +147,10 @@ fn Account.sweep(edit self, window: Duration, now: Moment) {
 }
 
 pub fn Ledger.charges(self) -> Map<Text, List<Charge>> {
+  claim every range: Text, time: Moment {
+    owed_in(result, range, @window, time) == @owed(range, time)
+  }
+
   Map.of_pairs(@accounts.map((range, account) => (copy range, copy account.charges)))
 }
 
@@ -143,6 +163,11 @@ pub fn Ledger.resume(
   charges: Map<Text, List<Charge>>,
 ) -> Ledger {
   require allowance_cents >= 0
+
+  claim result.allowance_cents == allowance_cents and result.window == window and result.now == now
+  claim every range: Text, time: Moment {
+    result.owed(range, time) == owed_in(charges, range, window, time)
+  }
 
   var accounts = Map<Text, Account>()
   for range, earlier in charges {

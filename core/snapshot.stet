@@ -30,7 +30,7 @@ const checksum_size = 8
 const bare_start: [u8] = [0x87, 0x11, 0x60, 0xf8]
 
 pub fn Snapshot.encode(self) -> List<u8> {
-  claim is_intact(result)
+  claim holds(result, self)
 
   var saved = copy mark
   bytes.encode_to(self, edit saved)
@@ -40,6 +40,9 @@ pub fn Snapshot.encode(self) -> List<u8> {
 
 pub fn decode(saved: [u8]) -> Snapshot? {
   claim if result is not none { is_intact(saved) or is_bare(saved) }
+  claim every snapshot: Snapshot {
+    if holds(saved, snapshot) { result == snapshot }
+  }
 
   if saved.starts_with(bare_start) { return bytes.try_decode<Snapshot>(saved) }
 
@@ -47,6 +50,10 @@ pub fn decode(saved: [u8]) -> Snapshot? {
   if end < mark.size or not saved.starts_with(mark) { return none }
   if saved.le64(end) != crc.crc64(0, saved[..end]) { return none }
   bytes.try_decode<Snapshot>(saved[mark.size..end])
+}
+
+pub spec fn holds(saved: [u8], snapshot: Snapshot) -> Bool {
+  is_intact(saved) and bytes.spells(saved[mark.size..saved.size - checksum_size], snapshot)
 }
 
 pub spec fn is_bare(saved: [u8]) -> Bool { saved.starts_with(bare_start) }

@@ -1,0 +1,39 @@
+// Rules about several calls. Each makes the real calls, and is proved for every Guide.
+
+part of resend
+
+// A restart keeps every signup as it was, with its spending, its wrong guesses and its canceled
+// codes, and every range owes what it did. That's so even if the policy has changed.
+pub proof fn restart_forgets_nothing(before: Guide, policy: Policy, now: Moment) {
+  claim if Guide.restore(policy, before.save(), now) returns after {
+    after.signups == before.signups
+      and after.ratings == before.ratings
+      and after.pacing == before.pacing
+      and after.ledger.now == now
+      and now >= before.ledger.now
+      and policy.range_digits == before.policy.range_digits
+      and policy.range_window == before.policy.range_window
+      and every range: Text, time: Moment {
+        after.ledger.owed(range, time) == before.ledger.owed(range, time)
+      }
+  }
+}
+
+// What was saved is never refused without one of the reasons that `restore` gives.
+pub proof fn restart_works(before: Guide, policy: Policy, now: Moment) {
+  require policies.fault_in(policy) is none and now >= before.ledger.now
+  require policy.range_digits == before.policy.range_digits
+  require policy.range_window == before.policy.range_window
+
+  claim Guide.restore(policy, before.save(), now).policy == policy
+}
+
+// If any one byte of what was saved has changed, it's refused. `save` claims that it's intact.
+pub proof fn damage_is_refused(policy: Policy, saved: [u8], damaged: [u8], at: Int, now: Moment) {
+  require snapshots.is_intact(saved) and damaged.size == saved.size and 0 <= at < saved.size
+  require damaged[at] != saved[at] and damaged == saved.with_item_at(at, damaged[at])
+
+  claim Guide.restore(policy, damaged, now) fails
+
+  snapshots.damage_shows(saved, at, damaged[at])
+}
