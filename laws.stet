@@ -19,6 +19,26 @@ pub proof fn restart_forgets_nothing(before: Guide, policy: Policy, now: Moment)
   }
 }
 
+// A ledger keeps its history and what it inherited within the allowance. A restart passes both on,
+// so the allowance holds over any number of restarts.
+pub proof fn restart_passes_charges_on(
+  before: Guide,
+  policy: Policy,
+  now: Moment,
+  range: Text,
+  time: Moment,
+) {
+  require time >= now
+
+  spec window = before.policy.range_window
+
+  claim if Guide.restore(policy, before.save(), now) returns after {
+    ledger.owed_in(after.ledger.inherited, range, window, time)
+      >= ledger.owed_in(before.ledger.inherited, range, window, time)
+        + ledger.unexpired_in(before.ledger.history, range, window, time)
+  }
+}
+
 // What was saved is never refused without one of the reasons that `restore` gives.
 pub proof fn restart_works(before: Guide, policy: Policy, now: Moment) {
   require policies.fault_in(policy) is none and now >= before.ledger.now

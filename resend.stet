@@ -53,6 +53,7 @@ pub type Guide {
   claim @ledger.allowance_cents == @policy.range_allowance_cents
   claim @ledger.window == @policy.range_window
   claim every method { @policy == old @policy }
+  claim every method { identical(@ledger.inherited, old @ledger.inherited) }
 
   // Only a request spends anything.
   claim every pub method except [request] { @ledger.history == old @ledger.history }

@@ -17,16 +17,28 @@ pub type Ledger {
   pub readonly now: Moment,
   accounts: Map<Text, Account> = Map(),
   pub readonly history: ProofOnly<List<Entry>> = proof_only([]),
+  // The charges that it took over at a restart, which aren't in its history.
+  pub readonly inherited: ProofOnly<Map<Text, List<Charge>>> = proof_only(Map()),
 }
   // No window, wherever it's placed, holds more than the allowance.
   claim every range: Text, end: Moment {
     spent_in_window(@history, range, @window, end) <= @allowance_cents
   }
 
+  // Nor does one that spans a restart. Only an allowance that was lowered can be exceeded, by what
+  // was inherited, and nothing is added to such a window.
+  claim every range: Text, end: Moment {
+    spent = spent_in_window(@history, range, @window, end)
+    spent == 0 or spent + owed_in(@inherited, range, @window, end) <= @allowance_cents
+  }
+
+  claim every method { identical(@inherited, old @inherited) }
+
   // The accounts have every charge that still counts.
   claim every range: Text, time: Moment {
     if time >= @now {
-      unexpired_in(@history, range, @window, time) <= counted(@accounts, range, @window, time)
+      unexpired_in(@history, range, @window, time) + owed_in(@inherited, range, @window, time)
+        <= counted(@accounts, range, @window, time)
     }
   }
 
@@ -38,7 +50,7 @@ pub spec fn spent_in_window(history: [Entry], range: Text, window: Duration, end
   })
 }
 
-spec fn unexpired_in(history: [Entry], range: Text, window: Duration, time: Moment) -> Int {
+pub spec fn unexpired_in(history: [Entry], range: Text, window: Duration, time: Moment) -> Int {
   history.sum(entry => if entry.range == range { weight(entry.charge, window, time) } else { 0 })
 }
 
@@ -165,6 +177,7 @@ pub fn Ledger.resume(
   require allowance_cents >= 0
 
   claim result.allowance_cents == allowance_cents and result.window == window and result.now == now
+  claim identical(result.inherited, charges)
   claim every range: Text, time: Moment {
     result.owed(range, time) == owed_in(charges, range, window, time)
   }
@@ -174,5 +187,5 @@ pub fn Ledger.resume(
     accounts[range] = Account { charges: earlier, total: earlier.sum(charge => i128(charge.cents)) }
   }
 
-  Ledger { allowance_cents, window, now, accounts }
+  Ledger { allowance_cents, window, now, accounts, inherited: proof_only(charges) }
 }
