@@ -175,6 +175,10 @@ export fn Guide.restore(policy: Policy, saved: [u8], now: Moment) -> Guide fails
     fail :bad_snapshot("it's from the future, at {snapshot.taken_at}")
   }
 
+  if not snapshot.charges.all((_, own) => ledger.is_well_kept(own, snapshot.taken_at)) {
+    fail :bad_snapshot("its charges are out of order")
+  }
+
   Guide {
     policy,
     signups: snapshot.signups,

@@ -417,3 +417,16 @@ test "what earlier versions saved keeps its guesses, canceled codes and spending
   expect guide.enter("ann", [0], second(10)) == :canceled_code
   expect guide.enter("ann", [1], second(10)) == :accepted
 }
+
+// Restores a snapshot that was taken at second 2, with a cent charged at each of these seconds.
+fn restore_with_charges(seconds: [Int]) -> Guide {
+  var snapshot = snapshots.decode(checked_snapshot) else panic("it's a snapshot")
+  snapshot.charges["+1415555"] = seconds.map(n => ledger.Charge { at: second(n), cents: 1 })
+  Guide.restore(tight, snapshot.encode(), second(10))
+}
+
+test "a snapshot is refused if its charges are out of order, or later than itself" {
+  expect restore_with_charges([0, 1, 1, 2]) succeeds
+  expect restore_with_charges([1, 0]) fails :bad_snapshot(_)
+  expect restore_with_charges([0, 3]) fails :bad_snapshot(_)
+}

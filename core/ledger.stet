@@ -9,6 +9,33 @@ pub data Entry { range: Text, charge: Charge }
 // window, so it may be more than the largest allowance.
 type Account { charges: List<Charge> = [], total: i128 = 0 }
   claim @total == @charges.sum(charge => charge.cents)
+  claim in_order(@charges)
+
+spec fn in_order(charges: [Charge]) -> Bool {
+  every i in 0..charges.size {
+    every j in i..charges.size { charges[i].at <= charges[j].at }
+  }
+}
+
+// Says that charges are as a ledger would have kept them by some time.
+pub spec fn could_be_kept(charges: [Charge], now: Moment) -> Bool {
+  in_order(charges) and every charge in charges { charge.at <= now }
+}
+
+pub fn is_well_kept(charges: [Charge], now: Moment) -> Bool {
+  claim result == could_be_kept(charges, now)
+
+  var latest = now
+  for at, charge in reverse charges {
+    invariant could_be_kept(charges[at..], now)
+    invariant latest == if at < charges.size { charges[at].at } else { now }
+
+    if charge.at > latest { return false }
+    latest = charge.at
+  }
+
+  true
+}
 
 pub type Ledger {
   pub readonly allowance_cents: Int,
@@ -20,6 +47,10 @@ pub type Ledger {
   // The charges that it took over at a restart, which aren't in its history.
   pub readonly inherited: ProofOnly<Map<Text, List<Charge>>> = proof_only(Map()),
 }
+  claim every _, account in @accounts {
+    every charge in account.charges { charge.at <= @now }
+  }
+
   // No window, wherever it's placed, holds more than the allowance.
   claim every range: Text, end: Moment {
     spent_in_window(@history, range, @window, end) <= @allowance_cents
@@ -99,6 +130,11 @@ pub fn Ledger.affordable_at(self, range: Str, cents: Int) -> Moment {
   require 0 < cents <= @allowance_cents
 
   claim if result <= @now { @has_room(range, cents) }
+  claim every time: Moment {
+    if time >= @now {
+      (result <= time) == (@owed(range, time) + cents <= @allowance_cents)
+    }
+  }
 
   account = @accounts.get(range) else return @now
   account.falls_to(@allowance_cents - cents, @window, @now)
@@ -108,14 +144,30 @@ pub fn Ledger.affordable_at(self, range: Str, cents: Int) -> Moment {
 fn Account.falls_to(self, limit: Int, window: Duration, now: Moment) -> Moment {
   require limit >= 0
 
-  claim if result <= now { unexpired(@charges, window, now) <= limit }
+  claim every later: Moment {
+    if later >= now {
+      (result <= later) == (unexpired(@charges, window, later) <= limit)
+    }
+  }
 
   var left = @total, time = now
   for at, charge in @charges {
     invariant left == @charges[at..].sum(each => each.cents)
-    invariant if time <= now { unexpired(@charges[..at], window, now) == 0 }
+    invariant every later: Moment {
+      if later >= now and later >= time { unexpired(@charges[..at], window, later) == 0 }
+    }
+
+    invariant every later: Moment {
+      if now <= later < time { unexpired(@charges, window, later) > limit }
+    }
 
     if left <= limit { break }
+
+    // While this charge counts, so do all the later ones.
+    prove every later: Moment {
+      if later < charge.at + window { unexpired(@charges[at..], window, later) == left }
+    }
+
     left -= charge.cents
     time = max(time, charge.at + window)
   }
@@ -135,6 +187,8 @@ pub fn Ledger.charge(edit self, range: Str, cents: Int) {
 }
 
 fn Account.add(edit self, charge: Charge) {
+  proved require every earlier in @charges { earlier.at <= charge.at }
+
   @total += charge.cents
   @charges.push(charge)
 }
@@ -143,6 +197,10 @@ pub fn Ledger.advance(edit self, now: Moment) { @now = max(@now, now) }
 
 // Frees the memory of the charges that no longer count.
 pub fn Ledger.sweep(edit self) {
+  claim every range: Text, time: Moment {
+    if time >= @now { @owed(range, time) == (old self).owed(range, time) }
+  }
+
   for _, edit account in @accounts { account.sweep(@window, @now) }
   @accounts.retain((_, account) => not account.charges.is_empty())
 }
@@ -159,6 +217,7 @@ fn Account.sweep(edit self, window: Duration, now: Moment) {
 }
 
 pub fn Ledger.charges(self) -> Map<Text, List<Charge>> {
+  claim every _, own in result { could_be_kept(own, @now) }
   claim every range: Text, time: Moment {
     owed_in(result, range, @window, time) == @owed(range, time)
   }
@@ -175,6 +234,7 @@ pub fn Ledger.resume(
   charges: Map<Text, List<Charge>>,
 ) -> Ledger {
   require allowance_cents >= 0
+  proved require every _, own in charges { could_be_kept(own, now) }
 
   claim result.allowance_cents == allowance_cents and result.window == window and result.now == now
   claim identical(result.inherited, charges)
