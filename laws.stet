@@ -2,6 +2,47 @@
 
 part of resend
 
+// Returns what a request decides, or none if it fails, and the Guide after it. A claim can't edit
+// one itself.
+fn requested(guide: Guide, id: Str, channel: Channel, time: Moment) -> (Decision?, Guide) {
+  var after = copy guide
+  decision = after.request(id, channel, time) catch _ { return (none, after) }
+  (decision, after)
+}
+
+// When the countdown that a request was given has ended, the same request is granted, then or at
+// any later time before the signup expires. `now` is the Guide's time, which never goes back.
+pub proof fn countdown_gives_a_code(
+  guide: Guide,
+  id: Str,
+  channel: Channel,
+  time: Moment,
+  later: Moment,
+) {
+  spec now = max(time, guide.ledger.now)
+
+  claim if requested(guide, id, channel, time) returns (some(:hold(hold)), after) {
+    if hold.wait is some(wait) and later - now >= wait and later < guide.signups[id].ends_at {
+      if requested(after, id, channel, later) returns (decision, _) { decision is some(:send(_)) }
+    }
+  }
+}
+
+// So it is with a countdown on the screen, and at once if the screen shows no hold. It isn't
+// granted any sooner.
+pub proof fn screen_is_right(guide: Guide, id: Str, channel: Channel, time: Moment, later: Moment) {
+  spec now = max(time, guide.ledger.now)
+
+  claim if guide.status(id, time) returns status {
+    shown = if channel == :text { status.text } else { status.voice }
+    if status.state == :open and now <= later < status.expires_at {
+      if requested(guide, id, channel, later) returns (decision, _) {
+        (decision is some(:send(_))) == (shown is not some(hold) or hold.is_over(now, later))
+      }
+    }
+  }
+}
+
 // A restart keeps every signup as it was, with its spending, its wrong guesses and its canceled
 // codes, and every range owes what it did. That's so even if the policy has changed.
 pub proof fn restart_forgets_nothing(before: Guide, policy: Policy, now: Moment) {

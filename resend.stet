@@ -109,6 +109,42 @@ spec fn Guide.is_open(self, id: Text, time: Moment) -> Bool {
   @signups.get(id) is some(signup) and signup.state(time) == :open
 }
 
+// Says whether a request at some time would be granted, if nothing else happened before then.
+spec fn Guide.would_grant(self, id: Text, channel: Channel, time: Moment) -> Bool {
+  @is_open(id, time) and @can_send(@signups[id], channel, time)
+}
+
+spec fn Guide.can_send(self, signup: Signup, channel: Channel, time: Moment) -> Bool {
+  (channel == :text
+      or not @has_text_route(signup)
+      or timing.is_stuck(signup.attempts(), @policy, time))
+    and any route in @policy.routes {
+      @is_usable(signup, route, channel) and @is_ready(signup, route, time)
+    }
+}
+
+spec fn Guide.has_text_route(self, signup: Signup) -> Bool {
+  any route in @policy.routes { @is_usable(signup, route, :text) }
+}
+
+// Says that nothing but a wait could stand in a route's way.
+spec fn Guide.is_usable(self, signup: Signup, route: Route, channel: Channel) -> Bool {
+  opaque
+
+  route.applies(@policy.routes, signup.number, channel)
+    and signup.spent_cents + route.price_cents <= signup.allowance_cents
+    and route.price_cents <= @policy.range_allowance_cents
+}
+
+spec fn Guide.is_ready(self, signup: Signup, route: Route, time: Moment) -> Bool {
+  opaque
+
+  range = phone.range_of(signup.number, @policy.range_digits)
+  @ledger.owed(range, time) + route.price_cents <= @policy.range_allowance_cents
+    and @pacing.allows(range, time)
+    and time >= (timing.countdown_end(signup.attempts(), route, @policy) else time)
+}
+
 // Says that an id has the signup that it had before, if any, unless that's over and was forgotten.
 spec fn Guide.leaves_alone(self, before: Guide, id: Text) -> Bool {
   was = before.signups.get(id) else return not @signups.has(id)
@@ -237,6 +273,18 @@ export fn Guide.request(edit self, id: Str, channel: Channel, time: Moment) -> D
     after.wrong_guesses == (old @signups)[other].wrong_guesses
   }
 
+  claim succeeds == (old self).is_open(id, @ledger.now)
+  claim (succeeds and result is :send(_)) == (old self).would_grant(id, channel, @ledger.now)
+
+  // A hold lasts just as long as it says.
+  claim if succeeds and result is :hold(hold) {
+    every later: Moment {
+      if later >= @ledger.now {
+        @can_send(@signups[id], channel, later) == hold.is_over(@ledger.now, later)
+      }
+    }
+  }
+
   // The new code works for its whole lifetime.
   claim if succeeds and result is :send(order) {
     order.expires_at == @ledger.now + @policy.code_lifetime and every later: Moment {
@@ -308,6 +356,15 @@ fn Guide.range_of(self, signup: Signup) -> Text {
 
 // Both `request` and `status` ask this, so that a screen shows what a request would get.
 fn Guide.offer(self, signup: Signup, channel: Channel, now: Moment) -> Offer {
+  proved require now >= @ledger.now
+
+  claim every later: Moment {
+    if later >= now {
+      @can_send(signup, channel, later) == (result is not :held(hold) or hold.is_over(now, later))
+    }
+  }
+
+  claim if result is :held(hold) { not hold.is_over(now, now) }
   claim if result is :ready(route) { route.price_cents > 0 and signup.can_afford(route) }
   claim if result is :ready(route) { route.applies(@policy.routes, signup.number, channel) }
   claim if result is :ready(route) and now == @ledger.now {
@@ -323,16 +380,41 @@ fn Guide.offer(self, signup: Signup, channel: Channel, now: Moment) -> Offer {
   usable = affordable.filter(route => route.price_cents <= @ledger.allowance_cents)
   if usable.is_empty() { return :held(Hold { reason: :range_allowance }) }
 
+  prove every route in usable {
+    @policy.routes.has(route) and @is_usable(signup, route, channel)
+  }
+
+  prove every route in @policy.routes {
+    if @is_usable(signup, route, channel) { usable.has(route) }
+  }
+
   var opens_at = now
   if channel == :voice and @can_text(signup) {
     stuck_from = timing.stuck_from(signup.attempts(), @policy, now)
     opens_at = stuck_from else return :held(Hold { reason: :texts_not_stuck })
   }
 
-  offers.choose(usable.map(route => @candidate(signup, route, opens_at, now)), now)
+  candidates = usable.map(route => @candidate(signup, route, opens_at, now))
+  prove every later: Moment {
+    if later >= now {
+      candidates.any(each => each.ready_at <= later)
+        == (later >= opens_at and any route in usable { @is_ready(signup, route, later) })
+    }
+  }
+
+  prove every later: Moment {
+    if later >= now {
+      @can_send(signup, channel, later)
+        == (later >= opens_at and any route in usable { @is_ready(signup, route, later) })
+    }
+  }
+
+  offers.choose(candidates, now)
 }
 
 fn Guide.can_text(self, signup: Signup) -> Bool {
+  claim result == @has_text_route(signup)
+
   routes.serving(@policy.routes, signup.number, :text).any(route => {
     signup.can_afford(route) and route.price_cents <= @ledger.allowance_cents
   })
@@ -342,6 +424,12 @@ fn Guide.candidate(self, signup: Signup, route: Route, opens_at: Moment, now: Mo
   require 0 < route.price_cents <= @ledger.allowance_cents
 
   claim result.route == route
+  claim every later: Moment {
+    if later >= @ledger.now {
+      (result.ready_at <= later) == (later >= opens_at and @is_ready(signup, route, later))
+    }
+  }
+
   claim if result.ready_at <= @ledger.now { @ledger.has_room(@range_of(signup), route.price_cents) }
 
   range = @range_of(signup)
@@ -484,6 +572,22 @@ export fn Guide.status(self, id: Str, time: Moment) -> Status fails Problem {
 }
 
 fn Guide.hold_on(self, signup: Signup, channel: Channel, now: Moment) -> Hold? {
+  proved require now >= @ledger.now
+
+  claim if signup.state(now) == :open {
+    (result is none) == @can_send(signup, channel, now)
+  } else {
+    result == Hold { reason: :signup_closed }
+  }
+
+  claim if signup.state(now) == :open and result is some(hold) {
+    every later: Moment {
+      if later >= now {
+        @can_send(signup, channel, later) == hold.is_over(now, later)
+      }
+    }
+  }
+
   if signup.state(now) != :open { return Hold { reason: :signup_closed } }
   if @offer(signup, channel, now) is :held(hold) { hold } else { none }
 }
@@ -499,6 +603,13 @@ fn check_open(signup: Signup, now: Moment) fails Problem {
 
 // Moves the clock on, and forgets what's over. Returns the time, which never goes back.
 fn Guide.advance(edit self, time: Moment) -> Moment {
+  // What's forgotten makes no difference to what may be sent.
+  claim every signup: Signup, route: Route, later: Moment {
+    if later >= @ledger.now {
+      @is_ready(signup, route, later) == (old self).is_ready(signup, route, later)
+    }
+  }
+
   @ledger.advance(time)
   now = @ledger.now
   if now >= @next_sweep {

@@ -16,6 +16,11 @@ pub type Reason =
 // `wait` is none if time alone won't help.
 pub data Hold { reason: Reason, wait: Duration? = none }
 
+// Says whether a hold that was given at `now` has ended by some time.
+pub spec fn Hold.is_over(self, now: Moment, time: Moment) -> Bool {
+  @wait is some(wait) and time - now >= wait
+}
+
 // A route that a signup can afford, with when it may be used and what holds it up until then.
 pub data Candidate { route: Route, ready_at: Moment, reason: Reason, merit: Merit }
 
@@ -42,6 +47,12 @@ pub fn choose(candidates: [Candidate], now: Moment) -> Offer {
   claim (result is :ready(_)) == candidates.any(each => each.ready_at <= now)
   claim if result is :ready(route) {
     candidates.any(each => each.route == route and each.ready_at <= now)
+  }
+
+  claim if result is :held(hold) {
+    every later: Moment {
+      hold.is_over(now, later) == candidates.any(each => each.ready_at <= later)
+    }
   }
 
   ready = candidates.filter(each => each.ready_at <= now)

@@ -14,6 +14,11 @@ pub Pacing is Bytes
 
 pub fn Pacing.new() -> Pacing { Pacing {} }
 
+pub spec fn Pacing.allows(self, range: Text, time: Moment) -> Bool {
+  pace = @ranges.get(range) else return true
+  time >= pace.last_sent + pace.gap
+}
+
 // Returns when a range may have its next message, or none if it has had none lately.
 pub fn Pacing.next_at(self, range: Str) -> Moment? {
   pace = try @ranges.get(range)
@@ -39,6 +44,10 @@ pub fn Pacing.complete(edit self, range: Str, sent_at: Moment, policy: Policy, n
 }
 
 pub fn Pacing.sweep(edit self, policy: Policy, now: Moment) {
+  claim every range: Text, time: Moment {
+    if time >= now { @allows(range, time) == (old self).allows(range, time) }
+  }
+
   for _, edit pace in @ranges { pace.tally.forget_until(now - policy.range_window) }
   @ranges.retain((_, pace) => not pace.tally.is_empty() or now < pace.last_sent + pace.gap)
 }

@@ -23,8 +23,22 @@ fn countdown(sent: Int, policy: Policy) -> Duration {
   min(wait, policy.longest_countdown)
 }
 
+pub spec fn is_stuck(attempts: [Message], policy: Policy, time: Moment) -> Bool {
+  attempts.size >= policy.texts_before_call or any message in attempts {
+    message.route.channel == :voice
+      or message.delivery == :failed
+      or (message.delivery == :unknown and time >= message.sent_at + policy.stuck_after)
+  }
+}
+
 // Returns the time from which texts seem stuck, or none if they seem to be getting through.
 pub fn stuck_from(attempts: [Message], policy: Policy, now: Moment) -> Moment? {
+  claim every later: Moment {
+    if later >= now {
+      is_stuck(attempts, policy, later) == (result is some(from) and from <= later)
+    }
+  }
+
   // Carriers report some texts as delivered that a filter has dropped, so asking again is a sign
   // too.
   if attempts.size >= policy.texts_before_call { return now }
