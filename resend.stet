@@ -556,6 +556,24 @@ pub data Status {
 
 // Returns what a signup's screen should show.
 export fn Guide.status(self, id: Str, time: Moment) -> Status fails Problem {
+  // What its holds mean is proved in laws.stet.
+  spec shown_at = max(time, @ledger.now)
+
+  claim succeeds == @signups.has(id)
+  claim if succeeds {
+    result.state == @signups[id].state(shown_at)
+      and result.number == @signups[id].number
+      and result.expires_at == @signups[id].ends_at
+      and result.guesses_left == @signups[id].max_wrong_guesses - @signups[id].wrong_guesses
+      and result.spent_cents == @signups[id].spent_cents
+  }
+
+  claim if succeeds {
+    every message: Int {
+      result.live_messages.has(message) == @accepts(id, message, shown_at)
+    }
+  }
+
   now = max(time, @ledger.now)
   signup = @signups.get(id) else fail :unknown_signup
 

@@ -105,8 +105,12 @@ pub fn Signup.accepts(self, at: Int, now: Moment) -> Bool {
 }
 
 pub fn Signup.live_messages(self, now: Moment) -> List<Int> {
+  claim every at: Int { result.has(at) == @accepts(at, now) }
+
   var live = List<Int>()
   for at in 0..@messages.size {
+    invariant every other: Int { live.has(other) == (other < at and @accepts(other, now)) }
+
     if @accepts(at, now) { live.push(at) }
   }
 
@@ -139,6 +143,9 @@ pub fn Signup.note_receipt(edit self, at: Int, is_delivered: Bool) {
   require 0 <= at < @messages.size
 
   claim @wrong_guesses == old @wrong_guesses
+  claim (@messages[at].delivery == :delivered)
+    == (is_delivered or (old @messages)[at].delivery == :delivered)
+  claim @messages[at].delivery != :unknown
   claim every other: Int, time: Moment { @accepts(other, time) == (old self).accepts(other, time) }
 
   if @messages[at].delivery == :delivered { return }
