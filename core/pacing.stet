@@ -26,11 +26,15 @@ pub fn Pacing.next_at(self, range: Str) -> Moment? {
 }
 
 pub fn Pacing.is_slowed(self, range: Str, policy: Policy, now: Moment) -> Bool {
+  proved require policy.is_sound()
+
   pace = @ranges.get(range) else return false
   pace.due_gap(policy, now) > 0s
 }
 
 pub fn Pacing.add(edit self, range: Str, policy: Policy, now: Moment) {
+  proved require policy.is_sound()
+
   edit pace = @ranges.get_or_insert(range, Pace { tally: Tally.new(), last_sent: now })
   pace.tally.add(now)
   pace.last_sent = now
@@ -38,6 +42,8 @@ pub fn Pacing.add(edit self, range: Str, policy: Policy, now: Moment) {
 }
 
 pub fn Pacing.complete(edit self, range: Str, sent_at: Moment, policy: Policy, now: Moment) {
+  proved require policy.is_sound()
+
   edit pace = @ranges.get(range) else return
   pace.tally.complete(sent_at)
   pace.gap = min(pace.gap, pace.due_gap(policy, now))
@@ -53,14 +59,18 @@ pub fn Pacing.sweep(edit self, policy: Policy, now: Moment) {
 }
 
 fn Pace.due_gap(self, policy: Policy, now: Moment) -> Duration {
+  proved require policy.is_sound()
+
   gap_after(@tally.counts(now - policy.range_window), policy)
 }
 
 // The gap is one step once a range has used the messages that it has earned, and grows from there.
 fn gap_after(counts: Counts, policy: Policy) -> Duration {
+  proved require policy.is_sound()
+
   earned = i128(counts.completed) * policy.messages_per_completion + policy.unslowed_messages
   if counts.sent < earned { return 0s }
 
-  steps = Int.of(counts.sent - earned + 1) else panic("a policy earns no negative amounts")
+  steps = Int(counts.sent - earned + 1)
   min(policy.slowdown_step * steps, policy.longest_slowdown)
 }

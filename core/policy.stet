@@ -50,6 +50,8 @@ pub spec fn Policy.is_sound(self) -> Bool {
     and @range_allowance_cents >= 0
     and @max_wrong_guesses >= 1
     and 1 <= @range_digits <= phone.max_digits
+    and @unslowed_messages >= 1
+    and @messages_per_completion >= 1
     and every route in @routes { route.price_cents >= 1 }
 }
 
