@@ -319,6 +319,10 @@ export fn Guide.request(edit self, id: Str, channel: Channel, time: Moment) -> D
   signup = @signups.get(id) else fail :unknown_signup
   check_open(signup, now)
 
+  // Without these, the claim about `would_grant` takes a long search.
+  prove (old self).is_open(id, now) and identical(signup, (old @signups)[id])
+  prove @can_send(signup, channel, now) == (old self).can_send(signup, channel, now)
+
   match @offer(signup, channel, now) {
     :ready(route) => :send(@send(id, route))
     :held(hold) => :hold(hold)
