@@ -2,7 +2,9 @@
 // It also checks the rules on what the library really ordered, without the model.
 
 import random
-import resend { Channel, Decision, Guide, Hold, Order, Policy, Reason, Route, Verdict }
+import resend {
+  Channel, Decision, Guide, Hold, Order, Policy, Problem, Reason, Route, State, Verdict,
+}
 
 // The limits are tight and the windows short, so that a run meets them all. No signup expires.
 const tight = Policy {
@@ -68,7 +70,7 @@ fn draw_policy(edit rng: random.Rng) -> Policy {
     range_window: pick(edit rng, [20s, 3m, 15m]),
     range_digits: pick(edit rng, [1, 6, 7]),
     code_lifetime: pick(edit rng, [25s, 2m, 6m]),
-    signup_lifetime: 10_000h,
+    signup_lifetime: pick(edit rng, [40s, 3m, 1h]),
     max_wrong_guesses: pick(edit rng, [1, 2, 6]),
     rating_window: pick(edit rng, [30s, 4m, 1h]),
     first_countdown,
@@ -87,6 +89,9 @@ data Sent {
   to: Text,
   route: Route,
   at: Moment,
+  expires_at: Moment,
+  // The allowance when it was sent.
+  range_allowance_cents: Int,
   is_rated: Bool,
   is_canceled: Bool = false,
   is_delivered: Bool = false,
@@ -94,7 +99,15 @@ data Sent {
   completed_at: Moment? = none,
 }
 
-data User { number: Text, wrong_guesses: Int = 0, is_verified: Bool = false }
+data User {
+  number: Text,
+  allowance_cents: Int,
+  max_wrong_guesses: Int,
+  // This leaves out its codes, which may last longer.
+  expires_at: Moment,
+  wrong_guesses: Int = 0,
+  is_verified: Bool = false,
+}
 
 data Model {
   policy: Policy,
@@ -125,11 +138,17 @@ fn Model.gap(self, number: Str) -> Duration {
 }
 
 fn Sent.is_completed(self) -> Bool { @completed_at is not none }
+
+// A price may have changed since.
+fn Sent.took(self, route: Route) -> Bool {
+  Route { ..@route, price_cents: route.price_cents } == route
+}
+
 fn Sent.has_failed(self) -> Bool { @has_failure and not @is_delivered }
 
 fn Model.rate(self, route: Route) -> F64 {
   recent = @log.filter(
-    sent => sent.route == route and sent.is_rated and @now - sent.at < @policy.rating_window
+    sent => sent.took(route) and sent.is_rated and @now - sent.at < @policy.rating_window
   )
   F64(recent.count(sent => sent.is_completed()) + 5) / F64(recent.size + 5)
 }
@@ -154,7 +173,7 @@ fn Model.obstacles(self, user: Int, route: Route, time: Moment) -> List<Reason> 
   number = @users[user].number
   own = @log.filter(sent => sent.user == user)
   tried = own.filter(sent => sent.to == number)
-  left = @policy.signup_allowance_cents - own.sum(sent => sent.route.price_cents)
+  left = @users[user].allowance_cents - own.sum(sent => sent.route.price_cents)
   range_left = @policy.range_allowance_cents
     - @in_range(number)
       .filter(sent => time - sent.at < @policy.range_window)
@@ -176,7 +195,7 @@ fn Model.obstacles(self, user: Int, route: Route, time: Moment) -> List<Reason> 
   if route.channel == :voice and can_text and not is_stuck { reasons.push(:texts_not_stuck) }
   if tried.last() is some(latest) {
     countdown = min(@policy.first_countdown * 2.pow(tried.size - 1), @policy.longest_countdown)
-    is_skipped = latest.has_failed() and tried.all(sent => sent.route != route)
+    is_skipped = latest.has_failed() and tried.all(sent => not sent.took(route))
     if time - latest.at < countdown and not is_skipped { reasons.push(:countdown) }
   }
 
@@ -190,7 +209,7 @@ fn Model.allowed(self, user: Int, channel: Channel, time: Moment) -> List<Route>
 // The lowest wins. If routes tie, the first in the policy does.
 fn Model.rank(self, user: Int, route: Route) -> (Int, F64, Int, Int) {
   number = @users[user].number
-  tries = @log.count(sent => sent.user == user and sent.to == number and sent.route == route)
+  tries = @log.count(sent => sent.user == user and sent.to == number and sent.took(route))
   (tries, -@rate(route), route.price_cents, @policy.routes.find(route) else panic("it's listed"))
 }
 
@@ -212,6 +231,8 @@ fn Model.request(edit self, edit guide: Guide, user: Int, channel: Channel) {
         to: number,
         route: order.route,
         at: @now,
+        expires_at: order.expires_at,
+        range_allowance_cents: @policy.range_allowance_cents,
         is_rated: @gap(number) == 0s,
       })
 
@@ -230,32 +251,36 @@ fn Model.request(edit self, edit guide: Guide, user: Int, channel: Channel) {
       // The countdown is kept: when it ends, the library itself grants the request.
       if hold.wait is some(wait) {
         var later = copy guide
-        expect wait > 0s and later.request("{user}", channel, @now + wait) is :send(_)
+        expect wait > 0s
+        if @now + wait < @ends_at(user) {
+          expect later.request("{user}", channel, @now + wait) is :send(_)
+        } else {
+          expect later.request("{user}", channel, @now + wait) fails :signup_expired
+            | :unknown_signup
+        }
       }
     }
   }
 }
 
-fn Model.enter(edit self, edit guide: Guide, user: Int, message: Int?) {
-  var expected = Verdict.wrong_code, matches = List<Int>()
-  if message is some(position) {
-    matches.push(position)
-    at = @positions(user)[position]
-    sent = copy @log[at]
-    expected = if sent.is_canceled {
-      :canceled_code
-    } else if @now - sent.at >= @policy.code_lifetime {
-      :expired_code
-    } else {
-      :accepted
-    }
-
-    if expected == :accepted {
-      @log[at].completed_at = @now
-      latest = @in_range(sent.to).last()?.at else panic("it has this message")
-      @slowed_until[@range(sent.to)] = min(@slowed_until[@range(sent.to)], latest + @gap(sent.to))
-    }
+fn Model.enter(edit self, edit guide: Guide, user: Int, matches: [Int]) {
+  matched = matches.map(message => @positions(user)[message])
+  live = matched.filter(at => @now < @log[at].expires_at)
+  var expected = Verdict.accepted
+  if live.is_empty() {
+    expected = if matches.is_empty() { :wrong_code } else { :expired_code }
   }
+
+  if matched.any(at => @log[at].is_canceled) { expected = :canceled_code }
+
+  if expected == :accepted and live.max() is some(at) {
+    @log[at].completed_at = @now
+    to = copy @log[at].to
+    latest = @in_range(to).last()?.at else panic("it has this message")
+    @slowed_until[@range(to)] = min(@slowed_until[@range(to)], latest + @gap(to))
+  }
+
+  if 0 < live.size < matches.size { @seen.add("{expected}, of mixed ages") }
 
   expect guide.enter("{user}", matches, @now) == expected
   @seen.add("{expected}")
@@ -279,59 +304,121 @@ fn Model.receipt(edit self, edit guide: Guide, user: Int, message: Int, is_deliv
   if is_delivered { @log[at].is_delivered = true } else { @log[at].has_failure = true }
 }
 
-fn Model.is_open(self, user: Int) -> Bool {
-  not @users[user].is_verified and @users[user].wrong_guesses < @policy.max_wrong_guesses
+fn Model.ends_at(self, user: Int) -> Moment {
+  var end = @users[user].expires_at
+  for at in @positions(user) { end = max(end, @log[at].expires_at) }
+  end
+}
+
+fn Model.state(self, user: Int) -> State {
+  if @users[user].is_verified { return :verified }
+  if @users[user].wrong_guesses >= @users[user].max_wrong_guesses { return :locked }
+  if @now < @ends_at(user) { :open } else { :expired }
+}
+
+fn is_known(guide: Guide, user: Int, now: Moment) -> Bool {
+  _ = guide.status("{user}", now) catch _ { return false }
+  true
+}
+
+// A signup that's closed refuses every call but a receipt, and is forgotten within a minute of its
+// end.
+fn Model.try_closed(edit self, edit guide: Guide, user: Int) {
+  var refusals = List<Problem>()
+  _ = guide.request("{user}", :text, @now) catch e { refusals.push(e) }
+  _ = guide.enter("{user}", [0], @now) catch e { refusals.push(e) }
+  guide.change_number("{user}", numbers[0], @now) catch e { refusals.push(e) }
+
+  expected = if is_known(guide, user, @now) { "signup_{@state(user)}" } else { "unknown_signup" }
+  expect refusals.map(problem => copy problem.name) == List.filled(3, expected)
+  expect @now < @ends_at(user) + 1m or expected == "unknown_signup"
+  @seen.add(expected)
 }
 
 fn Model.compare(self, guide: Guide, user: Int) {
+  if @now >= @ends_at(user) and not is_known(guide, user, @now) { return }
+
   own = @log.filter(sent => sent.user == user)
   status = guide.status("{user}", @now)
-  expect (status.state == :open) == @is_open(user)
-  expect status.guesses_left == @policy.max_wrong_guesses - @users[user].wrong_guesses
+  expect status.state == @state(user) and status.expires_at == @ends_at(user)
+  expect status.number == @users[user].number
+  expect status.guesses_left == @users[user].max_wrong_guesses - @users[user].wrong_guesses
   expect status.spent_cents == own.sum(sent => sent.route.price_cents)
-  expect status.spent_cents <= @policy.signup_allowance_cents
+  expect status.spent_cents <= @users[user].allowance_cents
   expect status.live_messages == List.filled_by(own.size, at => at).filter(at => {
-    @is_open(user) and not own[at].is_canceled and @now - own[at].at < @policy.code_lifetime
+    @state(user) == :open and not own[at].is_canceled and @now < own[at].expires_at
   })
 }
 
+fn Model.start(edit self, edit guide: Guide, number: Str) {
+  guide.start("{@users.size}", number, @now)
+  @users.push(User {
+    number,
+    allowance_cents: @policy.signup_allowance_cents,
+    max_wrong_guesses: @policy.max_wrong_guesses,
+    expires_at: @now + @policy.signup_lifetime,
+  })
+}
+
+// Changes every setting that a restart may, except the rating window: the library can't rate
+// messages that a shorter one has let it forget.
+fn Model.change_policy(edit self, edit rng: random.Rng) {
+  @policy = Policy {
+    ..draw_policy(edit rng),
+    range_digits: @policy.range_digits,
+    range_window: @policy.range_window,
+    rating_window: @policy.rating_window,
+  }
+}
+
+// Usually one message or none, and otherwise a few in any order, as if a code had been sent again.
+fn draw_matches(edit rng: random.Rng, messages: Int) -> List<Int> {
+  if messages == 0 { return [] }
+  List.filled_by(pick(edit rng, [0, 0, 1, 1, 1, 2, 3]), _ => rng.below(messages))
+}
+
 // Takes 500 steps with a new Guide.
-fn run(policy: Policy, edit rng: random.Rng) -> Model {
+fn run(policy: Policy, edit rng: random.Rng, changes_policy: Bool = false) -> Model {
   var model = Model { policy }
   var guide = Guide.new(policy, model.now)
 
   for _ in 0..500 {
     // Multiples of 5 s often land exactly on a limit.
     model.now += 5s * if rng.below(40) == 0 { rng.below(150) } else { rng.below(3) }
-    if rng.below(50) == 0 { guide = Guide.restore(policy, guide.save(), model.now) }
+    if rng.below(50) == 0 {
+      if changes_policy and rng.below(2) == 0 { model.change_policy(edit rng) }
+      guide = Guide.restore(model.policy, guide.save(), model.now)
+    }
 
     number = pick(edit rng, numbers)
     if model.users.size < 4 or rng.below(15) == 0 {
-      guide.start("{model.users.size}", number, model.now)
-      model.users.push(User { number })
+      model.start(edit guide, number)
       continue
     }
 
     user = model.users.size - 1 - rng.below(4)
     count = model.positions(user).size
     message = if count > 0 { some(rng.below(count)) } else { none }
-    if model.is_open(user) {
+    if model.state(user) == :open {
       match rng.below(20) {
         0..=8 => model.request(edit guide, user, :text)
         9..=11 => model.request(edit guide, user, :voice)
         12..=15 => if message is some(at) { model.receipt(edit guide, user, at, rng.below(2) == 0) }
         16 | 17 => model.change_number(edit guide, user, number)
-        else => model.enter(edit guide, user, if rng.below(3) > 0 { message } else { none })
+        else => model.enter(edit guide, user, draw_matches(edit rng, count))
       }
+    } else {
+      model.try_closed(edit guide, user)
     }
 
-    model.compare(guide, user)
+    // A call about one signup mustn't touch another.
+    for other in model.users.size - 4..model.users.size { model.compare(guide, other) }
   }
 
-  for first in model.log {
+  for last in model.log {
     window =
-      model.in_range(first.to).filter(sent => first.at <= sent.at < first.at + policy.range_window)
-    expect window.sum(sent => sent.route.price_cents) <= policy.range_allowance_cents
+      model.in_range(last.to).filter(sent => last.at - policy.range_window < sent.at <= last.at)
+    expect window.sum(sent => sent.route.price_cents) <= last.range_allowance_cents
   }
 
   model
@@ -343,10 +430,10 @@ test "long runs with restarts agree with the model, and keep within the allowanc
 }
 
 test "so do runs with all sorts of policies, which meet every outcome" {
-  var rng = random.new(u64(each(0..4))), seen = Set<Text>()
-  for _ in 0..25 {
+  var rng = random.new(u64(each(0..6))), seen = Set<Text>()
+  for _ in 0..40 {
     policy = draw_policy(edit rng)
-    seen.add_all(run(policy, edit rng).seen)
+    seen.add_all(run(policy, edit rng, changes_policy: true).seen)
   }
 
   outcomes: List<Text> = [
@@ -362,6 +449,12 @@ test "so do runs with all sorts of policies, which meet every outcome" {
     "expired_code",
     "canceled_code",
     "accepted",
+    "accepted, of mixed ages",
+    "canceled_code, of mixed ages",
+    "signup_verified",
+    "signup_locked",
+    "signup_expired",
+    "unknown_signup",
   ]
 
   expect outcomes.filter(outcome => not seen.has(outcome)) == []
