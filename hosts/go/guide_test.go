@@ -21,21 +21,36 @@ func usual() Policy {
 	return policy
 }
 
-// fixture has one signup, "ann", and a clock that moves only when it's told to.
+// fixture has a clock that moves only when it's told to.
 type fixture struct {
 	*Guide
 	t   testing.TB
 	now time.Time
 }
 
+// setUp returns a fixture with one signup, "ann".
 func setUp(t testing.TB, policy Policy) *fixture {
+	f := setUpEmpty(t, policy)
+	f.is(f.Start("ann", ann), nil)
+	return f
+}
+
+func setUpEmpty(t testing.TB, policy Policy) *fixture {
 	f := &fixture{t: t, now: time.Unix(1_800_000_000, 0)}
 	guide, err := NewWithClock(policy, f.clock)
 	f.is(err, nil)
 	t.Cleanup(guide.Close)
 	f.Guide = guide
-	f.is(f.Start("ann", ann), nil)
 	return f
+}
+
+func (f *fixture) restart(policy Policy) {
+	f.t.Helper()
+	saved, err := f.Save()
+	f.is(err, nil)
+	f.Guide, err = RestoreWithClock(policy, saved, f.clock)
+	f.is(err, nil)
+	f.t.Cleanup(f.Guide.Close)
 }
 
 func (f *fixture) clock() time.Time     { return f.now }
