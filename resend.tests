@@ -430,3 +430,23 @@ test "a snapshot is refused if its charges are out of order, or later than itsel
   expect restore_with_charges([1, 0]) fails :bad_snapshot(_)
   expect restore_with_charges([0, 3]) fails :bad_snapshot(_)
 }
+
+test "once everything is over, nothing is kept and the id is free" {
+  var guide = guide_with_a_past()
+  expect guide.enter("ann", [1], second(3)) == :accepted
+  guide.start("ann", ann, second(100_000))
+
+  var fresh = Guide.new(tight, second(100_000))
+  fresh.start("ann", ann, second(100_000))
+  expect guide.save() == fresh.save()
+}
+
+test "if the clock goes back, no code revives and no countdown is skipped" {
+  var guide = guide_for_ann()
+  _ = guide.order("ann", 0)
+  _ = guide.order("ann", 600)
+  expect guide.status("ann", second(5)).live_messages == [1]
+  expect guide.enter("ann", [0], second(5)) == :expired_code
+  expect guide.request("ann", :text, second(5)) == held(:countdown, 1m)
+  expect guide.order("ann", 660).expires_at == second(1260)
+}
