@@ -406,13 +406,6 @@ fn Guide.offer(self, signup: Signup, channel: Channel, now: Moment) -> Offer {
     }
   }
 
-  prove every later: Moment {
-    if later >= now {
-      @can_send(signup, channel, later)
-        == (later >= opens_at and any route in usable { @is_ready(signup, route, later) })
-    }
-  }
-
   offers.choose(candidates, now)
 }
 

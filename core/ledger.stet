@@ -26,10 +26,7 @@ pub fn is_well_kept(charges: [Charge], now: Moment) -> Bool {
   claim result == could_be_kept(charges, now)
 
   var latest = now
-  for at, charge in reverse charges {
-    invariant could_be_kept(charges[at..], now)
-    invariant latest == if at < charges.size { charges[at].at } else { now }
-
+  for charge in reverse charges {
     if charge.at > latest { return false }
     latest = charge.at
   }
@@ -153,6 +150,8 @@ fn Account.falls_to(self, limit: Int, window: Duration, now: Moment) -> Moment {
   var left = @total, time = now
   for at, charge in @charges {
     invariant left == @charges[at..].sum(each => each.cents)
+
+    // From `time` on, the charges so far count for nothing. Before it, too much still counts.
     invariant every later: Moment {
       if later >= now and later >= time { unexpired(@charges[..at], window, later) == 0 }
     }

@@ -72,12 +72,5 @@ pub proof fn damage_shows(saved: [u8], at: Int, byte: u8) {
   claim not is_intact(saved.with_item_at(at, byte)) and not is_bare(saved.with_item_at(at, byte))
 
   end = saved.size - checksum_size
-  damaged = saved.with_item_at(at, byte)
-  if at < end {
-    crc.crc64_shows_change(0, saved[..end], at, byte)
-    prove damaged[..end] == saved[..end].with_item_at(at, byte)
-    prove damaged[end..] == saved[end..]
-  } else {
-    prove damaged[..end] == saved[..end]
-  }
+  if at < end { crc.crc64_shows_change(0, saved[..end], at, byte) }
 }
