@@ -22,6 +22,8 @@
 5. A number range never costs more than its allowance, in any window of time.
 6. When my countdown ends I can have a code, unless my signup has expired or something else has
    happened in the meantime.
+7. A message is ordered by the policy's route to my number, on the channel that I asked for.
+8. Saving and restoring gives back no money, no guess and no canceled code.
 
 ## Other rules
 - A number is a plus sign and 7 to 15 digits. Spaces, dashes, dots, brackets and "(0)" are ignored. No
@@ -41,8 +43,9 @@
 - A message counts as uncompleted from when it's sent, for its carrier and for its range.
 - Messages to a slowed range don't count toward a carrier's rate. Calls are slowed as texts are, and
   honest users in the range wait along with everyone else.
-- If the best carrier has to wait or costs too much, and another can send now, the other is used.
-- If the clock goes back, the Guide's time stands still until it catches up. `New` and `Restore` use a
-  clock that can't go back.
+- If the best carrier has to wait or costs too much, and another can send now, the other is used. If two are
+  equal in every way, the first in the policy is.
+- If the clock goes back, the Guide's time stands still until it catches up, and so do its countdowns.
+  `New` and `Restore` use a clock that can't go back.
 - `Restore` takes a changed policy, but signups in progress keep their allowance and limit on guesses.
   It refuses other range digits, another range window, or a snapshot that's damaged or from the future.

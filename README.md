@@ -74,6 +74,7 @@ func main() {
 
 A Guide is safe for many goroutines. It lives in one process's memory, so send all signups to the
 same one. After a crash it knows only what was last saved, including what was spent and guessed.
+`Restore` refuses a damaged snapshot with `ErrInvalidSnapshot`.
 
 ## How it decides
 The numbers here are the defaults in [`Policy`](hosts/go/types.go).
@@ -91,25 +92,44 @@ The numbers here are the defaults in [`Policy`](hosts/go/types.go).
   hours. A code lasts 10 minutes.
 
 ## What's proved
-These hold for every sequence of calls on one Guide.
-- A request, a receipt or another signup's start never stops an unexpired code from working. A new
-  code works for its whole lifetime, unless the number is changed or the signup is verified or locked.
-- A request leaves the count of wrong guesses as it was. Each rejected code adds one, and no call
-  lowers the count before the signup has expired.
-- Changing the number cancels every code so far, and nothing revives one. An entry is accepted only for
-  an unexpired, uncanceled code that went to the present number, in a signup that has guesses left.
-- Every order is charged in full to its signup and its range. A signup never costs more than its
-  allowance, and nor does a range, in any window of time.
-- The library can't panic, except at the checks named below.
+These hold for every sequence of calls on the Stet library. Times are by the Guide's clock, which is
+the latest time that it has been given by a call other than `Status` or `Save`.
+- **Codes.** A new code works for its whole lifetime, unless its own signup's number is changed or that
+  signup is verified or locked. No call about another signup affects it. The one exception is an entry
+  that also matches a canceled code, which is refused.
+- **Guesses.** Each rejected code adds one wrong guess, and nothing else changes the count before the
+  signup has expired. Only the last allowed guess locks a signup, and only an accepted code verifies it.
+- **Corrections.** An open signup's number can always be changed. That cancels every code so far, and
+  nothing revives one. An entry is accepted only for an unexpired, uncanceled code that went to the
+  present number, in a signup that has guesses left.
+- **Routes.** An order goes to the signup's number by the channel that was asked for. Its route is in
+  the policy, and is that carrier's longest matching prefix.
+- **Spending.** Every order is charged in full to its signup and its range. A signup never costs more
+  than its allowance, and nor does a range, in any window of time, even one that spans restarts. If a
+  restart lowers the allowance, no order takes a window past the new one.
+- **Countdowns.** When the wait that `Request` or `Status` gave has ended, the request is granted, then
+  or later, and not sooner. That's if the signup hasn't expired, and no other call came between. If
+  `Status` shows no hold, a request is granted, and if it shows one with no wait, time won't help.
+- **Status** shows the signup's real state, number, end, guesses left, spending and live codes.
+- **Restarts.** `Restore` takes what `Save` returned, given a valid policy with the same ranges and
+  window, and a clock that isn't behind. Every signup is then as it was, with its spending, wrong guesses
+  and canceled codes, and every range owes what it did. If any one byte has changed, it's refused.
+- The library can't panic, except at the check named below.
 
-**Only tested:** reading a number and naming its range; that a request is granted when it should be;
-the choice of carrier, countdowns, calls and slowing; what `Status` shows; that the rules carry across
-`Save` and `Restore`; and all the Go code, including calls that race. Long random runs compare the
-decisions with a [plain model](tests/model.tests).
+The claims are beside the code, and those about several calls are in [laws.stet](laws.stet).
 
-**Checked at run time:** that one running total doesn't overflow, and that the policy gives a
-slowed range a valid gap. If either check failed, or memory ran out, the Guide would lose its state
-and return `ErrBroken` from then on.
+**Where the proofs stop.** They take your word for which codes an entry matches. They say nothing of
+what happened after the snapshot that you restore, and can't tell if it's an old one. The checksum
+catches accidents and not forgery, and a snapshot from before there was one isn't checked for damage.
+
+**Only tested:** reading a number; which carrier is chosen; how long a countdown or a slowed range's gap
+should be; the reason that a hold gives; that a receipt reaches the right message; that what's over is
+forgotten; damage to more than one byte of a snapshot; and all the Go code, including that each setting
+arrives, and calls that race. Long random runs with many policies compare the decisions with a
+[plain model](tests/model.tests).
+
+**Checked at run time:** that one running total doesn't overflow. If it did, or memory ran out, the
+Guide would lose its state and return `ErrBroken` from then on.
 
 At a million signups an hour, a signup took about 7 µs and the Guide held 1.2 GB. One call a minute
 took up to 80 ms to forget old signups, and `Save` took a second.
