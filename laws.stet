@@ -11,7 +11,7 @@ fn requested(guide: Guide, id: Str, channel: Channel, time: Moment) -> (Decision
 }
 
 // When the countdown that a request was given has ended, the same request is granted, then or at
-// any later time before the signup expires. `now` is the Guide's time, which never goes back.
+// any later time before the signup expires, and not sooner. `now` is the Guide's time.
 pub proof fn countdown_gives_a_code(
   guide: Guide,
   id: Str,
@@ -22,14 +22,15 @@ pub proof fn countdown_gives_a_code(
   spec now = max(time, guide.ledger.now)
 
   claim if requested(guide, id, channel, time) returns (some(:hold(hold)), after) {
-    if hold.wait is some(wait) and later - now >= wait and later < guide.signups[id].ends_at {
-      if requested(after, id, channel, later) returns (decision, _) { decision is some(:send(_)) }
+    if hold.wait is some(wait) and now <= later < guide.signups[id].ends_at {
+      if requested(after, id, channel, later) returns (decision, _) {
+        (decision is some(:send(_))) == (later - now >= wait)
+      }
     }
   }
 }
 
-// So it is with a countdown on the screen, and at once if the screen shows no hold. It isn't
-// granted any sooner.
+// So it is with a countdown on the screen, and at once if the screen shows no hold.
 pub proof fn screen_is_right(guide: Guide, id: Str, channel: Channel, time: Moment, later: Moment) {
   spec now = max(time, guide.ledger.now)
 

@@ -515,8 +515,9 @@ export fn Guide.enter(edit self, id: Str, matches: [Int], time: Moment) -> Verdi
       and @signups[id].number == (old @signups)[id].number
   }
 
-  claim if succeeds and result != :accepted {
-    @signups[id].wrong_guesses == (old @signups)[id].wrong_guesses + 1
+  claim if succeeds {
+    @signups[id].wrong_guesses
+      == (old @signups)[id].wrong_guesses + if result == :accepted { 0 } else { 1 }
   }
 
   now = @advance(time)
@@ -563,6 +564,10 @@ export fn Guide.status(self, id: Str, time: Moment) -> Status fails Problem {
       and result.expires_at == @signups[id].ends_at
       and result.guesses_left == @signups[id].max_wrong_guesses - @signups[id].wrong_guesses
       and result.spent_cents == @signups[id].spent_cents
+  }
+
+  claim if succeeds and result.state != :open {
+    result.text == Hold { reason: :signup_closed } and result.voice == result.text
   }
 
   claim if succeeds {
