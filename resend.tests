@@ -215,6 +215,18 @@ test "a code that went by two carriers is credited to the later one" {
   expect guide.order("ann", 102).route.carrier == "bolt"
 }
 
+test "but not if the later one failed to deliver it, even once the earlier message has expired" {
+  var guide = guide_for_ann()
+  guide.start("bob", bob, second(0))
+  expect guide.order("bob", 0).route.carrier == "acme"
+  expect guide.order("bob", 100).route.carrier == "bolt"
+  guide.receipt("bob", 1, false, second(101))
+
+  n = each(102, 600)
+  expect guide.enter("bob", [0, 1], second(n)) == :accepted
+  expect guide.order("ann", n).route.carrier == "acme"
+}
+
 test "the countdown doubles up to its limit" {
   var guide = guide_for_ann(), n = 0
   for wait in [30, 60, 120, 240, 300, 300] {
