@@ -520,6 +520,17 @@ export fn Guide.enter(edit self, id: Str, matches: [Int], time: Moment) -> Verdi
       == (old @signups)[id].wrong_guesses + if result == :accepted { 0 } else { 1 }
   }
 
+  // A route only gains if it carried the code. If it's known to have failed, so must all the others
+  // have.
+  claim before Ratings.complete(_, route, _) {
+    messages = (old @signups)[id].messages
+    any at in matches {
+      messages[at].route == route
+        and (messages[at].delivery != :failed
+          or matches.all(other => messages[other].delivery == :failed))
+    }
+  }
+
   now = @advance(time)
   edit signup = @signups.get(id) else fail :unknown_signup
   check_open(signup, now)
