@@ -30,7 +30,8 @@
   country's numbering plan is known, so the service has to remove any other trunk prefix.
 - An expired or canceled code uses up a guess. The last wrong guess locks the signup for good.
 - An entry that matches a canceled code is refused, even if the same digits were sent again later.
-- A code that went in several messages is credited to the last of them that's still live.
+- A code that went in several messages is credited to the last of them. One that has failed is passed
+  over if another hasn't, and then so is one that has expired.
 - A code is accepted once. After that the signup takes only receipts.
 - A signup lasts until its last code expires, if that's after its own lifetime. About a minute after
   it ends, it may be forgotten, and its id is then unknown and free again.

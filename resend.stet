@@ -536,8 +536,7 @@ export fn Guide.enter(edit self, id: Str, matches: [Int], time: Moment) -> Verdi
   check_open(signup, now)
   if not matches.all(at => 0 <= at < signup.messages.size) { fail :unknown_message }
 
-  // If one code went in several messages, the last of them probably did the job.
-  credited = matches.filter(at => signup.accepts(at, now)).max()
+  credited = signup.likeliest(matches, now)
   verdict = signup.enter(matches, now)
   if verdict == :accepted and credited is some(at) {
     message = signup.messages[at]

@@ -164,6 +164,14 @@ pub fn Signup.change_number(edit self, number: phone.Number) {
   @number = number
 }
 
+// Returns which of the messages that carried one code probably did the job. That's the last one,
+// unless it has failed or expired and another hasn't.
+pub fn Signup.likeliest(self, matches: [Int], now: Moment) -> Int? {
+  require every at in matches { 0 <= at < @messages.size }
+
+  matches.max_by(at => (@messages[at].delivery != :failed, @accepts(at, now), at))
+}
+
 // Judges an entry, given the positions of the messages whose code it equals.
 pub fn Signup.enter(edit self, matches: [Int], now: Moment) -> Verdict {
   require @state(now) == :open

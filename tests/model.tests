@@ -273,7 +273,9 @@ fn Model.enter(edit self, edit guide: Guide, user: Int, matches: [Int]) {
 
   if matched.any(at => @log[at].is_canceled) { expected = :canceled_code }
 
-  if expected == :accepted and live.max() is some(at) {
+  sound = matched.filter(at => not @log[at].has_failed())
+  credited = sound.filter(at => live.has(at)).max() else sound.max() else live.max()
+  if expected == :accepted and credited is some(at) {
     @log[at].completed_at = @now
     to = copy @log[at].to
     latest = @in_range(to).last()?.at else panic("it has this message")
