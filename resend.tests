@@ -462,3 +462,14 @@ test "if the clock goes back, no code revives and no countdown is skipped" {
   expect guide.request("ann", :text, second(5)) == held(:countdown, 1m)
   expect guide.order("ann", 660).expires_at == second(1260)
 }
+
+test "time that only the screen has seen isn't taken back either, even by a restart" {
+  var guide = guide_for_ann()
+  _ = guide.order("ann", 0)
+  expect guide.status("ann", second(29)).text == Hold { reason: :countdown, wait: 1s }
+  expect guide.status("ann", second(5)).text == Hold { reason: :countdown, wait: 1s }
+
+  expect guide.status("ann", second(600)).live_messages == []
+  expect Guide.restore(usual, guide.save(), second(5)) fails :bad_snapshot(_)
+  expect guide.enter("ann", [0], second(5)) == :expired_code
+}
