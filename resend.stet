@@ -567,6 +567,7 @@ export fn Guide.status(self, id: Str, time: Moment) -> Status fails Problem {
   // What its holds mean is proved in laws.stet.
   spec shown_at = max(time, @ledger.now)
 
+  claim @only_touches(old self, id, time) and @leaves_alone(old self, id)
   claim succeeds == @signups.has(id)
   claim if succeeds {
     result.state == @signups[id].state(shown_at)
