@@ -10,6 +10,13 @@ fn requested(guide: Guide, id: Str, channel: Channel, time: Moment) -> (Decision
   (decision, after)
 }
 
+// The same for a look at the screen.
+fn looked(guide: Guide, id: Str, time: Moment) -> (Status?, Guide) {
+  var after = copy guide
+  status = after.status(id, time) catch _ { return (none, after) }
+  (status, after)
+}
+
 // When the countdown that a request was given has ended, the same request is granted, then or at
 // any later time before the signup expires, and not sooner. `now` is the Guide's time.
 pub proof fn countdown_gives_a_code(
@@ -34,10 +41,10 @@ pub proof fn countdown_gives_a_code(
 pub proof fn screen_is_right(guide: Guide, id: Str, channel: Channel, time: Moment, later: Moment) {
   spec now = max(time, guide.ledger.now)
 
-  claim if guide.status(id, time) returns status {
+  claim if looked(guide, id, time) returns (some(status), after) {
     shown = if channel == :text { status.text } else { status.voice }
     if status.state == :open and now <= later < status.expires_at {
-      if requested(guide, id, channel, later) returns (decision, _) {
+      if requested(after, id, channel, later) returns (decision, _) {
         (decision is some(:send(_))) == (shown is not some(hold) or hold.is_over(now, later))
       }
     }

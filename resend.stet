@@ -562,15 +562,14 @@ pub data Status {
   spent_cents: Int,
 }
 
-// Returns what a signup's screen should show.
-export fn Guide.status(self, id: Str, time: Moment) -> Status fails Problem {
+// Returns what a signup's screen should show. It changes nothing but the Guide's time, so that a
+// clock that goes back can't undo what was shown.
+export fn Guide.status(edit self, id: Str, time: Moment) -> Status fails Problem {
   // What its holds mean is proved in laws.stet.
-  spec shown_at = max(time, @ledger.now)
-
-  claim @only_touches(old self, id, time) and @leaves_alone(old self, id)
+  claim @only_touches(old self, id, time) and @signups == old @signups
   claim succeeds == @signups.has(id)
   claim if succeeds {
-    result.state == @signups[id].state(shown_at)
+    result.state == @signups[id].state(@ledger.now)
       and result.number == @signups[id].number
       and result.expires_at == @signups[id].ends_at
       and result.guesses_left == @signups[id].max_wrong_guesses - @signups[id].wrong_guesses
@@ -583,11 +582,12 @@ export fn Guide.status(self, id: Str, time: Moment) -> Status fails Problem {
 
   claim if succeeds {
     every message: Int {
-      result.live_messages.has(message) == @accepts(id, message, shown_at)
+      result.live_messages.has(message) == @accepts(id, message, @ledger.now)
     }
   }
 
-  now = max(time, @ledger.now)
+  @ledger.advance(time)
+  now = @ledger.now
   signup = @signups.get(id) else fail :unknown_signup
 
   Status {

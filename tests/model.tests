@@ -318,7 +318,7 @@ fn Model.state(self, user: Int) -> State {
   if @now < @ends_at(user) { :open } else { :expired }
 }
 
-fn is_known(guide: Guide, user: Int, now: Moment) -> Bool {
+fn is_known(edit guide: Guide, user: Int, now: Moment) -> Bool {
   _ = guide.status("{user}", now) catch _ { return false }
   true
 }
@@ -331,14 +331,19 @@ fn Model.try_closed(edit self, edit guide: Guide, user: Int) {
   _ = guide.enter("{user}", [0], @now) catch e { refusals.push(e) }
   guide.change_number("{user}", numbers[0], @now) catch e { refusals.push(e) }
 
-  expected = if is_known(guide, user, @now) { "signup_{@state(user)}" } else { "unknown_signup" }
+  expected = if is_known(edit guide, user, @now) {
+    "signup_{@state(user)}"
+  } else {
+    "unknown_signup"
+  }
+
   expect refusals.map(problem => copy problem.name) == List.filled(3, expected)
   expect @now < @ends_at(user) + 1m or expected == "unknown_signup"
   @seen.add(expected)
 }
 
-fn Model.compare(self, guide: Guide, user: Int) {
-  if @now >= @ends_at(user) and not is_known(guide, user, @now) { return }
+fn Model.compare(self, edit guide: Guide, user: Int) {
+  if @now >= @ends_at(user) and not is_known(edit guide, user, @now) { return }
 
   own = @log.filter(sent => sent.user == user)
   status = guide.status("{user}", @now)
@@ -414,7 +419,7 @@ fn run(policy: Policy, edit rng: random.Rng, changes_policy: Bool = false) -> Mo
     }
 
     // A call about one signup mustn't touch another.
-    for other in model.users.size - 4..model.users.size { model.compare(guide, other) }
+    for other in model.users.size - 4..model.users.size { model.compare(edit guide, other) }
   }
 
   for last in model.log {

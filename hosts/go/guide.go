@@ -230,7 +230,7 @@ func (g *Guide) Enter(id string, matches []int) error {
 	})
 }
 
-// Status returns what a signup's screen should show. It changes nothing.
+// Status returns what a signup's screen should show. It changes no signup, and costs nothing.
 func (g *Guide) Status(id string) (status Status, err error) {
 	err = g.callOn(id, func(id C.resend_Str, now C.resend_Moment) error {
 		var result C.resend_StatusOrProblem
