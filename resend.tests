@@ -371,6 +371,25 @@ test "a restart keeps what was spent, even if the allowances are lowered" {
   expect guide.enter("ann", [0], second(100)) == :accepted
 }
 
+test "a restart with a longer rating window doesn't rate a carrier above a perfect one" {
+  brief = Policy { routes: [route("bolt", :text, 3)], rating_window: 1m }
+  var guide = Guide.new(brief, second(0))
+  for n in 0..10 { expect guide.request_nearby("early {n}", 0) is :send(_) }
+  expect guide.request_nearby("late", 120) is :send(_)
+
+  // Three of bolt's eleven codes are entered, before or after the restart.
+  is_restarted_first = each(false, true)
+  if is_restarted_first { guide = Guide.restore(usual, guide.save(), second(120)) }
+  for n in 0..3 {
+    expect guide.enter("early {n}", [0], second(120)) == :accepted
+  }
+
+  guide = Guide.restore(usual, guide.save(), second(120))
+
+  guide.start("bob", bob, second(120))
+  expect guide.order("bob", 120).route.carrier == "acme"
+}
+
 test "a snapshot is refused if it's cut short, from the future, or about other ranges" {
   var guide = guide_for_ann()
   _ = guide.order("ann", 10)
