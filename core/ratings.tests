@@ -24,3 +24,40 @@ test "a carrier is rated apart for each prefix and channel, whatever its price" 
   expect ratings.rate(Route { ..route, channel: :voice }, 1h, minute(0)) == 1_000_000
   expect ratings.rate(Route { ..route, price_cents: 3 }, 1h, minute(0)) == 500_000
 }
+
+type Minutes = Int where 1 <= it <= 6
+type Position = Int where 0 <= it <= 5
+
+// A sweep has a window of its own, since a restart may change that.
+type Step = send | enter(Position) | wait(Minutes) | sweep(Minutes)
+
+data Sent { at: Moment, is_entered: Bool = false, is_forgotten: Bool = false }
+
+test "whatever the windows, a rate is that of the messages that it counts" (steps: List<Step>) {
+  var ratings = Ratings.new(), log = List<Sent>(), now = minute(0)
+  for step in steps {
+    match step {
+      :send => {
+        ratings.add(route, now)
+        log.push(Sent { at: now })
+      }
+      :enter(position) => if edit log.get(position) is some(sent) and not sent.is_entered {
+        ratings.complete(route, sent.at)
+        sent.is_entered = true
+      }
+      :wait(minutes) => now += 1m * minutes
+      :sweep(minutes) => {
+        ratings.sweep(1m * minutes, now)
+        for edit sent in log {
+          if now - sent.at >= 1m * minutes { sent.is_forgotten = true }
+        }
+      }
+    }
+
+    for window in [1m, 4m, 1h] {
+      counted = log.filter(sent => not sent.is_forgotten and now - sent.at < window)
+      entered = counted.count(sent => sent.is_entered)
+      expect ratings.rate(route, window, now) == (entered + 5) * 1_000_000 / (counted.size + 5)
+    }
+  }
+}
