@@ -18,11 +18,14 @@ pub fn Tally.complete(edit self, sent_at: Moment) {
   @completed.insert(count_until(@completed, sent_at), sent_at)
 }
 
-// Counts the messages that were sent after `since`.
+// Counts the messages that were sent after `since`. A code can be entered after its message has
+// been forgotten, so a completion only counts if its message does.
 pub fn Tally.counts(self, since: Moment) -> Counts {
+  skipped = count_until(@sent, since)
+  first = @sent.get(skipped) else return Counts {}
   Counts {
-    sent: @sent.size - count_until(@sent, since),
-    completed: @completed.size - count_until(@completed, since),
+    sent: @sent.size - skipped,
+    completed: @completed.size - @completed.partition_point(time => time < first),
   }
 }
 
