@@ -3,6 +3,17 @@ test "every spelling of a number reads the same" {
   expect parse(typed) == "+442079460123"
 }
 
+test "so does one that was pasted from a page or an address book" {
+  typed = each(
+    "+44\u{a0}20\u{a0}7946\u{a0}0123",
+    "\u{202d}+44 20 7946\u{2011}0123\u{202c}",
+    "+44\u{202f}20\u{2013}7946\u{2013}0123\n",
+    "+44 ( 0 ) 20 7946 0123",
+  )
+
+  expect parse(typed) == "+442079460123"
+}
+
 test "what isn't an international number is refused" {
   typed = each("", "+", "4155550123", "+04155550123", "++14155550123", "+1415555012x", "+١٢٣٤٥٦٧٨")
   expect parse(typed) is none
