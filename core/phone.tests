@@ -1,3 +1,5 @@
+import unicode
+
 test "every spelling of a number reads the same" {
   typed = each("+442079460123", " +44 20 7946 0123 ", "+44 (0) 20-7946.0123", "+44 (20) 79460123")
   expect parse(typed) == "+442079460123"
@@ -12,6 +14,38 @@ test "so does one that was pasted from a page or an address book" {
   )
 
   expect parse(typed) == "+442079460123"
+}
+
+// Every space, dash and invisible mark in Unicode's own lists.
+fn blanks_and_dashes() -> Set<Int> {
+  var codes = Set<Int>()
+  for name in ["White_Space", "Dash_Punctuation", "Default_Ignorable_Code_Point"] {
+    ranges = unicode.property_ranges(name) else panic("Unicode has it")
+    for range in ranges.chunks(2) {
+      for code in range[0]..=range[1] { codes.add(code) }
+    }
+  }
+
+  codes
+}
+
+test "no space, dash or invisible mark changes a number, wherever it's put" {
+  plain = "+44(0)2079460123"
+  for code in blanks_and_dashes() {
+    c = Char.of(u32(code)) else panic("it's a character")
+    for at in 0..=plain.size {
+      expect parse("{plain[..at]}{c}{plain[at..]}") == "+442079460123"
+    }
+  }
+}
+
+test "apart from a dot or a bracket, no other character is dropped from a number" {
+  ignored = blanks_and_dashes()
+  for code in 0..0x20000 {
+    c = Char.of(u32(code)) else continue
+    if ignored.has(code) or c is '.' | '(' | ')' { continue }
+    expect (parse("+4420{c}7946") is none) == (c is not '0'..='9')
+  }
 }
 
 test "what isn't an international number is refused" {
