@@ -26,8 +26,8 @@
 8. Saving and restoring gives back no money, no guess and no canceled code.
 
 ## Other rules
-- A number is a plus sign and 7 to 15 digits. Spaces, dashes, dots, brackets and "(0)" are ignored. No
-  country's numbering plan is known, so the service has to remove any other trunk prefix.
+- A number is a plus sign and 7 to 15 digits. Spaces and dashes of any kind, invisible marks, dots, round
+  brackets and "(0)" are ignored.
 - An expired or canceled code uses up a guess. The last wrong guess locks the signup for good.
 - An entry that matches a canceled code is refused, even if the same digits were sent again later.
 - A code that went in several messages is credited to the last of them. One that has failed is passed

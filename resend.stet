@@ -398,6 +398,9 @@ fn Guide.offer(self, signup: Signup, channel: Channel, now: Moment) -> Offer {
     opens_at = stuck_from else return :held(Hold { reason: :texts_not_stuck })
   }
 
+  // Without this, the proof of what `candidate` requires is lost after unrelated edits.
+  prove every route in usable { 0 < route.price_cents <= @ledger.allowance_cents }
+
   candidates = usable.map(route => @candidate(signup, route, opens_at, now))
   prove every later: Moment {
     if later >= now {

@@ -1,5 +1,7 @@
 // Phone numbers, in one spelling, so that they can be compared and grouped into ranges.
 
+import unicode
+
 // E.164 allows 15 digits, and the shortest numbers in use have 7, with their country code.
 pub const max_digits = 15
 const min_digits = 7
@@ -15,9 +17,18 @@ pub fn is_prefix(text: Str) -> Bool {
 
 // Reads an international number, with or without the usual punctuation.
 pub fn parse(typed: Str) -> Number? {
+  joined = Text.from_chars(typed.chars.filter(c => not is_separator(c)))
+
   // In "+44 (0) 20", the 0 isn't dialed from abroad. Keeping it would give one phone two numbers.
-  spelled = typed.replace("(0)", "")
-  Number.of(try spelled.bytes.filter(c => c is not (' ' | '-' | '.' | '(' | ')')).into_text())
+  Number.of(joined.replace("(0)", "").replace("(", "").replace(")", ""))
+}
+
+// A number that's pasted often has no-break spaces and hyphens, and marks for its direction.
+fn is_separator(c: Char) -> Bool {
+  c == '.'
+    or c.is_space()
+    or unicode.category(c) == :dash_punctuation
+    or unicode.is_default_ignorable(c)
 }
 
 // Names a number's range by its leading digits. Dropping the last few instead would let a sender

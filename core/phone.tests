@@ -1,5 +1,3 @@
-import unicode
-
 test "every spelling of a number reads the same" {
   typed = each("+442079460123", " +44 20 7946 0123 ", "+44 (0) 20-7946.0123", "+44 (20) 79460123")
   expect parse(typed) == "+442079460123"
