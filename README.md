@@ -97,13 +97,17 @@ the latest time that it has been given. `Save` isn't given one.
 - **Codes.** A new code works for its whole lifetime, unless its own signup's number is changed or that
   signup is verified or locked. No call about another signup affects it. The one exception is an entry
   that also matches a canceled code, which is refused.
-- **Guesses.** Each rejected code adds one wrong guess, and nothing else changes the count before the
-  signup has expired. Only the last allowed guess locks a signup, and only an accepted code verifies it.
+- **Guesses.** In an open signup, each entry is accepted or adds one wrong guess, unless you name a
+  message that doesn't exist. Nothing else changes the count before the signup has expired. Only the
+  last allowed guess locks a signup, and only an accepted code verifies it.
 - **Corrections.** An open signup's number can always be changed. That cancels every code so far, and
   nothing revives one. An entry is accepted only for an unexpired, uncanceled code that went to the
   present number, in a signup that has guesses left.
 - **Routes.** An order goes to the signup's number by the channel that was asked for. Its route is in
   the policy, and is that carrier's longest matching prefix.
+- **Receipts.** A receipt marks the message that it names and no other, and a delivery outweighs a failure.
+- **Credit.** When a code is entered, only a route that carried it is credited, and not for a message that
+  failed if another didn't.
 - **Spending.** Every order is charged in full to its signup and its range. A signup never costs more
   than its allowance, and nor does a range, in any window of time, even one that spans restarts. If a
   restart lowers the allowance, no order takes a window past the new one.
@@ -122,11 +126,11 @@ The claims are beside the code, and those about several calls are in [laws.stet]
 what happened after the snapshot that you restore, and can't tell if it's an old one. The checksum
 catches accidents and not forgery, and a snapshot from before there was one isn't checked for damage.
 
-**Only tested:** reading a number; which carrier is chosen; how long a countdown or a slowed range's gap
-should be; the reason that a hold gives; that a receipt reaches the right message; that what's over is
-forgotten; damage to more than one byte of a snapshot; and all the Go code, including that each setting
-arrives, and calls that race. Long random runs with many policies compare the decisions with a
-[plain model](tests/model.tests).
+**Only tested:** reading a number; completion rates, and which carrier is chosen; how long a countdown
+should be; when a range is slowed, and by how much; the reason that a hold or a refused entry gives; that
+what's over is forgotten; damage to more than one byte of a snapshot; and all the Go code, including that
+each setting arrives, and calls that race. Long random runs with many policies compare the decisions with
+a [plain model](tests/model.tests).
 
 **Checked at run time:** that one running total doesn't overflow. If it did, or memory ran out, the
 Guide would lose its state and return `ErrBroken` from then on.

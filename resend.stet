@@ -456,6 +456,22 @@ export fn Guide.receipt(edit self, id: Str, message: Int, is_delivered: Bool, ti
   claim @only_touches(old self, id, time)
   claim if fails { @leaves_alone(old self, id) }
 
+  // It's taken for any message of a signup that's remembered, and changes just that one's delivery.
+  claim succeeds == (@signups.get(id) is some(signup) and 0 <= message < signup.messages.size)
+  claim if succeeds {
+    before = (old @signups)[id]
+    was = before.messages[message]
+    delivery: signups.Delivery = if is_delivered or was.delivery == :delivered {
+      :delivered
+    } else {
+      :failed
+    }
+
+    @signups[id].number == before.number
+      and @signups[id].messages
+        == before.messages.with_item_at(message, signups.Message { ..was, delivery })
+  }
+
   _ = @advance(time)
   edit signup = @signups.get(id) else fail :unknown_signup
   if not 0 <= message < signup.messages.size { fail :unknown_message }
@@ -487,6 +503,11 @@ export fn Guide.enter(edit self, id: Str, matches: [Int], time: Moment) -> Verdi
   claim @only_touches(old self, id, time)
   claim if fails { @leaves_alone(old self, id) }
 
+  // Every entry in an open signup gets a verdict, so no wrong guess is free.
+  claim succeeds
+    == ((old self).is_open(id, @ledger.now)
+      and matches.all(at => 0 <= at < (old @signups)[id].messages.size))
+
   // Nobody gets in without an unexpired code that went to the number that's being verified.
   claim if succeeds and result == :accepted {
     before = (old @signups)[id]
@@ -494,8 +515,13 @@ export fn Guide.enter(edit self, id: Str, matches: [Int], time: Moment) -> Verdi
       and not before.is_verified
       and any at in matches {
         message = before.messages[at]
-        message.to == before.number and not message.is_canceled and time < message.expires_at
+        message.to == before.number and not message.is_canceled and @ledger.now < message.expires_at
       }
+  }
+
+  // Nor with digits that were also a canceled code.
+  claim if succeeds and result == :accepted {
+    every at in matches { not (old @signups)[id].messages[at].is_canceled }
   }
 
   // A live code is accepted.
