@@ -1,18 +1,34 @@
 # Notes
 
 ## Open questions
-- **Does the service run as one process?** The spec doesn't say. Here it does: two Guides would each
-  have their own allowances, and a crash forgets what was spent and guessed since the last `Save`.
+- **May bots shut honest people out of a range?** Here they can. A slowed range's next message goes to
+  whoever asks first, so beside a bot that asked every second, none of 24 people in a day got a code.
+  Holding a place wouldn't help, as bots would take those too. The service could vouch for a signup, say
+  after a CAPTCHA, which would then skip the slowdown but not the allowance.
+- **Does the service run as one process, and what may a crash lose?** Here two Guides would each have
+  their own allowances, and a crash forgets everything since the last `Save`. That includes a corrected
+  number, so the old number and its canceled code come back. The alternative is to store each call.
 - **What is a number range, and for how long does its allowance last?** Here a range is the numbers
   that share their first digits, and its allowance covers any stretch of time of a set length, so that
   it can't be spent twice around midnight. Both are settings, and every range has the same allowance.
 - **Do carriers charge for a message that fails?** Here they do: a message is counted when it's
   ordered, and nothing is refunded.
-- **Should guesses be limited for a number, across signups?** Here they aren't. A new signup has new
-  guesses and a new allowance, so only the range's limits hold back someone who keeps starting over.
+- **Should guesses and messages be limited for a number, across signups?** Here they aren't. A new signup
+  has new guesses, a new allowance and no countdown, so only the range's limits hold back someone who keeps
+  starting over. By default one phone can be sent 20 texts at once and 97 in a day, with 5 guesses at each.
+- **Does the service make a new code for each message?** It's best if so. If it sends one code again, the
+  Guide has to guess which carrier got it there, and a carrier that drops texts with no receipt can take a
+  slow one's credit, and then nearly all the first texts. Going by delivery receipts would favor one whose
+  receipts are false. And if it keeps a code after a correction, that's refused until the signup locks.
+- **Does the service put numbers in their standard form?** It has to, as no country's numbering plan is
+  known here. "+44 07700…" and "+44 7700…" are two numbers in two ranges, with an allowance each, and
+  "+39 (0)6…" loses a 0 that Italy needs. The alternative is a table of countries, kept up to date.
+- **Should `Restore` put up with a clock that's a little behind?** Here it refuses a snapshot from even a
+  millisecond ahead, as after a move to another machine, with the same `ErrInvalidSnapshot` as for damage.
+  The alternative is to accept a few seconds, during which the Guide's time would stand still.
 - **Does any service still hold a snapshot from before they had a checksum?** Here it may, so `Restore`
-  still reads those, and can't tell if one is damaged. If none is left, stop reading them. A version
-  from before the checksum can't read what's saved now, so a rollback needs an older snapshot.
+  still reads those, and misses over a quarter of single flipped bits. If none is left, stop reading them.
+  A version from before the checksum can't read what's saved now, so a rollback needs an older snapshot.
 
 ## Rules that must always hold
 1. Asking for another code never stops one that hasn't expired from working.
@@ -33,8 +49,9 @@
 - A code that went in several messages is credited to the last of them. One that has failed is passed
   over if another hasn't, and then so is one that has expired.
 - A code is accepted once. After that the signup takes only receipts.
-- A signup lasts until its last code expires, if that's after its own lifetime. About a minute after
-  it ends, it may be forgotten, and its id is then unknown and free again.
+- A signup lasts until its last code expires, if that's after its own lifetime, so resends can keep it
+  open until its allowance is spent. Once it ends it may be forgotten at any moment, and its id is then
+  unknown and free again.
 - Each number in a signup has its own countdown, which texts and calls share. A corrected number can
   have a code at once, but going back to an earlier number skips no wait.
 - A receipt never affects a code. A delivery outweighs a failure, in whichever order they come.
@@ -49,4 +66,6 @@
 - If the clock goes back, the Guide's time stands still until it catches up, and so do its countdowns.
   `New` and `Restore` use a clock that can't go back.
 - `Restore` takes a changed policy, but signups in progress keep their allowance and limit on guesses.
-  It refuses other range digits, another range window, or a snapshot that's damaged or from the future.
+  A slowed range serves out its present gap, and a longer rating window brings back no forgotten message.
+- `Restore` refuses other range digits, another range window, or a snapshot that's damaged or from the
+  future.

@@ -5,7 +5,8 @@ the resend countdown, offers a call when texts seem stuck, follows corrected num
 number ranges where nobody finishes. It's written in Stet, for a service in Go.
 
 Your service makes and compares the codes, and talks to the carriers. It reports what happens to a
-`Guide`, and sends only what the Guide orders. The Guide never sees a code.
+`Guide`, and sends only what the Guide orders. The Guide never sees a code. Make a new one for each
+message, so that it can tell which carrier got through.
 
 ## Build it and try it
 You need Stet, Go 1.24 or later, and a C compiler.
@@ -73,8 +74,10 @@ func main() {
 | `Save`, `Restore` | The service stops and starts. |
 
 A Guide is safe for many goroutines. It lives in one process's memory, so send all signups to the
-same one. After a crash it knows only what was last saved, including what was spent and guessed.
-`Restore` refuses a damaged snapshot with `ErrInvalidSnapshot`.
+same one. After a crash it knows only what was last saved, so it forgets later spending, guesses and
+corrections. Drop the codes that you hold then, and always take a verified number from `Status`.
+`Restore` gives `ErrInvalidSnapshot` if a snapshot is damaged, but also if the clock is behind it or the
+range settings differ. Don't just fall back on `New`, which refills every allowance.
 
 ## How it decides
 The numbers here are the defaults in [`Policy`](hosts/go/types.go).
@@ -88,8 +91,8 @@ The numbers here are the defaults in [`Policy`](hosts/go/types.go).
 - **Ranges.** A range is the numbers with the same first 7 digits. In 24 hours it gets 20 messages at
   full speed, and 4 more for each finished signup. Then the gap between its messages grows by 30
   seconds with each, up to 30 minutes.
-- **Limits.** A signup has 50 cents, 5 wrong guesses and an hour. A range has 2,000 cents in any 24
-  hours. A code lasts 10 minutes.
+- **Limits.** A signup has 50 cents, 5 wrong guesses and an hour, or until its last code expires. A range
+  has 2,000 cents in any 24 hours. A code lasts 10 minutes.
 
 ## What's proved
 These hold for every sequence of calls on the Stet library. Times are by the Guide's clock, which is
