@@ -595,7 +595,12 @@ pub data Status {
 // clock that goes back can't undo what was shown.
 export fn Guide.status(edit self, id: Str, time: Moment) -> Status fails Problem {
   // What its holds mean is proved in laws.stet.
-  claim @only_touches(old self, id, time) and @signups == old @signups
+  claim @only_touches(old self, id, time)
+  claim identical(self, Guide { ..old self, ledger: @ledger })
+  claim every range: Text, later: Moment {
+    @ledger.owed(range, later) == (old self).ledger.owed(range, later)
+  }
+
   claim succeeds == @signups.has(id)
   claim if succeeds {
     result.state == @signups[id].state(@ledger.now)
