@@ -449,6 +449,18 @@ test "what earlier versions saved keeps its guesses, canceled codes and spending
   expect guide.enter("ann", [1], second(10)) == :accepted
 }
 
+test "a snapshot from before the checksum is refused, since damage to it can't be seen" {
+  for at in 0..bare_snapshot.size {
+    for bit in 0..8 {
+      var damaged = copy bare_snapshot
+      damaged[at] ^= u8(1) << bit
+      expect Guide.restore(tight, damaged, second(10)) fails :bad_snapshot(_)
+    }
+  }
+
+  expect Guide.restore(tight, bare_snapshot, second(10)) fails :bad_snapshot(_)
+}
+
 // Restores a snapshot that was taken at second 2, with a cent charged at each of these seconds.
 fn restore_with_charges(seconds: [Int]) -> Guide {
   var snapshot = snapshots.decode(checked_snapshot) else panic("it's a snapshot")
