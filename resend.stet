@@ -197,7 +197,7 @@ export fn Guide.save(self) -> List<u8> {
 // in its window. Signups in progress keep the allowance and the guesses that they began with.
 export fn Guide.restore(policy: Policy, saved: [u8], now: Moment) -> Guide fails SetupError {
   claim if succeeds { result.policy == policy }
-  claim if succeeds { snapshots.is_intact(saved) or snapshots.is_bare(saved) }
+  claim if succeeds { snapshots.is_intact(saved) }
 
   if policies.fault_in(policy) is some(reason) { fail :bad_policy(reason) }
   snapshot = snapshots.decode(saved) else fail :bad_snapshot("it's damaged, or isn't a snapshot")
