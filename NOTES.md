@@ -26,9 +26,6 @@
 - **Should `Restore` put up with a clock that's a little behind?** Here it refuses a snapshot from even a
   millisecond ahead, as after a move to another machine, with the same `ErrInvalidSnapshot` as for damage.
   The alternative is to accept a few seconds, during which the Guide's time would stand still.
-- **Does any service still hold a snapshot from before they had a checksum?** Here it may, so `Restore`
-  still reads those, and misses over a quarter of single flipped bits. If none is left, stop reading them.
-  A version from before the checksum can't read what's saved now, so a rollback needs an older snapshot.
 
 ## Rules that must always hold
 1. Asking for another code never stops one that hasn't expired from working.
@@ -68,4 +65,4 @@
 - `Restore` takes a changed policy, but signups in progress keep their allowance and limit on guesses.
   A slowed range serves out its present gap, and a longer rating window brings back no forgotten message.
 - `Restore` refuses other range digits, another range window, or a snapshot that's damaged or from the
-  future.
+  future. One from before they had a checksum counts as damaged.

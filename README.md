@@ -127,7 +127,7 @@ The claims are beside the code, and those about several calls are in [laws.stet]
 
 **Where the proofs stop.** They take your word for which codes an entry matches. They say nothing of
 what happened after the snapshot that you restore, and can't tell if it's an old one. The checksum
-catches accidents and not forgery, and a snapshot from before there was one isn't checked for damage.
+catches accidents and not forgery.
 
 **Only tested:** reading a number; completion rates, and which carrier is chosen; how long a countdown
 should be; when a range is slowed, and by how much; the reason that a hold or a refused entry gives; that

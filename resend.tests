@@ -440,8 +440,8 @@ test "a snapshot is refused if a stretch of it is zeroed, lost or repeated" {
 const bare_snapshot: [u8] = embed "tests/golden/bare.snapshot"
 const checked_snapshot: [u8] = embed "tests/golden/checked.snapshot"
 
-test "what earlier versions saved keeps its guesses, canceled codes and spending" {
-  var guide = Guide.restore(tight, each(bare_snapshot, checked_snapshot), second(10))
+test "what an earlier version saved keeps its guesses, canceled codes and spending" {
+  var guide = Guide.restore(tight, checked_snapshot, second(10))
   expect guide.status("ann", second(10)) == guide_with_a_past().status("ann", second(10))
   expect guide.status("ann", second(10)).guesses_left == 3
   expect guide.request_nearby("neighbor", 10) == held(:range_allowance, 24h - 10s)

@@ -25,10 +25,6 @@ pub Snapshot is Bytes
 const mark: [u8] = "resend 2"
 const checksum_size = 8
 
-// The first version saved a bare snapshot, which began like this. It's still read, so that an
-// upgrade resets nothing.
-const bare_start: [u8] = [0x87, 0x11, 0x60, 0xf8]
-
 pub fn Snapshot.encode(self) -> List<u8> {
   claim holds(result, self)
 
@@ -39,12 +35,10 @@ pub fn Snapshot.encode(self) -> List<u8> {
 }
 
 pub fn decode(saved: [u8]) -> Snapshot? {
-  claim if result is not none { is_intact(saved) or is_bare(saved) }
+  claim if result is not none { is_intact(saved) }
   claim every snapshot: Snapshot {
     if holds(saved, snapshot) { result == snapshot }
   }
-
-  if saved.starts_with(bare_start) { return bytes.try_decode<Snapshot>(saved) }
 
   end = saved.size - checksum_size
   if end < mark.size or not saved.starts_with(mark) { return none }
@@ -55,8 +49,6 @@ pub fn decode(saved: [u8]) -> Snapshot? {
 pub spec fn holds(saved: [u8], snapshot: Snapshot) -> Bool {
   is_intact(saved) and bytes.spells(saved[mark.size..saved.size - checksum_size], snapshot)
 }
-
-pub spec fn is_bare(saved: [u8]) -> Bool { saved.starts_with(bare_start) }
 
 pub spec fn is_intact(saved: [u8]) -> Bool {
   end = saved.size - checksum_size
@@ -69,7 +61,7 @@ pub spec fn is_intact(saved: [u8]) -> Bool {
 pub proof fn damage_shows(saved: [u8], at: Int, byte: u8) {
   require is_intact(saved) and 0 <= at < saved.size and byte != saved[at]
 
-  claim not is_intact(saved.with_item_at(at, byte)) and not is_bare(saved.with_item_at(at, byte))
+  claim not is_intact(saved.with_item_at(at, byte))
 
   end = saved.size - checksum_size
   if at < end { crc.crc64_shows_change(0, saved[..end], at, byte) }

@@ -3,6 +3,7 @@ package resend
 import (
 	"errors"
 	"fmt"
+	"os"
 	"reflect"
 	"slices"
 	"sync"
@@ -185,6 +186,26 @@ func TestARestartKeepsCodesGuessesAndSpending(t *testing.T) {
 	clear(saved)
 	f.equal(f.status("ann"), before)
 	f.is(f.Enter("ann", []int{0}), nil)
+}
+
+func TestSnapshotsFromEarlierVersions(t *testing.T) {
+	f, policy := &fixture{t: t, now: time.Unix(10, 0)}, usual()
+	policy.RangeAllowanceCents = 2
+
+	bare, err := os.ReadFile("../../tests/golden/bare.snapshot")
+	f.is(err, nil)
+	_, err = RestoreWithClock(policy, bare, f.clock)
+	f.is(err, ErrInvalidSnapshot)
+
+	checked, err := os.ReadFile("../../tests/golden/checked.snapshot")
+	f.is(err, nil)
+	f.Guide, err = RestoreWithClock(policy, checked, f.clock)
+	f.is(err, nil)
+	defer f.Close()
+	status := f.status("ann")
+	f.equal([]any{status.GuessesLeft, status.SpentCents}, []any{3, int64(4)})
+	f.is(f.Enter("ann", []int{0}), ErrCanceledCode)
+	f.held(f.nearby(0), Text, RangeAllowance, 24*time.Hour-10*time.Second)
 }
 
 func TestBadArgumentsLeaveTheGuideWorking(t *testing.T) {
