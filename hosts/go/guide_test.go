@@ -188,6 +188,27 @@ func TestARestartKeepsCodesGuessesAndSpending(t *testing.T) {
 	f.is(f.Enter("ann", []int{0}), nil)
 }
 
+func TestARestartOnAClockThatIsALittleBehind(t *testing.T) {
+	for _, behind := range []time.Duration{time.Millisecond, 5 * time.Second} {
+		f := setUp(t, usual())
+		f.order("ann", Text)
+		f.wait(20 * time.Second)
+		f.status("ann")
+		saved, err := f.Save()
+		f.is(err, nil)
+
+		f.wait(-behind)
+		f.Guide, err = RestoreWithClock(usual(), saved, f.clock)
+		f.is(err, nil)
+		defer f.Close()
+		f.equal(f.status("ann").Text, &Hold{Countdown, 10 * time.Second})
+		f.wait(behind)
+		f.equal(f.status("ann").Text, &Hold{Countdown, 10 * time.Second})
+		f.wait(10 * time.Second)
+		f.order("ann", Text)
+	}
+}
+
 func TestSnapshotsFromEarlierVersions(t *testing.T) {
 	f, policy := &fixture{t: t, now: time.Unix(10, 0)}, usual()
 	policy.RangeAllowanceCents = 2
