@@ -88,13 +88,18 @@ pub proof fn restart_passes_charges_on(
   }
 }
 
-// What was saved is never refused without one of the reasons that `restore` gives.
+// What was saved is taken, even if the clock is up to 5 seconds behind.
 pub proof fn restart_works(before: Guide, policy: Policy, now: Moment) {
-  require policies.fault_in(policy) is none and now >= before.ledger.now
+  require policies.fault_in(policy) is none and before.ledger.now - now <= 5s
   require policy.range_digits == before.policy.range_digits
   require policy.range_window == before.policy.range_window
 
   claim Guide.restore(policy, before.save(), now).policy == policy
+}
+
+// It's never called damaged, whatever the policy and the clock, since it would be thrown away.
+pub proof fn good_snapshot_is_not_blamed(before: Guide, policy: Policy, now: Moment) {
+  claim not (Guide.restore(policy, before.save(), now) fails :bad_snapshot(_))
 }
 
 // If any one byte of what was saved has changed, it's refused. `save` claims that it's intact.
