@@ -23,9 +23,6 @@
 - **Does the service put numbers in their standard form?** It has to, as no country's numbering plan is
   known here. "+44 07700…" and "+44 7700…" are two numbers in two ranges, with an allowance each, and
   "+39 (0)6…" loses a 0 that Italy needs. The alternative is a table of countries, kept up to date.
-- **Should `Restore` put up with a clock that's a little behind?** Here it refuses a snapshot from even a
-  millisecond ahead, as after a move to another machine, with the same `ErrInvalidSnapshot` as for damage.
-  The alternative is to accept a few seconds, during which the Guide's time would stand still.
 
 ## Rules that must always hold
 1. Asking for another code never stops one that hasn't expired from working.
@@ -64,5 +61,4 @@
   `New` and `Restore` use a clock that can't go back.
 - `Restore` takes a changed policy, but signups in progress keep their allowance and limit on guesses.
   A slowed range serves out its present gap, and a longer rating window brings back no forgotten message.
-- `Restore` refuses other range digits, another range window, or a snapshot that's damaged or from the
-  future. One from before they had a checksum counts as damaged.
+- A snapshot from before they had a checksum counts as damaged.

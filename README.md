@@ -76,8 +76,17 @@ func main() {
 A Guide is safe for many goroutines. It lives in one process's memory, so send all signups to the
 same one. After a crash it knows only what was last saved, so it forgets later spending, guesses and
 corrections. Drop the codes that you hold then, and always take a verified number from `Status`.
-`Restore` gives `ErrInvalidSnapshot` if a snapshot is damaged, but also if the clock is behind it or the
-range settings differ. Don't just fall back on `New`, which refills every allowance.
+
+`Restore` takes a clock that's up to 5 seconds behind the snapshot. The Guide's time, and so each
+countdown, then stands still until the clock catches up. If it refuses, don't just fall back on `New`,
+which refills every allowance. It gives the first of these that applies:
+
+| Error | Cause |
+|-|-|
+| `ErrInvalidPolicy` | The policy is invalid in itself. |
+| `ErrInvalidSnapshot` | The snapshot is damaged. Only this one calls for another snapshot. |
+| `ErrInvalidPolicy` | The snapshot has other `RangeDigits` or another `RangeWindow`. |
+| `ErrClockBehind` | The clock is further behind. The text says by how much. |
 
 ## How it decides
 The numbers here are the defaults in [`Policy`](hosts/go/types.go).
@@ -119,8 +128,10 @@ the latest time that it has been given. `Save` isn't given one.
   `Status` shows no hold, a request is granted, and if it shows one with no wait, time won't help.
 - **Status** shows the signup's real state, number, end, guesses left, spending and live codes.
 - **Restarts.** `Restore` takes what `Save` returned, given a valid policy with the same ranges and
-  window, and a clock that isn't behind. Every signup is then as it was, with its spending, wrong guesses
-  and canceled codes, and every range owes what it did. If any one byte has changed, it's refused.
+  window, and a clock that's at most 5 seconds behind. Every signup is then as it was, with its spending,
+  wrong guesses and canceled codes, every range owes what it did, and time hasn't gone back. Otherwise
+  the error blames the policy if that's at fault, or else the clock, and never the snapshot. If any one
+  byte has changed, it's refused, and as damaged if the policy is valid.
 - The library can't panic, except at the check named below.
 
 The claims are beside the code, and those about several calls are in [laws.stet](laws.stet).

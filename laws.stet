@@ -52,14 +52,15 @@ pub proof fn screen_is_right(guide: Guide, id: Str, channel: Channel, time: Mome
 }
 
 // A restart keeps every signup as it was, with its spending, its wrong guesses and its canceled
-// codes, and every range owes what it did. That's so even if the policy has changed.
+// codes, and every range owes what it did. Time doesn't go back, so no expired code revives. That's
+// so even if the policy has changed.
 pub proof fn restart_forgets_nothing(before: Guide, policy: Policy, now: Moment) {
   claim if Guide.restore(policy, before.save(), now) returns after {
     after.signups == before.signups
       and after.ratings == before.ratings
       and after.pacing == before.pacing
-      and after.ledger.now == now
-      and now >= before.ledger.now
+      and after.ledger.now == max(now, before.ledger.now)
+      and before.ledger.now - now <= 5s
       and policy.range_digits == before.policy.range_digits
       and policy.range_window == before.policy.range_window
       and every range: Text, time: Moment {
@@ -77,7 +78,7 @@ pub proof fn restart_passes_charges_on(
   range: Text,
   time: Moment,
 ) {
-  require time >= now
+  require time >= max(now, before.ledger.now)
 
   spec window = before.policy.range_window
 
@@ -97,9 +98,14 @@ pub proof fn restart_works(before: Guide, policy: Policy, now: Moment) {
   claim Guide.restore(policy, before.save(), now).policy == policy
 }
 
-// It's never called damaged, whatever the policy and the clock, since it would be thrown away.
+// It's never called damaged, since it would be thrown away. The policy is blamed if it's at fault,
+// and otherwise the clock.
 pub proof fn good_snapshot_is_not_blamed(before: Guide, policy: Policy, now: Moment) {
   claim not (Guide.restore(policy, before.save(), now) fails :bad_snapshot(_))
+  claim (Guide.restore(policy, before.save(), now) fails :bad_policy(_))
+    == (policies.fault_in(policy) is not none
+      or policy.range_digits != before.policy.range_digits
+      or policy.range_window != before.policy.range_window)
 }
 
 // If any one byte of what was saved has changed, it's refused. `save` claims that it's intact.
@@ -108,6 +114,9 @@ pub proof fn damage_is_refused(policy: Policy, saved: [u8], damaged: [u8], at: I
   require damaged[at] != saved[at] and damaged == saved.with_item_at(at, damaged[at])
 
   claim Guide.restore(policy, damaged, now) fails
+  claim if policies.fault_in(policy) is none {
+    Guide.restore(policy, damaged, now) fails :bad_snapshot(_)
+  }
 
   snapshots.damage_shows(saved, at, damaged[at])
 }

@@ -30,7 +30,7 @@ pub type State = signups.State
 pub type Verdict = signups.Verdict
 
 // Why a Guide couldn't be made.
-pub type SetupError = bad_policy(Text) | bad_snapshot(Text)
+pub type SetupError = bad_policy(Text) | bad_snapshot(Text) | clock_behind(Text)
 
 pub type Problem =
   | invalid_number
@@ -193,28 +193,32 @@ export fn Guide.save(self) -> List<u8> {
   }.encode()
 }
 
+// How far a clock may be behind a snapshot. Until it catches up, the Guide's time stands still, so
+// no code expires and no countdown ends.
+const max_clock_lag = 5s
+
 // Carries on from what `save` returned. The policy may have changed, except in what a range is and
 // in its window. Signups in progress keep the allowance and the guesses that they began with.
-export fn Guide.restore(policy: Policy, saved: [u8], now: Moment) -> Guide fails SetupError {
+export fn Guide.restore(policy: Policy, saved: [u8], time: Moment) -> Guide fails SetupError {
   claim if succeeds { result.policy == policy }
   claim if succeeds { snapshots.is_intact(saved) }
 
   if policies.fault_in(policy) is some(reason) { fail :bad_policy(reason) }
   snapshot = snapshots.decode(saved) else fail :bad_snapshot("it's damaged, or isn't a snapshot")
-  if snapshot.range_digits != policy.range_digits or snapshot.range_window != policy.range_window {
-    fail :bad_snapshot("it has other range digits or another range window")
-  }
-
-  // Time would stand still until the clock caught up, so that no code expired and no countdown
-  // ended.
-  if snapshot.taken_at > now {
-    fail :bad_snapshot("it's from the future, at {snapshot.taken_at}")
-  }
-
   if not snapshot.charges.all((_, own) => ledger.is_well_kept(own, snapshot.taken_at)) {
     fail :bad_snapshot("its charges are out of order")
   }
 
+  if snapshot.range_digits != policy.range_digits or snapshot.range_window != policy.range_window {
+    fail :bad_policy("the snapshot has other range digits or another range window")
+  }
+
+  lag = snapshot.taken_at - time
+  if lag > max_clock_lag {
+    fail :clock_behind("by {lag}, and at most {max_clock_lag} is allowed")
+  }
+
+  now = max(time, snapshot.taken_at)
   Guide {
     policy,
     signups: snapshot.signups,

@@ -390,17 +390,28 @@ test "a restart with a longer rating window doesn't rate a carrier above a perfe
   expect guide.order("bob", 120).route.carrier == "acme"
 }
 
-test "a snapshot is refused if it's cut short, from the future, or about other ranges" {
+test "a snapshot is refused if it's cut short" {
   var guide = guide_for_ann()
   _ = guide.order("ann", 10)
   saved = guide.save()
   for size in 0..saved.size {
     expect Guide.restore(usual, saved[..size], second(10)) fails :bad_snapshot(_)
   }
+}
 
-  expect Guide.restore(usual, saved, second(9)) fails :bad_snapshot(_)
+test "a restart blames the policy itself, then damage, then other ranges, and then the clock" {
+  var guide = guide_for_ann()
+  _ = guide.order("ann", 20)
+  saved = guide.save()
+  var damaged = copy saved
+  damaged[saved.size / 2] ^= 1
   other = each(Policy { ..usual, range_digits: 6 }, Policy { ..usual, range_window: 48h })
-  expect Guide.restore(other, saved, second(10)) fails :bad_snapshot(_)
+
+  expect Guide.restore(Policy { ..other, routes: [] }, damaged, second(0)) fails :bad_policy(_)
+  expect Guide.restore(other, damaged, second(0)) fails :bad_snapshot(_)
+  expect Guide.restore(other, saved, second(each(0, 20))) fails :bad_policy(_)
+  expect Guide.restore(usual, saved, second(15) - 1us) fails :clock_behind(_)
+  expect Guide.restore(usual, saved, second(15)) succeeds
 }
 
 // Ann has made two wrong guesses, and has a canceled code and a live one. Her first range is full.
@@ -462,16 +473,17 @@ test "a snapshot from before the checksum is refused, since damage to it can't b
 }
 
 // Restores a snapshot that was taken at second 2, with a cent charged at each of these seconds.
-fn restore_with_charges(seconds: [Int]) -> Guide {
+fn restore_with_charges(seconds: [Int], policy: Policy = tight) -> Guide {
   var snapshot = snapshots.decode(checked_snapshot) else panic("it's a snapshot")
   snapshot.charges["+1415555"] = seconds.map(n => ledger.Charge { at: second(n), cents: 1 })
-  Guide.restore(tight, snapshot.encode(), second(10))
+  Guide.restore(policy, snapshot.encode(), second(10))
 }
 
 test "a snapshot is refused if its charges are out of order, or later than itself" {
   expect restore_with_charges([0, 1, 1, 2]) succeeds
   expect restore_with_charges([1, 0]) fails :bad_snapshot(_)
   expect restore_with_charges([0, 3]) fails :bad_snapshot(_)
+  expect restore_with_charges([0, 3], Policy { ..tight, range_digits: 6 }) fails :bad_snapshot(_)
 }
 
 test "once everything is over, nothing is kept and the id is free" {
@@ -501,6 +513,8 @@ test "time that only the screen has seen isn't taken back either, even by a rest
   expect guide.status("ann", second(5)).text == Hold { reason: :countdown, wait: 1s }
 
   expect guide.status("ann", second(600)).live_messages == []
-  expect Guide.restore(usual, guide.save(), second(5)) fails :bad_snapshot(_)
+  expect Guide.restore(usual, guide.save(), second(5)) fails :clock_behind(_)
+  var restored = Guide.restore(usual, guide.save(), second(595))
+  expect restored.enter("ann", [0], second(595)) == :expired_code
   expect guide.enter("ann", [0], second(5)) == :expired_code
 }

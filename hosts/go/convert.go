@@ -30,6 +30,12 @@ var reasons = [...]Reason{
 	C.resend_Reason_texts_not_stuck:  TextsNotStuck,
 }
 
+var setupErrors = [...]error{
+	C.resend_SetupError_bad_policy:   ErrInvalidPolicy,
+	C.resend_SetupError_bad_snapshot: ErrInvalidSnapshot,
+	C.resend_SetupError_clock_behind: ErrClockBehind,
+}
+
 var problems = [...]error{
 	C.resend_Problem_invalid_number:   ErrInvalidNumber,
 	C.resend_Problem_duplicate_signup: ErrDuplicateSignup,
@@ -152,11 +158,7 @@ func goString(t C.resend_Text) string {
 func goDuration(d C.resend_Duration) time.Duration { return time.Duration(d) * time.Microsecond }
 
 func goSetupError(e *C.resend_SetupError) error {
-	kind := ErrInvalidPolicy
-	if e.kind == C.resend_SetupError_bad_snapshot {
-		kind = ErrInvalidSnapshot
-	}
-	return fmt.Errorf("%w: %s", kind, goString(*payload[C.resend_Text](&e.anon0)))
+	return fmt.Errorf("%w: %s", setupErrors[e.kind], goString(*payload[C.resend_Text](&e.anon0)))
 }
 
 func goOrder(o *C.resend_Order) Order {

@@ -49,7 +49,11 @@ func NewWithClock(policy Policy, clock func() time.Time) (*Guide, error) {
 }
 
 // Restore returns a Guide that carries on from what Save returned. The policy may have changed,
-// apart from RangeDigits and RangeWindow. If saved is damaged, the error is ErrInvalidSnapshot.
+// apart from RangeDigits and RangeWindow. The clock may be up to 5 seconds behind the snapshot, and
+// the Guide's time then stands still until it has caught up.
+//
+// The error is the first that applies of ErrInvalidPolicy for a policy that's invalid in itself,
+// ErrInvalidSnapshot for damage, ErrInvalidPolicy for other range settings, and ErrClockBehind.
 func Restore(policy Policy, saved []byte) (*Guide, error) {
 	return RestoreWithClock(policy, saved, steadyClock())
 }

@@ -6,6 +6,7 @@ import (
 	"os"
 	"reflect"
 	"slices"
+	"strings"
 	"sync"
 	"sync/atomic"
 	"testing"
@@ -207,6 +208,36 @@ func TestARestartOnAClockThatIsALittleBehind(t *testing.T) {
 		f.wait(10 * time.Second)
 		f.order("ann", Text)
 	}
+}
+
+func TestARefusedRestartSaysWhatToMend(t *testing.T) {
+	f := setUp(t, usual())
+	start := f.now
+	f.order("ann", Text)
+	f.wait(20 * time.Second)
+	f.status("ann")
+	saved, err := f.Save()
+	f.is(err, nil)
+
+	f.wait(-5*time.Second - time.Microsecond)
+	_, err = RestoreWithClock(usual(), saved, f.clock)
+	f.is(err, ErrClockBehind)
+	f.equal(errors.Is(err, ErrInvalidSnapshot), false)
+	f.equal(strings.Contains(err.Error(), "by 5.000001s"), true)
+
+	f.now = start
+	policy := usual()
+	policy.RangeDigits = 6
+	_, err = RestoreWithClock(policy, saved, f.clock)
+	f.is(err, ErrInvalidPolicy)
+
+	saved[len(saved)/2] ^= 1
+	_, err = RestoreWithClock(policy, saved, f.clock)
+	f.is(err, ErrInvalidSnapshot)
+
+	policy.RangeDigits = 0
+	_, err = RestoreWithClock(policy, saved, f.clock)
+	f.is(err, ErrInvalidPolicy)
 }
 
 func TestSnapshotsFromEarlierVersions(t *testing.T) {

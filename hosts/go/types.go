@@ -127,6 +127,7 @@ var (
 var (
 	ErrInvalidPolicy   = errors.New("resend: invalid policy")
 	ErrInvalidSnapshot = errors.New("resend: invalid snapshot")
+	ErrClockBehind     = errors.New("resend: the clock is behind the snapshot")
 	ErrInvalidArgument = errors.New("resend: invalid argument")
 	ErrInvalidNumber   = errors.New("resend: not an international phone number")
 	ErrDuplicateSignup = errors.New("resend: that signup has already started")
