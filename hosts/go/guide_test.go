@@ -210,6 +210,24 @@ func TestARestartOnAClockThatIsALittleBehind(t *testing.T) {
 	}
 }
 
+func TestARestartRevivesNoCodeThatExpiredBeforeTheSave(t *testing.T) {
+	f := setUp(t, usual())
+	f.order("ann", Text)
+	f.wait(10*time.Minute + time.Second)
+	saved, err := f.Save()
+	f.is(err, nil)
+
+	f.wait(-2 * time.Second)
+	f.Guide, err = RestoreWithClock(usual(), saved, f.clock)
+	f.is(err, nil)
+	defer f.Close()
+	f.is(f.Enter("ann", []int{0}), ErrExpiredCode)
+
+	f.wait(-time.Minute)
+	_, err = RestoreWithClock(usual(), saved, f.clock)
+	f.is(err, ErrClockBehind)
+}
+
 func TestARefusedRestartSaysWhatToMend(t *testing.T) {
 	f := setUp(t, usual())
 	start := f.now
