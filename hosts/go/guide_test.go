@@ -228,6 +228,28 @@ func TestARestartRevivesNoCodeThatExpiredBeforeTheSave(t *testing.T) {
 	f.is(err, ErrClockBehind)
 }
 
+// The idle times end a countdown, the wait for a call, a code and the signup, or just miss doing so.
+func TestARestartShowsWhatWasTrueAtTheSave(t *testing.T) {
+	for _, end := range []time.Duration{30 * time.Second, 45 * time.Second, 10 * time.Minute, time.Hour} {
+		for _, idle := range []time.Duration{end - time.Microsecond, end, end + 4*time.Second} {
+			for _, behind := range []time.Duration{0, time.Microsecond, 5 * time.Second} {
+				f := setUp(t, usual())
+				f.order("ann", Text)
+				f.wait(idle)
+				saved, err := f.Save()
+				f.is(err, nil)
+				want := f.status("ann")
+
+				f.wait(-behind)
+				f.Guide, err = RestoreWithClock(usual(), saved, f.clock)
+				f.is(err, nil)
+				defer f.Close()
+				f.equal(f.status("ann"), want)
+			}
+		}
+	}
+}
+
 func TestARefusedRestartSaysWhatToMend(t *testing.T) {
 	f := setUp(t, usual())
 	start := f.now
