@@ -33,7 +33,8 @@
 6. When my countdown ends I can have a code, unless my signup has expired or something else has
    happened in the meantime.
 7. A message is ordered by the policy's route to my number, on the channel that I asked for.
-8. Saving and restoring gives back no money, no guess and no canceled code.
+8. Saving and restoring gives back no money, guess, canceled code or expired code, even if the clock is
+   behind.
 
 ## Other rules
 - A number is a plus sign and 7 to 15 digits. Spaces and dashes of any kind, invisible marks, dots, round
@@ -61,4 +62,5 @@
   `New` and `Restore` use a clock that can't go back.
 - `Restore` takes a changed policy, but signups in progress keep their allowance and limit on guesses.
   A slowed range serves out its present gap, and a longer rating window brings back no forgotten message.
+- A snapshot is dated by the clock at `Save`, or by the Guide's time if that's later.
 - A snapshot from before they had a checksum counts as damaged.

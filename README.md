@@ -105,7 +105,7 @@ The numbers here are the defaults in [`Policy`](hosts/go/types.go).
 
 ## What's proved
 These hold for every sequence of calls on the Stet library. Times are by the Guide's clock, which is
-the latest time that it has been given. `Save` isn't given one.
+the latest time that it has been given.
 - **Codes.** A new code works for its whole lifetime, unless its own signup's number is changed or that
   signup is verified or locked. No call about another signup affects it. The one exception is an entry
   that also matches a canceled code, which is refused.

@@ -54,13 +54,15 @@ pub proof fn screen_is_right(guide: Guide, id: Str, channel: Channel, time: Mome
 // A restart keeps every signup as it was, with its spending, its wrong guesses and its canceled
 // codes, and every range owes what it did. Time doesn't go back, so no expired code revives. That's
 // so even if the policy has changed.
-pub proof fn restart_forgets_nothing(before: Guide, policy: Policy, now: Moment) {
-  claim if Guide.restore(policy, before.save(), now) returns after {
+pub proof fn restart_forgets_nothing(before: Guide, saved_at: Moment, policy: Policy, now: Moment) {
+  spec taken_at = max(before.ledger.now, saved_at)
+
+  claim if Guide.restore(policy, before.save(saved_at), now) returns after {
     after.signups == before.signups
       and after.ratings == before.ratings
       and after.pacing == before.pacing
-      and after.ledger.now == max(now, before.ledger.now)
-      and before.ledger.now - now <= 5s
+      and after.ledger.now == max(now, taken_at)
+      and taken_at - now <= 5s
       and policy.range_digits == before.policy.range_digits
       and policy.range_window == before.policy.range_window
       and every range: Text, time: Moment {
@@ -73,6 +75,7 @@ pub proof fn restart_forgets_nothing(before: Guide, policy: Policy, now: Moment)
 // so the allowance holds over any number of restarts.
 pub proof fn restart_passes_charges_on(
   before: Guide,
+  saved_at: Moment,
   policy: Policy,
   now: Moment,
   range: Text,
@@ -82,7 +85,7 @@ pub proof fn restart_passes_charges_on(
 
   spec window = before.policy.range_window
 
-  claim if Guide.restore(policy, before.save(), now) returns after {
+  claim if Guide.restore(policy, before.save(saved_at), now) returns after {
     ledger.owed_in(after.ledger.inherited, range, window, time)
       >= ledger.owed_in(before.ledger.inherited, range, window, time)
         + ledger.unexpired_in(before.ledger.history, range, window, time)
@@ -90,19 +93,24 @@ pub proof fn restart_passes_charges_on(
 }
 
 // What was saved is taken, even if the clock is up to 5 seconds behind.
-pub proof fn restart_works(before: Guide, policy: Policy, now: Moment) {
-  require policies.fault_in(policy) is none and before.ledger.now - now <= 5s
+pub proof fn restart_works(before: Guide, saved_at: Moment, policy: Policy, now: Moment) {
+  require policies.fault_in(policy) is none and max(before.ledger.now, saved_at) - now <= 5s
   require policy.range_digits == before.policy.range_digits
   require policy.range_window == before.policy.range_window
 
-  claim Guide.restore(policy, before.save(), now).policy == policy
+  claim Guide.restore(policy, before.save(saved_at), now).policy == policy
 }
 
 // It's never called damaged, since it would be thrown away. The policy is blamed if it's at fault,
 // and otherwise the clock.
-pub proof fn good_snapshot_is_not_blamed(before: Guide, policy: Policy, now: Moment) {
-  claim not (Guide.restore(policy, before.save(), now) fails :bad_snapshot(_))
-  claim (Guide.restore(policy, before.save(), now) fails :bad_policy(_))
+pub proof fn good_snapshot_is_not_blamed(
+  before: Guide,
+  saved_at: Moment,
+  policy: Policy,
+  now: Moment,
+) {
+  claim not (Guide.restore(policy, before.save(saved_at), now) fails :bad_snapshot(_))
+  claim (Guide.restore(policy, before.save(saved_at), now) fails :bad_policy(_))
     == (policies.fault_in(policy) is not none
       or policy.range_digits != before.policy.range_digits
       or policy.range_window != before.policy.range_window)

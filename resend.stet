@@ -179,11 +179,12 @@ export fn Guide.new(policy: Policy, now: Moment) -> Guide fails SetupError {
 }
 
 // Returns everything that the Guide remembers, apart from its policy. That includes phone numbers.
-export fn Guide.save(self) -> List<u8> {
+// It's dated, so that a clock that's behind can't revive a code that expired since the last call.
+export fn Guide.save(self, time: Moment) -> List<u8> {
   claim snapshots.is_intact(result)
 
   Snapshot {
-    taken_at: @ledger.now,
+    taken_at: max(@ledger.now, time),
     range_digits: @policy.range_digits,
     range_window: @policy.range_window,
     charges: @ledger.charges(),

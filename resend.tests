@@ -50,7 +50,7 @@ test "a bad policy is refused" {
   )
 
   expect Guide.new(policy, second(0)) fails :bad_policy(_)
-  expect Guide.restore(policy, guide_for_ann().save(), second(0)) fails :bad_policy(_)
+  expect Guide.restore(policy, guide_for_ann().save(second(0)), second(0)) fails :bad_policy(_)
 }
 
 test "a caller's mistakes are refused, and cost no guess" {
@@ -365,7 +365,7 @@ test "a restart keeps what was spent, even if the allowances are lowered" {
   _ = before.order("ann", 30)
 
   lowered = Policy { ..usual, signup_allowance_cents: 1, range_allowance_cents: 4 }
-  var guide = Guide.restore(lowered, before.save(), second(100))
+  var guide = Guide.restore(lowered, before.save(second(100)), second(100))
   expect guide.request("ann", :text, second(100)) == held(:range_allowance, 24h - 70s)
   expect guide.request_nearby("neighbor", 100) == held(:signup_allowance)
   expect guide.enter("ann", [0], second(100)) == :accepted
@@ -379,12 +379,15 @@ test "a restart with a longer rating window doesn't rate a carrier above a perfe
 
   // Three of bolt's eleven codes are entered, before or after the restart.
   is_restarted_first = each(false, true)
-  if is_restarted_first { guide = Guide.restore(usual, guide.save(), second(120)) }
+  if is_restarted_first {
+    guide = Guide.restore(usual, guide.save(second(120)), second(120))
+  }
+
   for n in 0..3 {
     expect guide.enter("early {n}", [0], second(120)) == :accepted
   }
 
-  guide = Guide.restore(usual, guide.save(), second(120))
+  guide = Guide.restore(usual, guide.save(second(120)), second(120))
 
   guide.start("bob", bob, second(120))
   expect guide.order("bob", 120).route.carrier == "acme"
@@ -393,7 +396,7 @@ test "a restart with a longer rating window doesn't rate a carrier above a perfe
 test "a snapshot is refused if it's cut short" {
   var guide = guide_for_ann()
   _ = guide.order("ann", 10)
-  saved = guide.save()
+  saved = guide.save(second(10))
   for size in 0..saved.size {
     expect Guide.restore(usual, saved[..size], second(10)) fails :bad_snapshot(_)
   }
@@ -402,7 +405,7 @@ test "a snapshot is refused if it's cut short" {
 test "a restart blames the policy itself, then damage, then other ranges, and then the clock" {
   var guide = guide_for_ann()
   _ = guide.order("ann", 20)
-  saved = guide.save()
+  saved = guide.save(second(20))
   var damaged = copy saved
   damaged[saved.size / 2] ^= 1
   other = each(Policy { ..usual, range_digits: 6 }, Policy { ..usual, range_window: 48h })
@@ -427,7 +430,7 @@ fn guide_with_a_past() -> Guide {
 }
 
 test "a snapshot is refused if any bit is flipped" {
-  saved = guide_with_a_past().save()
+  saved = guide_with_a_past().save(second(2))
   for at in 0..saved.size {
     for bit in 0..8 {
       var damaged = copy saved
@@ -438,7 +441,7 @@ test "a snapshot is refused if any bit is flipped" {
 }
 
 test "a snapshot is refused if a stretch of it is zeroed, lost or repeated" {
-  saved = guide_with_a_past().save()
+  saved = guide_with_a_past().save(second(2))
   for at in 1..saved.size - 16 {
     (before, stretch, after) = (saved[..at], saved[at..at + 16], saved[at + 16..])
     for middle in [List.filled(16, u8(0)), [], stretch + stretch] {
@@ -493,7 +496,7 @@ test "once everything is over, nothing is kept and the id is free" {
 
   var fresh = Guide.new(tight, second(100_000))
   fresh.start("ann", ann, second(100_000))
-  expect guide.save() == fresh.save()
+  expect guide.save(second(100_000)) == fresh.save(second(100_000))
 }
 
 test "if the clock goes back, no code revives and no countdown is skipped" {
@@ -513,8 +516,8 @@ test "time that only the screen has seen isn't taken back either, even by a rest
   expect guide.status("ann", second(5)).text == Hold { reason: :countdown, wait: 1s }
 
   expect guide.status("ann", second(600)).live_messages == []
-  expect Guide.restore(usual, guide.save(), second(5)) fails :clock_behind(_)
-  var restored = Guide.restore(usual, guide.save(), second(595))
+  expect Guide.restore(usual, guide.save(second(5)), second(5)) fails :clock_behind(_)
+  var restored = Guide.restore(usual, guide.save(second(5)), second(595))
   expect restored.enter("ann", [0], second(595)) == :expired_code
   expect guide.enter("ann", [0], second(5)) == :expired_code
 }

@@ -342,11 +342,11 @@ fn Model.try_closed(edit self, edit guide: Guide, user: Int) {
   @seen.add(expected)
 }
 
-fn Model.compare(self, edit guide: Guide, user: Int) {
-  if @now >= @ends_at(user) and not is_known(edit guide, user, @now) { return }
+fn Model.compare(self, edit guide: Guide, user: Int, clock: Moment) {
+  if @now >= @ends_at(user) and not is_known(edit guide, user, clock) { return }
 
   own = @log.filter(sent => sent.user == user)
-  status = guide.status("{user}", @now)
+  status = guide.status("{user}", clock)
   expect status.state == @state(user) and status.expires_at == @ends_at(user)
   expect status.number == @users[user].number
   expect status.guesses_left == @users[user].max_wrong_guesses - @users[user].wrong_guesses
@@ -394,7 +394,11 @@ fn run(policy: Policy, edit rng: random.Rng, changes_policy: Bool = false) -> Mo
     model.now += 5s * if rng.below(40) == 0 { rng.below(150) } else { rng.below(3) }
     if rng.below(50) == 0 {
       if changes_policy and rng.below(2) == 0 { model.change_policy(edit rng) }
-      guide = Guide.restore(model.policy, guide.save(), model.now)
+
+      // The new clock may be behind, and then the Guide's time has to stand at the snapshot's.
+      clock = model.now - pick(edit rng, [0s, 1us, 5s])
+      guide = Guide.restore(model.policy, guide.save(model.now), clock)
+      if not model.users.is_empty() { model.compare(edit guide, model.users.size - 1, clock) }
     }
 
     number = pick(edit rng, numbers)
@@ -419,13 +423,15 @@ fn run(policy: Policy, edit rng: random.Rng, changes_policy: Bool = false) -> Mo
     }
 
     // A call about one signup mustn't touch another.
-    for other in model.users.size - 4..model.users.size { model.compare(edit guide, other) }
+    for other in model.users.size - 4..model.users.size {
+      model.compare(edit guide, other, model.now)
+    }
   }
 
-  for last in model.log {
-    window =
-      model.in_range(last.to).filter(sent => last.at - policy.range_window < sent.at <= last.at)
-    expect window.sum(sent => sent.route.price_cents) <= last.range_allowance_cents
+  for at, last in model.log {
+    window = model.log[..at + 1].filter(sent => last.at - sent.at < policy.range_window)
+    in_range = window.filter(sent => model.range(sent.to) == model.range(last.to))
+    expect in_range.sum(sent => sent.route.price_cents) <= last.range_allowance_cents
   }
 
   model

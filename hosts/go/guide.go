@@ -125,9 +125,9 @@ func (g *Guide) Close() {
 // Save returns everything that the Guide remembers, apart from its policy, for Restore. That includes
 // phone numbers. Other calls wait while it runs.
 func (g *Guide) Save() (saved []byte, err error) {
-	err = g.call(func(C.resend_Moment) error {
+	err = g.call(func(now C.resend_Moment) error {
 		var list C.resend_U8List
-		if err := g.check(C.resend_try_Guide_save(g.heap, g.handle, &list)); err != nil {
+		if err := g.check(C.resend_try_Guide_save(g.heap, g.handle, now, &list)); err != nil {
 			return err
 		}
 		saved = bytes.Clone(unsafe.Slice((*byte)(list.data), list.size))
