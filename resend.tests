@@ -314,6 +314,17 @@ test "a number that can't be texted is called first" {
   expect guide.order("ann", 0, :voice).message == 0
 }
 
+test "starting over doesn't flood a phone" {
+  var guide = Guide.new(usual, second(0)), sent_at = List<Int>()
+  for n in List.filled(20, 0) + List.filled_by(1_440, minute => minute * 60) {
+    id = "bot {guide.signups.size} at {n}"
+    guide.start(id, ann, second(n))
+    if guide.request(id, :text, second(n)) is :send(_) { sent_at.push(n) }
+  }
+
+  expect sent_at == [0, 60, 120, 180, 240, 300, 360, 420, 480, 540]
+}
+
 // Starts a signup in Ann's range and requests its first text.
 fn Guide.request_nearby(edit self, id: Str, n: Int) -> Decision {
   @start(id, "+14155559999", second(n))
