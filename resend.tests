@@ -35,6 +35,7 @@ test "a bad policy is refused" {
     Policy { ..usual, range_allowance_cents: -1 },
     Policy { ..usual, range_window: 0s },
     Policy { ..usual, range_digits: each(0, 16) },
+    Policy { ..usual, messages_per_number: 0 },
     Policy { ..usual, code_lifetime: 0s },
     Policy { ..usual, signup_lifetime: 0s },
     Policy { ..usual, max_wrong_guesses: 0 },

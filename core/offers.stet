@@ -12,6 +12,7 @@ pub type Reason =
   | range_slowed
   | countdown
   | texts_not_stuck
+  | number_limit
 
 // `wait` is none if time alone won't help.
 pub data Hold { reason: Reason, wait: Duration? = none }

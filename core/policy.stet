@@ -16,6 +16,9 @@ pub data Policy {
   // Numbers are in the same range if this many digits match, from the country code on.
   range_digits: Int = 7,
 
+  // The most messages that one number may get within range_window, over all signups and channels.
+  messages_per_number: Int = 10,
+
   code_lifetime: Duration = 10m,
 
   // A signup expires this long after it starts, or with its last code if that's later.
@@ -26,6 +29,7 @@ pub data Policy {
   rating_window: Duration = 1h,
 
   // The wait after a number's first message. It doubles with each one, up to longest_countdown.
+  // A signup's first message to a number also waits this long after any other signup's.
   first_countdown: Duration = 30s,
   longest_countdown: Duration = 5m,
 
@@ -50,6 +54,7 @@ pub spec fn Policy.is_sound(self) -> Bool {
     and @range_allowance_cents >= 0
     and @max_wrong_guesses >= 1
     and 1 <= @range_digits <= phone.max_digits
+    and @messages_per_number >= 1
     and @unslowed_messages >= 1
     and @messages_per_completion >= 1
     and every route in @routes { route.price_cents >= 1 }
@@ -63,6 +68,7 @@ pub fn fault_in(policy: Policy) -> Text? {
   if policy.range_allowance_cents < 0 { return "the range allowance can't be negative" }
   if policy.range_window <= 0s { return "the range window must be positive" }
   if not 1 <= policy.range_digits <= phone.max_digits { return "a range must have 1 to 15 digits" }
+  if policy.messages_per_number < 1 { return "a number must get at least one message" }
   if policy.code_lifetime <= 0s { return "the code lifetime must be positive" }
   if policy.signup_lifetime <= 0s { return "the signup lifetime must be positive" }
   if policy.max_wrong_guesses < 1 { return "at least one guess must be allowed" }

@@ -17,6 +17,7 @@ const tight = Policy {
   signup_allowance_cents: 14,
   range_allowance_cents: 17,
   range_window: 10m,
+  messages_per_number: 5,
   code_lifetime: 3m,
   signup_lifetime: 10_000h,
   max_wrong_guesses: 3,
@@ -69,6 +70,7 @@ fn draw_policy(edit rng: random.Rng) -> Policy {
     range_allowance_cents: pick(edit rng, [2, 5, 12, 30, 500]),
     range_window: pick(edit rng, [20s, 3m, 15m]),
     range_digits: pick(edit rng, [1, 6, 7]),
+    messages_per_number: pick(edit rng, [1, 2, 4, 10, 500]),
     code_lifetime: pick(edit rng, [25s, 2m, 6m]),
     signup_lifetime: pick(edit rng, [40s, 3m, 1h]),
     max_wrong_guesses: pick(edit rng, [1, 2, 6]),
@@ -90,8 +92,8 @@ data Sent {
   route: Route,
   at: Moment,
   expires_at: Moment,
-  // The allowance when it was sent.
-  range_allowance_cents: Int,
+  // The policy when it was sent.
+  policy: Policy,
   is_rated: Bool,
   is_canceled: Bool = false,
   is_delivered: Bool = false,
@@ -168,6 +170,14 @@ fn Model.routes_to(self, number: Str, channel: Channel) -> List<Route> {
   found
 }
 
+fn Model.count_recent(self, number: Str, span: Duration, time: Moment) -> Int {
+  @log.count(sent => sent.to == number and time - sent.at < span)
+}
+
+fn Model.is_at_limit(self, number: Str, time: Moment) -> Bool {
+  @count_recent(number, @policy.range_window, time) >= @policy.messages_per_number
+}
+
 // Returns all that would stand in a route's way at some time, if nothing else happened before then.
 fn Model.obstacles(self, user: Int, route: Route, time: Moment) -> List<Reason> {
   number = @users[user].number
@@ -191,12 +201,15 @@ fn Model.obstacles(self, user: Int, route: Route, time: Moment) -> List<Reason> 
   var reasons = List<Reason>()
   if route.price_cents > left { reasons.push(:signup_allowance) }
   if route.price_cents > range_left { reasons.push(:range_allowance) }
+  if @is_at_limit(number, time) { reasons.push(:number_limit) }
   if time < (@slowed_until.get(@range(number)) else time) { reasons.push(:range_slowed) }
   if route.channel == :voice and can_text and not is_stuck { reasons.push(:texts_not_stuck) }
   if tried.last() is some(latest) {
     countdown = min(@policy.first_countdown * 2.pow(tried.size - 1), @policy.longest_countdown)
     is_skipped = latest.has_failed() and tried.all(sent => not sent.took(route))
     if time - latest.at < countdown and not is_skipped { reasons.push(:countdown) }
+  } else if @count_recent(number, @policy.first_countdown, time) > 0 {
+    reasons.push(:countdown)
   }
 
   reasons
@@ -232,7 +245,7 @@ fn Model.request(edit self, edit guide: Guide, user: Int, channel: Channel) {
         route: order.route,
         at: @now,
         expires_at: order.expires_at,
-        range_allowance_cents: @policy.range_allowance_cents,
+        policy: @policy,
         is_rated: @gap(number) == 0s,
       })
 
@@ -246,6 +259,7 @@ fn Model.request(edit self, edit guide: Guide, user: Int, channel: Channel) {
       expect (hold.reason == :no_carrier) == routes.is_empty()
       expect routes.is_empty()
         or routes.any(route => @obstacles(user, route, last_held).has(hold.reason))
+      if @is_at_limit(number, last_held) { expect hold.reason == :number_limit }
       @seen.add(if hold.wait is none { "{hold.reason} for good" } else { "{hold.reason}" })
 
       // The countdown is kept: when it ends, the library itself grants the request.
@@ -370,12 +384,16 @@ fn Model.start(edit self, edit guide: Guide, number: Str) {
 // Changes every setting that a restart may, except the rating window: the library can't rate
 // messages that a shorter one has let it forget.
 fn Model.change_policy(edit self, edit rng: random.Rng) {
+  remembered_for = max(@policy.range_window, @policy.first_countdown)
   @policy = Policy {
     ..draw_policy(edit rng),
     range_digits: @policy.range_digits,
     range_window: @policy.range_window,
     rating_window: @policy.rating_window,
   }
+
+  // Nor can a longer countdown follow a message that's forgotten, so that restart takes a while.
+  @now += max(@policy.first_countdown - remembered_for, 0s)
 }
 
 // Usually one message or none, and otherwise a few in any order, as if a code had been sent again.
@@ -431,7 +449,13 @@ fn run(policy: Policy, edit rng: random.Rng, changes_policy: Bool = false) -> Mo
   for at, last in model.log {
     window = model.log[..at + 1].filter(sent => last.at - sent.at < policy.range_window)
     in_range = window.filter(sent => model.range(sent.to) == model.range(last.to))
-    expect in_range.sum(sent => sent.route.price_cents) <= last.range_allowance_cents
+    expect in_range.sum(sent => sent.route.price_cents) <= last.policy.range_allowance_cents
+    expect window.count(sent => sent.to == last.to) <= last.policy.messages_per_number
+
+    // Only a signup's own resend may come hard on another message to the same phone.
+    earlier = model.log[..at].filter(sent => sent.to == last.to)
+    expect earlier.any(sent => sent.user == last.user)
+      or earlier.all(sent => last.at - sent.at >= last.policy.first_countdown)
   }
 
   model
@@ -456,6 +480,7 @@ test "so do runs with all sorts of policies, which meet every outcome" {
     "texts_not_stuck for good",
     "range_allowance",
     "range_slowed",
+    "number_limit",
     "countdown",
     "texts_not_stuck",
     "wrong_code",

@@ -28,6 +28,7 @@ var reasons = [...]Reason{
 	C.resend_Reason_range_slowed:     RangeSlowed,
 	C.resend_Reason_countdown:        Countdown,
 	C.resend_Reason_texts_not_stuck:  TextsNotStuck,
+	C.resend_Reason_number_limit:     NumberLimit,
 }
 
 var setupErrors = [...]error{
@@ -113,6 +114,7 @@ func cPolicy(p Policy, pins *runtime.Pinner) (C.resend_Policy, error) {
 		range_allowance_cents:   C.int64_t(p.RangeAllowanceCents),
 		range_window:            cDuration(p.RangeWindow),
 		range_digits:            C.int64_t(p.RangeDigits),
+		messages_per_number:     C.int64_t(p.MessagesPerNumber),
 		code_lifetime:           cDuration(p.CodeLifetime),
 		signup_lifetime:         cDuration(p.SignupLifetime),
 		max_wrong_guesses:       C.int64_t(p.MaxWrongGuesses),
@@ -136,6 +138,7 @@ func DefaultPolicy() Policy {
 		RangeAllowanceCents:   int64(p.range_allowance_cents),
 		RangeWindow:           goDuration(p.range_window),
 		RangeDigits:           int(p.range_digits),
+		MessagesPerNumber:     int(p.messages_per_number),
 		CodeLifetime:          goDuration(p.code_lifetime),
 		SignupLifetime:        goDuration(p.signup_lifetime),
 		MaxWrongGuesses:       int(p.max_wrong_guesses),

@@ -83,6 +83,15 @@ var settings = map[string]struct {
 			f.order("outside", Text)
 		},
 	},
+	"MessagesPerNumber": {
+		func(p *Policy) { p.MessagesPerNumber = 3 },
+		func(f *fixture) {
+			for range 3 {
+				f.orderWhenReady("ann")
+			}
+			f.held("ann", Text, NumberLimit, 24*time.Hour-90*time.Second)
+		},
+	},
 	"CodeLifetime": {
 		func(p *Policy) { p.CodeLifetime = 7 * time.Minute },
 		func(f *fixture) {
@@ -240,6 +249,7 @@ func TestTheDefaultsAreThoseInTheReadme(t *testing.T) {
 		RangeAllowanceCents:   2_000,
 		RangeWindow:           24 * time.Hour,
 		RangeDigits:           7,
+		MessagesPerNumber:     10,
 		CodeLifetime:          10 * time.Minute,
 		SignupLifetime:        time.Hour,
 		MaxWrongGuesses:       5,

@@ -33,14 +33,18 @@ type Policy struct {
 	RangeAllowanceCents int64
 	RangeWindow         time.Duration
 	// Numbers are in the same range if RangeDigits digits match, from the country code on.
-	RangeDigits  int
-	CodeLifetime time.Duration
+	RangeDigits int
+	// MessagesPerNumber is the most messages that one number may get in any stretch as long as
+	// RangeWindow, over all signups and both channels. It's at least 1.
+	MessagesPerNumber int
+	CodeLifetime      time.Duration
 	// A signup expires SignupLifetime after it starts, or with its last code if that's later.
 	SignupLifetime  time.Duration
 	MaxWrongGuesses int
 	// Carriers are rated by the messages that they were given within the last RatingWindow.
 	RatingWindow time.Duration
 	// FirstCountdown follows a number's first message. It doubles with each, up to LongestCountdown.
+	// A signup's first message to a number also waits this long after any other signup's.
 	FirstCountdown   time.Duration
 	LongestCountdown time.Duration
 	// A call is offered once a text has failed, or has had no receipt for StuckAfter, or once
@@ -76,6 +80,7 @@ const (
 	RangeSlowed     Reason = "range slowed"
 	Countdown       Reason = "countdown"
 	TextsNotStuck   Reason = "texts not stuck"
+	NumberLimit     Reason = "number limit"
 )
 
 // Hold stands in the way of a message. Request returns one as its error.
