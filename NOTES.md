@@ -13,9 +13,6 @@
   it can't be spent twice around midnight. Both are settings, and every range has the same allowance.
 - **Do carriers charge for a message that fails?** Here they do: a message is counted when it's
   ordered, and nothing is refunded.
-- **Should guesses and messages be limited for a number, across signups?** Here they aren't. A new signup
-  has new guesses, a new allowance and no countdown, so only the range's limits hold back someone who keeps
-  starting over. By default one phone can be sent 20 texts at once and 97 in a day, with 5 guesses at each.
 - **Does the service make a new code for each message?** It's best if so. If it sends one code again, the
   Guide has to guess which carrier got it there, and a carrier that drops texts with no receipt can take a
   slow one's credit, and then nearly all the first texts. Going by delivery receipts would favor one whose
@@ -35,6 +32,9 @@
 7. A message is ordered by the policy's route to my number, on the channel that I asked for.
 8. Saving and restoring gives back no money, guess, canceled code or expired code, even if the clock is
    behind.
+9. However many signups name my number, it never gets more than its limit of messages in any window, even
+   one that spans restarts.
+10. A signup's first message to my number waits until `FirstCountdown` after the last one that I got.
 
 ## Other rules
 - A number is a plus sign and 7 to 15 digits. Spaces and dashes of any kind, invisible marks, dots, round
@@ -47,8 +47,10 @@
 - A signup lasts until its last code expires, if that's after its own lifetime, so resends can keep it
   open until its allowance is spent. Once it ends it may be forgotten at any moment, and its id is then
   unknown and free again.
-- Each number in a signup has its own countdown, which texts and calls share. A corrected number can
-  have a code at once, but going back to an earlier number skips no wait.
+- Each number in a signup has its own countdown, which texts and calls share. A corrected number waits
+  only as it would in a new signup, but going back to an earlier number skips no wait.
+- The longest wait gives a hold's reason, and `NumberLimit` wins a tie. A hold that time can't end, such as
+  a spent signup allowance, counts as the longest.
 - A receipt never affects a code. A delivery outweighs a failure, in whichever order they come.
 - A late delivery receipt withdraws the offer of a call, unless a call or enough texts have been sent.
 - A carrier has a rate for each of its routes, so list it by country to rate it by country. Each route
@@ -62,5 +64,7 @@
   `New` and `Restore` use a clock that can't go back.
 - `Restore` takes a changed policy, but signups in progress keep their allowance and limit on guesses.
   A slowed range serves out its present gap, and a longer rating window brings back no forgotten message.
+  Nor does a longer `FirstCountdown`, but a number's messages are kept for at least `RangeWindow`.
+- Messages in a snapshot from before `MessagesPerNumber` don't count toward it, or hold up another signup.
 - A snapshot is dated by the clock at `Save`, or by the Guide's time if that's later.
 - A snapshot from before they had a checksum counts as damaged.

@@ -95,6 +95,9 @@ The numbers here are the defaults in [`Policy`](hosts/go/types.go).
   number, then the best completion rate over the last hour, then the cheapest.
 - **Countdown.** 30 seconds, doubling up to 5 minutes. If the last message failed, a route that hasn't
   been tried can be used at once.
+- **Numbers.** Over all signups and both channels, a number gets at most 10 messages in any 24 hours, and
+  a signup's first message to it waits until 30 seconds after its last. No failure, correction,
+  verification or restart lifts either rule. A limit that's changed at `Restore` applies at once.
 - **Calls.** One is offered when a text has failed or has had no receipt for 45 seconds, after two
   texts, or if the number can't be texted.
 - **Ranges.** A range is the numbers with the same first 7 digits. In 24 hours it gets 20 messages at
@@ -123,6 +126,10 @@ the latest time that it has been given.
 - **Spending.** Every order is charged in full to its signup and its range. A signup never costs more
   than its allowance, and nor does a range, in any window of time, even one that spans restarts. If a
   restart lowers the allowance, no order takes a window past the new one.
+- **Numbers.** Every order counts against its number for a whole window, whatever happens next, and a
+  restart keeps the count. No order takes a number past the limit that's then in force. A signup's first
+  message to a number isn't ordered within `FirstCountdown` of another, unless a restart has lengthened
+  that countdown after the other was forgotten.
 - **Countdowns.** When the wait that `Request` or `Status` gave has ended, the request is granted, then
   or later, and not sooner. That's if the signup hasn't expired, and no other call came between. If
   `Status` shows no hold, a request is granted, and if it shows one with no wait, time won't help.

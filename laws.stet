@@ -92,6 +92,20 @@ pub proof fn restart_passes_charges_on(
   }
 }
 
+// Every number has the messages that it had, so its limit and its countdown span restarts.
+pub proof fn restart_passes_messages_on(
+  before: Guide,
+  saved_at: Moment,
+  policy: Policy,
+  now: Moment,
+) {
+  claim if Guide.restore(policy, before.save(saved_at), now) returns after {
+    every number: Text, span: Duration, time: Moment {
+      after.inboxes.recent(number, span, time) == before.inboxes.recent(number, span, time)
+    }
+  }
+}
+
 // What was saved is taken, even if the clock is up to 5 seconds behind.
 pub proof fn restart_works(before: Guide, saved_at: Moment, policy: Policy, now: Moment) {
   require policies.fault_in(policy) is none and max(before.ledger.now, saved_at) - now <= 5s

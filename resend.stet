@@ -10,6 +10,7 @@ must only panic explicitly
 
 part laws
 
+import ./core/inboxes { Inboxes }
 import ./core/ledger { Ledger }
 import ./core/offers { Candidate, Merit, Offer }
 import ./core/pacing { Pacing }
@@ -47,6 +48,7 @@ pub type Guide {
   ledger: Ledger,
   ratings: Ratings,
   pacing: Pacing,
+  inboxes: Inboxes,
   next_sweep: Moment,
 }
   claim @policy.is_sound()
@@ -57,6 +59,9 @@ pub type Guide {
 
   // Only a request spends anything.
   claim every pub method except [request] { @ledger.history == old @ledger.history }
+
+  // No failure, correction or verification changes what a number has been sent.
+  claim every pub method except [request] { @counts_order(old self, none) }
 
   // Unless a number is changed or a code is entered, every code that would have worked still does.
   claim every pub method except [change_number, enter] {
@@ -143,6 +148,9 @@ spec fn Guide.is_ready(self, signup: Signup, route: Route, time: Moment) -> Bool
   @ledger.owed(range, time) + route.price_cents <= @policy.range_allowance_cents
     and @pacing.allows(range, time)
     and time >= (timing.countdown_end(signup.attempts(), route, @policy) else time)
+    and @inboxes.recent(signup.number, @policy.range_window, time) < @policy.messages_per_number
+    and (not signup.attempts().is_empty()
+      or @inboxes.recent(signup.number, @policy.first_countdown, time) == 0)
 }
 
 // Says that an id has the signup that it had before, if any, unless that's over and was forgotten.
@@ -156,6 +164,17 @@ spec fn Guide.leaves_alone(self, before: Guide, id: Text) -> Bool {
 spec fn Guide.only_touches(self, before: Guide, id: Text, time: Moment) -> Bool {
   @ledger.now == max(before.ledger.now, time)
     and every other: Text { other == id or @leaves_alone(before, other) }
+}
+
+// Says that each number has the messages that it had, for as long as they matter, and one more if
+// it has just been ordered one.
+spec fn Guide.counts_order(self, before: Guide, to: Text?) -> Bool {
+  every number: Text, span: Duration, later: Moment {
+    if span <= max(@policy.range_window, @policy.first_countdown) and later >= @ledger.now {
+      added = if to == number and later < @ledger.now + span { 1 } else { 0 }
+      @inboxes.recent(number, span, later) == before.inboxes.recent(number, span, later) + added
+    }
+  }
 }
 
 // A sweep visits everything, so it's done now and then, and not in every call.
@@ -174,6 +193,7 @@ export fn Guide.new(policy: Policy, now: Moment) -> Guide fails SetupError {
     ledger: Ledger.new(policy.range_allowance_cents, policy.range_window, now),
     ratings: Ratings.new(),
     pacing: Pacing.new(),
+    inboxes: Inboxes.new(),
     next_sweep: now,
   }
 }
@@ -191,6 +211,7 @@ export fn Guide.save(self, time: Moment) -> List<u8> {
     signups: @signups,
     ratings: @ratings,
     pacing: @pacing,
+    inboxes: @inboxes,
   }.encode()
 }
 
@@ -226,6 +247,7 @@ export fn Guide.restore(policy: Policy, saved: [u8], time: Moment) -> Guide fail
     ledger: Ledger.resume(policy.range_allowance_cents, policy.range_window, now, snapshot.charges),
     ratings: snapshot.ratings,
     pacing: snapshot.pacing,
+    inboxes: snapshot.inboxes,
     next_sweep: now,
   }
 }
@@ -320,6 +342,23 @@ export fn Guide.request(edit self, id: Str, channel: Channel, time: Moment) -> D
     @ledger.history == old @ledger.history
   }
 
+  // An order counts against its number, and takes no window past the limit.
+  claim if succeeds and result is :send(order) {
+    @counts_order(old self, order.to) and every later: Moment {
+      if later >= @ledger.now {
+        @inboxes.recent(order.to, @policy.range_window, later) <= @policy.messages_per_number
+      }
+    }
+  } else {
+    @counts_order(old self, none)
+  }
+
+  // Starting over skips no countdown.
+  claim if succeeds and result is :send(order) {
+    (old @signups)[id].messages.any(message => message.to == order.to)
+      or (old @inboxes).recent(order.to, @policy.first_countdown, @ledger.now) == 0
+  }
+
   now = @advance(time)
   signup = @signups.get(id) else fail :unknown_signup
   check_open(signup, now)
@@ -355,6 +394,7 @@ fn Guide.send(edit self, id: Str, route: Route) -> Order {
   @pacing.add(range, @policy, now)
 
   edit signup = @signups[id]
+  @inboxes.add(signup.number, now)
   signup.send(route, now, expires_at, is_rated)
   Order { message: signup.messages.size - 1, to: signup.number, route, expires_at }
 }
@@ -376,6 +416,7 @@ fn Guide.offer(self, signup: Signup, channel: Channel, now: Moment) -> Offer {
   claim if result is :held(hold) { not hold.is_over(now, now) }
   claim if result is :ready(route) { route.price_cents > 0 and signup.can_afford(route) }
   claim if result is :ready(route) { route.applies(@policy.routes, signup.number, channel) }
+  claim if result is :ready(route) { @is_ready(signup, route, now) }
   claim if result is :ready(route) and now == @ledger.now {
     @ledger.has_room(@range_of(signup), route.price_cents)
   }
@@ -439,19 +480,27 @@ fn Guide.candidate(self, signup: Signup, route: Route, opens_at: Moment, now: Mo
 
   range = @range_of(signup)
   attempts = signup.attempts()
+
+  // Of waits that end together, the first here gives the reason.
+  room_at = @inboxes.room_at(signup.number, @policy.messages_per_number, @policy.range_window)
   var candidate = Candidate {
     route,
-    ready_at: @ledger.affordable_at(range, route.price_cents),
-    reason: :range_allowance,
+    ready_at: room_at else @ledger.now,
+    reason: :number_limit,
     merit: Merit {
       tries: attempts.count(message => message.route.id() == route.id()),
       completion_rate: @ratings.rate(route, @policy.rating_window, now),
     },
   }
 
+  candidate.delay(@ledger.affordable_at(range, route.price_cents), :range_allowance)
   candidate.delay(@pacing.next_at(range), :range_slowed)
   candidate.delay(opens_at, :texts_not_stuck)
   candidate.delay(timing.countdown_end(attempts, route, @policy), :countdown)
+  if attempts.is_empty() {
+    candidate.delay(@inboxes.room_at(signup.number, 1, @policy.first_countdown), :countdown)
+  }
+
   candidate
 }
 
@@ -687,6 +736,7 @@ fn Guide.advance(edit self, time: Moment) -> Moment {
     @ledger.sweep()
     @ratings.sweep(@policy.rating_window, now)
     @pacing.sweep(@policy, now)
+    @inboxes.sweep(@policy.inbox_span(), now)
     @next_sweep = now + sweep_interval
   }
 

@@ -107,14 +107,14 @@ test "a code outlasts every wrong guess but the last, and whatever other signups
   _ = guide.order("ann", 0)
   for _ in 0..4 { expect guide.enter("ann", [], second(1)) == :wrong_code }
 
-  for id in ["moved", "locked", "verified"] {
-    guide.start(id, ann, second(2))
-    _ = guide.order(id, 2)
+  for (id, n) in [("moved", 30), ("locked", 60), ("verified", 90)] {
+    guide.start(id, ann, second(n))
+    _ = guide.order(id, n)
   }
 
-  guide.change_number("moved", bob, second(3))
-  for _ in 0..5 { _ = guide.enter("locked", [], second(3)) }
-  expect guide.enter("verified", [0], second(3)) == :accepted
+  guide.change_number("moved", bob, second(91))
+  for _ in 0..5 { _ = guide.enter("locked", [], second(91)) }
+  expect guide.enter("verified", [0], second(91)) == :accepted
   expect guide.enter("ann", [0], second(599)) == :accepted
 }
 
@@ -239,8 +239,13 @@ test "the countdown doubles up to its limit" {
 }
 
 test "the countdown stays at its limit after a hundred messages" {
-  var guide =
-    guide_for_ann(Policy { ..usual, signup_allowance_cents: 1_000, unslowed_messages: 1_000 })
+  var guide = guide_for_ann(Policy {
+    ..usual,
+    signup_allowance_cents: 1_000,
+    messages_per_number: 1_000,
+    unslowed_messages: 1_000,
+  })
+
   for n in 0..100 {
     guide.receipt("ann", guide.order("ann", n * 300).message, true, second(n * 300))
   }
@@ -326,9 +331,9 @@ test "starting over doesn't flood a phone" {
   expect sent_at == [0, 60, 120, 180, 240, 300, 360, 420, 480, 540]
 }
 
-// Starts a signup in Ann's range and requests its first text.
+// Starts a signup with a number of its own in Ann's range, and requests its first text.
 fn Guide.request_nearby(edit self, id: Str, n: Int) -> Decision {
-  @start(id, "+14155559999", second(n))
+  @start(id, "+1415555{9999 - @signups.size}", second(n))
   @request(id, :text, second(n))
 }
 

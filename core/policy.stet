@@ -48,6 +48,9 @@ pub data Policy {
   longest_slowdown: Duration = 30m,
 }
 
+// How long a message can hold up another signup's to the same number.
+pub fn Policy.inbox_span(self) -> Duration { max(@range_window, @first_countdown) }
+
 // What the rest of the library's proofs rely on.
 pub spec fn Policy.is_sound(self) -> Bool {
   @signup_allowance_cents >= 0

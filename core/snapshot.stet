@@ -2,6 +2,7 @@
 
 import bytes { Bytes }
 import crc
+import ./inboxes { Inboxes }
 import ./ledger { Charge }
 import ./pacing { Pacing }
 import ./ratings { Ratings }
@@ -16,6 +17,8 @@ pub data Snapshot {
   signups: Map<Text, Signup>,
   ratings: Ratings,
   pacing: Pacing,
+  // Earlier versions didn't save this.
+  inboxes: Inboxes = Inboxes.new(),
 }
 
 pub Snapshot is Bytes
