@@ -331,6 +331,39 @@ test "starting over doesn't flood a phone" {
   expect sent_at == [0, 60, 120, 180, 240, 300, 360, 420, 480, 540]
 }
 
+test "the number's limit gives the reason if no other wait is longer" {
+  single = Policy {
+    ..usual,
+    messages_per_number: 1,
+    range_allowance_cents: 2,
+    unslowed_messages: 1,
+  }
+
+  var guide = guide_for_ann(Policy { ..single, range_window: 30s })
+  guide.start("again", ann, second(0))
+  _ = guide.order("ann", 0)
+  expect guide.request(each("ann", "again"), :text, second(1)) == held(:number_limit, 29s)
+
+  guide = guide_for_ann(Policy { ..single, range_window: 29s, slowdown_step: 0s })
+  _ = guide.order("ann", 0)
+  expect guide.request("ann", :text, second(1)) == held(:countdown, 29s)
+}
+
+test "a countdown that's longer than the window outlasts the signup that began it" {
+  var guide = guide_for_ann(Policy {
+    ..usual,
+    range_window: 1m,
+    code_lifetime: 1m,
+    signup_lifetime: 1m,
+    first_countdown: 5m,
+  })
+
+  _ = guide.order("ann", 0)
+  guide.start("ann", ann, second(299))
+  expect guide.request("ann", :text, second(299)) == held(:countdown, 1s)
+  expect guide.order("ann", 300).message == 0
+}
+
 // Starts a signup with a number of its own in Ann's range, and requests its first text.
 fn Guide.request_nearby(edit self, id: Str, n: Int) -> Decision {
   @start(id, "+1415555{9999 - @signups.size}", second(n))
