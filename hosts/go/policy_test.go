@@ -224,7 +224,7 @@ func TestEverySettingTakesEffect(t *testing.T) {
 	}
 }
 
-// The other tests give the Guide a clock, and so skip New and Restore.
+// Most tests give the Guide a clock, and so skip New and Restore.
 func TestNewAndRestorePassThePolicyOn(t *testing.T) {
 	f, policy := &fixture{t: t}, usual()
 	policy.MaxWrongGuesses = 3
@@ -241,6 +241,32 @@ func TestNewAndRestorePassThePolicyOn(t *testing.T) {
 	defer f.Close()
 	f.is(f.Start("bob", bob), nil)
 	f.equal([]int{f.status("ann").GuessesLeft, f.status("bob").GuessesLeft}, []int{3, 7})
+}
+
+func TestTimePassesOnTheRealClock(t *testing.T) {
+	f, policy := &fixture{t: t}, usual()
+	policy.CodeLifetime, policy.FirstCountdown = 50*time.Millisecond, 50*time.Millisecond
+	outwait := func(id, number string) {
+		t.Helper()
+		f.is(f.Start(id, number), nil)
+		f.order(id, Text)
+		time.Sleep(100 * time.Millisecond)
+		f.is(f.Enter(id, []int{0}), ErrExpiredCode)
+		f.order(id, Text)
+	}
+
+	var err error
+	f.Guide, err = New(policy)
+	f.is(err, nil)
+	defer f.Close()
+	outwait("ann", ann)
+
+	saved, err := f.Save()
+	f.is(err, nil)
+	f.Guide, err = Restore(policy, saved)
+	f.is(err, nil)
+	defer f.Close()
+	outwait("bob", bob)
 }
 
 func TestTheDefaultsAreThoseInTheReadme(t *testing.T) {
