@@ -129,6 +129,17 @@ func TestResendAndCorrection(t *testing.T) {
 	f.equal([]any{status.State, status.GuessesLeft, status.Text}, []any{Verified, 2, &Hold{SignupClosed, 0}})
 }
 
+func TestAnEntryThatMatchesACanceledCodeIsRefused(t *testing.T) {
+	for _, matches := range [][]int{{1, 0}, {0, 1}, {1, 1, 0, 1}} {
+		f := setUp(t, usual())
+		f.order("ann", Text)
+		f.is(f.ChangeNumber("ann", bob), nil)
+		f.order("ann", Text)
+		f.is(f.Enter("ann", matches), ErrCanceledCode)
+		f.equal(f.status("ann").GuessesLeft, 4)
+	}
+}
+
 func TestAFailureSkipsTheCountdown(t *testing.T) {
 	f := setUp(t, usual())
 	f.order("ann", Text)
