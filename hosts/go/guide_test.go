@@ -384,3 +384,60 @@ func TestRacingRequestsSendOneMessage(t *testing.T) {
 		return err
 	}), 1)
 }
+
+func TestRacingSavesEachHaveTheirCode(t *testing.T) {
+	f := setUpEmpty(t, usual())
+	snapshots := make([][]byte, 200)
+	f.equal(together(len(snapshots), func(i int) (err error) {
+		id := fmt.Sprint(i)
+		if err = f.Start(id, fmt.Sprintf("+1%06d0000", 200_000+i)); err != nil {
+			return err
+		}
+		if _, err = f.Request(id, Text); err != nil {
+			return err
+		}
+		snapshots[i], err = f.Save()
+		return err
+	}), len(snapshots))
+
+	for i, saved := range snapshots {
+		restored, err := RestoreWithClock(usual(), saved, f.clock)
+		f.is(err, nil)
+		f.is(restored.Enter(fmt.Sprint(i), []int{0}), nil)
+		restored.Close()
+	}
+}
+
+// The race detector can't see the library's memory, and racing calls only collide by luck.
+func TestEveryCallWaitsForTheLock(t *testing.T) {
+	calls := map[string]func(g *Guide){
+		"Start":        func(g *Guide) { g.Start("bob", bob) },
+		"Request":      func(g *Guide) { g.Request("ann", Text) },
+		"Receipt":      func(g *Guide) { g.Receipt("ann", 0, true) },
+		"ChangeNumber": func(g *Guide) { g.ChangeNumber("ann", bob) },
+		"Enter":        func(g *Guide) { g.Enter("ann", nil) },
+		"Status":       func(g *Guide) { g.Status("ann") },
+		"Save":         func(g *Guide) { g.Save() },
+		"Close":        func(g *Guide) { g.Close() },
+	}
+	methods := reflect.TypeFor[*Guide]()
+	for i := range methods.NumMethod() {
+		name := methods.Method(i).Name
+		if calls[name] == nil {
+			t.Fatalf("%s needs a case in calls", name)
+		}
+		f, done := setUp(t, usual()), make(chan struct{})
+		f.mu.Lock()
+		go func() {
+			calls[name](f.Guide)
+			close(done)
+		}()
+		select {
+		case <-done:
+			t.Errorf("%s didn't wait", name)
+		case <-time.After(50 * time.Millisecond):
+		}
+		f.mu.Unlock()
+		<-done
+	}
+}
