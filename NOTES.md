@@ -1,25 +1,12 @@
 # Notes
 
 ## Open questions
-- **May bots shut honest people out of a range?** Here they can. A slowed range's next message goes to
-  whoever asks first, so beside a bot that asked every second, none of 24 people in a day got a code.
-  Holding a place wouldn't help, as bots would take those too. The service could vouch for a signup, say
-  after a CAPTCHA, which would then skip the slowdown but not the allowance.
-- **Does the service run as one process, and what may a crash lose?** Here two Guides would each have
-  their own allowances, and a crash forgets everything since the last `Save`. That includes a corrected
-  number, so the old number and its canceled code come back. The alternative is to store each call.
-- **What is a number range, and for how long does its allowance last?** Here a range is the numbers
-  that share their first digits, and its allowance covers any stretch of time of a set length, so that
-  it can't be spent twice around midnight. Both are settings, and every range has the same allowance.
-- **Do carriers charge for a message that fails?** Here they do: a message is counted when it's
-  ordered, and nothing is refunded.
-- **Does the service make a new code for each message?** It's best if so. If it sends one code again, the
-  Guide has to guess which carrier got it there, and a carrier that drops texts with no receipt can take a
-  slow one's credit, and then nearly all the first texts. Going by delivery receipts would favor one whose
-  receipts are false. And if it keeps a code after a correction, that's refused until the signup locks.
-- **Does the service put numbers in their standard form?** It has to, as no country's numbering plan is
-  known here. "+44 07700…" and "+44 7700…" are two numbers in two ranges, with an allowance each, and
-  "+39 (0)6…" loses a 0 that Italy needs. The alternative is a table of countries, kept up to date.
+- **May a stranger use up my number's messages?** Here they can. Ten signups that name my number, over
+  five minutes, leave me with no code for a day, and they can take each place as it comes free. The service
+  could vouch for a signup, say after a CAPTCHA, and some of the limit could be kept for those.
+- **Should a countdown include the time for which the clock is behind?** Here it doesn't. So after a
+  restart on a clock that's 5 seconds behind, someone who waits just as long as they were told is held for
+  up to 5 seconds more. Rule 6 goes by the Guide's time.
 
 ## Rules that must always hold
 1. Asking for another code never stops one that hasn't expired from working.

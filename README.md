@@ -5,8 +5,8 @@ the resend countdown, offers a call when texts seem stuck, follows corrected num
 number ranges where nobody finishes. It's written in Stet, for a service in Go.
 
 Your service makes and compares the codes, and talks to the carriers. It reports what happens to a
-`Guide`, and sends only what the Guide orders. The Guide never sees a code. Make a new one for each
-message, so that it can tell which carrier got through.
+`Guide`, and sends only what the Guide orders. The Guide never sees a code. Read its
+[limits](#limits) before you use it.
 
 ## Build it and try it
 You need Stet, Go 1.24 or later, and a C compiler.
@@ -73,9 +73,7 @@ func main() {
 | `Status` | You draw the screen: countdowns, whether to offer a call, and guesses left. |
 | `Save`, `Restore` | The service stops and starts. |
 
-A Guide is safe for many goroutines. It lives in one process's memory, so send all signups to the
-same one. After a crash it knows only what was last saved, so it forgets later spending, guesses and
-corrections. Drop the codes that you hold then, and always take a verified number from `Status`.
+A Guide is safe for many goroutines.
 
 `Restore` takes a clock that's up to 5 seconds behind the snapshot. The Guide's time, and so each
 countdown, then stands still until the clock catches up. If it refuses, don't just fall back on `New`,
@@ -103,8 +101,25 @@ The numbers here are the defaults in [`Policy`](hosts/go/types.go).
 - **Ranges.** A range is the numbers with the same first 7 digits. In 24 hours it gets 20 messages at
   full speed, and 4 more for each finished signup. Then the gap between its messages grows by 30
   seconds with each, up to 30 minutes.
-- **Limits.** A signup has 50 cents, 5 wrong guesses and an hour, or until its last code expires. A range
+- **Allowances.** A signup has 50 cents, 5 wrong guesses and an hour, or until its last code expires. A range
   has 2,000 cents in any 24 hours. A code lasts 10 minutes.
+
+## Limits
+- **The service is one process, and a crash loses everything since the last `Save`.** Two Guides would
+  each have their own allowances. A crash forgets later messages, spending, guesses and corrections, so an
+  old number and its canceled code can come back. Drop the codes that you hold then, and always take a
+  verified number from `Status`.
+- **A range is its leading digits, over a sliding window.** Every range has the same allowance.
+- **A failed message is charged.** It's counted when it's ordered, and nothing is refunded.
+- **The service makes a new code for each message.** If it sends one again, the Guide has to guess which
+  carrier got it there, and one that drops texts with no receipt can take a slow one's credit. A code
+  that's kept after a correction is refused.
+- **The service puts numbers in standard form,** as no country's numbering plan is known here.
+  "+44 07700…" and "+44 7700…" are two numbers in two ranges, each with its own limit and allowance. "(0)"
+  is always dropped, even where a country needs it, as in "+39 (0)6…".
+- **A slowed range's next message goes to whoever asks first,** so bots can shut honest people out of it.
+- **A version from before `MessagesPerNumber` can't read what's saved now,** and calls it invalid. Keep an
+  older snapshot if you may roll back.
 
 ## What's proved
 These hold for every sequence of calls on the Stet library. Times are by the Guide's clock, which is
@@ -149,12 +164,14 @@ catches accidents and not forgery.
 
 **Only tested:** reading a number; completion rates, and which carrier is chosen; how long a countdown
 should be; when a range is slowed, and by how much; the reason that a hold or a refused entry gives; that
-what's over is forgotten; damage to more than one byte of a snapshot; and all the Go code, including that
-each setting arrives, and calls that race. Long random runs with many policies compare the decisions with
-a [plain model](tests/model.tests).
+what's over is forgotten; that an earlier version's snapshot opens; damage to more than one byte of a snapshot;
+and all the Go code, including that each setting arrives, the real clock, and calls that race. Long random
+runs with many policies compare the decisions with a [plain model](tests/model.tests).
 
 **Checked at run time:** that one running total doesn't overflow. If it did, or memory ran out, the
 Guide would lose its state and return `ErrBroken` from then on.
 
-At a million signups an hour, a signup took about 7 µs and the Guide held 1.2 GB. One call a minute
-took up to 80 ms to forget old signups, and `Save` took a second.
+After two hours at a million signups an hour, a signup took about 10 µs and the Guide held 1.6 GB. One
+call a minute took up to 120 ms to forget old signups, and `Save` took 2 seconds. Each number is kept, and
+saved, for a whole window, at about 280 bytes of memory. So after a day at 100,000 an hour, the Guide held
+1 GB, and `Save` took 2 seconds.
