@@ -9,9 +9,9 @@ pub Inbox is Bytes
 
 pub type Inboxes {
   numbers: Map<Text, Inbox> = Map(),
-  // Each message's number, oldest first. A day has far more numbers than there are open signups, so
-  // a sweep follows this, and visits only what it forgets.
-  queue: Deque<Text> = Deque(),
+  // Each message's number and time, oldest first. A day has far more numbers than there are open
+  // signups, so a sweep follows this, and visits only what it forgets.
+  queue: Deque<(Text, Moment)> = Deque(),
 }
 
 pub Inboxes is Bytes
@@ -21,7 +21,11 @@ pub fn Inboxes.new() -> Inboxes { Inboxes {} }
 // Counts a number's messages that are less than `span` old at some time.
 pub spec fn Inboxes.recent(self, number: Text, span: Duration, time: Moment) -> Int {
   inbox = @numbers.get(number) else return 0
-  inbox.times.count(sent_at => time < sent_at + span)
+  inbox.recent(span, time)
+}
+
+spec fn Inbox.recent(self, span: Duration, time: Moment) -> Int {
+  @times.count(sent_at => time < sent_at + span)
 }
 
 // Returns the time from which a number has fewer than `limit` recent messages, or none if it
@@ -59,7 +63,7 @@ pub fn Inboxes.add(edit self, number: Str, now: Moment) {
 
   edit inbox = @numbers.get_or_insert(number, Inbox {})
   inbox.times.insert(inbox.times.partition_point(sent_at => sent_at <= now), now)
-  @queue.push_back(number)
+  @queue.push_back((number, now))
 }
 
 // Forgets the messages that are at least `age` old.
@@ -70,7 +74,7 @@ pub fn Inboxes.sweep(edit self, age: Duration, now: Moment) {
     }
   }
 
-  while @queue.first() is some(number) {
+  while @queue.first() is some((number, oldest)) and now >= oldest + age {
     invariant every other: Text, span: Duration, time: Moment {
       if span <= age and time >= now {
         @recent(other, span, time) == (old self).recent(other, span, time)
@@ -78,14 +82,23 @@ pub fn Inboxes.sweep(edit self, age: Duration, now: Moment) {
     }
 
     if edit @numbers.get(number) is some(inbox) {
-      if inbox.times.first() is some(oldest) {
-        if now < oldest + age { return }
-        _ = inbox.times.remove(0)
-      }
-
+      inbox.sweep(age, now)
       if inbox.times.is_empty() { _ = @numbers.swap_remove(number) }
     }
 
     _ = @queue.pop_front()
   }
+}
+
+fn Inbox.sweep(edit self, age: Duration, now: Moment) {
+  claim every span: Duration, time: Moment {
+    if span <= age and time >= now { @recent(span, time) == (old self).recent(span, time) }
+  }
+
+  over = @times.partition_point(sent_at => now >= sent_at + age)
+  prove every span: Duration, time: Moment {
+    if span <= age and time >= now { @times[..over].count(sent_at => time < sent_at + span) == 0 }
+  }
+
+  @times.remove_range(0, over)
 }

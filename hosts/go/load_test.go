@@ -3,6 +3,7 @@ package resend
 import (
 	"flag"
 	"fmt"
+	"math"
 	"testing"
 	"time"
 )
@@ -41,4 +42,26 @@ func TestLoad(t *testing.T) {
 	f.is(err, nil)
 	defer f.Close()
 	f.equal(f.status(last), before)
+}
+
+// With the limits out of the way, one number has two windows' messages, and they're then forgotten.
+func TestLoadOnOneNumber(t *testing.T) {
+	policy := usual()
+	policy.MessagesPerNumber, policy.RangeAllowanceCents = math.MaxInt, math.MaxInt64
+	policy.RangeWindow, policy.FirstCountdown, policy.SlowdownStep = time.Hour, time.Microsecond, 0
+	f := setUpEmpty(t, policy)
+	began := time.Now()
+	for i := range 2 * *signups {
+		f.wait(time.Hour / time.Duration(*signups))
+		id := fmt.Sprint("user ", i)
+		f.is(f.Start(id, ann), nil)
+		f.order(id, Text)
+	}
+	t.Logf("%v a signup", time.Since(began)/time.Duration(2**signups))
+
+	f.wait(2 * time.Hour)
+	began = time.Now()
+	f.is(f.Start("ann", ann), nil)
+	t.Logf("%v to forget them", time.Since(began))
+	f.order("ann", Text)
 }
