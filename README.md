@@ -173,5 +173,5 @@ Guide would lose its state and return `ErrBroken` from then on.
 
 After two hours at a million signups an hour, a signup took about 10 µs and the Guide held 1.6 GB. One
 call a minute took up to 120 ms to forget old signups, and `Save` took 2 seconds. Each number is kept, and
-saved, for a whole window, at about 280 bytes of memory. So after a day at 100,000 an hour, the Guide held
+saved, for a whole window, at about 300 bytes of memory. So after a day at 100,000 an hour, the Guide held
 1 GB, and `Save` took 2 seconds.

@@ -95,10 +95,5 @@ fn Inbox.sweep(edit self, age: Duration, now: Moment) {
     if span <= age and time >= now { @recent(span, time) == (old self).recent(span, time) }
   }
 
-  over = @times.partition_point(sent_at => now >= sent_at + age)
-  prove every span: Duration, time: Moment {
-    if span <= age and time >= now { @times[..over].count(sent_at => time < sent_at + span) == 0 }
-  }
-
-  @times.remove_range(0, over)
+  @times.remove_range(0, @times.partition_point(sent_at => now >= sent_at + age))
 }
