@@ -1,12 +1,9 @@
 # Notes
 
 ## Open questions
-- **May a stranger use up my number's messages?** Here they can. Ten signups that name my number, over
-  five minutes, leave me with no code for a day, and they can take each place as it comes free. The service
-  could vouch for a signup, say after a CAPTCHA, and some of the limit could be kept for those.
-- **Should a countdown include the time for which the clock is behind?** Here it doesn't. So after a
-  restart on a clock that's 5 seconds behind, someone who waits just as long as they were told is held for
-  up to 5 seconds more. Rule 6 goes by the Guide's time.
+- **Should vouching ever take a call away?** Here it can. If a reserve leaves too little for any text, but
+  enough for a call that's cheaper, a signup that isn't vouched for is offered the call at once. Once it's
+  vouched for it can be texted, and so has to try that first, like anyone else who can.
 
 ## Rules that must always hold
 1. Asking for another code never stops one that hasn't expired from working.
@@ -15,13 +12,15 @@
 4. A signup never costs more than its allowance.
 5. A number range never costs more than its allowance, in any window of time.
 6. When my countdown ends I can have a code, unless my signup has expired or something else has
-   happened in the meantime.
+   happened in the meantime. That goes by the Guide's time.
 7. A message is ordered by the policy's route to my number, on the channel that I asked for.
 8. Saving and restoring gives back no money, guess, canceled code or expired code, even if the clock is
    behind.
 9. However many signups name my number, it never gets more than its limit of messages in any window, even
    one that spans restarts.
 10. A signup's first message to my number waits until `FirstCountdown` after the last one that I got.
+11. No order takes a zone past its allowance, in any window, even one that spans restarts.
+12. A signup that isn't vouched for never takes anything from a reserve.
 
 ## Other rules
 - A number is a plus sign and 7 to 15 digits. Spaces and dashes of any kind, invisible marks, dots, round
@@ -36,15 +35,32 @@
   unknown and free again.
 - Each number in a signup has its own countdown, which texts and calls share. A corrected number waits
   only as it would in a new signup, but going back to an earlier number skips no wait.
-- The longest wait gives a hold's reason, and `NumberLimit` wins a tie. A hold that time can't end, such as
-  a spent signup allowance, counts as the longest.
+- The longest wait gives a hold's reason. In a tie `NumberLimit` wins, then `RangeAllowance`, and then
+  `ZoneAllowance`. A hold that time can't end, such as a spent signup allowance, counts as the longest. If
+  several routes will be ready at the same moment, the first in the policy gives the reason.
+- A number is in the zone with its longest matching prefix, and no other. A number in no zone has no such
+  limit. A zone's allowance works as a range's does, so a number whose zone could never pay for a text
+  can't be texted, and may be called first.
+- A policy is invalid if a zone's prefix repeats, isn't valid for a route or has more digits than a range,
+  if an allowance or a reserve is negative, if a reserve in cents is above its allowance, or if the
+  number's reserve isn't below its limit.
+- After a restart, what was spent within the window counts toward the zone that its number is now in. So
+  the report may show more than a zone's allowance. It shows at most 2^63 - 1 cents.
+- Only an open signup can be vouched for. That lasts until its number changes, and changing back doesn't
+  revive it. The status still shows it once the signup has closed.
+- A vouched signup doesn't wait for a slowed range, and may use the reserves. Every other rule applies to
+  it, and its messages count as any others do, so each starts a slowed range's gap afresh.
+- For a signup that isn't vouched for, each limit is smaller by its reserve, and everyone's messages count
+  toward that smaller limit.
+- A hold says that vouching helps just when the request would then be granted, or have a shorter wait, or a
+  wait where now it has none. That's so even if the signup would expire during the shorter wait.
 - A receipt never affects a code. A delivery outweighs a failure, in whichever order they come.
 - A late delivery receipt withdraws the offer of a call, unless a call or enough texts have been sent.
 - A carrier has a rate for each of its routes, so list it by country to rate it by country. Each route
   is credited with five completed messages, so one that's new or has been idle gets tried.
 - A message counts as uncompleted from when it's sent, for its carrier and for its range.
-- Messages to a slowed range don't count toward a carrier's rate. Calls are slowed as texts are, and
-  honest users in the range wait along with everyone else.
+- Messages to a slowed range don't count toward a carrier's rate, vouched for or not. Calls are slowed as
+  texts are, and honest users in the range wait along with everyone else until they're vouched for.
 - If the best carrier has to wait or costs too much, and another can send now, the other is used. If two are
   equal in every way, the first in the policy is.
 - If the clock goes back, the Guide's time stands still until it catches up, and so do its countdowns.
