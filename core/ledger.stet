@@ -5,11 +5,34 @@ pub data Charge { at: Moment, cents: Int } where cents > 0
 // A charge as the proofs remember it, long after the ledger has dropped it.
 pub data Entry { range: Text, charge: Charge }
 
-// One range's charges, oldest first. Until a sweep, the total includes some that have left the
-// window, so it may be more than the largest allowance.
-type Account { charges: List<Charge> = [], total: i128 = 0 }
-  claim @total == @charges.sum(charge => charge.cents)
+// One range's charges, oldest first. Until a sweep, they include some that have left the window.
+type Account {
+  charges: List<Charge> = [],
+  // All that it has ever been charged, and what that was before each charge. So the sum from any
+  // charge on takes one subtraction, and a binary search can find a sum.
+  total: i128 = 0,
+  earlier_totals: List<i128> = [],
+}
   claim in_order(@charges)
+  claim @total >= 0 and @earlier_totals.size == @charges.size
+  claim every at, earlier in @earlier_totals {
+    earlier >= 0 and @total - earlier == @charges[at..].sum(charge => charge.cents)
+  }
+
+fn Account.of(charges: [Charge]) -> Account {
+  proved require in_order(charges)
+
+  claim result.charges == charges
+
+  var account = Account {}
+  for at, charge in charges {
+    invariant account.charges == charges[..at]
+
+    account.add(charge)
+  }
+
+  account
+}
 
 spec fn in_order(charges: [Charge]) -> Bool {
   every i in 0..charges.size {
@@ -147,31 +170,10 @@ fn Account.falls_to(self, limit: Int, window: Duration, now: Moment) -> Moment {
     }
   }
 
-  var left = @total, time = now
-  for at, charge in @charges {
-    invariant left == @charges[at..].sum(each => each.cents)
-
-    // From `time` on, the charges so far count for nothing. Before it, too much still counts.
-    invariant every later: Moment {
-      if later >= now and later >= time { unexpired(@charges[..at], window, later) == 0 }
-    }
-
-    invariant every later: Moment {
-      if now <= later < time { unexpired(@charges, window, later) > limit }
-    }
-
-    if left <= limit { break }
-
-    // While this charge counts, so do all the later ones.
-    prove every later: Moment {
-      if later < charge.at + window { unexpired(@charges[at..], window, later) == left }
-    }
-
-    left -= charge.cents
-    time = max(time, charge.at + window)
-  }
-
-  time
+  // This many of the oldest charges have to leave the window.
+  count = @earlier_totals.partition_point(earlier => @total - earlier > limit)
+  if count == 0 { return now }
+  max(now, @charges[count - 1].at + window)
 }
 
 pub fn Ledger.charge(edit self, range: Str, cents: Int) {
@@ -188,6 +190,9 @@ pub fn Ledger.charge(edit self, range: Str, cents: Int) {
 fn Account.add(edit self, charge: Charge) {
   proved require every earlier in @charges { earlier.at <= charge.at }
 
+  claim @charges == old @charges + [charge]
+
+  @earlier_totals.push(@total)
   @total += charge.cents
   @charges.push(charge)
 }
@@ -211,8 +216,9 @@ fn Account.sweep(edit self, window: Duration, now: Moment) {
     }
   }
 
-  @charges.retain(charge => now < charge.at + window)
-  @total = @charges.sum(charge => i128(charge.cents))
+  expired = @charges.partition_point(charge => now >= charge.at + window)
+  @charges.remove_range(0, expired)
+  @earlier_totals.remove_range(0, expired)
 }
 
 pub fn Ledger.charges(self) -> Map<Text, List<Charge>> {
@@ -242,9 +248,7 @@ pub fn Ledger.resume(
   }
 
   var accounts = Map<Text, Account>()
-  for range, earlier in charges {
-    accounts[range] = Account { charges: earlier, total: earlier.sum(charge => i128(charge.cents)) }
-  }
+  for range, earlier in charges { accounts[range] = Account.of(earlier) }
 
   Ledger { allowance_cents, window, now, accounts, inherited: proof_only(charges) }
 }

@@ -40,3 +40,19 @@ test "the largest allowance can be spent in each window, with no sweep between" 
     expect ledger.affordable_at("+1", 1) == minute(n + 1)
   }
 }
+
+test "every price waits for just the right charge, with ties, and before or after a sweep" {
+  var ledger = Ledger.new(21, 1h, minute(0))
+  charges = [(0, 1), (10, 2), (10, 3), (30, 4), (50, 5), (50, 6)]
+  for (n, cents) in charges { ledger.charge_at(n, "+1", cents) }
+
+  now = each(50, 60, 70, 109, 110)
+  ledger.advance(minute(now))
+  if each(false, true) { ledger.sweep() }
+
+  for price in 1..=21 {
+    var n = now
+    while price + charges.sum(((at, cents)) => if n < at + 60 { cents } else { 0 }) > 21 { n += 1 }
+    expect ledger.affordable_at("+1", price) == minute(n)
+  }
+}
