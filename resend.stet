@@ -190,7 +190,7 @@ export fn Guide.new(policy: Policy, now: Moment) -> Guide fails SetupError {
   if policies.fault_in(policy) is some(reason) { fail :bad_policy(reason) }
   Guide {
     policy,
-    ledger: Ledger.new(policy.range_allowance_cents, policy.range_window, now),
+    ledger: Ledger.new(policy.range_allowance_cents, [], policy.range_window, now),
     ratings: Ratings.new(),
     pacing: Pacing.new(),
     inboxes: Inboxes.new(),
@@ -244,7 +244,13 @@ export fn Guide.restore(policy: Policy, saved: [u8], time: Moment) -> Guide fail
   Guide {
     policy,
     signups: snapshot.signups,
-    ledger: Ledger.resume(policy.range_allowance_cents, policy.range_window, now, snapshot.charges),
+    ledger: Ledger.resume(
+      policy.range_allowance_cents,
+      [],
+      policy.range_window,
+      now,
+      snapshot.charges,
+    ),
     ratings: snapshot.ratings,
     pacing: snapshot.pacing,
     inboxes: snapshot.inboxes,

@@ -1,11 +1,13 @@
-// What has been spent on each number range, over a rolling window of time.
+// What has been spent on each number range and each zone, over a rolling window of time.
+
+import ./zones as zoning { Zone }
 
 pub data Charge { at: Moment, cents: Int } where cents > 0
 
 // A charge as the proofs remember it, long after the ledger has dropped it.
 pub data Entry { range: Text, charge: Charge }
 
-// One range's charges, oldest first. Until a sweep, they include some that have left the window.
+// A range's or a zone's charges, oldest first. Until a sweep, some may have left the window.
 type Account {
   charges: List<Charge> = [],
   // All that it has ever been charged, and what that was before each charge. So the sum from any
@@ -59,15 +61,23 @@ pub fn is_well_kept(charges: [Charge], now: Moment) -> Bool {
 
 pub type Ledger {
   pub readonly allowance_cents: Int,
+  pub readonly zones: List<Zone>,
   pub readonly window: Duration,
   // The ledger's clock, which never goes back.
   pub readonly now: Moment,
   accounts: Map<Text, Account> = Map(),
+  // Each zone's account repeats the charges of its ranges.
+  zone_accounts: List<Account>,
   pub readonly history: ProofOnly<List<Entry>> = proof_only([]),
   // The charges that it took over at a restart, which aren't in its history.
   pub readonly inherited: ProofOnly<Map<Text, List<Charge>>> = proof_only(Map()),
 }
   claim every _, account in @accounts {
+    every charge in account.charges { charge.at <= @now }
+  }
+
+  claim @zone_accounts.size == @zones.size
+  claim every account in @zone_accounts {
     every charge in account.charges { charge.at <= @now }
   }
 
@@ -119,10 +129,10 @@ spec fn weight(charge: Charge, window: Duration, time: Moment) -> Int {
   if time < charge.at + window { charge.cents } else { 0 }
 }
 
-pub fn Ledger.new(allowance_cents: Int, window: Duration, now: Moment) -> Ledger {
+pub fn Ledger.new(allowance_cents: Int, zones: [Zone], window: Duration, now: Moment) -> Ledger {
   require allowance_cents >= 0
 
-  Ledger { allowance_cents, window, now }
+  Ledger { allowance_cents, zones, window, now, zone_accounts: zones.map(_ => Account {}) }
 }
 
 // What still counts against a range at some time, from now on.
@@ -160,6 +170,31 @@ pub fn Ledger.affordable_at(self, range: Str, cents: Int) -> Moment {
   account.falls_to(@allowance_cents - cents, @window, @now)
 }
 
+// What still counts against a zone at some time, from now on. A zone is named by its position.
+pub spec fn Ledger.zone_owed(self, zone: Int, time: Moment) -> Int {
+  account = @zone_accounts.get(zone) else return 0
+  unexpired(account.charges, @window, time)
+}
+
+// Says that a range's zone, if it has one, can afford a price.
+pub spec fn Ledger.zone_has_room(self, range: Text, cents: Int) -> Bool {
+  zone = zoning.find(@zones, range) else return true
+  @zone_owed(zone, @now) + cents <= @zones[zone].allowance_cents
+}
+
+// Returns the first time, from now on, at which a zone can afford a price.
+pub fn Ledger.zone_affordable_at(self, zone: Int, cents: Int) -> Moment {
+  require 0 <= zone < @zones.size and 0 < cents <= @zones[zone].allowance_cents
+
+  claim every time: Moment {
+    if time >= @now {
+      (result <= time) == (@zone_owed(zone, time) + cents <= @zones[zone].allowance_cents)
+    }
+  }
+
+  @zone_accounts[zone].falls_to(@zones[zone].allowance_cents - cents, @window, @now)
+}
+
 // Returns the first time, from now on, at which no more than `limit` cents still count.
 fn Account.falls_to(self, limit: Int, window: Duration, now: Moment) -> Moment {
   require limit >= 0
@@ -178,12 +213,13 @@ fn Account.falls_to(self, limit: Int, window: Duration, now: Moment) -> Moment {
 
 pub fn Ledger.charge(edit self, range: Str, cents: Int) {
   require cents > 0
-  proved require @has_room(range, cents)
+  proved require @has_room(range, cents) and @zone_has_room(range, cents)
 
   claim @history == old @history + [Entry { range, charge: Charge { at: @now, cents } }]
 
   charge = Charge { at: @now, cents }
   @accounts.get_or_insert(range, Account {}).add(charge)
+  if zoning.find(@zones, range) is some(zone) { @zone_accounts[zone].add(charge) }
   @history = proof_only(@history + [Entry { range, charge }])
 }
 
@@ -205,6 +241,11 @@ pub fn Ledger.sweep(edit self) {
     if time >= @now { @owed(range, time) == (old self).owed(range, time) }
   }
 
+  claim every zone: Int, time: Moment {
+    if time >= @now { @zone_owed(zone, time) == (old self).zone_owed(zone, time) }
+  }
+
+  for edit account in @zone_accounts { account.sweep(@window, @now) }
   for _, edit account in @accounts { account.sweep(@window, @now) }
   @accounts.retain((_, account) => not account.charges.is_empty())
 }
@@ -231,9 +272,11 @@ pub fn Ledger.charges(self) -> Map<Text, List<Charge>> {
 }
 
 // Makes a ledger that counts an earlier one's charges. They may exceed an allowance that has been
-// lowered since, and the range then gets nothing until enough of them have left the window.
+// lowered since, and the range then gets nothing until enough of them have left the window. So
+// it is with a zone, which takes the charges of the ranges that are in it now.
 pub fn Ledger.resume(
   allowance_cents: Int,
+  zones: [Zone],
   window: Duration,
   now: Moment,
   charges: Map<Text, List<Charge>>,
@@ -242,7 +285,7 @@ pub fn Ledger.resume(
   proved require every _, own in charges { could_be_kept(own, now) }
 
   claim result.allowance_cents == allowance_cents and result.window == window and result.now == now
-  claim identical(result.inherited, charges)
+  claim result.zones == zones and identical(result.inherited, charges)
   claim every range: Text, time: Moment {
     result.owed(range, time) == owed_in(charges, range, window, time)
   }
@@ -250,5 +293,24 @@ pub fn Ledger.resume(
   var accounts = Map<Text, Account>()
   for range, earlier in charges { accounts[range] = Account.of(earlier) }
 
-  Ledger { allowance_cents, window, now, accounts, inherited: proof_only(charges) }
+  zone_accounts = by_zone(charges, zones).map(own => Account.of(own.sorted_by(charge => charge.at)))
+  Ledger {
+    allowance_cents,
+    zones,
+    window,
+    now,
+    accounts,
+    zone_accounts,
+    inherited: proof_only(charges),
+  }
+}
+
+// Gathers each zone's charges from those of its ranges.
+fn by_zone(charges: Map<Text, List<Charge>>, zones: [Zone]) -> List<List<Charge>> {
+  var gathered = zones.map(_ => List<Charge>())
+  for range, own in charges {
+    if zoning.find(zones, range) is some(zone) { gathered[zone].extend(own) }
+  }
+
+  gathered
 }
