@@ -21,9 +21,11 @@ import ./core/routes
 import ./core/signup as signups { Signup }
 import ./core/snapshot as snapshots { Snapshot }
 import ./core/timing
+import ./core/zones
 
 pub type Policy = policies.Policy
 pub type Route = routes.Route
+pub type Zone = zones.Zone
 pub type Channel = routes.Channel
 pub type Hold = offers.Hold
 pub type Reason = offers.Reason
@@ -53,6 +55,7 @@ pub type Guide {
 }
   claim @policy.is_sound()
   claim @ledger.allowance_cents == @policy.range_allowance_cents
+  claim @ledger.zones == @policy.zones
   claim @ledger.window == @policy.range_window
   claim every method { @policy == old @policy }
   claim every method { identical(@ledger.inherited, old @ledger.inherited) }
@@ -139,6 +142,8 @@ spec fn Guide.is_usable(self, signup: Signup, route: Route, channel: Channel) ->
   route.applies(@policy.routes, signup.number, channel)
     and signup.spent_cents + route.price_cents <= signup.allowance_cents
     and route.price_cents <= @policy.range_allowance_cents
+    and (@zone_of(signup) is not some(zone)
+      or route.price_cents <= @policy.zones[zone].allowance_cents)
 }
 
 spec fn Guide.is_ready(self, signup: Signup, route: Route, time: Moment) -> Bool {
@@ -146,6 +151,8 @@ spec fn Guide.is_ready(self, signup: Signup, route: Route, time: Moment) -> Bool
 
   range = phone.range_of(signup.number, @policy.range_digits)
   @ledger.owed(range, time) + route.price_cents <= @policy.range_allowance_cents
+    and (@zone_of(signup) is not some(zone)
+      or @ledger.zone_owed(zone, time) + route.price_cents <= @policy.zones[zone].allowance_cents)
     and @pacing.allows(range, time)
     and time >= (timing.countdown_end(signup.attempts(), route, @policy) else time)
     and @inboxes.recent(signup.number, @policy.range_window, time) < @policy.messages_per_number
@@ -190,7 +197,7 @@ export fn Guide.new(policy: Policy, now: Moment) -> Guide fails SetupError {
   if policies.fault_in(policy) is some(reason) { fail :bad_policy(reason) }
   Guide {
     policy,
-    ledger: Ledger.new(policy.range_allowance_cents, [], policy.range_window, now),
+    ledger: Ledger.new(policy.range_allowance_cents, policy.zones, policy.range_window, now),
     ratings: Ratings.new(),
     pacing: Pacing.new(),
     inboxes: Inboxes.new(),
@@ -245,11 +252,7 @@ export fn Guide.restore(policy: Policy, saved: [u8], time: Moment) -> Guide fail
     policy,
     signups: snapshot.signups,
     ledger: Ledger.resume(
-      policy.range_allowance_cents,
-      [],
-      policy.range_window,
-      now,
-      snapshot.charges,
+      policy.range_allowance_cents, policy.zones, policy.range_window, now, snapshot.charges,
     ),
     ratings: snapshot.ratings,
     pacing: snapshot.pacing,
@@ -388,6 +391,7 @@ fn Guide.send(edit self, id: Str, route: Route) -> Order {
   require @signups.has(id) and route.price_cents > 0
   proved require @signups[id].can_afford(route)
   proved require @ledger.has_room(@range_of(@signups[id]), route.price_cents)
+  proved require @ledger.zone_has_room(@range_of(@signups[id]), route.price_cents)
 
   now = @ledger.now
   expires_at = now + @policy.code_lifetime
@@ -409,6 +413,16 @@ fn Guide.range_of(self, signup: Signup) -> Text {
   phone.range_of(signup.number, @policy.range_digits)
 }
 
+// No zone's prefix is longer than a range, so a number is in its range's zone.
+fn Guide.zone_of(self, signup: Signup) -> Int? { zones.find(@policy.zones, @range_of(signup)) }
+
+// Says whether a zone could pay for a route, if it had spent nothing.
+fn Guide.fits_zone(self, zone: Int?, route: Route) -> Bool {
+  proved require zone is not some(at) or 0 <= at < @policy.zones.size
+
+  zone is not some(at) or route.price_cents <= @policy.zones[at].allowance_cents
+}
+
 // Both `request` and `status` ask this, so that a screen shows what a request would get.
 fn Guide.offer(self, signup: Signup, channel: Channel, now: Moment) -> Offer {
   proved require now >= @ledger.now
@@ -425,6 +439,7 @@ fn Guide.offer(self, signup: Signup, channel: Channel, now: Moment) -> Offer {
   claim if result is :ready(route) { @is_ready(signup, route, now) }
   claim if result is :ready(route) and now == @ledger.now {
     @ledger.has_room(@range_of(signup), route.price_cents)
+      and @ledger.zone_has_room(@range_of(signup), route.price_cents)
   }
 
   serving = routes.serving(@policy.routes, signup.number, channel)
@@ -433,8 +448,12 @@ fn Guide.offer(self, signup: Signup, channel: Channel, now: Moment) -> Offer {
   affordable = serving.filter(route => signup.can_afford(route))
   if affordable.is_empty() { return :held(Hold { reason: :signup_allowance }) }
 
-  usable = affordable.filter(route => route.price_cents <= @ledger.allowance_cents)
-  if usable.is_empty() { return :held(Hold { reason: :range_allowance }) }
+  fitting = affordable.filter(route => route.price_cents <= @ledger.allowance_cents)
+  if fitting.is_empty() { return :held(Hold { reason: :range_allowance }) }
+
+  zone = @zone_of(signup)
+  usable = fitting.filter(route => @fits_zone(zone, route))
+  if usable.is_empty() { return :held(Hold { reason: :zone_allowance }) }
 
   prove every route in usable {
     @policy.routes.has(route) and @is_usable(signup, route, channel)
@@ -445,15 +464,17 @@ fn Guide.offer(self, signup: Signup, channel: Channel, now: Moment) -> Offer {
   }
 
   var opens_at = now
-  if channel == :voice and @can_text(signup) {
+  if channel == :voice and @can_text(signup, zone) {
     stuck_from = timing.stuck_from(signup.attempts(), @policy, now)
     opens_at = stuck_from else return :held(Hold { reason: :texts_not_stuck })
   }
 
   // Without this, the proof of what `candidate` requires is lost after unrelated edits.
-  prove every route in usable { 0 < route.price_cents <= @ledger.allowance_cents }
+  prove every route in usable {
+    0 < route.price_cents <= @ledger.allowance_cents and @fits_zone(zone, route)
+  }
 
-  candidates = usable.map(route => @candidate(signup, route, opens_at, now))
+  candidates = usable.map(route => @candidate(signup, zone, route, opens_at, now))
   prove every later: Moment {
     if later >= now {
       candidates.any(each => each.ready_at <= later)
@@ -464,16 +485,28 @@ fn Guide.offer(self, signup: Signup, channel: Channel, now: Moment) -> Offer {
   offers.choose(candidates, now)
 }
 
-fn Guide.can_text(self, signup: Signup) -> Bool {
+fn Guide.can_text(self, signup: Signup, zone: Int?) -> Bool {
+  proved require zone == @zone_of(signup)
+
   claim result == @has_text_route(signup)
 
   routes.serving(@policy.routes, signup.number, :text).any(route => {
-    signup.can_afford(route) and route.price_cents <= @ledger.allowance_cents
+    signup.can_afford(route)
+      and route.price_cents <= @ledger.allowance_cents
+      and @fits_zone(zone, route)
   })
 }
 
-fn Guide.candidate(self, signup: Signup, route: Route, opens_at: Moment, now: Moment) -> Candidate {
-  require 0 < route.price_cents <= @ledger.allowance_cents
+fn Guide.candidate(
+  self,
+  signup: Signup,
+  zone: Int?,
+  route: Route,
+  opens_at: Moment,
+  now: Moment,
+) -> Candidate {
+  proved require zone == @zone_of(signup)
+  require 0 < route.price_cents <= @ledger.allowance_cents and @fits_zone(zone, route)
 
   claim result.route == route
   claim every later: Moment {
@@ -482,7 +515,10 @@ fn Guide.candidate(self, signup: Signup, route: Route, opens_at: Moment, now: Mo
     }
   }
 
-  claim if result.ready_at <= @ledger.now { @ledger.has_room(@range_of(signup), route.price_cents) }
+  claim if result.ready_at <= @ledger.now {
+    @ledger.has_room(@range_of(signup), route.price_cents)
+      and @ledger.zone_has_room(@range_of(signup), route.price_cents)
+  }
 
   range = @range_of(signup)
   attempts = signup.attempts()
@@ -500,6 +536,10 @@ fn Guide.candidate(self, signup: Signup, route: Route, opens_at: Moment, now: Mo
   }
 
   candidate.delay(@ledger.affordable_at(range, route.price_cents), :range_allowance)
+  candidate.delay(
+    zone.map(at => @ledger.zone_affordable_at(at, route.price_cents)),
+    :zone_allowance,
+  )
   candidate.delay(@pacing.next_at(range), :range_slowed)
   candidate.delay(opens_at, :texts_not_stuck)
   candidate.delay(timing.countdown_end(attempts, route, @policy), :countdown)

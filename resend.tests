@@ -7,6 +7,8 @@ fn route(carrier: Str, channel: Channel, price_cents: Int, prefix: Str = "+") ->
   Route { carrier, channel, prefix, price_cents }
 }
 
+fn zone(prefix: Str, allowance_cents: Int) -> Zone { Zone { prefix, allowance_cents } }
+
 const usual = Policy {
   routes: [route("acme", :text, 2), route("bolt", :text, 3), route("acme", :voice, 10)],
 }
@@ -36,6 +38,7 @@ test "a bad policy is refused" {
     Policy { ..usual, range_window: 0s },
     Policy { ..usual, range_digits: each(0, 16) },
     Policy { ..usual, messages_per_number: 0 },
+    Policy { ..usual, zones: [zone("+1415", 4)], range_digits: 3 },
     Policy { ..usual, code_lifetime: 0s },
     Policy { ..usual, signup_lifetime: 0s },
     Policy { ..usual, max_wrong_guesses: 0 },
@@ -320,6 +323,16 @@ test "a number that can't be texted is called first" {
   expect guide.order("ann", 0, :voice).message == 0
 }
 
+test "so is one whose zone could never pay for a text" {
+  var guide = guide_for_ann(Policy {
+    routes: [route("acme", :text, 11), route("acme", :voice, 10)],
+    zones: [zone("+1", 10)],
+  })
+
+  expect guide.request("ann", :text, second(0)) == held(:zone_allowance)
+  expect guide.order("ann", 0, :voice).message == 0
+}
+
 test "starting over doesn't flood a phone" {
   var guide = Guide.new(usual, second(0)), sent_at = List<Int>()
   for n in List.filled(20, 0) + List.filled_by(1_440, minute => minute * 60) {
@@ -347,6 +360,28 @@ test "the number's limit gives the reason if no other wait is longer" {
   guide = guide_for_ann(Policy { ..single, range_window: 29s, slowdown_step: 0s })
   _ = guide.order("ann", 0)
   expect guide.request("ann", :text, second(1)) == held(:countdown, 29s)
+}
+
+test "in a tie, a zone's allowance comes after the range's, and before a slowed range" {
+  tied = Policy { ..usual, zones: [zone("+", 2)], range_window: 30s, unslowed_messages: 1 }
+  (policy, reason) = each(
+    (Policy { ..tied, messages_per_number: 1 }, Reason.number_limit),
+    (Policy { ..tied, range_allowance_cents: 2 }, Reason.range_allowance),
+    (tied, Reason.zone_allowance),
+  )
+
+  var guide = guide_for_ann(policy)
+  _ = guide.order("ann", 0)
+  expect guide.request("ann", :text, second(1)) == held(reason, 29s)
+
+  guide = guide_for_ann(Policy { ..usual, zones: [zone("+", 1)], range_allowance_cents: 1 })
+  expect guide.request("ann", :text, second(0)) == held(:range_allowance)
+}
+
+test "a zone's prefix may be a whole number, if ranges are that long" {
+  var guide = guide_for_ann(Policy { ..usual, range_digits: 15, zones: [zone(ann, 0)] })
+  expect guide.request("ann", :text, second(0)) == held(:zone_allowance)
+  expect guide.request_nearby("neighbor", 0) is :send(_)
 }
 
 test "a countdown that's longer than the window outlasts the signup that began it" {

@@ -13,6 +13,7 @@ pub type Reason =
   | countdown
   | texts_not_stuck
   | number_limit
+  | zone_allowance
 
 // `wait` is none if time alone won't help.
 pub data Hold { reason: Reason, wait: Duration? = none }

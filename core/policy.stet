@@ -2,6 +2,7 @@
 
 import ./phone
 import ./routes { Route }
+import ./zones { Zone }
 
 pub data Policy {
   routes: List<Route> = [],
@@ -15,6 +16,9 @@ pub data Policy {
 
   // Numbers are in the same range if this many digits match, from the country code on.
   range_digits: Int = 7,
+
+  // A number that's in none of these has no such limit.
+  zones: List<Zone> = [],
 
   // The most messages that one number may get within range_window, over all signups and channels.
   messages_per_number: Int = 10,
@@ -61,6 +65,9 @@ pub spec fn Policy.is_sound(self) -> Bool {
     and @unslowed_messages >= 1
     and @messages_per_completion >= 1
     and every route in @routes { route.price_cents >= 1 }
+    and every zone in @zones {
+      zone.allowance_cents >= 0 and zone.prefix.size - 1 <= @range_digits
+    }
 }
 
 // Says what's wrong with a policy, if anything is.
@@ -90,5 +97,5 @@ pub fn fault_in(policy: Policy) -> Text? {
     return "the longest slowdown can't be shorter than a step"
   }
 
-  routes.fault_in(policy.routes)
+  routes.fault_in(policy.routes) else zones.fault_in(policy.zones, policy.range_digits)
 }

@@ -25,6 +25,7 @@ var reasons = [...]Reason{
 	C.resend_Reason_no_carrier:       NoCarrier,
 	C.resend_Reason_signup_allowance: SignupAllowance,
 	C.resend_Reason_range_allowance:  RangeAllowance,
+	C.resend_Reason_zone_allowance:   ZoneAllowance,
 	C.resend_Reason_range_slowed:     RangeSlowed,
 	C.resend_Reason_countdown:        Countdown,
 	C.resend_Reason_texts_not_stuck:  TextsNotStuck,
@@ -108,12 +109,25 @@ func cPolicy(p Policy, pins *runtime.Pinner) (C.resend_Policy, error) {
 	}
 	pins.Pin(unsafe.SliceData(routes))
 
+	zones := make([]C.resend_Zone, len(p.Zones))
+	for i, zone := range p.Zones {
+		if !utf8.ValidString(zone.Prefix) {
+			return C.resend_Policy{}, fmt.Errorf("%w: zone %d isn't UTF-8", ErrInvalidPolicy, i)
+		}
+		zones[i] = C.resend_Zone{
+			prefix:          cText(zone.Prefix, pins),
+			allowance_cents: C.int64_t(zone.AllowanceCents),
+		}
+	}
+	pins.Pin(unsafe.SliceData(zones))
+
 	return C.resend_Policy{
 		routes:                  C.resend_RouteList{data: unsafe.SliceData(routes), size: C.size_t(len(routes))},
 		signup_allowance_cents:  C.int64_t(p.SignupAllowanceCents),
 		range_allowance_cents:   C.int64_t(p.RangeAllowanceCents),
 		range_window:            cDuration(p.RangeWindow),
 		range_digits:            C.int64_t(p.RangeDigits),
+		zones:                   C.resend_ZoneList{data: unsafe.SliceData(zones), size: C.size_t(len(zones))},
 		messages_per_number:     C.int64_t(p.MessagesPerNumber),
 		code_lifetime:           cDuration(p.CodeLifetime),
 		signup_lifetime:         cDuration(p.SignupLifetime),

@@ -23,6 +23,8 @@ func usual() Policy {
 	return policy
 }
 
+const startSecond = 1_800_000_000
+
 // fixture has a clock that moves only when it's told to.
 type fixture struct {
 	*Guide
@@ -38,7 +40,7 @@ func setUp(t testing.TB, policy Policy) *fixture {
 }
 
 func setUpEmpty(t testing.TB, policy Policy) *fixture {
-	f := &fixture{t: t, now: time.Unix(1_800_000_000, 0)}
+	f := &fixture{t: t, now: time.Unix(startSecond, 0)}
 	guide, err := NewWithClock(policy, f.clock)
 	f.is(err, nil)
 	t.Cleanup(guide.Close)

@@ -83,6 +83,17 @@ var settings = map[string]struct {
 			f.order("outside", Text)
 		},
 	},
+	"Zones": {
+		func(p *Policy) {
+			p.Zones, p.Routes = []Zone{zone("+44", 0), zone("+1", 3)}, []Route{{"acme", Text, "+", 1}}
+		},
+		func(f *fixture) {
+			f.crowd(3)
+			f.held("ann", Text, ZoneAllowance, 24*time.Hour)
+			f.is(f.Start("bob", bob), nil)
+			f.held("bob", Text, ZoneAllowance, 0)
+		},
+	},
 	"MessagesPerNumber": {
 		func(p *Policy) { p.MessagesPerNumber = 3 },
 		func(f *fixture) {

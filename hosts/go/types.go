@@ -24,6 +24,16 @@ type Route struct {
 	PriceCents int64
 }
 
+// Zone is a group of ranges, such as a country, that share an allowance.
+type Zone struct {
+	// A number is in the zone with its longest matching Prefix, and no other, so "+" is the rest of the
+	// world. A prefix can't have more digits than a range.
+	Prefix string
+	// AllowanceCents is the most that the zone may cost in any stretch as long as RangeWindow. So 0
+	// blocks it.
+	AllowanceCents int64
+}
+
 // Policy holds a Guide's settings. Start from DefaultPolicy.
 type Policy struct {
 	Routes []Route
@@ -34,6 +44,8 @@ type Policy struct {
 	RangeWindow         time.Duration
 	// Numbers are in the same range if RangeDigits digits match, from the country code on.
 	RangeDigits int
+	// A number that's in none of the Zones has no such limit.
+	Zones []Zone
 	// MessagesPerNumber is the most messages that one number may get in any stretch as long as
 	// RangeWindow, over all signups and both channels. It's at least 1.
 	MessagesPerNumber int
@@ -77,6 +89,7 @@ const (
 	NoCarrier       Reason = "no carrier"
 	SignupAllowance Reason = "signup allowance"
 	RangeAllowance  Reason = "range allowance"
+	ZoneAllowance   Reason = "zone allowance"
 	RangeSlowed     Reason = "range slowed"
 	Countdown       Reason = "countdown"
 	TextsNotStuck   Reason = "texts not stuck"

@@ -1,0 +1,146 @@
+package resend
+
+import (
+	"fmt"
+	"os"
+	"testing"
+	"time"
+)
+
+var anyCall = Route{"acme", Voice, "+", 10}
+
+// zoned has one route for texts, at 2 cents, and one for calls, at 10.
+func zoned(zones ...Zone) Policy {
+	policy := DefaultPolicy()
+	policy.Routes, policy.Zones = []Route{acme, anyCall}, zones
+	return policy
+}
+
+func zone(prefix string, cents int64) Zone { return Zone{Prefix: prefix, AllowanceCents: cents} }
+
+// uzbek returns a number in +998, in a range of its own.
+func uzbek(n int) string { return fmt.Sprintf("+998%04d00000", 9000+n) }
+
+// at sets the clock to so many seconds after the fixture's start.
+func (f *fixture) at(second int64) { f.now = time.Unix(startSecond+second, 0) }
+
+// begin starts a signup at some second, and returns its id.
+func (f *fixture) begin(second int64, id, number string) string {
+	f.t.Helper()
+	f.at(second)
+	f.is(f.Start(id, number), nil)
+	return id
+}
+
+// threeUzbeks has signups "a", "b" and "c" get texts at 0, 10 and 20.
+func (f *fixture) threeUzbeks() {
+	f.t.Helper()
+	for i, id := range []string{"a", "b", "c"} {
+		f.order(f.begin(int64(10*i), id, uzbek(i)), Text)
+	}
+}
+
+func TestAZoneIsHeldUntilItHasRoom(t *testing.T) {
+	f := setUpEmpty(t, zoned(zone("+998", 6), zone("+", 4)))
+	f.threeUzbeks()
+	f.at(30)
+	f.is(f.Enter("a", []int{0}), nil)
+	f.is(f.Receipt("b", 0, false), nil)
+	f.held(f.begin(30, "d", uzbek(3)), Text, "zone allowance", 86_370*time.Second)
+	f.order(f.begin(30, "bob", bob), Text)
+
+	f.held(f.begin(86_399, "e", uzbek(4)), Text, ZoneAllowance, time.Second)
+	f.at(86_400)
+	f.order("e", Text)
+}
+
+func TestAZoneWithNoAllowanceIsBlocked(t *testing.T) {
+	f := setUpEmpty(t, zoned(zone("+1", 100), zone("+1876", 0)))
+	f.begin(0, "a", "+18765550123")
+	f.held("a", Text, ZoneAllowance, 0)
+	f.held("a", Voice, ZoneAllowance, 0)
+
+	f.is(f.ChangeNumber("a", ann), nil)
+	f.order("a", Text)
+	f.order(f.begin(0, "bob", bob), Text)
+}
+
+func TestARouteThatFitsTheZoneIsUsed(t *testing.T) {
+	policy := zoned(zone("+", 4))
+	policy.Routes = append(policy.Routes, bolt)
+	f := setUp(t, policy)
+	f.equal(f.order("ann", Text).Route, acme)
+	f.at(30)
+	f.equal(f.order("ann", Text).Route, acme)
+	f.at(90)
+	f.held("ann", Text, ZoneAllowance, 86_310*time.Second)
+	f.held("ann", Voice, ZoneAllowance, 0)
+}
+
+func TestANewZoneCountsWhatWasSpent(t *testing.T) {
+	f := setUpEmpty(t, zoned())
+	f.threeUzbeks()
+	f.order(f.begin(30, "d", bob), Text)
+	fresh, err := f.Save()
+	f.is(err, nil)
+
+	// The version before zones saved this after the same calls, which began at second 0 of 1970.
+	earlier, err := os.ReadFile("../../tests/golden/unzoned.snapshot")
+	f.is(err, nil)
+
+	for start, saved := range map[int64][]byte{startSecond: fresh, 0: earlier} {
+		f.now = time.Unix(start+40, 0)
+		restore := func(zones ...Zone) {
+			f.Guide, err = RestoreWithClock(zoned(zones...), saved, f.clock)
+			f.is(err, nil)
+			t.Cleanup(f.Guide.Close)
+			f.is(f.Start("ann", ann), nil)
+		}
+
+		restore(zone("+", 8))
+		f.held("ann", Text, ZoneAllowance, 86_360*time.Second)
+
+		restore(zone("+", 8), zone("+998", 4))
+		f.order("ann", Text)
+		f.is(f.Start("e", uzbek(4)), nil)
+		f.held("e", Text, ZoneAllowance, 86_370*time.Second)
+	}
+}
+
+func TestARestartWithoutAZoneRefillsNothing(t *testing.T) {
+	policy := zoned(zone("+998", 6))
+	f := setUpEmpty(t, policy)
+	f.threeUzbeks()
+	f.restart(zoned())
+	f.order(f.begin(30, "d", uzbek(3)), Text)
+	f.restart(policy)
+	f.held(f.begin(30, "e", uzbek(4)), Text, ZoneAllowance, 86_380*time.Second)
+}
+
+func TestWhichZonesAreValid(t *testing.T) {
+	f := &fixture{t: t}
+	for _, zones := range [][]Zone{
+		{zone("998", 4)}, {zone("+99890123", 4)}, {zone("+44", 4), zone("+44", 6)}, {zone("+44", -1)},
+		{zone("", 4)}, {zone("+\xff", 4)},
+	} {
+		_, err := New(zoned(zones...))
+		f.is(err, ErrInvalidPolicy)
+	}
+
+	setUp(t, zoned(zone("+9989012", 4)))
+	policy := zoned(zone("+998901234567890", 4))
+	policy.RangeDigits = 15
+	setUp(t, policy)
+}
+
+func TestRacingSignupsShareOneZone(t *testing.T) {
+	f := setUpEmpty(t, zoned(zone("+998", 21)))
+	f.equal(together(200, func(i int) error {
+		id := fmt.Sprint(i)
+		if err := f.Start(id, uzbek(i)); err != nil {
+			return err
+		}
+		_, err := f.Request(id, Text)
+		return err
+	}), 10)
+}
