@@ -3,7 +3,7 @@
 
 import random
 import resend {
-  Channel, Decision, Guide, Hold, Order, Policy, Problem, Reason, Route, State, Verdict,
+  Channel, Decision, Guide, Hold, Order, Policy, Problem, Reason, Route, State, Verdict, Zone,
 }
 
 // The limits are tight and the windows short, so that a run meets them all. No signup expires.
@@ -17,6 +17,7 @@ const tight = Policy {
   signup_allowance_cents: 14,
   range_allowance_cents: 17,
   range_window: 10m,
+  zones: [Zone { prefix: "+1", allowance_cents: 24 }],
   messages_per_number: 5,
   code_lifetime: 3m,
   signup_lifetime: 10_000h,
@@ -60,8 +61,21 @@ fn draw_routes(edit rng: random.Rng) -> List<Route> {
   routes
 }
 
+// Zones nest, come in any order, and may leave a number out.
+fn draw_zones(edit rng: random.Rng, range_digits: Int) -> List<Zone> {
+  var zones = List<Zone>()
+  for prefix in ["+", "+1", "+1415", "+1415556", "+4"] {
+    if prefix.size <= range_digits + 1 and rng.below(3) == 0 {
+      zones.push(Zone { prefix, allowance_cents: pick(edit rng, [0, 2, 5, 12, 12, 30, 500]) })
+    }
+  }
+
+  rng.shuffle(edit zones)
+  zones
+}
+
 // Any window or wait may be shorter or longer than any other.
-fn draw_policy(edit rng: random.Rng) -> Policy {
+fn draw_policy(edit rng: random.Rng, range_digits: Int) -> Policy {
   first_countdown = pick(edit rng, [5s, 15s, 30s])
   slowdown_step = pick(edit rng, [0s, 10s, 25s])
   Policy {
@@ -69,7 +83,8 @@ fn draw_policy(edit rng: random.Rng) -> Policy {
     signup_allowance_cents: pick(edit rng, [4, 9, 16, 40]),
     range_allowance_cents: pick(edit rng, [2, 5, 12, 30, 500]),
     range_window: pick(edit rng, [20s, 3m, 15m]),
-    range_digits: pick(edit rng, [1, 6, 7]),
+    range_digits,
+    zones: draw_zones(edit rng, range_digits),
     messages_per_number: pick(edit rng, [1, 2, 4, 10, 500]),
     code_lifetime: pick(edit rng, [25s, 2m, 6m]),
     signup_lifetime: pick(edit rng, [40s, 3m, 1h]),
@@ -128,6 +143,23 @@ fn Model.in_range(self, number: Str) -> List<Sent> {
   @log.filter(sent => @range(sent.to) == @range(number))
 }
 
+// Finds a number's zone by trying its prefixes, longest first.
+fn zone_of(policy: Policy, number: Str) -> Zone? {
+  for size in reverse 1..=number.size {
+    for zone in policy.zones {
+      if zone.prefix == number[..size] { return zone }
+    }
+  }
+
+  none
+}
+
+fn Model.zone_spent(self, zone: Zone, time: Moment) -> Int {
+  @log
+    .filter(sent => time - sent.at < @policy.range_window and zone_of(@policy, sent.to) == zone)
+    .sum(sent => sent.route.price_cents)
+}
+
 fn Model.positions(self, user: Int) -> List<Int> {
   List.filled_by(@log.size, at => at).filter(at => @log[at].user == user)
 }
@@ -179,6 +211,7 @@ fn Model.is_at_limit(self, number: Str, time: Moment) -> Bool {
 }
 
 // Returns all that would stand in a route's way at some time, if nothing else happened before then.
+// They're in the order that settles a tie.
 fn Model.obstacles(self, user: Int, route: Route, time: Moment) -> List<Reason> {
   number = @users[user].number
   own = @log.filter(sent => sent.user == user)
@@ -189,8 +222,14 @@ fn Model.obstacles(self, user: Int, route: Route, time: Moment) -> List<Reason> 
       .filter(sent => time - sent.at < @policy.range_window)
       .sum(sent => sent.route.price_cents)
 
+  var zone_limit = Int.max_value(), zone_spent = 0
+  if zone_of(@policy, number) is some(zone) {
+    zone_limit = zone.allowance_cents
+    zone_spent = @zone_spent(zone, time)
+  }
+
   can_text = @routes_to(number, :text)
-    .any(text => { text.price_cents <= min(left, @policy.range_allowance_cents) })
+    .any(text => text.price_cents <= min(left, min(@policy.range_allowance_cents, zone_limit)))
 
   is_stuck = tried.size >= @policy.texts_before_call or tried.any(sent => {
     sent.route.channel == :voice
@@ -200,8 +239,9 @@ fn Model.obstacles(self, user: Int, route: Route, time: Moment) -> List<Reason> 
 
   var reasons = List<Reason>()
   if route.price_cents > left { reasons.push(:signup_allowance) }
-  if route.price_cents > range_left { reasons.push(:range_allowance) }
   if @is_at_limit(number, time) { reasons.push(:number_limit) }
+  if route.price_cents > range_left { reasons.push(:range_allowance) }
+  if route.price_cents > zone_limit - zone_spent { reasons.push(:zone_allowance) }
   if time < (@slowed_until.get(@range(number)) else time) { reasons.push(:range_slowed) }
   if route.channel == :voice and can_text and not is_stuck { reasons.push(:texts_not_stuck) }
   if tried.last() is some(latest) {
@@ -258,7 +298,7 @@ fn Model.request(edit self, edit guide: Guide, user: Int, channel: Channel) {
       routes = @routes_to(number, channel)
       expect (hold.reason == :no_carrier) == routes.is_empty()
       expect routes.is_empty()
-        or routes.any(route => @obstacles(user, route, last_held).has(hold.reason))
+        or routes.any(route => @obstacles(user, route, last_held).first() == hold.reason)
       if @is_at_limit(number, last_held) { expect hold.reason == :number_limit }
       @seen.add(if hold.wait is none { "{hold.reason} for good" } else { "{hold.reason}" })
 
@@ -386,8 +426,7 @@ fn Model.start(edit self, edit guide: Guide, number: Str) {
 fn Model.change_policy(edit self, edit rng: random.Rng) {
   remembered_for = max(@policy.range_window, @policy.first_countdown)
   @policy = Policy {
-    ..draw_policy(edit rng),
-    range_digits: @policy.range_digits,
+    ..draw_policy(edit rng, @policy.range_digits),
     range_window: @policy.range_window,
     rating_window: @policy.rating_window,
   }
@@ -451,6 +490,10 @@ fn run(policy: Policy, edit rng: random.Rng, changes_policy: Bool = false) -> Mo
     in_range = window.filter(sent => model.range(sent.to) == model.range(last.to))
     expect in_range.sum(sent => sent.route.price_cents) <= last.policy.range_allowance_cents
     expect window.count(sent => sent.to == last.to) <= last.policy.messages_per_number
+    if zone_of(last.policy, last.to) is some(zone) {
+      in_zone = window.filter(sent => zone_of(last.policy, sent.to) == zone)
+      expect in_zone.sum(sent => sent.route.price_cents) <= zone.allowance_cents
+    }
 
     // Only a signup's own resend may come hard on another message to the same phone.
     earlier = model.log[..at].filter(sent => sent.to == last.to)
@@ -469,7 +512,8 @@ test "long runs with restarts agree with the model, and keep within the allowanc
 test "so do runs with all sorts of policies, which meet every outcome" {
   var rng = random.new(u64(each(0..6))), seen = Set<Text>()
   for _ in 0..40 {
-    policy = draw_policy(edit rng)
+    range_digits = pick(edit rng, [1, 6, 7])
+    policy = draw_policy(edit rng, range_digits)
     seen.add_all(run(policy, edit rng, changes_policy: true).seen)
   }
 
@@ -477,8 +521,10 @@ test "so do runs with all sorts of policies, which meet every outcome" {
     "no_carrier for good",
     "signup_allowance for good",
     "range_allowance for good",
+    "zone_allowance for good",
     "texts_not_stuck for good",
     "range_allowance",
+    "zone_allowance",
     "range_slowed",
     "number_limit",
     "countdown",
