@@ -697,9 +697,7 @@ export fn Guide.status(edit self, id: Str, time: Moment) -> Status fails Problem
   // What its holds mean is proved in laws.stet.
   claim @only_touches(old self, id, time)
   claim identical(self, Guide { ..old self, ledger: @ledger })
-  claim every range: Text, later: Moment {
-    @ledger.owed(range, later) == (old self).ledger.owed(range, later)
-  }
+  claim @ledger.owes_as(old @ledger)
 
   claim succeeds == @signups.has(id)
   claim if succeeds {
@@ -755,6 +753,32 @@ fn Guide.hold_on(self, signup: Signup, channel: Channel, now: Moment) -> Hold? {
 
   if signup.state(now) != :open { return Hold { reason: :signup_closed } }
   if @offer(signup, channel, now) is :held(hold) { hold } else { none }
+}
+
+pub data ZoneSpending {
+  zone: Zone,
+  // What counts against it now, or the largest Int if that's less. If a restart changed the zones,
+  // this may be more than the allowance.
+  spent_cents: Int,
+}
+
+// Returns each zone, in the policy's order. Like `status`, it changes nothing but the Guide's time.
+export fn Guide.zone_report(edit self, time: Moment) -> List<ZoneSpending> {
+  claim @ledger.now == max(old @ledger.now, time)
+  claim identical(self, Guide { ..old self, ledger: @ledger })
+  claim @ledger.owes_as(old @ledger)
+
+  claim result.size == @policy.zones.size
+  claim every at, line in result {
+    line.zone == @policy.zones[at]
+      and line.spent_cents == min(@ledger.zone_owed(at, @ledger.now), Int.max_value())
+  }
+
+  @ledger.advance(time)
+  List.filled_by(@policy.zones.size, at => ZoneSpending {
+    zone: @policy.zones[at],
+    spent_cents: Int(min(@ledger.zone_spent(at), Int.max_value())),
+  })
 }
 
 fn check_open(signup: Signup, now: Moment) fails Problem {

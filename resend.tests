@@ -606,3 +606,39 @@ test "time that only the screen has seen isn't taken back either, even by a rest
   expect restored.enter("ann", [0], second(595)) == :expired_code
   expect guide.enter("ann", [0], second(5)) == :expired_code
 }
+
+test "the report follows each charge out of the window, and changes nothing but the time" {
+  var guide = guide_for_ann(Policy { ..usual, zones: [zone("+44", 7), zone("+1", 9)] })
+  _ = guide.order("ann", 0)
+  _ = guide.order("ann", 30)
+  saved = guide.save(second(86_430))
+
+  for (n, spent_cents) in [(86_399, 5), (86_400, 3), (30, 3), (86_430, 0)] {
+    expect guide.zone_report(second(n)) == [
+      ZoneSpending { zone: zone("+44", 7), spent_cents: 0 },
+      ZoneSpending { zone: zone("+1", 9), spent_cents },
+    ]
+  }
+
+  expect guide.save(second(0)) == saved
+}
+
+test "a new zone may inherit more cents than an Int holds" {
+  most = Int.max_value()
+  lavish = Policy {
+    routes: [route("acme", :text, most)],
+    signup_allowance_cents: most,
+    range_allowance_cents: most,
+  }
+
+  var guide = guide_for_ann(lavish)
+  guide.start("bob", bob, second(0))
+  _ = guide.order("ann", 0)
+  _ = guide.order("bob", 10)
+
+  guide =
+    Guide.restore(Policy { ..lavish, zones: [zone("+", most)] }, guide.save(second(10)), second(10))
+  expect guide.zone_report(second(10))[0].spent_cents == most
+  guide.start("cam", "+998900000000", second(10))
+  expect guide.request("cam", :text, second(10)) == held(:zone_allowance, 24h)
+}

@@ -176,10 +176,27 @@ pub spec fn Ledger.zone_owed(self, zone: Int, time: Moment) -> Int {
   unexpired(account.charges, @window, time)
 }
 
+// Says that every range and every zone owes the same in two ledgers.
+pub spec fn Ledger.owes_as(self, other: Ledger) -> Bool {
+  (every range: Text, time: Moment { @owed(range, time) == other.owed(range, time) })
+    and every zone: Int, time: Moment { @zone_owed(zone, time) == other.zone_owed(zone, time) }
+}
+
 // Says that a range's zone, if it has one, can afford a price.
 pub spec fn Ledger.zone_has_room(self, range: Text, cents: Int) -> Bool {
   zone = zoning.find(@zones, range) else return true
   @zone_owed(zone, @now) + cents <= @zones[zone].allowance_cents
+}
+
+// Returns what counts against a zone now. One that a restart added may have more than an Int holds.
+pub fn Ledger.zone_spent(self, zone: Int) -> i128 {
+  require 0 <= zone < @zones.size
+
+  claim result == @zone_owed(zone, @now) and result >= 0
+
+  account = @zone_accounts[zone]
+  earlier = account.earlier_totals.get(account.count_expired(@window, @now)) else return 0
+  account.total - earlier
 }
 
 // Returns the first time, from now on, at which a zone can afford a price.
@@ -257,9 +274,13 @@ fn Account.sweep(edit self, window: Duration, now: Moment) {
     }
   }
 
-  expired = @charges.partition_point(charge => now >= charge.at + window)
+  expired = @count_expired(window, now)
   @charges.remove_range(0, expired)
   @earlier_totals.remove_range(0, expired)
+}
+
+fn Account.count_expired(self, window: Duration, now: Moment) -> Int {
+  @charges.partition_point(charge => now >= charge.at + window)
 }
 
 pub fn Ledger.charges(self) -> Map<Text, List<Charge>> {

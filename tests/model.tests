@@ -483,6 +483,9 @@ fn run(policy: Policy, edit rng: random.Rng, changes_policy: Bool = false) -> Mo
     for other in model.users.size - 4..model.users.size {
       model.compare(edit guide, other, model.now)
     }
+
+    expect guide.zone_report(model.now).map(line => (line.zone, line.spent_cents))
+      == model.policy.zones.map(zone => (zone, model.zone_spent(zone, model.now)))
   }
 
   for at, last in model.log {

@@ -219,3 +219,14 @@ func goStatus(s *C.resend_Status) Status {
 	}
 	return status
 }
+
+func goZoneReport(lines C.resend_ZoneSpendingList) (report []ZoneSpending) {
+	for _, line := range unsafe.Slice(lines.data, lines.size) {
+		zone := Zone{
+			Prefix:         goString(line.zone.prefix),
+			AllowanceCents: int64(line.zone.allowance_cents),
+		}
+		report = append(report, ZoneSpending{zone, int64(line.spent_cents)})
+	}
+	return report
+}

@@ -251,6 +251,20 @@ func (g *Guide) Status(id string) (status Status, err error) {
 	return status, err
 }
 
+// ZoneReport returns each zone, in the policy's order, with the cents that count against it now. Like
+// Status, it changes nothing but the Guide's time.
+func (g *Guide) ZoneReport() (report []ZoneSpending, err error) {
+	err = g.call(func(now C.resend_Moment) error {
+		var lines C.resend_ZoneSpendingList
+		if err := g.check(C.resend_try_Guide_zone_report(g.heap, g.handle, now, &lines)); err != nil {
+			return err
+		}
+		report = goZoneReport(lines)
+		return g.check(C.resend_try_drop_ZoneSpendingList(g.heap, &lines))
+	})
+	return report, err
+}
+
 // callOn is call for one signup. An argument that the library rejects would cost the Guide its
 // state, so everything is checked on this side first.
 func (g *Guide) callOn(id string, f func(id C.resend_Str, now C.resend_Moment) error) error {

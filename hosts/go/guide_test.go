@@ -419,6 +419,7 @@ func TestEveryCallWaitsForTheLock(t *testing.T) {
 		"ChangeNumber": func(g *Guide) { g.ChangeNumber("ann", bob) },
 		"Enter":        func(g *Guide) { g.Enter("ann", nil) },
 		"Status":       func(g *Guide) { g.Status("ann") },
+		"ZoneReport":   func(g *Guide) { g.ZoneReport() },
 		"Save":         func(g *Guide) { g.Save() },
 		"Close":        func(g *Guide) { g.Close() },
 	}

@@ -134,6 +134,14 @@ type Status struct {
 	SpentCents  int64
 }
 
+// ZoneSpending is one line of a ZoneReport.
+type ZoneSpending struct {
+	Zone Zone
+	// SpentCents is what counts against the zone now, up to math.MaxInt64. If a restart changed the
+	// zones, it may be more than the allowance.
+	SpentCents int64
+}
+
 // Enter returns one of these for an entry that used up a guess.
 var (
 	ErrWrongCode    = errors.New("resend: wrong code")

@@ -40,6 +40,18 @@ func (f *fixture) threeUzbeks() {
 	}
 }
 
+// reports checks the cents that the report gives for each zone.
+func (f *fixture) reports(want ...int64) {
+	f.t.Helper()
+	report, err := f.ZoneReport()
+	f.is(err, nil)
+	var cents []int64
+	for _, line := range report {
+		cents = append(cents, line.SpentCents)
+	}
+	f.equal(cents, want)
+}
+
 func TestAZoneIsHeldUntilItHasRoom(t *testing.T) {
 	f := setUpEmpty(t, zoned(zone("+998", 6), zone("+", 4)))
 	f.threeUzbeks()
@@ -48,6 +60,9 @@ func TestAZoneIsHeldUntilItHasRoom(t *testing.T) {
 	f.is(f.Receipt("b", 0, false), nil)
 	f.held(f.begin(30, "d", uzbek(3)), Text, "zone allowance", 86_370*time.Second)
 	f.order(f.begin(30, "bob", bob), Text)
+	report, err := f.ZoneReport()
+	f.is(err, nil)
+	f.equal(report, []ZoneSpending{{zone("+998", 6), 6}, {zone("+", 4), 2}})
 
 	f.held(f.begin(86_399, "e", uzbek(4)), Text, ZoneAllowance, time.Second)
 	f.at(86_400)
@@ -63,6 +78,7 @@ func TestAZoneWithNoAllowanceIsBlocked(t *testing.T) {
 	f.is(f.ChangeNumber("a", ann), nil)
 	f.order("a", Text)
 	f.order(f.begin(0, "bob", bob), Text)
+	f.reports(2, 0)
 }
 
 func TestARouteThatFitsTheZoneIsUsed(t *testing.T) {
@@ -98,9 +114,11 @@ func TestANewZoneCountsWhatWasSpent(t *testing.T) {
 		}
 
 		restore(zone("+", 8))
+		f.reports(8)
 		f.held("ann", Text, ZoneAllowance, 86_360*time.Second)
 
 		restore(zone("+", 8), zone("+998", 4))
+		f.reports(2, 6)
 		f.order("ann", Text)
 		f.is(f.Start("e", uzbek(4)), nil)
 		f.held("e", Text, ZoneAllowance, 86_370*time.Second)
@@ -112,8 +130,10 @@ func TestARestartWithoutAZoneRefillsNothing(t *testing.T) {
 	f := setUpEmpty(t, policy)
 	f.threeUzbeks()
 	f.restart(zoned())
+	f.reports()
 	f.order(f.begin(30, "d", uzbek(3)), Text)
 	f.restart(policy)
+	f.reports(8)
 	f.held(f.begin(30, "e", uzbek(4)), Text, ZoneAllowance, 86_380*time.Second)
 }
 
@@ -143,4 +163,5 @@ func TestRacingSignupsShareOneZone(t *testing.T) {
 		_, err := f.Request(id, Text)
 		return err
 	}), 10)
+	f.reports(20)
 }
