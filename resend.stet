@@ -109,6 +109,26 @@ pub type Guide {
     }
   }
 
+  // Only the service's word makes a signup vouched for, and only for the number that it has then.
+  claim every pub method except [vouch] {
+    every id, after in @signups {
+      if after.is_vouched {
+        (old @signups).get(id) is some(before)
+          and before.is_vouched
+          and before.number == after.number
+      }
+    }
+  }
+
+  // That lasts until its number changes.
+  claim every pub method {
+    every id, before in old @signups {
+      if before.is_vouched and @ledger.now < before.ends_at {
+        @signups.get(id) is some(after) and (after.is_vouched or after.number != before.number)
+      }
+    }
+  }
+
 spec fn Guide.accepts(self, id: Text, message: Int, time: Moment) -> Bool {
   @signups.get(id) is some(signup) and signup.accepts(message, time)
 }
@@ -153,7 +173,7 @@ spec fn Guide.is_ready(self, signup: Signup, route: Route, time: Moment) -> Bool
   @ledger.owed(range, time) + route.price_cents <= @policy.range_allowance_cents
     and (@zone_of(signup) is not some(zone)
       or @ledger.zone_owed(zone, time) + route.price_cents <= @policy.zones[zone].allowance_cents)
-    and @pacing.allows(range, time)
+    and (signup.is_vouched or @pacing.allows(range, time))
     and time >= (timing.countdown_end(signup.attempts(), route, @policy) else time)
     and @inboxes.recent(signup.number, @policy.range_window, time) < @policy.messages_per_number
     and (not signup.attempts().is_empty()
@@ -275,6 +295,7 @@ export fn Guide.start(edit self, id: Str, number: Str, time: Moment) fails Probl
       and signup.messages.is_empty()
       and signup.wrong_guesses == 0
       and not signup.is_verified
+      and not signup.is_vouched
   }
 
   now = @advance(time)
@@ -540,7 +561,7 @@ fn Guide.candidate(
     zone.map(at => @ledger.zone_affordable_at(at, route.price_cents)),
     :zone_allowance,
   )
-  candidate.delay(@pacing.next_at(range), :range_slowed)
+  if not signup.is_vouched { candidate.delay(@pacing.next_at(range), :range_slowed) }
   candidate.delay(opens_at, :texts_not_stuck)
   candidate.delay(timing.countdown_end(attempts, route, @policy), :countdown)
   if attempts.is_empty() {
@@ -578,7 +599,8 @@ export fn Guide.receipt(edit self, id: Str, message: Int, is_delivered: Bool, ti
   signup.note_receipt(message, is_delivered)
 }
 
-// Corrects a signup's number, which cancels every code so far. The same number changes nothing.
+// Corrects a signup's number, which cancels every code so far and ends any vouching. The same
+// number changes nothing.
 export fn Guide.change_number(edit self, id: Str, number: Str, time: Moment) fails Problem {
   claim @only_touches(old self, id, time)
   claim if fails or @signups[id].number == (old @signups)[id].number { @leaves_alone(old self, id) }
@@ -595,6 +617,22 @@ export fn Guide.change_number(edit self, id: Str, number: Str, time: Moment) fai
   edit signup = @signups.get(id) else fail :unknown_signup
   check_open(signup, now)
   signup.change_number(destination)
+}
+
+// Says that a real person is behind a signup, as after a CAPTCHA. Until its number changes, it
+// doesn't wait for a slowed range.
+export fn Guide.vouch(edit self, id: Str, time: Moment) fails Problem {
+  claim @only_touches(old self, id, time)
+  claim if fails or (old @signups)[id].is_vouched { @leaves_alone(old self, id) }
+  claim succeeds == (old self).is_open(id, @ledger.now)
+  claim if succeeds {
+    @signups[id].is_vouched and @signups[id].number == (old @signups)[id].number
+  }
+
+  now = @advance(time)
+  edit signup = @signups.get(id) else fail :unknown_signup
+  check_open(signup, now)
+  signup.vouch()
 }
 
 // Judges a code that was entered. `matches` lists the signup's messages whose code it equals, and
@@ -680,6 +718,7 @@ export fn Guide.enter(edit self, id: Str, matches: [Int], time: Moment) -> Verdi
 pub data Status {
   state: State,
   number: Text,
+  is_vouched: Bool,
   // What stands in the way of a text or a call. These are none if a request would be granted.
   text: Hold?,
   voice: Hold?,
@@ -703,6 +742,7 @@ export fn Guide.status(edit self, id: Str, time: Moment) -> Status fails Problem
   claim if succeeds {
     result.state == @signups[id].state(@ledger.now)
       and result.number == @signups[id].number
+      and result.is_vouched == @signups[id].is_vouched
       and result.expires_at == @signups[id].ends_at
       and result.guesses_left == @signups[id].max_wrong_guesses - @signups[id].wrong_guesses
       and result.spent_cents == @signups[id].spent_cents
@@ -725,6 +765,7 @@ export fn Guide.status(edit self, id: Str, time: Moment) -> Status fails Problem
   Status {
     state: signup.state(now),
     number: signup.number,
+    is_vouched: signup.is_vouched,
     text: @hold_on(signup, :text, now),
     voice: @hold_on(signup, :voice, now),
     live_messages: signup.live_messages(now),

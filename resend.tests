@@ -68,6 +68,7 @@ test "a caller's mistakes are refused, and cost no guess" {
   expect guide.receipt("bob", 0, true, second(1)) fails :unknown_signup
   expect guide.change_number("bob", bob, second(1)) fails :unknown_signup
   expect guide.status("bob", second(1)) fails :unknown_signup
+  expect guide.vouch("bob", second(1)) fails :unknown_signup
   expect guide.receipt("ann", each(-1, 0), true, second(1)) fails :unknown_message
   expect guide.enter("ann", [each(-1, 0)], second(1)) fails :unknown_message
   expect guide.status("ann", second(1)) == before
@@ -442,6 +443,21 @@ test "a slowed range's messages don't count against a carrier" {
   for n in 0..20 { expect guide.request_nearby("bot {n}", n * 100) is :send(_) }
   rates = usual.routes.map(each => guide.ratings.rate(each, 1h, second(2000)))
   expect rates == [833_333, 833_333, 1_000_000]
+}
+
+test "vouching twice changes nothing" {
+  var guide = guide_for_ann()
+  guide.vouch("ann", second(1))
+  once = guide.save(second(2))
+  guide.vouch("ann", second(2))
+  expect guide.save(second(2)) == once
+}
+
+test "a new signup with an old one's id isn't vouched for" {
+  var guide = guide_for_ann()
+  guide.vouch("ann", second(0))
+  guide.start("ann", ann, second(3600))
+  expect not guide.status("ann", second(3600)).is_vouched
 }
 
 test "a restart keeps what was spent, even if the allowances are lowered" {

@@ -32,6 +32,8 @@ pub type Signup {
   pub readonly spent_cents: Int = 0,
   pub readonly wrong_guesses: Int = 0,
   pub readonly is_verified: Bool = false,
+  // Whether the service has vouched for it since it got its present number.
+  pub readonly is_vouched: Bool = false,
 }
   claim @spent_cents == @messages.sum(message => message.route.price_cents)
   claim 0 <= @spent_cents <= @allowance_cents
@@ -152,16 +154,19 @@ pub fn Signup.note_receipt(edit self, at: Int, is_delivered: Bool) {
   @messages[at].delivery = if is_delivered { :delivered } else { :failed }
 }
 
+pub fn Signup.vouch(edit self) { @is_vouched = true }
+
 pub fn Signup.change_number(edit self, number: phone.Number) {
   claim @number == number and @wrong_guesses == old @wrong_guesses
   claim if number == old @number { self == old self }
   claim if number != old @number {
-    every message in @messages { message.is_canceled }
+    not @is_vouched and every message in @messages { message.is_canceled }
   }
 
   if number == @number { return }
   @messages = @messages.map(message => Message { ..message, is_canceled: true })
   @number = number
+  @is_vouched = false
 }
 
 // Returns which of the messages that carried one code probably did the job. That's the last one,

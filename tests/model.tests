@@ -124,7 +124,12 @@ data User {
   expires_at: Moment,
   wrong_guesses: Int = 0,
   is_verified: Bool = false,
+  // How often its number has changed, and how often it had when it was last vouched for.
+  corrections: Int = 0,
+  vouched_after: Int? = none,
 }
+
+fn User.is_vouched(self) -> Bool { @vouched_after == @corrections }
 
 data Model {
   policy: Policy,
@@ -242,7 +247,10 @@ fn Model.obstacles(self, user: Int, route: Route, time: Moment) -> List<Reason> 
   if @is_at_limit(number, time) { reasons.push(:number_limit) }
   if route.price_cents > range_left { reasons.push(:range_allowance) }
   if route.price_cents > zone_limit - zone_spent { reasons.push(:zone_allowance) }
-  if time < (@slowed_until.get(@range(number)) else time) { reasons.push(:range_slowed) }
+  if time < (@slowed_until.get(@range(number)) else time) and not @users[user].is_vouched() {
+    reasons.push(:range_slowed)
+  }
+
   if route.channel == :voice and can_text and not is_stuck { reasons.push(:texts_not_stuck) }
   if tried.last() is some(latest) {
     countdown = min(@policy.first_countdown * 2.pow(tried.size - 1), @policy.longest_countdown)
@@ -351,7 +359,13 @@ fn Model.change_number(edit self, edit guide: Guide, user: Int, number: Str) {
   guide.change_number("{user}", number, @now)
   if number == @users[user].number { return }
   @users[user].number = number
+  @users[user].corrections += 1
   for at in @positions(user) { @log[at].is_canceled = true }
+}
+
+fn Model.vouch(edit self, edit guide: Guide, user: Int) {
+  guide.vouch("{user}", @now)
+  @users[user].vouched_after = @users[user].corrections
 }
 
 fn Model.receipt(edit self, edit guide: Guide, user: Int, message: Int, is_delivered: Bool) {
@@ -384,6 +398,7 @@ fn Model.try_closed(edit self, edit guide: Guide, user: Int) {
   _ = guide.request("{user}", :text, @now) catch e { refusals.push(e) }
   _ = guide.enter("{user}", [0], @now) catch e { refusals.push(e) }
   guide.change_number("{user}", numbers[0], @now) catch e { refusals.push(e) }
+  guide.vouch("{user}", @now) catch e { refusals.push(e) }
 
   expected = if is_known(edit guide, user, @now) {
     "signup_{@state(user)}"
@@ -391,7 +406,7 @@ fn Model.try_closed(edit self, edit guide: Guide, user: Int) {
     "unknown_signup"
   }
 
-  expect refusals.map(problem => copy problem.name) == List.filled(3, expected)
+  expect refusals.map(problem => copy problem.name) == List.filled(4, expected)
   expect @now < @ends_at(user) + 1m or expected == "unknown_signup"
   @seen.add(expected)
 }
@@ -402,7 +417,7 @@ fn Model.compare(self, edit guide: Guide, user: Int, clock: Moment) {
   own = @log.filter(sent => sent.user == user)
   status = guide.status("{user}", clock)
   expect status.state == @state(user) and status.expires_at == @ends_at(user)
-  expect status.number == @users[user].number
+  expect status.number == @users[user].number and status.is_vouched == @users[user].is_vouched()
   expect status.guesses_left == @users[user].max_wrong_guesses - @users[user].wrong_guesses
   expect status.spent_cents == own.sum(sent => sent.route.price_cents)
   expect status.spent_cents <= @users[user].allowance_cents
@@ -468,11 +483,12 @@ fn run(policy: Policy, edit rng: random.Rng, changes_policy: Bool = false) -> Mo
     count = model.positions(user).size
     message = if count > 0 { some(rng.below(count)) } else { none }
     if model.state(user) == :open {
-      match rng.below(20) {
+      match rng.below(21) {
         0..=8 => model.request(edit guide, user, :text)
         9..=11 => model.request(edit guide, user, :voice)
         12..=15 => if message is some(at) { model.receipt(edit guide, user, at, rng.below(2) == 0) }
         16 | 17 => model.change_number(edit guide, user, number)
+        18 => model.vouch(edit guide, user)
         else => model.enter(edit guide, user, draw_matches(edit rng, count))
       }
     } else {

@@ -204,6 +204,7 @@ func goStatus(s *C.resend_Status) Status {
 	status := Status{
 		State:       states[s.state],
 		Number:      goString(s.number),
+		Vouched:     bool(s.is_vouched),
 		ExpiresAt:   time.UnixMicro(int64(s.expires_at)),
 		GuessesLeft: int(s.guesses_left),
 		SpentCents:  int64(s.spent_cents),

@@ -188,8 +188,8 @@ func (g *Guide) Receipt(id string, message int, delivered bool) error {
 	})
 }
 
-// ChangeNumber corrects a signup's number, which cancels every code so far. Giving the same number
-// again changes nothing.
+// ChangeNumber corrects a signup's number, which cancels every code so far and ends any vouching.
+// Giving the same number again changes nothing.
 func (g *Guide) ChangeNumber(id, number string) error {
 	if !utf8.ValidString(number) {
 		return ErrInvalidNumber
@@ -197,6 +197,18 @@ func (g *Guide) ChangeNumber(id, number string) error {
 	return g.callOn(id, func(id C.resend_Str, now C.resend_Moment) error {
 		var result C.resend_NothingOrProblem
 		if err := g.check(C.resend_try_Guide_change_number(g.heap, g.handle, id, cStr(number), now, &result)); err != nil {
+			return err
+		}
+		return errorIn(result)
+	})
+}
+
+// Vouch says that a real person is behind an open signup, as after a CAPTCHA. Until its number changes,
+// it doesn't wait for a slowed range.
+func (g *Guide) Vouch(id string) error {
+	return g.callOn(id, func(id C.resend_Str, now C.resend_Moment) error {
+		var result C.resend_NothingOrProblem
+		if err := g.check(C.resend_try_Guide_vouch(g.heap, g.handle, id, now, &result)); err != nil {
 			return err
 		}
 		return errorIn(result)

@@ -417,6 +417,7 @@ func TestEveryCallWaitsForTheLock(t *testing.T) {
 		"Request":      func(g *Guide) { g.Request("ann", Text) },
 		"Receipt":      func(g *Guide) { g.Receipt("ann", 0, true) },
 		"ChangeNumber": func(g *Guide) { g.ChangeNumber("ann", bob) },
+		"Vouch":        func(g *Guide) { g.Vouch("ann") },
 		"Enter":        func(g *Guide) { g.Enter("ann", nil) },
 		"Status":       func(g *Guide) { g.Status("ann") },
 		"ZoneReport":   func(g *Guide) { g.ZoneReport() },

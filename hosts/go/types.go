@@ -124,6 +124,8 @@ const (
 type Status struct {
 	State  State
 	Number string
+	// Vouched says that Vouch has been called since the signup got this number.
+	Vouched bool
 	// Text and Voice are nil if a request by that channel would be granted now.
 	Text, Voice *Hold
 	// LiveMessages are the messages whose codes would be accepted now.

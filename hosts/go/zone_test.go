@@ -74,6 +74,9 @@ func TestAZoneWithNoAllowanceIsBlocked(t *testing.T) {
 	f.begin(0, "a", "+18765550123")
 	f.held("a", Text, ZoneAllowance, 0)
 	f.held("a", Voice, ZoneAllowance, 0)
+	f.vouch("a")
+	f.held("a", Text, ZoneAllowance, 0)
+	f.held("a", Voice, ZoneAllowance, 0)
 
 	f.is(f.ChangeNumber("a", ann), nil)
 	f.order("a", Text)
@@ -111,6 +114,9 @@ func TestANewZoneCountsWhatWasSpent(t *testing.T) {
 			f.is(err, nil)
 			t.Cleanup(f.Guide.Close)
 			f.is(f.Start("ann", ann), nil)
+			for _, id := range []string{"a", "b", "c", "d", "ann"} {
+				f.equal(f.status(id).Vouched, false)
+			}
 		}
 
 		restore(zone("+", 8))
