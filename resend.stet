@@ -399,7 +399,7 @@ export fn Guide.request(edit self, id: Str, channel: Channel, time: Moment) -> D
 
   match @offer(signup, channel, now) {
     :ready(route) => :send(@send(id, route))
-    :held(hold) => :hold(hold)
+    :held(hold) => :hold(@with_advice(hold, signup, channel, now))
   }
 }
 
@@ -504,6 +504,18 @@ fn Guide.offer(self, signup: Signup, channel: Channel, now: Moment) -> Offer {
   }
 
   offers.choose(candidates, now)
+}
+
+// Adds to a hold whether vouching would help, by trying it.
+fn Guide.with_advice(self, hold: Hold, signup: Signup, channel: Channel, now: Moment) -> Hold {
+  proved require now >= @ledger.now
+
+  var vouched = copy signup
+  vouched.vouch()
+  Hold {
+    ..hold,
+    vouching_helps: not signup.is_vouched and @offer(vouched, channel, now).beats(hold),
+  }
 }
 
 fn Guide.can_text(self, signup: Signup, zone: Int?) -> Bool {
@@ -793,7 +805,11 @@ fn Guide.hold_on(self, signup: Signup, channel: Channel, now: Moment) -> Hold? {
   }
 
   if signup.state(now) != :open { return Hold { reason: :signup_closed } }
-  if @offer(signup, channel, now) is :held(hold) { hold } else { none }
+  if @offer(signup, channel, now) is :held(hold) {
+    @with_advice(hold, signup, channel, now)
+  } else {
+    none
+  }
 }
 
 pub data ZoneSpending {

@@ -418,7 +418,12 @@ test "a range where nobody finishes gets slower, up to a limit, and recovers wit
   for at, gap in [0, 30, 60, 80, 80] {
     expect guide.request_nearby("bot {at}", n) is :send(_)
     expect guide.status("ann", second(n)).text
-      == if gap > 0 { Hold { reason: :range_slowed, wait: 1s * gap } } else { none }
+      == if gap > 0 {
+        Hold { reason: :range_slowed, wait: 1s * gap, vouching_helps: true }
+      } else {
+        none
+      }
+
     n += gap
   }
 
@@ -443,6 +448,20 @@ test "a slowed range's messages don't count against a carrier" {
   for n in 0..20 { expect guide.request_nearby("bot {n}", n * 100) is :send(_) }
   rates = usual.routes.map(each => guide.ratings.rate(each, 1h, second(2000)))
   expect rates == [833_333, 833_333, 1_000_000]
+}
+
+test "vouching helps if it shortens the wait, and not if a countdown is as long" {
+  (step, reason, wait, vouching_helps) = each(
+    (31s, Reason.range_slowed, 31s, true),
+    (30s, Reason.range_slowed, 30s, false),
+    (29s, Reason.countdown, 30s, false),
+  )
+
+  var guide = guide_for_ann(Policy { ..usual, unslowed_messages: 1, slowdown_step: step })
+  _ = guide.order("ann", 0)
+  expect guide.request("ann", :text, second(0)) == :hold(Hold { reason, wait, vouching_helps })
+  guide.vouch("ann", second(0))
+  expect guide.request("ann", :text, second(0)) == held(:countdown, 30s)
 }
 
 test "vouching twice changes nothing" {

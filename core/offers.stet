@@ -15,8 +15,14 @@ pub type Reason =
   | number_limit
   | zone_allowance
 
-// `wait` is none if time alone won't help.
-pub data Hold { reason: Reason, wait: Duration? = none }
+pub data Hold {
+  reason: Reason,
+  // This is none if time alone won't help.
+  wait: Duration? = none,
+  // Whether a vouched signup would be granted its request, or have a shorter wait, or have a wait
+  // where this has none.
+  vouching_helps: Bool = false,
+}
 
 // Says whether a hold that was given at `now` has ended by some time.
 pub spec fn Hold.is_over(self, now: Moment, time: Moment) -> Bool {
@@ -41,6 +47,12 @@ pub fn Candidate.delay(edit self, time: Moment?, reason: Reason) {
 }
 
 pub type Offer = ready(Route) | held(Hold)
+
+// Says whether an offer would give a message sooner than a hold would.
+pub fn Offer.beats(self, hold: Hold) -> Bool {
+  :held(own) = self else return true
+  own.wait is some(wait) and (hold.wait is not some(other) or wait < other)
+}
 
 // Picks the best route that's ready. If none is, says when the first one will be.
 pub fn choose(candidates: [Candidate], now: Moment) -> Offer {

@@ -310,6 +310,12 @@ fn Model.request(edit self, edit guide: Guide, user: Int, channel: Channel) {
       if @is_at_limit(number, last_held) { expect hold.reason == :number_limit }
       @seen.add(if hold.wait is none { "{hold.reason} for good" } else { "{hold.reason}" })
 
+      // Vouching helps if it would allow a message while this hold lasts.
+      var vouched = copy self
+      vouched.users[user].vouched_after = @users[user].corrections
+      expect hold.vouching_helps == not vouched.allowed(user, channel, last_held).is_empty()
+      if hold.vouching_helps { @seen.add("{hold.reason}, until vouched for") }
+
       // The countdown is kept: when it ends, the library itself grants the request.
       if hold.wait is some(wait) {
         var later = copy guide
@@ -545,6 +551,7 @@ test "so do runs with all sorts of policies, which meet every outcome" {
     "range_allowance",
     "zone_allowance",
     "range_slowed",
+    "range_slowed, until vouched for",
     "number_limit",
     "countdown",
     "texts_not_stuck",

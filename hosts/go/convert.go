@@ -193,7 +193,7 @@ func goOrder(o *C.resend_Order) Order {
 }
 
 func goHold(h C.resend_Hold) *Hold {
-	hold := &Hold{Reason: reasons[h.reason]}
+	hold := &Hold{Reason: reasons[h.reason], VouchingHelps: bool(h.vouching_helps)}
 	if h.wait.is_some {
 		hold.Wait = goDuration(h.wait.value)
 	}

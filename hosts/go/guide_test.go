@@ -81,10 +81,20 @@ func (f *fixture) order(id string, channel Channel) Order {
 	return order
 }
 
+// held expects a hold that vouching wouldn't help with.
 func (f *fixture) held(id string, channel Channel, reason Reason, wait time.Duration) {
 	f.t.Helper()
 	_, err := f.Request(id, channel)
-	f.equal(err, &Hold{reason, wait})
+	f.equal(err, &Hold{reason, wait, false})
+}
+
+// heldUnvouched expects one that it would help with, in the status too.
+func (f *fixture) heldUnvouched(id string, channel Channel, reason Reason, wait time.Duration) {
+	f.t.Helper()
+	want, status := &Hold{reason, wait, true}, f.status(id)
+	f.equal(map[Channel]*Hold{Text: status.Text, Voice: status.Voice}[channel], want)
+	_, err := f.Request(id, channel)
+	f.equal(err, want)
 }
 
 func (f *fixture) status(id string) Status {
@@ -128,7 +138,7 @@ func TestResendAndCorrection(t *testing.T) {
 	f.is(f.Enter("ann", []int{2}), nil)
 
 	status := f.status("ann")
-	f.equal([]any{status.State, status.GuessesLeft, status.Text}, []any{Verified, 2, &Hold{SignupClosed, 0}})
+	f.equal([]any{status.State, status.GuessesLeft, status.Text}, []any{Verified, 2, &Hold{SignupClosed, 0, false}})
 }
 
 func TestAnEntryThatMatchesACanceledCodeIsRefused(t *testing.T) {
@@ -151,14 +161,14 @@ func TestAFailureSkipsTheCountdown(t *testing.T) {
 	f.equal(f.order("ann", Text).Route, bolt)
 	f.is(f.Receipt("ann", 1, true), nil)
 	f.is(f.Receipt("ann", 2, true), ErrUnknownMessage)
-	f.equal(f.status("ann").Text, &Hold{Countdown, time.Minute})
+	f.equal(f.status("ann").Text, &Hold{Countdown, time.Minute, false})
 }
 
 func TestACallIsOfferedForAStuckText(t *testing.T) {
 	f := setUp(t, usual())
 	f.held("ann", Voice, TextsNotStuck, 0)
 	f.order("ann", Text)
-	f.equal(f.status("ann").Voice, &Hold{TextsNotStuck, 45 * time.Second})
+	f.equal(f.status("ann").Voice, &Hold{TextsNotStuck, 45 * time.Second, false})
 	f.wait(45 * time.Second)
 	f.equal(f.status("ann").Voice, (*Hold)(nil))
 	f.equal(f.order("ann", Voice).Route, call)
@@ -170,7 +180,7 @@ func TestARangeIsSlowedUntilSomeoneFinishes(t *testing.T) {
 		f.is(f.Start(fmt.Sprint(i), fmt.Sprintf("+1415555%04d", i)), nil)
 		f.order(fmt.Sprint(i), Text)
 	}
-	f.held("ann", Text, RangeSlowed, 30*time.Second)
+	f.heldUnvouched("ann", Text, RangeSlowed, 30*time.Second)
 	f.is(f.Enter("7", []int{0}), nil)
 	f.order("ann", Text)
 }
@@ -215,9 +225,9 @@ func TestARestartOnAClockThatIsALittleBehind(t *testing.T) {
 		f.Guide, err = RestoreWithClock(usual(), saved, f.clock)
 		f.is(err, nil)
 		defer f.Close()
-		f.equal(f.status("ann").Text, &Hold{Countdown, 10 * time.Second})
+		f.equal(f.status("ann").Text, &Hold{Countdown, 10 * time.Second, false})
 		f.wait(behind)
-		f.equal(f.status("ann").Text, &Hold{Countdown, 10 * time.Second})
+		f.equal(f.status("ann").Text, &Hold{Countdown, 10 * time.Second, false})
 		f.wait(10 * time.Second)
 		f.order("ann", Text)
 	}

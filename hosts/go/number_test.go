@@ -23,7 +23,7 @@ func TestAFirstMessageWaitsForOtherSignups(t *testing.T) {
 	f.equal(f.order("ann", Text).Route, bolt)
 	f.held("b", Text, Countdown, 30*time.Second)
 	f.restart(usual())
-	f.equal(f.status("b").Text, &Hold{Countdown, 30 * time.Second})
+	f.equal(f.status("b").Text, &Hold{Countdown, 30 * time.Second, false})
 
 	f.wait(30 * time.Second)
 	f.order("b", Text)
@@ -51,8 +51,8 @@ func TestANumberIsHeldUntilItHasRoom(t *testing.T) {
 	f := setUpAtLimit(t)
 	f.held("11", Text, NumberLimit, 86_100*time.Second)
 	f.held("10", Voice, NumberLimit, 86_100*time.Second)
-	f.equal(f.status("11").Text, &Hold{"number limit", 86_100 * time.Second})
-	f.equal(f.status("10").Voice, &Hold{"number limit", 86_100 * time.Second})
+	f.equal(f.status("11").Text, &Hold{"number limit", 86_100 * time.Second, false})
+	f.equal(f.status("10").Voice, &Hold{"number limit", 86_100 * time.Second, false})
 
 	f.wait(86_099 * time.Second)
 	f.is(f.Start("12", ann), nil)

@@ -183,7 +183,7 @@ var settings = map[string]struct {
 		func(p *Policy) { p.UnslowedMessages = 3 },
 		func(f *fixture) {
 			f.crowd(3)
-			f.held("ann", Text, RangeSlowed, 30*time.Second)
+			f.heldUnvouched("ann", Text, RangeSlowed, 30*time.Second)
 		},
 	},
 	"MessagesPerCompletion": {
@@ -193,21 +193,21 @@ var settings = map[string]struct {
 			f.is(f.Enter("ann", []int{0}), nil)
 			f.is(f.Enter("ann", []int{0}), ErrSignupVerified)
 			f.crowd(19 + 3)
-			f.held(f.nearby(99), Text, RangeSlowed, 30*time.Second)
+			f.heldUnvouched(f.nearby(99), Text, RangeSlowed, 30*time.Second)
 		},
 	},
 	"SlowdownStep": {
 		func(p *Policy) { p.SlowdownStep = 7 * time.Second },
 		func(f *fixture) {
 			f.crowd(21)
-			f.held("ann", Text, RangeSlowed, 14*time.Second)
+			f.heldUnvouched("ann", Text, RangeSlowed, 14*time.Second)
 		},
 	},
 	"LongestSlowdown": {
 		func(p *Policy) { p.LongestSlowdown = 37 * time.Second },
 		func(f *fixture) {
 			f.crowd(21)
-			f.held("ann", Text, RangeSlowed, 37*time.Second)
+			f.heldUnvouched("ann", Text, RangeSlowed, 37*time.Second)
 		},
 	},
 }

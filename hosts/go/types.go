@@ -101,6 +101,9 @@ type Hold struct {
 	Reason Reason
 	// Wait is the countdown to show. It's 0 if time alone won't help.
 	Wait time.Duration
+	// VouchingHelps says when to show a CAPTCHA. After Vouch, the request would be granted, or would have
+	// a shorter wait, or a wait where now it has none.
+	VouchingHelps bool
 }
 
 func (h *Hold) Error() string {

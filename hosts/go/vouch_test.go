@@ -15,21 +15,21 @@ func (f *fixture) vouch(id string) string {
 func TestAVouchedSignupSkipsASlowedRangeUntilItsNumberChanges(t *testing.T) {
 	f := setUpEmpty(t, zoned())
 	f.crowd(20)
-	f.held(f.begin(10, "x", ann), Text, RangeSlowed, 20*time.Second)
+	f.heldUnvouched(f.begin(10, "x", ann), Text, RangeSlowed, 20*time.Second)
 	f.order(f.vouch("x"), Text)
-	f.held(f.begin(10, "y", "+14155550124"), Text, RangeSlowed, 60*time.Second)
+	f.heldUnvouched(f.begin(10, "y", "+14155550124"), Text, RangeSlowed, 60*time.Second)
 
 	f.at(20)
 	f.restart(zoned())
 	status := f.status("x")
-	f.equal([]any{status.Vouched, status.Text}, []any{true, &Hold{Countdown, 20 * time.Second}})
+	f.equal([]any{status.Vouched, status.Text}, []any{true, &Hold{Countdown, 20 * time.Second, false}})
 	f.is(f.ChangeNumber("x", ann), nil)
 	f.equal(f.status("x"), status)
 
 	for _, number := range []string{"+14155550125", ann} {
 		f.is(f.ChangeNumber("x", number), nil)
 		f.equal(f.status("x").Vouched, false)
-		f.held("x", Text, RangeSlowed, 50*time.Second)
+		f.heldUnvouched("x", Text, RangeSlowed, 50*time.Second)
 	}
 }
 
