@@ -161,21 +161,20 @@ spec fn Guide.is_usable(self, signup: Signup, route: Route, channel: Channel) ->
 
   route.applies(@policy.routes, signup.number, channel)
     and signup.spent_cents + route.price_cents <= signup.allowance_cents
-    and route.price_cents <= @policy.range_allowance_cents
-    and (@zone_of(signup) is not some(zone)
-      or route.price_cents <= @policy.zones[zone].allowance_cents)
+    and route.price_cents <= @range_limit(signup)
+    and (@zone_of(signup) is not some(zone) or route.price_cents <= @zone_limit(signup, zone))
 }
 
 spec fn Guide.is_ready(self, signup: Signup, route: Route, time: Moment) -> Bool {
   opaque
 
   range = phone.range_of(signup.number, @policy.range_digits)
-  @ledger.owed(range, time) + route.price_cents <= @policy.range_allowance_cents
+  @ledger.owed(range, time) + route.price_cents <= @range_limit(signup)
     and (@zone_of(signup) is not some(zone)
-      or @ledger.zone_owed(zone, time) + route.price_cents <= @policy.zones[zone].allowance_cents)
+      or @ledger.zone_owed(zone, time) + route.price_cents <= @zone_limit(signup, zone))
     and (signup.is_vouched or @pacing.allows(range, time))
     and time >= (timing.countdown_end(signup.attempts(), route, @policy) else time)
-    and @inboxes.recent(signup.number, @policy.range_window, time) < @policy.messages_per_number
+    and @inboxes.recent(signup.number, @policy.range_window, time) < @number_limit(signup)
     and (not signup.attempts().is_empty()
       or @inboxes.recent(signup.number, @policy.first_countdown, time) == 0)
 }
@@ -437,11 +436,26 @@ fn Guide.range_of(self, signup: Signup) -> Text {
 // No zone's prefix is longer than a range, so a number is in its range's zone.
 fn Guide.zone_of(self, signup: Signup) -> Int? { zones.find(@policy.zones, @range_of(signup)) }
 
-// Says whether a zone could pay for a route, if it had spent nothing.
-fn Guide.fits_zone(self, zone: Int?, route: Route) -> Bool {
-  proved require zone is not some(at) or 0 <= at < @policy.zones.size
+// For a signup that isn't vouched for, each of these three limits is smaller by its reserve.
+fn Guide.range_limit(self, signup: Signup) -> Int {
+  @policy.range_allowance_cents - signup.withheld(@policy.range_reserve_cents)
+}
 
-  zone is not some(at) or route.price_cents <= @policy.zones[at].allowance_cents
+fn Guide.zone_limit(self, signup: Signup, zone: Int) -> Int {
+  proved require 0 <= zone < @policy.zones.size
+
+  @policy.zones[zone].allowance_cents - signup.withheld(@policy.zones[zone].reserve_cents)
+}
+
+fn Guide.number_limit(self, signup: Signup) -> Int {
+  @policy.messages_per_number - signup.withheld(@policy.number_reserve)
+}
+
+// Says whether a signup's zone could pay for a route, if it had spent nothing.
+fn Guide.fits_zone(self, signup: Signup, zone: Int?, route: Route) -> Bool {
+  proved require zone == @zone_of(signup)
+
+  zone is not some(at) or route.price_cents <= @zone_limit(signup, at)
 }
 
 // Both `request` and `status` ask this, so that a screen shows what a request would get.
@@ -469,11 +483,11 @@ fn Guide.offer(self, signup: Signup, channel: Channel, now: Moment) -> Offer {
   affordable = serving.filter(route => signup.can_afford(route))
   if affordable.is_empty() { return :held(Hold { reason: :signup_allowance }) }
 
-  fitting = affordable.filter(route => route.price_cents <= @ledger.allowance_cents)
+  fitting = affordable.filter(route => route.price_cents <= @range_limit(signup))
   if fitting.is_empty() { return :held(Hold { reason: :range_allowance }) }
 
   zone = @zone_of(signup)
-  usable = fitting.filter(route => @fits_zone(zone, route))
+  usable = fitting.filter(route => @fits_zone(signup, zone, route))
   if usable.is_empty() { return :held(Hold { reason: :zone_allowance }) }
 
   prove every route in usable {
@@ -492,7 +506,7 @@ fn Guide.offer(self, signup: Signup, channel: Channel, now: Moment) -> Offer {
 
   // Without this, the proof of what `candidate` requires is lost after unrelated edits.
   prove every route in usable {
-    0 < route.price_cents <= @ledger.allowance_cents and @fits_zone(zone, route)
+    0 < route.price_cents <= @range_limit(signup) and @fits_zone(signup, zone, route)
   }
 
   candidates = usable.map(route => @candidate(signup, zone, route, opens_at, now))
@@ -525,8 +539,8 @@ fn Guide.can_text(self, signup: Signup, zone: Int?) -> Bool {
 
   routes.serving(@policy.routes, signup.number, :text).any(route => {
     signup.can_afford(route)
-      and route.price_cents <= @ledger.allowance_cents
-      and @fits_zone(zone, route)
+      and route.price_cents <= @range_limit(signup)
+      and @fits_zone(signup, zone, route)
   })
 }
 
@@ -539,7 +553,7 @@ fn Guide.candidate(
   now: Moment,
 ) -> Candidate {
   proved require zone == @zone_of(signup)
-  require 0 < route.price_cents <= @ledger.allowance_cents and @fits_zone(zone, route)
+  require 0 < route.price_cents <= @range_limit(signup) and @fits_zone(signup, zone, route)
 
   claim result.route == route
   claim every later: Moment {
@@ -557,7 +571,7 @@ fn Guide.candidate(
   attempts = signup.attempts()
 
   // Of waits that end together, the first here gives the reason.
-  room_at = @inboxes.room_at(signup.number, @policy.messages_per_number, @policy.range_window)
+  room_at = @inboxes.room_at(signup.number, @number_limit(signup), @policy.range_window)
   var candidate = Candidate {
     route,
     ready_at: room_at else @ledger.now,
@@ -568,11 +582,14 @@ fn Guide.candidate(
     },
   }
 
-  candidate.delay(@ledger.affordable_at(range, route.price_cents), :range_allowance)
-  candidate.delay(
-    zone.map(at => @ledger.zone_affordable_at(at, route.price_cents)),
-    :zone_allowance,
-  )
+  // An account has to afford both the price and the reserve that this signup must leave.
+  range_cents = route.price_cents + signup.withheld(@policy.range_reserve_cents)
+  candidate.delay(@ledger.affordable_at(range, range_cents), :range_allowance)
+  if zone is some(at) {
+    zone_cents = route.price_cents + signup.withheld(@policy.zones[at].reserve_cents)
+    candidate.delay(@ledger.zone_affordable_at(at, zone_cents), :zone_allowance)
+  }
+
   if not signup.is_vouched { candidate.delay(@pacing.next_at(range), :range_slowed) }
   candidate.delay(opens_at, :texts_not_stuck)
   candidate.delay(timing.countdown_end(attempts, route, @policy), :countdown)
@@ -632,7 +649,7 @@ export fn Guide.change_number(edit self, id: Str, number: Str, time: Moment) fai
 }
 
 // Says that a real person is behind a signup, as after a CAPTCHA. Until its number changes, it
-// doesn't wait for a slowed range.
+// doesn't wait for a slowed range, and may use the reserves.
 export fn Guide.vouch(edit self, id: Str, time: Moment) fails Problem {
   claim @only_touches(old self, id, time)
   claim if fails or (old @signups)[id].is_vouched { @leaves_alone(old self, id) }

@@ -38,6 +38,8 @@ test "a bad policy is refused" {
     Policy { ..usual, range_window: 0s },
     Policy { ..usual, range_digits: each(0, 16) },
     Policy { ..usual, messages_per_number: 0 },
+    Policy { ..usual, range_reserve_cents: each(-1, 2_001) },
+    Policy { ..usual, number_reserve: each(-1, 10) },
     Policy { ..usual, zones: [zone("+1415", 4)], range_digits: 3 },
     Policy { ..usual, code_lifetime: 0s },
     Policy { ..usual, signup_lifetime: 0s },
@@ -462,6 +464,44 @@ test "vouching helps if it shortens the wait, and not if a countdown is as long"
   expect guide.request("ann", :text, second(0)) == :hold(Hold { reason, wait, vouching_helps })
   guide.vouch("ann", second(0))
   expect guide.request("ann", :text, second(0)) == held(:countdown, 30s)
+}
+
+test "vouching helps if all of an allowance is reserved, even if there's then a wait" {
+  (policy, reason) = each(
+    (Policy { ..usual, range_allowance_cents: 2, range_reserve_cents: 2 }, Reason.range_allowance),
+    (Policy { ..usual, zones: [Zone { ..zone("+", 2), reserve_cents: 2 }] }, Reason.zone_allowance),
+  )
+
+  var guide = guide_for_ann(policy)
+  shut_out = Decision.hold(Hold { reason, vouching_helps: true })
+  expect guide.request("ann", :text, second(0)) == shut_out
+  guide.vouch("ann", second(0))
+  _ = guide.order("ann", 0)
+
+  expect guide.request_nearby("neighbor", 0) == shut_out
+  guide.vouch("neighbor", second(0))
+  expect guide.request("neighbor", :text, second(0)) == held(reason, 24h)
+}
+
+test "vouching helps with a countdown, if the reserve would pay for a carrier that skips it" {
+  var guide = guide_for_ann(Policy { ..usual, range_allowance_cents: 5, range_reserve_cents: 1 })
+  guide.receipt("ann", guide.order("ann", 0).message, false, second(1))
+  expect guide.request("ann", :text, second(1))
+    == :hold(Hold { reason: :countdown, wait: 29s, vouching_helps: true })
+  guide.vouch("ann", second(1))
+  expect guide.order("ann", 1).route.carrier == "bolt"
+}
+
+test "a number that only a vouched signup could text is called first by any other" {
+  var guide = guide_for_ann(Policy {
+    routes: [route("acme", :text, 11), route("acme", :voice, 10)],
+    range_reserve_cents: 1_990,
+  })
+
+  expect guide.status("ann", second(0)).voice is none
+  guide.vouch("ann", second(0))
+  expect guide.status("ann", second(0)).voice == Hold { reason: :texts_not_stuck }
+  expect guide.order("ann", 0).message == 0
 }
 
 test "vouching twice changes nothing" {

@@ -23,6 +23,11 @@ pub data Policy {
   // The most messages that one number may get within range_window, over all signups and channels.
   messages_per_number: Int = 10,
 
+  // How much of each range's allowance, and how many of each number's messages, only vouched
+  // signups may use.
+  range_reserve_cents: Int = 0,
+  number_reserve: Int = 0,
+
   code_lifetime: Duration = 10m,
 
   // A signup expires this long after it starts, or with its last code if that's later.
@@ -58,15 +63,15 @@ pub fn Policy.inbox_span(self) -> Duration { max(@range_window, @first_countdown
 // What the rest of the library's proofs rely on.
 pub spec fn Policy.is_sound(self) -> Bool {
   @signup_allowance_cents >= 0
-    and @range_allowance_cents >= 0
+    and 0 <= @range_reserve_cents <= @range_allowance_cents
     and @max_wrong_guesses >= 1
     and 1 <= @range_digits <= phone.max_digits
-    and @messages_per_number >= 1
+    and 0 <= @number_reserve < @messages_per_number
     and @unslowed_messages >= 1
     and @messages_per_completion >= 1
     and every route in @routes { route.price_cents >= 1 }
     and every zone in @zones {
-      zone.allowance_cents >= 0 and zone.prefix.size - 1 <= @range_digits
+      0 <= zone.reserve_cents <= zone.allowance_cents and zone.prefix.size - 1 <= @range_digits
     }
 }
 
@@ -79,6 +84,14 @@ pub fn fault_in(policy: Policy) -> Text? {
   if policy.range_window <= 0s { return "the range window must be positive" }
   if not 1 <= policy.range_digits <= phone.max_digits { return "a range must have 1 to 15 digits" }
   if policy.messages_per_number < 1 { return "a number must get at least one message" }
+  if not 0 <= policy.range_reserve_cents <= policy.range_allowance_cents {
+    return "the range reserve must be from 0 to the range allowance"
+  }
+
+  if not 0 <= policy.number_reserve < policy.messages_per_number {
+    return "a number's reserve must be at least 0, and below its limit"
+  }
+
   if policy.code_lifetime <= 0s { return "the code lifetime must be positive" }
   if policy.signup_lifetime <= 0s { return "the signup lifetime must be positive" }
   if policy.max_wrong_guesses < 1 { return "at least one guess must be allowed" }

@@ -92,6 +92,11 @@ pub fn Signup.can_afford(self, route: Route) -> Bool {
   route.price_cents <= @allowance_cents - @spent_cents
 }
 
+// Returns how much of a reserve it has to leave for others.
+pub fn Signup.withheld(self, reserve: Int) -> Int {
+  if @is_vouched { 0 } else { reserve }
+}
+
 // Says whether entering the code of the message at this position would verify the signup.
 pub fn Signup.accepts(self, at: Int, now: Moment) -> Bool {
   // The other claims use this function, so this one says what it means.

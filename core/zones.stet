@@ -7,6 +7,8 @@ pub data Zone {
   prefix: Text,
   // The most that it may cost in any stretch of time as long as the range window.
   allowance_cents: Int,
+  // How much of that only vouched signups may use.
+  reserve_cents: Int = 0,
 }
 
 // Returns the position of the zone that a number or a range is in.
@@ -33,7 +35,7 @@ pub fn find(zones: [Zone], number: Str) -> Int? {
 pub fn fault_in(zones: [Zone], range_digits: Int) -> Text? {
   claim if result is none {
     every zone in zones {
-      zone.allowance_cents >= 0 and zone.prefix.size - 1 <= range_digits
+      0 <= zone.reserve_cents <= zone.allowance_cents and zone.prefix.size - 1 <= range_digits
     }
   }
 
@@ -45,6 +47,9 @@ pub fn fault_in(zones: [Zone], range_digits: Int) -> Text? {
     if zone.prefix.size - 1 > range_digits { return "zone {at} has more digits than a range" }
     if not seen.add(zone.prefix) { return "zone {at} repeats an earlier one" }
     if zone.allowance_cents < 0 { return "zone {at} can't have a negative allowance" }
+    if not 0 <= zone.reserve_cents <= zone.allowance_cents {
+      return "zone {at} needs a reserve from 0 to its allowance"
+    }
   }
 
   none

@@ -17,7 +17,9 @@ const tight = Policy {
   signup_allowance_cents: 14,
   range_allowance_cents: 17,
   range_window: 10m,
-  zones: [Zone { prefix: "+1", allowance_cents: 24 }],
+  zones: [Zone { prefix: "+1", allowance_cents: 24, reserve_cents: 3 }],
+  range_reserve_cents: 2,
+  number_reserve: 1,
   messages_per_number: 5,
   code_lifetime: 3m,
   signup_lifetime: 10_000h,
@@ -61,12 +63,21 @@ fn draw_routes(edit rng: random.Rng) -> List<Route> {
   routes
 }
 
+fn draw_reserve(edit rng: random.Rng, most: Int) -> Int {
+  pick(edit rng, [0, 0, 0, min(1, most), most / 2, most])
+}
+
 // Zones nest, come in any order, and may leave a number out.
 fn draw_zones(edit rng: random.Rng, range_digits: Int) -> List<Zone> {
   var zones = List<Zone>()
   for prefix in ["+", "+1", "+1415", "+1415556", "+4"] {
     if prefix.size <= range_digits + 1 and rng.below(3) == 0 {
-      zones.push(Zone { prefix, allowance_cents: pick(edit rng, [0, 2, 5, 12, 12, 30, 500]) })
+      allowance_cents = pick(edit rng, [0, 2, 5, 12, 12, 30, 500])
+      zones.push(Zone {
+        prefix,
+        allowance_cents,
+        reserve_cents: draw_reserve(edit rng, allowance_cents),
+      })
     }
   }
 
@@ -78,14 +89,18 @@ fn draw_zones(edit rng: random.Rng, range_digits: Int) -> List<Zone> {
 fn draw_policy(edit rng: random.Rng, range_digits: Int) -> Policy {
   first_countdown = pick(edit rng, [5s, 15s, 30s])
   slowdown_step = pick(edit rng, [0s, 10s, 25s])
+  range_allowance_cents = pick(edit rng, [2, 5, 12, 30, 500])
+  messages_per_number = pick(edit rng, [1, 2, 4, 10, 500])
   Policy {
     routes: draw_routes(edit rng),
     signup_allowance_cents: pick(edit rng, [4, 9, 16, 40]),
-    range_allowance_cents: pick(edit rng, [2, 5, 12, 30, 500]),
+    range_allowance_cents,
+    range_reserve_cents: draw_reserve(edit rng, range_allowance_cents),
     range_window: pick(edit rng, [20s, 3m, 15m]),
     range_digits,
     zones: draw_zones(edit rng, range_digits),
-    messages_per_number: pick(edit rng, [1, 2, 4, 10, 500]),
+    messages_per_number,
+    number_reserve: draw_reserve(edit rng, messages_per_number - 1),
     code_lifetime: pick(edit rng, [25s, 2m, 6m]),
     signup_lifetime: pick(edit rng, [40s, 3m, 1h]),
     max_wrong_guesses: pick(edit rng, [1, 2, 6]),
@@ -110,6 +125,7 @@ data Sent {
   // The policy when it was sent.
   policy: Policy,
   is_rated: Bool,
+  is_vouched: Bool,
   is_canceled: Bool = false,
   is_delivered: Bool = false,
   has_failure: Bool = false,
@@ -159,9 +175,11 @@ fn zone_of(policy: Policy, number: Str) -> Zone? {
   none
 }
 
-fn Model.zone_spent(self, zone: Zone, time: Moment) -> Int {
+fn Model.zone_spent(self, prefix: Text, time: Moment) -> Int {
   @log
-    .filter(sent => time - sent.at < @policy.range_window and zone_of(@policy, sent.to) == zone)
+    .filter(
+      sent => time - sent.at < @policy.range_window and zone_of(@policy, sent.to)?.prefix == prefix
+    )
     .sum(sent => sent.route.price_cents)
 }
 
@@ -211,8 +229,19 @@ fn Model.count_recent(self, number: Str, span: Duration, time: Moment) -> Int {
   @log.count(sent => sent.to == number and time - sent.at < span)
 }
 
-fn Model.is_at_limit(self, number: Str, time: Moment) -> Bool {
-  @count_recent(number, @policy.range_window, time) >= @policy.messages_per_number
+// The policy as a signup meets it. Unless it's vouched for, each limit is smaller by its reserve.
+fn limits(policy: Policy, is_vouched: Bool) -> Policy {
+  var smaller = copy policy
+  if is_vouched { return smaller }
+  smaller.range_allowance_cents -= policy.range_reserve_cents
+  smaller.messages_per_number -= policy.number_reserve
+  for edit zone in smaller.zones { zone.allowance_cents -= zone.reserve_cents }
+  smaller
+}
+
+fn Model.is_at_limit(self, user: Int, time: Moment) -> Bool {
+  @count_recent(@users[user].number, @policy.range_window, time)
+    >= limits(@policy, @users[user].is_vouched()).messages_per_number
 }
 
 // Returns all that would stand in a route's way at some time, if nothing else happened before then.
@@ -222,19 +251,20 @@ fn Model.obstacles(self, user: Int, route: Route, time: Moment) -> List<Reason> 
   own = @log.filter(sent => sent.user == user)
   tried = own.filter(sent => sent.to == number)
   left = @users[user].allowance_cents - own.sum(sent => sent.route.price_cents)
-  range_left = @policy.range_allowance_cents
+  limited = limits(@policy, @users[user].is_vouched())
+  range_left = limited.range_allowance_cents
     - @in_range(number)
       .filter(sent => time - sent.at < @policy.range_window)
       .sum(sent => sent.route.price_cents)
 
   var zone_limit = Int.max_value(), zone_spent = 0
-  if zone_of(@policy, number) is some(zone) {
+  if zone_of(limited, number) is some(zone) {
     zone_limit = zone.allowance_cents
-    zone_spent = @zone_spent(zone, time)
+    zone_spent = @zone_spent(zone.prefix, time)
   }
 
   can_text = @routes_to(number, :text)
-    .any(text => text.price_cents <= min(left, min(@policy.range_allowance_cents, zone_limit)))
+    .any(text => text.price_cents <= min(left, min(limited.range_allowance_cents, zone_limit)))
 
   is_stuck = tried.size >= @policy.texts_before_call or tried.any(sent => {
     sent.route.channel == :voice
@@ -244,7 +274,7 @@ fn Model.obstacles(self, user: Int, route: Route, time: Moment) -> List<Reason> 
 
   var reasons = List<Reason>()
   if route.price_cents > left { reasons.push(:signup_allowance) }
-  if @is_at_limit(number, time) { reasons.push(:number_limit) }
+  if @is_at_limit(user, time) { reasons.push(:number_limit) }
   if route.price_cents > range_left { reasons.push(:range_allowance) }
   if route.price_cents > zone_limit - zone_spent { reasons.push(:zone_allowance) }
   if time < (@slowed_until.get(@range(number)) else time) and not @users[user].is_vouched() {
@@ -295,6 +325,7 @@ fn Model.request(edit self, edit guide: Guide, user: Int, channel: Channel) {
         expires_at: order.expires_at,
         policy: @policy,
         is_rated: @gap(number) == 0s,
+        is_vouched: @users[user].is_vouched(),
       })
 
       @slowed_until[@range(number)] = @now + @gap(number)
@@ -307,14 +338,18 @@ fn Model.request(edit self, edit guide: Guide, user: Int, channel: Channel) {
       expect (hold.reason == :no_carrier) == routes.is_empty()
       expect routes.is_empty()
         or routes.any(route => @obstacles(user, route, last_held).first() == hold.reason)
-      if @is_at_limit(number, last_held) { expect hold.reason == :number_limit }
+      if @is_at_limit(user, last_held) { expect hold.reason == :number_limit }
       @seen.add(if hold.wait is none { "{hold.reason} for good" } else { "{hold.reason}" })
 
       // Vouching helps if it would allow a message while this hold lasts.
       var vouched = copy self
       vouched.users[user].vouched_after = @users[user].corrections
       expect hold.vouching_helps == not vouched.allowed(user, channel, last_held).is_empty()
-      if hold.vouching_helps { @seen.add("{hold.reason}, until vouched for") }
+
+      // It can help with a countdown too, but too seldom for every seed to meet that.
+      if hold.vouching_helps and hold.reason != :countdown {
+        @seen.add("{hold.reason}, until vouched for")
+      }
 
       // The countdown is kept: when it ends, the library itself grants the request.
       if hold.wait is some(wait) {
@@ -507,17 +542,20 @@ fn run(policy: Policy, edit rng: random.Rng, changes_policy: Bool = false) -> Mo
     }
 
     expect guide.zone_report(model.now).map(line => (line.zone, line.spent_cents))
-      == model.policy.zones.map(zone => (zone, model.zone_spent(zone, model.now)))
+      == model.policy.zones.map(zone => (zone, model.zone_spent(zone.prefix, model.now)))
   }
 
   for at, last in model.log {
     window = model.log[..at + 1].filter(sent => last.at - sent.at < policy.range_window)
     in_range = window.filter(sent => model.range(sent.to) == model.range(last.to))
-    expect in_range.sum(sent => sent.route.price_cents) <= last.policy.range_allowance_cents
-    expect window.count(sent => sent.to == last.to) <= last.policy.messages_per_number
+    in_zone = window.filter(sent => zone_of(last.policy, sent.to) == zone_of(last.policy, last.to))
+    range_left = last.policy.range_allowance_cents - in_range.sum(sent => sent.route.price_cents)
+    number_left = last.policy.messages_per_number - window.count(sent => sent.to == last.to)
+    expect range_left >= if last.is_vouched { 0 } else { last.policy.range_reserve_cents }
+    expect number_left >= if last.is_vouched { 0 } else { last.policy.number_reserve }
     if zone_of(last.policy, last.to) is some(zone) {
-      in_zone = window.filter(sent => zone_of(last.policy, sent.to) == zone)
-      expect in_zone.sum(sent => sent.route.price_cents) <= zone.allowance_cents
+      zone_left = zone.allowance_cents - in_zone.sum(sent => sent.route.price_cents)
+      expect zone_left >= if last.is_vouched { 0 } else { zone.reserve_cents }
     }
 
     // Only a signup's own resend may come hard on another message to the same phone.
@@ -536,7 +574,7 @@ test "long runs with restarts agree with the model, and keep within the allowanc
 
 test "so do runs with all sorts of policies, which meet every outcome" {
   var rng = random.new(u64(each(0..6))), seen = Set<Text>()
-  for _ in 0..40 {
+  for _ in 0..80 {
     range_digits = pick(edit rng, [1, 6, 7])
     policy = draw_policy(edit rng, range_digits)
     seen.add_all(run(policy, edit rng, changes_policy: true).seen)
@@ -552,6 +590,9 @@ test "so do runs with all sorts of policies, which meet every outcome" {
     "zone_allowance",
     "range_slowed",
     "range_slowed, until vouched for",
+    "range_allowance, until vouched for",
+    "zone_allowance, until vouched for",
+    "number_limit, until vouched for",
     "number_limit",
     "countdown",
     "texts_not_stuck",

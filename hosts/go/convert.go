@@ -117,6 +117,7 @@ func cPolicy(p Policy, pins *runtime.Pinner) (C.resend_Policy, error) {
 		zones[i] = C.resend_Zone{
 			prefix:          cText(zone.Prefix, pins),
 			allowance_cents: C.int64_t(zone.AllowanceCents),
+			reserve_cents:   C.int64_t(zone.ReserveCents),
 		}
 	}
 	pins.Pin(unsafe.SliceData(zones))
@@ -129,6 +130,8 @@ func cPolicy(p Policy, pins *runtime.Pinner) (C.resend_Policy, error) {
 		range_digits:            C.int64_t(p.RangeDigits),
 		zones:                   C.resend_ZoneList{data: unsafe.SliceData(zones), size: C.size_t(len(zones))},
 		messages_per_number:     C.int64_t(p.MessagesPerNumber),
+		range_reserve_cents:     C.int64_t(p.RangeReserveCents),
+		number_reserve:          C.int64_t(p.NumberReserve),
 		code_lifetime:           cDuration(p.CodeLifetime),
 		signup_lifetime:         cDuration(p.SignupLifetime),
 		max_wrong_guesses:       C.int64_t(p.MaxWrongGuesses),
@@ -153,6 +156,8 @@ func DefaultPolicy() Policy {
 		RangeWindow:           goDuration(p.range_window),
 		RangeDigits:           int(p.range_digits),
 		MessagesPerNumber:     int(p.messages_per_number),
+		RangeReserveCents:     int64(p.range_reserve_cents),
+		NumberReserve:         int(p.number_reserve),
 		CodeLifetime:          goDuration(p.code_lifetime),
 		SignupLifetime:        goDuration(p.signup_lifetime),
 		MaxWrongGuesses:       int(p.max_wrong_guesses),
@@ -226,6 +231,7 @@ func goZoneReport(lines C.resend_ZoneSpendingList) (report []ZoneSpending) {
 		zone := Zone{
 			Prefix:         goString(line.zone.prefix),
 			AllowanceCents: int64(line.zone.allowance_cents),
+			ReserveCents:   int64(line.zone.reserve_cents),
 		}
 		report = append(report, ZoneSpending{zone, int64(line.spent_cents)})
 	}

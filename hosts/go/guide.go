@@ -204,7 +204,7 @@ func (g *Guide) ChangeNumber(id, number string) error {
 }
 
 // Vouch says that a real person is behind an open signup, as after a CAPTCHA. Until its number changes,
-// it doesn't wait for a slowed range.
+// it doesn't wait for a slowed range, and may use the reserves.
 func (g *Guide) Vouch(id string) error {
 	return g.callOn(id, func(id C.resend_Str, now C.resend_Moment) error {
 		var result C.resend_NothingOrProblem

@@ -103,6 +103,22 @@ var settings = map[string]struct {
 			f.held("ann", Text, NumberLimit, 24*time.Hour-90*time.Second)
 		},
 	},
+	"RangeReserveCents": {
+		func(p *Policy) { p.RangeReserveCents, p.Routes = 1_997, []Route{{"acme", Text, "+", 1}} },
+		func(f *fixture) {
+			f.crowd(3)
+			f.heldUnvouched("ann", Text, RangeAllowance, 24*time.Hour)
+		},
+	},
+	"NumberReserve": {
+		func(p *Policy) { p.NumberReserve = 7 },
+		func(f *fixture) {
+			for range 3 {
+				f.orderWhenReady("ann")
+			}
+			f.heldUnvouched("ann", Text, NumberLimit, 24*time.Hour-90*time.Second)
+		},
+	},
 	"CodeLifetime": {
 		func(p *Policy) { p.CodeLifetime = 7 * time.Minute },
 		func(f *fixture) {

@@ -32,6 +32,8 @@ type Zone struct {
 	// AllowanceCents is the most that the zone may cost in any stretch as long as RangeWindow. So 0
 	// blocks it.
 	AllowanceCents int64
+	// ReserveCents is how much of that only vouched signups may use.
+	ReserveCents int64
 }
 
 // Policy holds a Guide's settings. Start from DefaultPolicy.
@@ -49,6 +51,10 @@ type Policy struct {
 	// MessagesPerNumber is the most messages that one number may get in any stretch as long as
 	// RangeWindow, over all signups and both channels. It's at least 1.
 	MessagesPerNumber int
+	// Only vouched signups may use the last RangeReserveCents of each range's allowance, and the last
+	// NumberReserve of each number's messages. NumberReserve is less than MessagesPerNumber.
+	RangeReserveCents int64
+	NumberReserve     int
 	CodeLifetime      time.Duration
 	// A signup expires SignupLifetime after it starts, or with its last code if that's later.
 	SignupLifetime  time.Duration
