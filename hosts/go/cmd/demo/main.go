@@ -1,10 +1,12 @@
-// Demo plays one awkward signup, and then a day of bots, on a pretend clock with pretend carriers.
+// Demo plays one awkward signup, a day of bots, and a real person among them, on a pretend clock with
+// pretend carriers.
 package main
 
 import (
 	"errors"
 	"fmt"
 	"log"
+	"strings"
 	"time"
 
 	"resend"
@@ -25,6 +27,7 @@ func main() {
 		{Carrier: "bolt", Channel: resend.Text, Prefix: "+", PriceCents: 3},
 		{Carrier: "acme", Channel: resend.Voice, Prefix: "+1", PriceCents: 10},
 	}
+	policy.Zones = []resend.Zone{{Prefix: "+882", AllowanceCents: 500, ReserveCents: 100}}
 
 	d := &demo{now: time.Date(2027, 1, 1, 9, 0, 0, 0, time.UTC)}
 	guide, err := resend.NewWithClock(policy, func() time.Time { return d.now })
@@ -36,33 +39,41 @@ func main() {
 		d.sent, d.sentCodes = append(d.sent, order), append(d.sentCodes, code)
 		return nil
 	}
+	d.challenge = func(id string) bool {
+		if strings.HasPrefix(id, "bot") {
+			return false
+		}
+		d.say("She's shown a CAPTCHA", "solved")
+		return true
+	}
 
 	d.awkwardSignup()
 	d.dayOfBots()
+	d.personAmongBots()
 }
 
 func (d *demo) awkwardSignup() {
 	must(d.guide.Start("ann", "+1 415 555 0132"))
-	d.press(0, "Ann mistypes her number", resend.Text)
+	d.press("ann", 0, "Ann mistypes her number", resend.Text)
 
 	must(d.guide.ChangeNumber("ann", "+1 415 555 0123"))
-	d.press(15, "She corrects it", resend.Text)
-	d.enter(5, "The first code is tried", d.sentCodes[0])
-	d.press(5, "Nothing has come, so she resends", resend.Text)
-	d.press(20, "The countdown ends", resend.Text)
+	d.press("ann", 15, "She corrects it", resend.Text)
+	d.enter("ann", 5, "The first code is tried", d.sentCodes[0])
+	d.press("ann", 5, "Nothing has come, so she resends", resend.Text)
+	d.press("ann", 20, "The countdown ends", resend.Text)
 
 	must(d.guide.Receipt("ann", 2, false))
-	d.press(3, "That text fails, so she takes a call", resend.Voice)
-	d.enter(10, "The slow text arrives after all", d.sentCodes[1])
+	d.press("ann", 3, "That text fails, so she takes a call", resend.Voice)
+	d.enter("ann", 10, "The slow text arrives after all", d.sentCodes[1])
 
 	status, err := d.guide.Status("ann")
 	must(err)
 	fmt.Printf("Her signup is %s, and cost %d cents.\n", status.State, status.SpentCents)
 }
 
-func (d *demo) press(seconds time.Duration, story string, channel resend.Channel) {
+func (d *demo) press(id string, seconds time.Duration, story string, channel resend.Channel) {
 	d.now = d.now.Add(seconds * time.Second)
-	if err := d.sendCode("ann", channel); err != nil {
+	if err := d.sendCode(id, channel); err != nil {
 		d.say(story, err)
 		return
 	}
@@ -70,9 +81,9 @@ func (d *demo) press(seconds time.Duration, story string, channel resend.Channel
 	d.say(story, fmt.Sprintf("%s to %s by %s", channel, order.To, order.Route.Carrier))
 }
 
-func (d *demo) enter(seconds time.Duration, story, code string) {
+func (d *demo) enter(id string, seconds time.Duration, story, code string) {
 	d.now = d.now.Add(seconds * time.Second)
-	if err := d.checkCode("ann", code); err != nil {
+	if err := d.checkCode(id, code); err != nil {
 		d.say(story, err)
 		return
 	}
@@ -85,7 +96,7 @@ func (d *demo) say(story string, outcome any) {
 
 func (d *demo) dayOfBots() {
 	const bots = 8_640
-	d.sent = nil
+	d.sent, d.sentCodes = nil, nil
 	for i := range bots {
 		d.now = d.now.Add(10 * time.Second)
 		id := fmt.Sprint("bot ", i)
@@ -101,6 +112,21 @@ func (d *demo) dayOfBots() {
 		cents += order.Route.PriceCents
 	}
 	fmt.Printf("In a day, bots in one range ask for %d texts. They get %d, for %d cents.\n", bots, len(d.sent), cents)
+}
+
+func (d *demo) personAmongBots() {
+	must(d.guide.Start("bea", "+882 1234 09999"))
+	status, err := d.guide.Status("bea")
+	must(err)
+	d.say("Bea signs up in the bots' range", status.Text)
+	d.press("bea", 0, "She's vouched for", resend.Text)
+	d.enter("bea", 20, "She enters her code", d.sentCodes[len(d.sentCodes)-1])
+
+	report, err := d.guide.ZoneReport()
+	must(err)
+	for _, line := range report {
+		fmt.Printf("The zone %s has used %d of its %d cents.\n", line.Zone.Prefix, line.SpentCents, line.Zone.AllowanceCents)
+	}
 }
 
 func must(err error) {

@@ -3,6 +3,7 @@ package main
 import (
 	"crypto/rand"
 	"crypto/subtle"
+	"errors"
 	"fmt"
 	"math/big"
 	"sync"
@@ -15,6 +16,8 @@ type service struct {
 	guide *resend.Guide
 	// carry hands a message to its carrier, which may refuse it.
 	carry func(order resend.Order, code string) error
+	// challenge shows a CAPTCHA, and says whether it was solved.
+	challenge func(id string) bool
 
 	mu sync.Mutex
 	// codes has each signup's codes by message. A real service would drop them as signups end.
@@ -29,7 +32,7 @@ func (s *service) sendCode(id string, channel resend.Channel) error {
 	}
 	code := fmt.Sprintf("%06d", n)
 
-	order, err := s.guide.Request(id, channel)
+	order, err := s.request(id, channel)
 	if err != nil {
 		return err
 	}
@@ -49,6 +52,19 @@ func (s *service) sendCode(id string, channel resend.Channel) error {
 		return refusal
 	}
 	return nil
+}
+
+// request asks the Guide for an order. It shows a CAPTCHA only if solving one would help.
+func (s *service) request(id string, channel resend.Channel) (resend.Order, error) {
+	order, err := s.guide.Request(id, channel)
+	var hold *resend.Hold
+	if !errors.As(err, &hold) || !hold.VouchingHelps || !s.challenge(id) {
+		return order, err
+	}
+	if err := s.guide.Vouch(id); err != nil {
+		return resend.Order{}, err
+	}
+	return s.guide.Request(id, channel)
 }
 
 // checkCode returns nil if the number is now verified. A match isn't enough: the Guide decides.
