@@ -8,7 +8,7 @@ import (
 	"time"
 )
 
-var signups = flag.Int("signups", 50_000, "how many signups the load test runs in each hour")
+var signups = flag.Int("signups", 50_000, "how many signups a load test runs in each hour, or fills a zone with")
 
 // Two busy hours, so that the first one's signups are forgotten during the second.
 func TestLoad(t *testing.T) {
@@ -64,4 +64,54 @@ func TestLoadOnOneNumber(t *testing.T) {
 	f.is(f.Start("ann", ann), nil)
 	t.Logf("%v to forget them", time.Since(began))
 	f.order("ann", Text)
+}
+
+// A zone is the last of 250, and half of it is reserved. It's filled over half a day, and so a signup
+// that isn't vouched for has to wait for half of its messages to leave the window.
+func TestLoadOnAFullZone(t *testing.T) {
+	messages, policy := *signups, zoned()
+	for i := range 249 {
+		policy.Zones = append(policy.Zones, zone(fmt.Sprint("+", 700+i), 0))
+	}
+	policy.Zones = append(policy.Zones, Zone{"+998", 2 * int64(messages), int64(messages)})
+	f := setUpEmpty(t, policy)
+	start, step := f.now, (12 * time.Hour / time.Duration(messages)).Truncate(time.Microsecond)
+
+	began := time.Now()
+	for i := range messages {
+		id := fmt.Sprint("user ", i)
+		f.is(f.Start(id, fmt.Sprintf("+998%04d%05d", i%10_000, i/10_000)), nil)
+		f.order(f.vouch(id), Text)
+		f.wait(step)
+	}
+	t.Logf("%v a signup", time.Since(began)/time.Duration(messages))
+
+	f.is(f.Start("late", uzbek(0)+"0"), nil)
+	wait := start.Add(24*time.Hour + step*time.Duration(messages/2)).Sub(f.now)
+	f.heldUnvouched("late", Text, ZoneAllowance, wait)
+
+	// The quickest round is the one that the machine's other work disturbed least.
+	quickest := time.Hour
+	for range 20 {
+		began = time.Now()
+		for range 100 {
+			f.Request("late", Text)
+		}
+		quickest = min(quickest, time.Since(began)/100)
+	}
+	t.Logf("%v a held request", quickest)
+	if quickest > 50*time.Microsecond {
+		t.Errorf("a held request took %v", quickest)
+	}
+
+	began = time.Now()
+	f.restart(policy)
+	t.Logf("%v to save and restore, with %d bytes in memory", time.Since(began), f.heap.size)
+	f.heldUnvouched("late", Text, ZoneAllowance, wait)
+
+	f.wait(wait)
+	began = time.Now()
+	f.is(f.Start("next day", uzbek(0)+"0"), nil)
+	t.Logf("%v to forget half of them", time.Since(began))
+	f.order("next day", Text)
 }
