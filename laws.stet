@@ -17,6 +17,82 @@ fn looked(guide: Guide, id: Str, time: Moment) -> (Status?, Guide) {
   (status, after)
 }
 
+// The same for a request that comes just after the signup has been vouched for.
+fn vouched_and_requested(guide: Guide, id: Str, channel: Channel, time: Moment) -> Decision? {
+  spec now = max(time, guide.ledger.now)
+
+  claim (result is not none) == guide.is_open(id, now)
+  claim every hold: Hold {
+    if result is some(decision) and guide.explains(hold, guide.signups[id], channel, now) {
+      hold.vouching_helps == improves_on(decision, hold)
+    }
+  }
+
+  var after = copy guide
+  after.vouch(id, time) catch _ { return none }
+  spec between = after
+  decision = after.request(id, channel, time) catch _ { return none }
+  prove between.leads_to(decision, between.signups[id], channel, now)
+  prove guide.leads_to(decision, guide.signups[id].vouched(), channel, now)
+  prove every hold: Hold {
+    if guide.explains(hold, guide.signups[id], channel, now) {
+      hold.vouching_helps == improves_on(decision, hold)
+    }
+  } by {
+    if guide.explains(hold, guide.signups[id], channel, now) {
+      advice_is_right(guide, guide.signups[id], channel, now, hold, decision)
+    }
+  }
+
+  decision
+}
+
+// Says that a decision is right about when a signup can have a message.
+spec fn Guide.leads_to(
+  self,
+  decision: Decision,
+  signup: Signup,
+  channel: Channel,
+  now: Moment,
+) -> Bool {
+  :hold(hold) = decision else return @can_send(signup, channel, now)
+  hold.can_end(now) and every later: Moment {
+    if later >= now {
+      @can_send(signup, channel, later) == hold.is_over(now, later)
+    }
+  }
+}
+
+// Says that a decision grants a request, or has a shorter wait than a hold, or has a wait where the
+// hold has none.
+spec fn improves_on(decision: Decision, hold: Hold) -> Bool {
+  :hold(next) = decision else return true
+  wait = next.wait else return false
+  hold.wait is not some(longer) or wait < longer
+}
+
+proof fn advice_is_right(
+  guide: Guide,
+  signup: Signup,
+  channel: Channel,
+  now: Moment,
+  hold: Hold,
+  decision: Decision,
+) {
+  require guide.explains(hold, signup, channel, now)
+  require guide.leads_to(decision, signup.vouched(), channel, now)
+
+  claim hold.vouching_helps == improves_on(decision, hold)
+
+  // This is the first moment at which the vouched signup can have a message, if there is one.
+  first = if decision is :hold(next) { now + (next.wait else 0s) } else { now }
+  prove if improves_on(decision, hold) {
+    first >= now
+      and guide.can_send(signup.vouched(), channel, first)
+      and not guide.can_send(signup, channel, first)
+  }
+}
+
 // When the countdown that a request was given has ended, the same request is granted, then or at
 // any later time before the signup expires, and not sooner. `now` is the Guide's time.
 pub proof fn countdown_gives_a_code(
@@ -49,6 +125,45 @@ pub proof fn screen_is_right(guide: Guide, id: Str, channel: Channel, time: Mome
       }
     }
   }
+}
+
+// A hold says that vouching helps just when the same request would then do better.
+pub proof fn vouching_helps_as_told(guide: Guide, id: Str, channel: Channel, time: Moment) {
+  claim if requested(guide, id, channel, time) returns (some(:hold(hold)), after) {
+    if vouched_and_requested(after, id, channel, time) returns next {
+      next is some(decision) and hold.vouching_helps == improves_on(decision, hold)
+    }
+  }
+}
+
+// So does a hold on the screen.
+pub proof fn vouching_helps_as_shown(guide: Guide, id: Str, channel: Channel, time: Moment) {
+  claim if looked(guide, id, time) returns (some(status), after) {
+    shown = if channel == :text { status.text } else { status.voice }
+    if shown is some(hold) and vouched_and_requested(after, id, channel, time) returns next {
+      hold.vouching_helps == (next is some(decision) and improves_on(decision, hold))
+    }
+  }
+
+  prove if looked(guide, id, time) returns (some(status), after) {
+    shown = if channel == :text { status.text } else { status.voice }
+    if shown is some(hold) and status.state == :open {
+      after.is_open(id, after.ledger.now)
+        and after.explains(hold, after.signups[id], channel, after.ledger.now)
+    }
+  }
+}
+
+// The ledger goes by ranges, and so charges the zone with a number's longest matching prefix.
+pub proof fn number_is_in_its_ranges_zone(guide: Guide, id: Str) {
+  require guide.signups.has(id)
+
+  spec number = guide.signups[id].number
+
+  claim zones.find(guide.ledger.zones, phone.range_of(number, guide.policy.range_digits))
+    == zones.find(guide.policy.zones, number)
+
+  zones.range_gives_the_zone(guide.policy.zones, number, guide.policy.range_digits)
 }
 
 // A restart keeps every signup as it was, with its spending, its wrong guesses and its canceled
@@ -89,6 +204,27 @@ pub proof fn restart_passes_charges_on(
     ledger.owed_in(after.ledger.inherited, range, window, time)
       >= ledger.owed_in(before.ledger.inherited, range, window, time)
         + ledger.unexpired_in(before.ledger.history, range, window, time)
+  }
+}
+
+// Whatever zones a restart brings, each inherits just what its ranges had inherited or been
+// charged.
+pub proof fn restart_passes_charges_to_zones(
+  before: Guide,
+  saved_at: Moment,
+  policy: Policy,
+  now: Moment,
+  zone: Int,
+  time: Moment,
+) {
+  require time >= max(now, before.ledger.now)
+
+  spec window = before.policy.range_window
+
+  claim if Guide.restore(policy, before.save(saved_at), now) returns after {
+    ledger.owed_in_zone(after.ledger.inherited, policy.zones, zone, window, time)
+      == ledger.owed_in_zone(before.ledger.inherited, policy.zones, zone, window, time)
+        + ledger.unexpired_in_zone(before.ledger.history, policy.zones, zone, window, time)
   }
 }
 

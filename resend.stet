@@ -151,6 +151,28 @@ spec fn Guide.can_send(self, signup: Signup, channel: Channel, time: Moment) -> 
     }
 }
 
+// Says that there's a time at which a signup could only have a message if it were vouched for.
+spec fn Guide.gains_by_vouching(self, signup: Signup, channel: Channel, now: Moment) -> Bool {
+  opaque
+
+  any later: Moment {
+    later >= now
+      and @can_send(signup.vouched(), channel, later)
+      and not @can_send(signup, channel, later)
+  }
+}
+
+// Says that a hold lasts just as long as it says, and is right about whether vouching would help.
+spec fn Guide.explains(self, hold: Hold, signup: Signup, channel: Channel, now: Moment) -> Bool {
+  hold.can_end(now)
+    and hold.vouching_helps == @gains_by_vouching(signup, channel, now)
+    and every later: Moment {
+      if later >= now {
+        @can_send(signup, channel, later) == hold.is_over(now, later)
+      }
+    }
+}
+
 spec fn Guide.has_text_route(self, signup: Signup) -> Bool {
   any route in @policy.routes { @is_usable(signup, route, :text) }
 }
@@ -162,7 +184,7 @@ spec fn Guide.is_usable(self, signup: Signup, route: Route, channel: Channel) ->
   route.applies(@policy.routes, signup.number, channel)
     and signup.spent_cents + route.price_cents <= signup.allowance_cents
     and route.price_cents <= @range_limit(signup)
-    and (@zone_of(signup) is not some(zone) or route.price_cents <= @zone_limit(signup, zone))
+    and route.price_cents <= @zone_limit(signup, @zone_of(signup))
 }
 
 spec fn Guide.is_ready(self, signup: Signup, route: Route, time: Moment) -> Bool {
@@ -382,6 +404,19 @@ export fn Guide.request(edit self, id: Str, channel: Channel, time: Moment) -> D
     @counts_order(old self, none)
   }
 
+  // Unless the signup is vouched for, an order leaves every reserve whole.
+  claim if succeeds and result is :send(order) and not (old @signups)[id].is_vouched {
+    every later: Moment {
+      if later >= @ledger.now { @has_reserves(order.to, later) }
+    }
+  }
+
+  // A hold says whether vouching would help. What that comes to is proved in laws.stet.
+  claim if succeeds and result is :hold(hold) {
+    hold.can_end(@ledger.now)
+      and hold.vouching_helps == @gains_by_vouching(@signups[id], channel, @ledger.now)
+  }
+
   // Starting over skips no countdown.
   claim if succeeds and result is :send(order) {
     (old @signups)[id].messages.any(message => message.to == order.to)
@@ -397,9 +432,27 @@ export fn Guide.request(edit self, id: Str, channel: Channel, time: Moment) -> D
   prove @can_send(signup, channel, now) == (old self).can_send(signup, channel, now)
 
   match @offer(signup, channel, now) {
-    :ready(route) => :send(@send(id, route))
+    :ready(route) => {
+      prove (old self).is_ready(signup, route, now)
+      prove signup.messages.any(message => message.to == signup.number)
+        or (old @inboxes).recent(signup.number, @policy.first_countdown, now) == 0
+      :send(@send(id, route))
+    }
     :held(hold) => :hold(@with_advice(hold, signup, channel, now))
   }
+}
+
+// Says that nothing has been taken from the reserves of a number, its range and its zone.
+spec fn Guide.has_reserves(self, number: Text, time: Moment) -> Bool {
+  opaque
+
+  range = phone.range_of(number, @policy.range_digits)
+  @policy.messages_per_number - @inboxes.recent(number, @policy.range_window, time)
+      >= @policy.number_reserve
+    and @policy.range_allowance_cents - @ledger.owed(range, time) >= @policy.range_reserve_cents
+    and (zones.find(@policy.zones, range) is not some(at)
+      or @policy.zones[at].allowance_cents - @ledger.zone_owed(at, time)
+        >= @policy.zones[at].reserve_cents)
 }
 
 spec fn Guide.entry_for(self, order: Order) -> ledger.Entry {
@@ -413,10 +466,43 @@ fn Guide.send(edit self, id: Str, route: Route) -> Order {
   proved require @ledger.has_room(@range_of(@signups[id]), route.price_cents)
   proved require @ledger.zone_has_room(@range_of(@signups[id]), route.price_cents)
 
+  spec before = (old @signups)[id]
+
+  // With these, the proof of `request` needn't look inside.
+  claim @ledger.now == old @ledger.now
+  claim @ledger.history == old @ledger.history + [@entry_for(result)]
+  claim (result.message, result.to, result.route) == (before.messages.size, before.number, route)
+  claim result.expires_at == @ledger.now + @policy.code_lifetime
+  claim every other: Text {
+    other == id or identical(@signups.get(other), (old @signups).get(other))
+  }
+
+  claim @signups.get(id) is some(after)
+    and after.has_sent(before, route, @ledger.now, result.expires_at)
+  claim @counts_order(old self, result.to)
+  claim if (old self).is_ready(before, route, @ledger.now) {
+    every later: Moment {
+      if later >= @ledger.now {
+        @inboxes.recent(result.to, @policy.range_window, later) <= @policy.messages_per_number
+      }
+    }
+  }
+
+  claim if not before.is_vouched and (old self).is_ready(before, route, @ledger.now) {
+    every later: Moment {
+      if later >= @ledger.now { @has_reserves(result.to, later) }
+    }
+  }
+
   now = @ledger.now
   expires_at = now + @policy.code_lifetime
   range = copy @range_of(@signups[id])
   @ledger.charge(range, route.price_cents)
+  prove if @zone_of(before) is some(at) and (old self).is_ready(before, route, now) {
+    every later: Moment {
+      if later >= now { @ledger.zone_owed(at, later) <= @zone_limit(before, at) }
+    }
+  }
 
   // It isn't the carrier's fault that nobody finishes in a slowed range.
   is_rated = not @pacing.is_slowed(range, @policy, now)
@@ -441,21 +527,16 @@ fn Guide.range_limit(self, signup: Signup) -> Int {
   @policy.range_allowance_cents - signup.withheld(@policy.range_reserve_cents)
 }
 
-fn Guide.zone_limit(self, signup: Signup, zone: Int) -> Int {
-  proved require 0 <= zone < @policy.zones.size
+fn Guide.zone_limit(self, signup: Signup, zone: Int?) -> Int {
+  proved require zone is not some(at) or 0 <= at < @policy.zones.size
 
-  @policy.zones[zone].allowance_cents - signup.withheld(@policy.zones[zone].reserve_cents)
+  // No price is too high for a number that's in no zone.
+  at = zone else return Int.max_value()
+  @policy.zones[at].allowance_cents - signup.withheld(@policy.zones[at].reserve_cents)
 }
 
 fn Guide.number_limit(self, signup: Signup) -> Int {
   @policy.messages_per_number - signup.withheld(@policy.number_reserve)
-}
-
-// Says whether a signup's zone could pay for a route, if it had spent nothing.
-fn Guide.fits_zone(self, signup: Signup, zone: Int?, route: Route) -> Bool {
-  proved require zone == @zone_of(signup)
-
-  zone is not some(at) or route.price_cents <= @zone_limit(signup, at)
 }
 
 // Both `request` and `status` ask this, so that a screen shows what a request would get.
@@ -468,7 +549,7 @@ fn Guide.offer(self, signup: Signup, channel: Channel, now: Moment) -> Offer {
     }
   }
 
-  claim if result is :held(hold) { not hold.is_over(now, now) }
+  claim if result is :held(hold) { not hold.is_over(now, now) and hold.can_end(now) }
   claim if result is :ready(route) { route.price_cents > 0 and signup.can_afford(route) }
   claim if result is :ready(route) { route.applies(@policy.routes, signup.number, channel) }
   claim if result is :ready(route) { @is_ready(signup, route, now) }
@@ -483,19 +564,21 @@ fn Guide.offer(self, signup: Signup, channel: Channel, now: Moment) -> Offer {
   affordable = serving.filter(route => signup.can_afford(route))
   if affordable.is_empty() { return :held(Hold { reason: :signup_allowance }) }
 
-  fitting = affordable.filter(route => route.price_cents <= @range_limit(signup))
+  range_limit = @range_limit(signup)
+  fitting = affordable.filter(route => route.price_cents <= range_limit)
   if fitting.is_empty() { return :held(Hold { reason: :range_allowance }) }
 
   zone = @zone_of(signup)
-  usable = fitting.filter(route => @fits_zone(signup, zone, route))
+  zone_limit = @zone_limit(signup, zone)
+  usable = fitting.filter(route => route.price_cents <= zone_limit)
+  prove every route in @policy.routes {
+    if @is_usable(signup, route, channel) { usable.has(route) }
+  }
+
   if usable.is_empty() { return :held(Hold { reason: :zone_allowance }) }
 
   prove every route in usable {
     @policy.routes.has(route) and @is_usable(signup, route, channel)
-  }
-
-  prove every route in @policy.routes {
-    if @is_usable(signup, route, channel) { usable.has(route) }
   }
 
   var opens_at = now
@@ -505,9 +588,7 @@ fn Guide.offer(self, signup: Signup, channel: Channel, now: Moment) -> Offer {
   }
 
   // Without this, the proof of what `candidate` requires is lost after unrelated edits.
-  prove every route in usable {
-    0 < route.price_cents <= @range_limit(signup) and @fits_zone(signup, zone, route)
-  }
+  prove every route in usable { 0 < route.price_cents <= min(range_limit, zone_limit) }
 
   candidates = usable.map(route => @candidate(signup, zone, route, opens_at, now))
   prove every later: Moment {
@@ -522,14 +603,30 @@ fn Guide.offer(self, signup: Signup, channel: Channel, now: Moment) -> Offer {
 
 // Adds to a hold whether vouching would help, by trying it.
 fn Guide.with_advice(self, hold: Hold, signup: Signup, channel: Channel, now: Moment) -> Hold {
-  proved require now >= @ledger.now
-
-  var vouched = copy signup
-  vouched.vouch()
-  Hold {
-    ..hold,
-    vouching_helps: not signup.is_vouched and @offer(vouched, channel, now).beats(hold),
+  proved require now >= @ledger.now and hold.can_end(now)
+  proved require every later: Moment {
+    if later >= now {
+      @can_send(signup, channel, later) == hold.is_over(now, later)
+    }
   }
+
+  claim result.reason == hold.reason and result.wait == hold.wait
+  claim result.vouching_helps == @gains_by_vouching(signup, channel, now)
+
+  if signup.is_vouched {
+    prove identical(signup.vouched(), signup)
+    return Hold { ..hold, vouching_helps: false }
+  }
+
+  offer = @offer(signup.vouched(), channel, now)
+  spec first = if offer is :held(own) { now + (own.wait else 0s) } else { now }
+  prove if offer.beats(hold) {
+    first >= now
+      and @can_send(signup.vouched(), channel, first)
+      and not @can_send(signup, channel, first)
+  }
+
+  Hold { ..hold, vouching_helps: offer.beats(hold) }
 }
 
 fn Guide.can_text(self, signup: Signup, zone: Int?) -> Bool {
@@ -537,11 +634,9 @@ fn Guide.can_text(self, signup: Signup, zone: Int?) -> Bool {
 
   claim result == @has_text_route(signup)
 
-  routes.serving(@policy.routes, signup.number, :text).any(route => {
-    signup.can_afford(route)
-      and route.price_cents <= @range_limit(signup)
-      and @fits_zone(signup, zone, route)
-  })
+  limit = min(@range_limit(signup), @zone_limit(signup, zone))
+  routes.serving(@policy.routes, signup.number, :text)
+    .any(route => { signup.can_afford(route) and route.price_cents <= limit })
 }
 
 fn Guide.candidate(
@@ -553,7 +648,7 @@ fn Guide.candidate(
   now: Moment,
 ) -> Candidate {
   proved require zone == @zone_of(signup)
-  require 0 < route.price_cents <= @range_limit(signup) and @fits_zone(signup, zone, route)
+  proved require 0 < route.price_cents <= min(@range_limit(signup), @zone_limit(signup, zone))
 
   claim result.route == route
   claim every later: Moment {
@@ -654,8 +749,14 @@ export fn Guide.vouch(edit self, id: Str, time: Moment) fails Problem {
   claim @only_touches(old self, id, time)
   claim if fails or (old @signups)[id].is_vouched { @leaves_alone(old self, id) }
   claim succeeds == (old self).is_open(id, @ledger.now)
-  claim if succeeds {
-    @signups[id].is_vouched and @signups[id].number == (old @signups)[id].number
+  claim if succeeds { @signups[id].is_vouched }
+
+  // Nothing else about the signup changes, or about what may be sent.
+  claim if succeeds { identical(@signups[id], (old @signups)[id].vouched()) }
+  claim every signup: Signup, channel: Channel, later: Moment {
+    if later >= @ledger.now {
+      @can_send(signup, channel, later) == (old self).can_send(signup, channel, later)
+    }
   }
 
   now = @advance(time)
@@ -811,6 +912,10 @@ fn Guide.hold_on(self, signup: Signup, channel: Channel, now: Moment) -> Hold? {
     (result is none) == @can_send(signup, channel, now)
   } else {
     result == Hold { reason: :signup_closed }
+  }
+
+  claim if signup.state(now) == :open and result is some(hold) {
+    hold.can_end(now) and hold.vouching_helps == @gains_by_vouching(signup, channel, now)
   }
 
   claim if signup.state(now) == :open and result is some(hold) {

@@ -81,18 +81,8 @@ pub type Ledger {
     every charge in account.charges { charge.at <= @now }
   }
 
-  // No window, wherever it's placed, holds more than the allowance.
-  claim every range: Text, end: Moment {
-    spent_in_window(@history, range, @window, end) <= @allowance_cents
-  }
-
-  // Nor does one that spans a restart. Only an allowance that was lowered can be exceeded, by what
-  // was inherited, and nothing is added to such a window.
-  claim every range: Text, end: Moment {
-    spent = spent_in_window(@history, range, @window, end)
-    spent == 0 or spent + owed_in(@inherited, range, @window, end) <= @allowance_cents
-  }
-
+  claim ranges_are_within(@history, @inherited, @window, @allowance_cents)
+  claim zones_are_within(@history, @inherited, @window, @zones)
   claim every method { identical(@inherited, old @inherited) }
 
   // The accounts have every charge that still counts.
@@ -102,6 +92,61 @@ pub type Ledger {
         <= counted(@accounts, range, @window, time)
     }
   }
+
+  // A zone's account has just the charges of its ranges that still count.
+  claim every zone, account in @zone_accounts {
+    every time: Moment {
+      if time >= @now {
+        unexpired(account.charges, @window, time)
+          == unexpired_in_zone(@history, @zones, zone, @window, time)
+            + owed_in_zone(@inherited, @zones, zone, @window, time)
+      }
+    }
+  }
+
+  // So do the ranges' accounts, however a restart may group them.
+  claim every zones: List<Zone>, zone: Int, time: Moment {
+    if time >= @now {
+      counted_in_zone(@accounts, zones, zone, @window, time)
+        == unexpired_in_zone(@history, zones, zone, @window, time)
+          + owed_in_zone(@inherited, zones, zone, @window, time)
+    }
+  }
+
+// Says that no window, wherever it's placed, holds more of a range's charges than the allowance.
+// Nor does one that spans a restart. Only an allowance that was lowered can be exceeded, by what
+// was inherited, and nothing is added to such a window.
+spec fn ranges_are_within(
+  history: [Entry],
+  inherited: Map<Text, List<Charge>>,
+  window: Duration,
+  allowance_cents: Int,
+) -> Bool {
+  opaque
+
+  every range: Text, end: Moment {
+    spent = spent_in_window(history, range, window, end)
+    spent <= allowance_cents
+      and (spent == 0 or spent + owed_in(inherited, range, window, end) <= allowance_cents)
+  }
+}
+
+// Says that no charge took a zone past its allowance, in any window, even one that spans a restart.
+spec fn zones_are_within(
+  history: [Entry],
+  inherited: Map<Text, List<Charge>>,
+  window: Duration,
+  zones: [Zone],
+) -> Bool {
+  opaque
+
+  every at, zone in zones {
+    every end: Moment {
+      spent = spent_in_zone_window(history, zones, at, window, end)
+      spent == 0 or spent + owed_in_zone(inherited, zones, at, window, end) <= zone.allowance_cents
+    }
+  }
+}
 
 pub spec fn spent_in_window(history: [Entry], range: Text, window: Duration, end: Moment) -> Int {
   history.sum(entry => if entry.range == range and entry.charge.at <= end {
@@ -118,6 +163,73 @@ pub spec fn unexpired_in(history: [Entry], range: Text, window: Duration, time: 
 spec fn counted(accounts: Map<Text, Account>, range: Text, window: Duration, time: Moment) -> Int {
   account = accounts.get(range) else return 0
   unexpired(account.charges, window, time)
+}
+
+// Each of these does for a zone what its namesake does for a range.
+pub spec fn spent_in_zone_window(
+  history: [Entry],
+  zones: [Zone],
+  zone: Int,
+  window: Duration,
+  end: Moment,
+) -> Int {
+  history.sum(entry => if zoning.is_in(zones, zone, entry.range) and entry.charge.at <= end {
+    weight(entry.charge, window, end)
+  } else {
+    0
+  })
+}
+
+pub spec fn unexpired_in_zone(
+  history: [Entry],
+  zones: [Zone],
+  zone: Int,
+  window: Duration,
+  time: Moment,
+) -> Int {
+  history.sum(entry => if zoning.is_in(zones, zone, entry.range) {
+    weight(entry.charge, window, time)
+  } else {
+    0
+  })
+}
+
+spec fn counted_in_zone(
+  accounts: Map<Text, Account>,
+  zones: [Zone],
+  zone: Int,
+  window: Duration,
+  time: Moment,
+) -> Int {
+  accounts.entry_list().sum(entry => if zoning.is_in(zones, zone, entry.key) {
+    unexpired(entry.value.charges, window, time)
+  } else {
+    0
+  })
+}
+
+pub spec fn owed_in_zone(
+  charges: Map<Text, List<Charge>>,
+  zones: [Zone],
+  zone: Int,
+  window: Duration,
+  time: Moment,
+) -> Int {
+  sum_in_zone(charges.entry_list(), zones, zone, window, time)
+}
+
+spec fn sum_in_zone(
+  ranges: [MapEntry<Text, List<Charge>>],
+  zones: [Zone],
+  zone: Int,
+  window: Duration,
+  time: Moment,
+) -> Int {
+  ranges.sum(range => if zoning.is_in(zones, zone, range.key) {
+    unexpired(range.value, window, time)
+  } else {
+    0
+  })
 }
 
 spec fn unexpired(charges: [Charge], window: Duration, time: Moment) -> Int {
@@ -233,11 +345,109 @@ pub fn Ledger.charge(edit self, range: Str, cents: Int) {
   proved require @has_room(range, cents) and @zone_has_room(range, cents)
 
   claim @history == old @history + [Entry { range, charge: Charge { at: @now, cents } }]
+  claim every later: Moment {
+    if later >= @now { @owed(range, later) <= (old self).owed(range, @now) + cents }
+  }
+
+  claim if zoning.find(@zones, range) is some(zone) {
+    every later: Moment {
+      if later >= @now {
+        @zone_owed(zone, later) <= (old self).zone_owed(zone, @now) + cents
+      }
+    }
+  }
 
   charge = Charge { at: @now, cents }
-  @accounts.get_or_insert(range, Account {}).add(charge)
-  if zoning.find(@zones, range) is some(zone) { @zone_accounts[zone].add(charge) }
-  @history = proof_only(@history + [Entry { range, charge }])
+  spec entry = Entry { range, charge }
+  proof ranges_stay_within(@history, @inherited, entry, @window, @allowance_cents)
+  proof zones_stay_within(@history, @inherited, entry, @window, @zones)
+
+  add_to_range(edit @accounts, range, charge)
+  add_to_zone(edit @zone_accounts, @zones, range, charge)
+  @history = proof_only(@history + [entry])
+}
+
+// A charge that fits when it's made fits in every window, since older ones only leave it.
+proof fn ranges_stay_within(
+  history: [Entry],
+  inherited: Map<Text, List<Charge>>,
+  entry: Entry,
+  window: Duration,
+  allowance_cents: Int,
+) {
+  require ranges_are_within(history, inherited, window, allowance_cents)
+  require unexpired_in(history, entry.range, window, entry.charge.at)
+      + owed_in(inherited, entry.range, window, entry.charge.at)
+      + entry.charge.cents
+    <= allowance_cents
+
+  claim ranges_are_within(history + [entry], inherited, window, allowance_cents)
+}
+
+proof fn zones_stay_within(
+  history: [Entry],
+  inherited: Map<Text, List<Charge>>,
+  entry: Entry,
+  window: Duration,
+  zones: [Zone],
+) {
+  require zones_are_within(history, inherited, window, zones)
+  require every at, zone in zones {
+    if zoning.is_in(zones, at, entry.range) {
+      unexpired_in_zone(history, zones, at, window, entry.charge.at)
+          + owed_in_zone(inherited, zones, at, window, entry.charge.at)
+          + entry.charge.cents
+        <= zone.allowance_cents
+    }
+  }
+
+  claim zones_are_within(history + [entry], inherited, window, zones)
+}
+
+fn add_to_range(edit accounts: Map<Text, Account>, range: Str, charge: Charge) {
+  proved require every _, account in accounts {
+    every earlier in account.charges { earlier.at <= charge.at }
+  }
+
+  claim every _, account in accounts {
+    every each in account.charges { each.at <= charge.at }
+  }
+
+  claim every other: Text, window: Duration, time: Moment {
+    counted(accounts, other, window, time)
+      == counted(old accounts, other, window, time)
+        + if other == range { weight(charge, window, time) } else { 0 }
+  }
+
+  claim every zones: List<Zone>, zone: Int, window: Duration, time: Moment {
+    counted_in_zone(accounts, zones, zone, window, time)
+      == counted_in_zone(old accounts, zones, zone, window, time)
+        + if zoning.is_in(zones, zone, range) { weight(charge, window, time) } else { 0 }
+  }
+
+  accounts.get_or_insert(range, Account {}).add(charge)
+}
+
+fn add_to_zone(edit accounts: List<Account>, zones: [Zone], range: Str, charge: Charge) {
+  proved require accounts.size == zones.size
+  proved require every account in accounts {
+    every earlier in account.charges { earlier.at <= charge.at }
+  }
+
+  claim accounts.size == zones.size
+  claim every account in accounts {
+    every each in account.charges { each.at <= charge.at }
+  }
+
+  claim every zone, account in accounts {
+    every window: Duration, time: Moment {
+      unexpired(account.charges, window, time)
+        == unexpired((old accounts)[zone].charges, window, time)
+          + if zoning.is_in(zones, zone, range) { weight(charge, window, time) } else { 0 }
+    }
+  }
+
+  if zoning.find(zones, range) is some(zone) { accounts[zone].add(charge) }
 }
 
 fn Account.add(edit self, charge: Charge) {
@@ -289,7 +499,36 @@ pub fn Ledger.charges(self) -> Map<Text, List<Charge>> {
     owed_in(result, range, @window, time) == @owed(range, time)
   }
 
-  Map.of_pairs(@accounts.map((range, account) => (copy range, copy account.charges)))
+  claim every zones: List<Zone>, zone: Int, time: Moment {
+    if time >= @now {
+      owed_in_zone(result, zones, zone, @window, time)
+        == unexpired_in_zone(@history, zones, zone, @window, time)
+          + owed_in_zone(@inherited, zones, zone, @window, time)
+    }
+  }
+
+  charges_in(@accounts)
+}
+
+fn charges_in(accounts: Map<Text, Account>) -> Map<Text, List<Charge>> {
+  claim every range: Text { result.get(range) == accounts.get(range)?.charges }
+  claim every zones: List<Zone>, zone: Int, window: Duration, time: Moment {
+    owed_in_zone(result, zones, zone, window, time)
+      == counted_in_zone(accounts, zones, zone, window, time)
+  }
+
+  var charges = Map<Text, List<Charge>>()
+  for at in 0..accounts.size {
+    invariant charges.size == at
+    invariant every done in 0..at {
+      charges.entry_list()[done].key == accounts.entry_list()[done].key
+        and charges.entry_list()[done].value == accounts.entry_list()[done].value.charges
+    }
+
+    charges[accounts.key_at(at)] = accounts.value_at(at).charges
+  }
+
+  charges
 }
 
 // Makes a ledger that counts an earlier one's charges. They may exceed an allowance that has been
@@ -311,27 +550,86 @@ pub fn Ledger.resume(
     result.owed(range, time) == owed_in(charges, range, window, time)
   }
 
-  var accounts = Map<Text, Account>()
-  for range, earlier in charges { accounts[range] = Account.of(earlier) }
-
-  zone_accounts = by_zone(charges, zones).map(own => Account.of(own.sorted_by(charge => charge.at)))
   Ledger {
     allowance_cents,
     zones,
     window,
     now,
-    accounts,
-    zone_accounts,
+    accounts: accounts_of(charges),
+    zone_accounts: zone_accounts_of(charges, zones, now),
     inherited: proof_only(charges),
   }
 }
 
-// Gathers each zone's charges from those of its ranges.
-fn by_zone(charges: Map<Text, List<Charge>>, zones: [Zone]) -> List<List<Charge>> {
-  var gathered = zones.map(_ => List<Charge>())
-  for range, own in charges {
-    if zoning.find(zones, range) is some(zone) { gathered[zone].extend(own) }
+fn accounts_of(charges: Map<Text, List<Charge>>) -> Map<Text, Account> {
+  proved require every _, own in charges { in_order(own) }
+
+  claim every range: Text { result.get(range)?.charges == charges.get(range) }
+  claim every zones: List<Zone>, zone: Int, window: Duration, time: Moment {
+    counted_in_zone(result, zones, zone, window, time)
+      == owed_in_zone(charges, zones, zone, window, time)
   }
 
-  gathered
+  var accounts = Map<Text, Account>()
+  for at in 0..charges.size {
+    invariant accounts.size == at
+    invariant every done in 0..at {
+      accounts.entry_list()[done].key == charges.entry_list()[done].key
+        and accounts.entry_list()[done].value.charges == charges.entry_list()[done].value
+    }
+
+    accounts[charges.key_at(at)] = Account.of(charges.value_at(at))
+  }
+
+  accounts
+}
+
+// Makes each zone's account from the charges of its ranges.
+fn zone_accounts_of(
+  charges: Map<Text, List<Charge>>,
+  zones: [Zone],
+  _now: Moment,
+) -> List<Account> {
+  proved require every _, own in charges { could_be_kept(own, _now) }
+
+  claim result.size == zones.size
+  claim every account in result {
+    every charge in account.charges { charge.at <= _now }
+  }
+
+  claim every zone, account in result {
+    every window: Duration, time: Moment {
+      unexpired(account.charges, window, time) == owed_in_zone(charges, zones, zone, window, time)
+    }
+  }
+
+  var gathered = zones.map(_ => List<Charge>())
+  for at in 0..charges.size {
+    invariant gathered.size == zones.size
+    invariant every so_far in gathered {
+      every charge in so_far { charge.at <= _now }
+    }
+
+    invariant every zone, so_far in gathered {
+      every window: Duration, time: Moment {
+        unexpired(so_far, window, time)
+          == sum_in_zone(charges.entry_list()[..at], zones, zone, window, time)
+      }
+    }
+
+    if zoning.find(zones, charges.key_at(at)) is some(zone) {
+      gathered[zone].extend(charges.value_at(at))
+    }
+  }
+
+  gathered.map(own => Account.of_unsorted(own))
+}
+
+fn Account.of_unsorted(charges: [Charge]) -> Account {
+  claim every charge in result.charges { charges.has(charge) }
+  claim every window: Duration, time: Moment {
+    unexpired(result.charges, window, time) == unexpired(charges, window, time)
+  }
+
+  Account.of(charges.sorted_by(charge => charge.at))
 }

@@ -29,6 +29,11 @@ pub spec fn Hold.is_over(self, now: Moment, time: Moment) -> Bool {
   @wait is some(wait) and time - now >= wait
 }
 
+// Says that its wait, if it has one, ends at some later moment.
+pub spec fn Hold.can_end(self, now: Moment) -> Bool {
+  @wait is not some(wait) or (wait > 0s and now + wait - now == wait)
+}
+
 // A route that a signup can afford, with when it may be used and what holds it up until then.
 pub data Candidate { route: Route, ready_at: Moment, reason: Reason, merit: Merit }
 
@@ -68,6 +73,8 @@ pub fn choose(candidates: [Candidate], now: Moment) -> Offer {
       hold.is_over(now, later) == candidates.any(each => each.ready_at <= later)
     }
   }
+
+  claim if result is :held(hold) { hold.can_end(now) }
 
   ready = candidates.filter(each => each.ready_at <= now)
   if ready.min_by(rank) is some(best) { return :ready(best.route) }

@@ -128,6 +128,23 @@ pub fn Signup.live_messages(self, now: Moment) -> List<Int> {
 // back.
 pub fn Signup.attempts(self) -> List<Message> { @messages.filter(message => message.to == @number) }
 
+// Says that a signup has had one more message, and is otherwise as it was.
+pub spec fn Signup.has_sent(
+  self,
+  before: Signup,
+  route: Route,
+  now: Moment,
+  expires_at: Moment,
+) -> Bool {
+  @continues(before)
+    and (@number, @wrong_guesses) == (before.number, before.wrong_guesses)
+    and (@is_verified, @is_vouched) == (before.is_verified, before.is_vouched)
+    and @spent_cents == before.spent_cents + route.price_cents
+    and @messages.last() is some(last)
+    and @messages == before.messages + [last]
+    and last == Message { to: @number, route, sent_at: now, expires_at, is_rated: last.is_rated }
+}
+
 // Records a message to the present number.
 pub fn Signup.send(edit self, route: Route, now: Moment, expires_at: Moment, is_rated: Bool) {
   proved require route.price_cents > 0 and @can_afford(route)
@@ -160,6 +177,9 @@ pub fn Signup.note_receipt(edit self, at: Int, is_delivered: Bool) {
 }
 
 pub fn Signup.vouch(edit self) { @is_vouched = true }
+
+// Returns the signup as it would be if it were vouched for.
+pub fn Signup.vouched(self) -> Signup { Signup { ..self, is_vouched: true } }
 
 pub fn Signup.change_number(edit self, number: phone.Number) {
   claim @number == number and @wrong_guesses == old @wrong_guesses

@@ -11,17 +11,31 @@ pub data Zone {
   reserve_cents: Int = 0,
 }
 
+// Says that a zone's prefix is the longest that a number has. No valid list has a tie, but the
+// first would win.
+spec fn is_longest(zones: [Zone], at: Int, number: Str) -> Bool {
+  0 <= at < zones.size and number.starts_with(zones[at].prefix) and every other_at, other in zones {
+    if number.starts_with(other.prefix) {
+      other.prefix.size < zones[at].prefix.size
+        or (other.prefix.size == zones[at].prefix.size and other_at >= at)
+    }
+  }
+}
+
 // Returns the position of the zone that a number or a range is in.
 pub fn find(zones: [Zone], number: Str) -> Int? {
   claim (result is none) == zones.all(zone => not number.starts_with(zone.prefix))
-  claim if result is some(at) {
-    0 <= at < zones.size and number.starts_with(zones[at].prefix) and every other in zones {
-      if number.starts_with(other.prefix) { other.prefix.size <= zones[at].prefix.size }
-    }
-  }
+  claim if result is some(at) { 0 <= at < zones.size }
+  claim if result is some(at) { is_longest(zones, at, number) }
 
   var found: Int? = none, longest = -1
   for at, zone in zones {
+    invariant if found is some(best) {
+      is_longest(zones[..at], best, number) and longest == zones[best].prefix.size
+    } else {
+      longest == -1 and zones[..at].all(each => not number.starts_with(each.prefix))
+    }
+
     if zone.prefix.size > longest and number.starts_with(zone.prefix) {
       found = at
       longest = zone.prefix.size
@@ -29,6 +43,24 @@ pub fn find(zones: [Zone], number: Str) -> Int? {
   }
 
   found
+}
+
+pub spec fn is_in(zones: [Zone], zone: Int, number: Str) -> Bool {
+  opaque
+
+  find(zones, number) == zone
+}
+
+// A number is in its range's zone, if no prefix is longer than a range.
+pub proof fn range_gives_the_zone(zones: [Zone], number: phone.Number, range_digits: Size) {
+  require every zone in zones { zone.prefix.size - 1 <= range_digits }
+
+  claim find(zones, phone.range_of(number, range_digits)) == find(zones, number)
+
+  range = phone.range_of(number, range_digits)
+  prove every zone in zones {
+    range.starts_with(zone.prefix) == number.starts_with(zone.prefix)
+  }
 }
 
 // Says what's wrong with a list of zones, if anything is.
