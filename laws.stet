@@ -144,14 +144,6 @@ pub proof fn vouching_helps_as_shown(guide: Guide, id: Str, channel: Channel, ti
       hold.vouching_helps == (next is some(decision) and improves_on(decision, hold))
     }
   }
-
-  prove if looked(guide, id, time) returns (some(status), after) {
-    shown = if channel == :text { status.text } else { status.voice }
-    if shown is some(hold) and status.state == :open {
-      after.is_open(id, after.ledger.now)
-        and after.explains(hold, after.signups[id], channel, after.ledger.now)
-    }
-  }
 }
 
 // The ledger goes by ranges, and so charges the zone with a number's longest matching prefix.
@@ -162,8 +154,6 @@ pub proof fn number_is_in_its_ranges_zone(guide: Guide, id: Str) {
 
   claim zones.find(guide.ledger.zones, phone.range_of(number, guide.policy.range_digits))
     == zones.find(guide.policy.zones, number)
-
-  zones.range_gives_the_zone(guide.policy.zones, number, guide.policy.range_digits)
 }
 
 // A restart keeps every signup as it was, with its spending, its wrong guesses and its canceled

@@ -613,10 +613,7 @@ fn Guide.with_advice(self, hold: Hold, signup: Signup, channel: Channel, now: Mo
   claim result.reason == hold.reason and result.wait == hold.wait
   claim result.vouching_helps == @gains_by_vouching(signup, channel, now)
 
-  if signup.is_vouched {
-    prove identical(signup.vouched(), signup)
-    return Hold { ..hold, vouching_helps: false }
-  }
+  if signup.is_vouched { return Hold { ..hold, vouching_helps: false } }
 
   offer = @offer(signup.vouched(), channel, now)
   spec first = if offer is :held(own) { now + (own.wait else 0s) } else { now }

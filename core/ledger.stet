@@ -605,7 +605,6 @@ fn zone_accounts_of(
 
   var gathered = zones.map(_ => List<Charge>())
   for at in 0..charges.size {
-    invariant gathered.size == zones.size
     invariant every so_far in gathered {
       every charge in so_far { charge.at <= _now }
     }

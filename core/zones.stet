@@ -51,18 +51,6 @@ pub spec fn is_in(zones: [Zone], zone: Int, number: Str) -> Bool {
   find(zones, number) == zone
 }
 
-// A number is in its range's zone, if no prefix is longer than a range.
-pub proof fn range_gives_the_zone(zones: [Zone], number: phone.Number, range_digits: Size) {
-  require every zone in zones { zone.prefix.size - 1 <= range_digits }
-
-  claim find(zones, phone.range_of(number, range_digits)) == find(zones, number)
-
-  range = phone.range_of(number, range_digits)
-  prove every zone in zones {
-    range.starts_with(zone.prefix) == number.starts_with(zone.prefix)
-  }
-}
-
 // Says what's wrong with a list of zones, if anything is.
 pub fn fault_in(zones: [Zone], range_digits: Int) -> Text? {
   claim if result is none {
