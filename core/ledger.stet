@@ -1,46 +1,13 @@
 // What has been spent on each number range and each zone, over a rolling window of time.
 
+part account, windows
+
 import ./zones as zoning { Zone }
 
 pub data Charge { at: Moment, cents: Int } where cents > 0
 
 // A charge as the proofs remember it, long after the ledger has dropped it.
 pub data Entry { range: Text, charge: Charge }
-
-// A range's or a zone's charges, oldest first. Until a sweep, some may have left the window.
-type Account {
-  charges: List<Charge> = [],
-  // All that it has ever been charged, and what that was before each charge. So the sum from any
-  // charge on takes one subtraction, and a binary search can find a sum.
-  total: i128 = 0,
-  earlier_totals: List<i128> = [],
-}
-  claim in_order(@charges)
-  claim @total >= 0 and @earlier_totals.size == @charges.size
-  claim every at, earlier in @earlier_totals {
-    earlier >= 0 and @total - earlier == @charges[at..].sum(charge => charge.cents)
-  }
-
-fn Account.of(charges: [Charge]) -> Account {
-  proved require in_order(charges)
-
-  claim result.charges == charges
-
-  var account = Account {}
-  for at, charge in charges {
-    invariant account.charges == charges[..at]
-
-    account.add(charge)
-  }
-
-  account
-}
-
-spec fn in_order(charges: [Charge]) -> Bool {
-  every i in 0..charges.size {
-    every j in i..charges.size { charges[i].at <= charges[j].at }
-  }
-}
 
 // Says that charges are as a ledger would have kept them by some time.
 pub spec fn could_be_kept(charges: [Charge], now: Moment) -> Bool {
@@ -113,134 +80,6 @@ pub type Ledger {
     }
   }
 
-// Says that no window, wherever it's placed, holds more of a range's charges than the allowance.
-// Nor does one that spans a restart. Only an allowance that was lowered can be exceeded, by what
-// was inherited, and nothing is added to such a window.
-spec fn ranges_are_within(
-  history: [Entry],
-  inherited: Map<Text, List<Charge>>,
-  window: Duration,
-  allowance_cents: Int,
-) -> Bool {
-  opaque
-
-  every range: Text, end: Moment {
-    spent = spent_in_window(history, range, window, end)
-    spent <= allowance_cents
-      and (spent == 0 or spent + owed_in(inherited, range, window, end) <= allowance_cents)
-  }
-}
-
-// Says that no charge took a zone past its allowance, in any window, even one that spans a restart.
-spec fn zones_are_within(
-  history: [Entry],
-  inherited: Map<Text, List<Charge>>,
-  window: Duration,
-  zones: [Zone],
-) -> Bool {
-  opaque
-
-  every at, zone in zones {
-    every end: Moment {
-      spent = spent_in_zone_window(history, zones, at, window, end)
-      spent == 0 or spent + owed_in_zone(inherited, zones, at, window, end) <= zone.allowance_cents
-    }
-  }
-}
-
-pub spec fn spent_in_window(history: [Entry], range: Text, window: Duration, end: Moment) -> Int {
-  history.sum(entry => if entry.range == range and entry.charge.at <= end {
-    weight(entry.charge, window, end)
-  } else {
-    0
-  })
-}
-
-pub spec fn unexpired_in(history: [Entry], range: Text, window: Duration, time: Moment) -> Int {
-  history.sum(entry => if entry.range == range { weight(entry.charge, window, time) } else { 0 })
-}
-
-spec fn counted(accounts: Map<Text, Account>, range: Text, window: Duration, time: Moment) -> Int {
-  account = accounts.get(range) else return 0
-  unexpired(account.charges, window, time)
-}
-
-// Each of these does for a zone what its namesake does for a range.
-pub spec fn spent_in_zone_window(
-  history: [Entry],
-  zones: [Zone],
-  zone: Int,
-  window: Duration,
-  end: Moment,
-) -> Int {
-  history.sum(entry => if zoning.is_in(zones, zone, entry.range) and entry.charge.at <= end {
-    weight(entry.charge, window, end)
-  } else {
-    0
-  })
-}
-
-pub spec fn unexpired_in_zone(
-  history: [Entry],
-  zones: [Zone],
-  zone: Int,
-  window: Duration,
-  time: Moment,
-) -> Int {
-  history.sum(entry => if zoning.is_in(zones, zone, entry.range) {
-    weight(entry.charge, window, time)
-  } else {
-    0
-  })
-}
-
-spec fn counted_in_zone(
-  accounts: Map<Text, Account>,
-  zones: [Zone],
-  zone: Int,
-  window: Duration,
-  time: Moment,
-) -> Int {
-  accounts.entry_list().sum(entry => if zoning.is_in(zones, zone, entry.key) {
-    unexpired(entry.value.charges, window, time)
-  } else {
-    0
-  })
-}
-
-pub spec fn owed_in_zone(
-  charges: Map<Text, List<Charge>>,
-  zones: [Zone],
-  zone: Int,
-  window: Duration,
-  time: Moment,
-) -> Int {
-  sum_in_zone(charges.entry_list(), zones, zone, window, time)
-}
-
-spec fn sum_in_zone(
-  ranges: [MapEntry<Text, List<Charge>>],
-  zones: [Zone],
-  zone: Int,
-  window: Duration,
-  time: Moment,
-) -> Int {
-  ranges.sum(range => if zoning.is_in(zones, zone, range.key) {
-    unexpired(range.value, window, time)
-  } else {
-    0
-  })
-}
-
-spec fn unexpired(charges: [Charge], window: Duration, time: Moment) -> Int {
-  charges.sum(charge => weight(charge, window, time))
-}
-
-// What a charge counts for at some time: all of it until the window has passed, and then nothing.
-spec fn weight(charge: Charge, window: Duration, time: Moment) -> Int {
-  if time < charge.at + window { charge.cents } else { 0 }
-}
-
 pub fn Ledger.new(allowance_cents: Int, zones: [Zone], window: Duration, now: Moment) -> Ledger {
   require allowance_cents >= 0
 
@@ -250,17 +89,6 @@ pub fn Ledger.new(allowance_cents: Int, zones: [Zone], window: Duration, now: Mo
 // What still counts against a range at some time, from now on.
 pub spec fn Ledger.owed(self, range: Text, time: Moment) -> Int {
   counted(@accounts, range, @window, time)
-}
-
-// The same, for charges that were saved.
-pub spec fn owed_in(
-  charges: Map<Text, List<Charge>>,
-  range: Text,
-  window: Duration,
-  time: Moment,
-) -> Int {
-  own = charges.get(range) else return 0
-  unexpired(own, window, time)
 }
 
 pub spec fn Ledger.has_room(self, range: Text, cents: Int) -> Bool {
@@ -324,22 +152,6 @@ pub fn Ledger.zone_affordable_at(self, zone: Int, cents: Int) -> Moment {
   @zone_accounts[zone].falls_to(@zones[zone].allowance_cents - cents, @window, @now)
 }
 
-// Returns the first time, from now on, at which no more than `limit` cents still count.
-fn Account.falls_to(self, limit: Int, window: Duration, now: Moment) -> Moment {
-  require limit >= 0
-
-  claim every later: Moment {
-    if later >= now {
-      (result <= later) == (unexpired(@charges, window, later) <= limit)
-    }
-  }
-
-  // This many of the oldest charges have to leave the window.
-  count = @earlier_totals.partition_point(earlier => @total - earlier > limit)
-  if count == 0 { return now }
-  max(now, @charges[count - 1].at + window)
-}
-
 pub fn Ledger.charge(edit self, range: Str, cents: Int) {
   require cents > 0
   proved require @has_room(range, cents) and @zone_has_room(range, cents)
@@ -365,43 +177,6 @@ pub fn Ledger.charge(edit self, range: Str, cents: Int) {
   add_to_range(edit @accounts, range, charge)
   add_to_zone(edit @zone_accounts, @zones, range, charge)
   @history = proof_only(@history + [entry])
-}
-
-// A charge that fits when it's made fits in every window, since older ones only leave it.
-proof fn ranges_stay_within(
-  history: [Entry],
-  inherited: Map<Text, List<Charge>>,
-  entry: Entry,
-  window: Duration,
-  allowance_cents: Int,
-) {
-  require ranges_are_within(history, inherited, window, allowance_cents)
-  require unexpired_in(history, entry.range, window, entry.charge.at)
-      + owed_in(inherited, entry.range, window, entry.charge.at)
-      + entry.charge.cents
-    <= allowance_cents
-
-  claim ranges_are_within(history + [entry], inherited, window, allowance_cents)
-}
-
-proof fn zones_stay_within(
-  history: [Entry],
-  inherited: Map<Text, List<Charge>>,
-  entry: Entry,
-  window: Duration,
-  zones: [Zone],
-) {
-  require zones_are_within(history, inherited, window, zones)
-  require every at, zone in zones {
-    if zoning.is_in(zones, at, entry.range) {
-      unexpired_in_zone(history, zones, at, window, entry.charge.at)
-          + owed_in_zone(inherited, zones, at, window, entry.charge.at)
-          + entry.charge.cents
-        <= zone.allowance_cents
-    }
-  }
-
-  claim zones_are_within(history + [entry], inherited, window, zones)
 }
 
 fn add_to_range(edit accounts: Map<Text, Account>, range: Str, charge: Charge) {
@@ -450,16 +225,6 @@ fn add_to_zone(edit accounts: List<Account>, zones: [Zone], range: Str, charge: 
   if zoning.find(zones, range) is some(zone) { accounts[zone].add(charge) }
 }
 
-fn Account.add(edit self, charge: Charge) {
-  proved require every earlier in @charges { earlier.at <= charge.at }
-
-  claim @charges == old @charges + [charge]
-
-  @earlier_totals.push(@total)
-  @total += charge.cents
-  @charges.push(charge)
-}
-
 pub fn Ledger.advance(edit self, now: Moment) { @now = max(@now, now) }
 
 // Frees the memory of the charges that no longer count.
@@ -475,22 +240,6 @@ pub fn Ledger.sweep(edit self) {
   for edit account in @zone_accounts { account.sweep(@window, @now) }
   for _, edit account in @accounts { account.sweep(@window, @now) }
   @accounts.retain((_, account) => not account.charges.is_empty())
-}
-
-fn Account.sweep(edit self, window: Duration, now: Moment) {
-  claim every time: Moment {
-    if time >= now {
-      unexpired(@charges, window, time) == unexpired(old @charges, window, time)
-    }
-  }
-
-  expired = @count_expired(window, now)
-  @charges.remove_range(0, expired)
-  @earlier_totals.remove_range(0, expired)
-}
-
-fn Account.count_expired(self, window: Duration, now: Moment) -> Int {
-  @charges.partition_point(charge => now >= charge.at + window)
 }
 
 pub fn Ledger.charges(self) -> Map<Text, List<Charge>> {
@@ -622,13 +371,4 @@ fn zone_accounts_of(
   }
 
   gathered.map(own => Account.of_unsorted(own))
-}
-
-fn Account.of_unsorted(charges: [Charge]) -> Account {
-  claim every charge in result.charges { charges.has(charge) }
-  claim every window: Duration, time: Moment {
-    unexpired(result.charges, window, time) == unexpired(charges, window, time)
-  }
-
-  Account.of(charges.sorted_by(charge => charge.at))
 }
