@@ -146,6 +146,25 @@ pub proof fn vouching_helps_as_shown(guide: Guide, id: Str, channel: Channel, ti
   }
 }
 
+// The claims about when a request is granted use these limits, so this says what they are.
+pub proof fn reserves_are_for_the_vouched(guide: Guide, id: Str, at: Int) {
+  require guide.signups.has(id)
+
+  spec signup = guide.signups[id]
+  spec policy = guide.policy
+
+  claim policy.range_allowance_cents - guide.range_limit(signup)
+    == if signup.is_vouched { 0 } else { policy.range_reserve_cents }
+  claim policy.messages_per_number - guide.number_limit(signup)
+    == if signup.is_vouched { 0 } else { policy.number_reserve }
+  claim guide.zone_of(signup) == zones.find(policy.zones, signup.number)
+  claim guide.zone_limit(signup, none) == Int.max_value()
+  claim if policy.zones.get(at) is some(zone) {
+    zone.allowance_cents - guide.zone_limit(signup, at)
+      == if signup.is_vouched { 0 } else { zone.reserve_cents }
+  }
+}
+
 // The ledger goes by ranges, and so charges the zone with a number's longest matching prefix.
 pub proof fn number_is_in_its_ranges_zone(guide: Guide, id: Str) {
   require guide.signups.has(id)
