@@ -1,8 +1,9 @@
 # resend
 
 Decides how and when to send a signup code again. It picks a carrier by recent completion rates, sets
-the resend countdown, offers a call when texts seem stuck, follows corrected numbers, and slows down
-number ranges where nobody finishes. It's written in Stet, for a service in Go.
+the resend countdown, offers a call when texts seem stuck, follows corrected numbers, slows down
+number ranges where nobody finishes, and keeps each country to a budget, with some kept for real people.
+It's written in Stet, for a service in Go.
 
 Your service makes and compares the codes, and talks to the carriers. It reports what happens to a
 `Guide`, and sends only what the Guide orders. The Guide never sees a code. Read its
@@ -66,11 +67,13 @@ func main() {
 | Call | When |
 |-|-|
 | `Start` | Someone gives a number. Use a new id for each signup. |
-| `Request` | They want a text or a call. You get an `Order` to send, or a `*Hold` that says why not and for how long. |
+| `Request` | They want a text or a call. You get an `Order` to send, or a `*Hold` that says why not, for how long, and whether vouching would help. |
+| `Vouch` | They've shown that they're real, say by a CAPTCHA. Ask for one when a hold has `VouchingHelps`. |
 | `Receipt` | A carrier says that a message was delivered, or wasn't. |
 | `ChangeNumber` | They correct the number. |
 | `Enter` | They type a code, right or wrong. |
 | `Status` | You draw the screen: countdowns, whether to offer a call, and guesses left. |
+| `ZoneReport` | You want to see what counts against each zone now. |
 | `Save`, `Restore` | The service stops and starts. |
 
 A Guide is safe for many goroutines.
@@ -103,6 +106,23 @@ The numbers here are the defaults in [`Policy`](hosts/go/types.go).
   seconds with each, up to 30 minutes.
 - **Allowances.** A signup has 50 cents, 5 wrong guesses and an hour, or until its last code expires. A range
   has 2,000 cents in any 24 hours. A code lasts 10 minutes.
+- **Zones.** There are none, unless you list some, each with a prefix and an allowance for any 24 hours. A
+  number is in the zone with its longest matching prefix, and no other, so "+" is the rest of the world.
+  An allowance of 0 blocks a zone. `Restore` takes new or changed zones at once, and counts what was spent
+  within the window toward the zone that its number is now in.
+- **Vouching.** A vouched signup doesn't wait for a slowed range, and may use the reserves. Every other
+  rule applies to it. That lasts until its number changes, and survives a restart.
+- **Reserves.** You can keep some cents of each zone, some cents of every range, and some of every number's
+  messages for vouched signups. All are 0. For any other signup, each limit is smaller by its reserve, and
+  everyone's messages count toward that smaller limit.
+
+```go
+policy.Zones = []resend.Zone{
+	{Prefix: "+998", AllowanceCents: 500, ReserveCents: 100},
+	{Prefix: "+", AllowanceCents: 50_000, ReserveCents: 5_000},
+}
+policy.RangeReserveCents, policy.NumberReserve = 200, 2
+```
 
 ## Limits
 - **The service is one process, and a crash loses everything since the last `Save`.** Two Guides would
@@ -117,8 +137,14 @@ The numbers here are the defaults in [`Policy`](hosts/go/types.go).
 - **The service puts numbers in standard form,** as no country's numbering plan is known here.
   "+44 07700…" and "+44 7700…" are two numbers in two ranges, each with its own limit and allowance. "(0)"
   is always dropped, even where a country needs it, as in "+39 (0)6…".
-- **A slowed range's next message goes to whoever asks first,** so bots can shut honest people out of it.
-- **A version from before `MessagesPerNumber` can't read what's saved now,** and calls it invalid. Keep an
+- **A slowed range's next message goes to whoever asks first,** so bots can shut out of it anyone who
+  isn't vouched for.
+- **A stranger can use up your number's messages.** `NumberReserve` keeps some from a stranger who isn't
+  vouched for, but a vouched one can still use them all. So it is with the other reserves, which are only as
+  safe as your CAPTCHA.
+- **A countdown goes by the Guide's time.** After a restart on a clock that's behind, it really lasts up to 5
+  seconds longer than it shows.
+- **A version from before zones can't read what's saved now,** and calls it invalid. Keep an
   older snapshot if you may roll back.
 
 ## What's proved
@@ -141,6 +167,16 @@ the latest time that it has been given.
 - **Spending.** Every order is charged in full to its signup and its range. A signup never costs more
   than its allowance, and nor does a range, in any window of time, even one that spans restarts. If a
   restart lowers the allowance, no order takes a window past the new one.
+- **Zones.** Every order is charged in full to the zone with its number's longest matching prefix, and to no
+  other. No order takes a zone past the allowance that's then in force, in any window, even one that spans
+  restarts. Whatever zones a restart brings, each owes just what its numbers have cost within the window.
+  The report gives that for each zone, in the policy's order, and changes nothing but the time.
+- **Reserves.** After an order for a signup that isn't vouched for, the reserves of its number, its range
+  and its zone are all whole. A vouched signup is held to the full limits, and not by a slowed range.
+- **Vouching.** Any open signup can be vouched for, and no other. Nothing else makes a signup vouched for.
+  Until it expires, it stays so just until its number changes. A hold, from `Request` or `Status`, says that
+  vouching helps just when vouching at that moment would get the request granted, or a shorter wait, or a
+  wait where there was none.
 - **Numbers.** Every order counts against its number for a whole window, whatever happens next, and a
   restart keeps the count. No order takes a number past the limit that's then in force. A signup's first
   message to a number isn't ordered within `FirstCountdown` of another, unless a restart has lengthened
@@ -148,10 +184,10 @@ the latest time that it has been given.
 - **Countdowns.** When the wait that `Request` or `Status` gave has ended, the request is granted, then
   or later, and not sooner. That's if the signup hasn't expired, and no other call came between. If
   `Status` shows no hold, a request is granted, and if it shows one with no wait, time won't help.
-- **Status** shows the signup's real state, number, end, guesses left, spending and live codes.
+- **Status** shows the signup's real state, number, vouching, end, guesses left, spending and live codes.
 - **Restarts.** `Restore` takes what `Save` returned, given a valid policy with the same ranges and
   window, and a clock that's at most 5 seconds behind. Every signup is then as it was, with its spending,
-  wrong guesses and canceled codes, every range owes what it did, and time hasn't gone back. Otherwise
+  wrong guesses, vouching and canceled codes, every range owes what it did, and time hasn't gone back. Otherwise
   the error blames the policy if that's at fault, or else the clock, and never the snapshot. If any one
   byte has changed, it's refused, and as damaged if the policy is valid.
 - The library can't panic, except at the check named below.
@@ -162,16 +198,17 @@ The claims are beside the code, and those about several calls are in [laws.stet]
 what happened after the snapshot that you restore, and can't tell if it's an old one. The checksum
 catches accidents and not forgery.
 
-**Only tested:** reading a number; completion rates, and which carrier is chosen; how long a countdown
-should be; when a range is slowed, and by how much; the reason that a hold or a refused entry gives; that
-what's over is forgotten; that an earlier version's snapshot opens; damage to more than one byte of a snapshot;
-and all the Go code, including that each setting arrives, the real clock, and calls that race. Long random
-runs with many policies compare the decisions with a [plain model](tests/model.tests).
+**Only tested:** reading a number; which policies are valid; completion rates, and which carrier is chosen;
+how long a countdown should be; when a range is slowed, and by how much; the reason that a hold or a refused
+call gives; that what's over is forgotten; that an earlier version's snapshot opens; damage to more than one
+byte of a snapshot; and all the Go code, including that each setting arrives, the real clock, and calls that
+race. Long random runs with many policies compare the decisions with a [plain model](tests/model.tests).
 
-**Checked at run time:** that one running total doesn't overflow. If it did, or memory ran out, the
+**Checked at run time:** that an account's running total doesn't overflow. If it did, or memory ran out, the
 Guide would lose its state and return `ErrBroken` from then on.
 
-After two hours at a million signups an hour, a signup took about 10 µs and the Guide held 1.6 GB. One
+After two hours at a million signups an hour, a signup took about 10 µs and the Guide held 1.7 GB. One
 call a minute took up to 120 ms to forget old signups, and `Save` took 2 seconds. Each number is kept, and
 saved, for a whole window, at about 300 bytes of memory. So after a day at 100,000 an hour, the Guide held
-1 GB, and `Save` took 2 seconds.
+about 1 GB, and `Save` took 2 seconds. In the last of 250 zones, full with a million messages, a held request
+took 2 µs.
