@@ -170,7 +170,8 @@ the latest time that it has been given.
 - **Zones.** Every order is charged in full to the zone with its number's longest matching prefix, and to no
   other. No order takes a zone past the allowance that's then in force, in any window, even one that spans
   restarts. Whatever zones a restart brings, each owes just what its numbers have cost within the window.
-  The report gives that for each zone, in the policy's order, and changes nothing but the time.
+  The report gives that for each zone, up to the largest `int64`, in the policy's order, and changes
+  nothing but the time.
 - **Reserves.** After an order for a signup that isn't vouched for, the reserves of its number, its range
   and its zone are all whole. A vouched signup is held to the full limits, and not by a slowed range.
 - **Vouching.** Any open signup can be vouched for, and no other. Nothing else makes a signup vouched for.
