@@ -509,6 +509,15 @@ fn Guide.send(edit self, id: Str, route: Route) -> Order {
   if is_rated { @ratings.add(route, now) }
   @pacing.add(range, @policy, now)
 
+  // Without this, the claim about reserves takes a long search.
+  prove if (old self).is_ready(before, route, now) {
+    every later: Moment {
+      if later >= now {
+        @inboxes.recent(before.number, @policy.range_window, later) < @number_limit(before)
+      }
+    }
+  }
+
   edit signup = @signups[id]
   @inboxes.add(signup.number, now)
   signup.send(route, now, expires_at, is_rated)
