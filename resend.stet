@@ -498,6 +498,8 @@ fn Guide.send(edit self, id: Str, route: Route) -> Order {
   expires_at = now + @policy.code_lifetime
   range = copy @range_of(@signups[id])
   @ledger.charge(range, route.price_cents)
+
+  // This is the zone's part of the claim about reserves.
   prove if @zone_of(before) is some(at) and (old self).is_ready(before, route, now) {
     every later: Moment {
       if later >= now { @ledger.zone_owed(at, later) <= @zone_limit(before, at) }

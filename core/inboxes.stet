@@ -75,6 +75,7 @@ pub fn Inboxes.sweep(edit self, age: Duration, now: Moment) {
   }
 
   while @queue.first() is some((number, oldest)) and now >= oldest + age {
+    // What's been forgotten so far no longer counted.
     invariant every other: Text, span: Duration, time: Moment {
       if span <= age and time >= now {
         @recent(other, span, time) == (old self).recent(other, span, time)
