@@ -1,9 +1,10 @@
 # Notes
 
 ## Open questions
-- **Should vouching ever take a call away?** Here it can. If a reserve leaves too little for any text, but
-  enough for a call that's cheaper, a signup that isn't vouched for is offered the call at once. Once it's
-  vouched for it can be texted, and so has to try that first, like anyone else who can.
+- **Should the wait for a limit be shown longer by the grace?** Here it is. No message may go early past an
+  allowance, a reserve, a number's limit or another signup's message (rules 5 and 9 to 12), and yet a tap
+  within the grace must get its code (rule 6). Both hold only if such a wait is shown to end one grace
+  after the limit lifts. So with a grace of 2 seconds, a range that has room in 20 shows 22, and grants at 20.
 
 ## Rules that must always hold
 1. Asking for another code never stops one that hasn't expired from working.
@@ -11,8 +12,8 @@
 3. Once I change my number, no code that went to the old one works, even if I change it back.
 4. A signup never costs more than its allowance.
 5. A number range never costs more than its allowance, in any window of time.
-6. When my countdown ends I can have a code, unless my signup has expired or something else has
-   happened in the meantime. That goes by the Guide's time.
+6. If I ask within the grace of my countdown's end, or later, I get my code, unless my signup has expired
+   or something else has happened in the meantime. That goes by the Guide's time.
 7. A message is ordered by the policy's route to my number, on the channel that I asked for.
 8. Saving and restoring gives back no money, guess, canceled code or expired code, even if the clock is
    behind.
@@ -21,6 +22,8 @@
 10. A signup's first message to my number waits until `FirstCountdown` after the last one that I got.
 11. No order takes a zone past its allowance, in any window, even one that spans restarts.
 12. A signup that isn't vouched for never takes anything from a reserve.
+13. With no grace, every answer is as it was before there was one.
+14. Someone who can be texted tries a text first, unless the policy's `TextsBeforeCall` is 0.
 
 ## Other rules
 - A number is a plus sign and 7 to 15 digits. Spaces and dashes of any kind, invisible marks, dots, round
@@ -35,9 +38,17 @@
   unknown and free again.
 - Each number in a signup has its own countdown, which texts and calls share. A corrected number waits
   only as it would in a new signup, but going back to an earlier number skips no wait.
-- The longest wait gives a hold's reason. In a tie `NumberLimit` wins, then `RangeAllowance`, and then
-  `ZoneAllowance`. A hold that time can't end, such as a spent signup allowance, counts as the longest. If
-  several routes will be ready at the same moment, the first in the policy gives the reason.
+- A resend countdown, the wait for a call and a slowed range's gap are shown in full, and a request is
+  granted up to the grace before they end. Any other wait is shown longer by the grace. The status shows no
+  hold once a request would be granted, and a hold with no wait isn't affected.
+- An early message is an ordinary one. Its code's lifetime, the next countdown and its range's gap run from
+  when it was ordered. The grace doesn't lengthen the life of a code or a signup.
+- A policy is invalid if its grace is negative, or isn't shorter than `FirstCountdown`. A restart may change
+  the grace, with effect at once.
+- The longest wait, as it would be shown, gives a hold's reason. In a tie `NumberLimit` wins, then
+  `RangeAllowance`, and then `ZoneAllowance`. A hold that time can't end, such as a spent signup allowance,
+  counts as the longest. If several routes will be ready at the same moment, the first in the policy gives
+  the reason.
 - A number is in the zone with its longest matching prefix, and no other. A number in no zone has no such
   limit. A zone's allowance works as a range's does, so a number whose zone could never pay for a text
   can't be texted, and may be called first.
@@ -52,6 +63,9 @@
   it, and its messages count as any others do, so each starts a slowed range's gap afresh.
 - For a signup that isn't vouched for, each limit is smaller by its reserve, and everyone's messages count
   toward that smaller limit.
+- Vouching may take a call away. If a reserve leaves too little for any text, but enough for a cheaper call,
+  a signup that isn't vouched for is offered the call at once. Once it's vouched for it can be texted, and
+  so tries that first.
 - A hold says that vouching helps just when the request would then be granted, or have a shorter wait, or a
   wait where now it has none. That's so even if the signup would expire during the shorter wait.
 - A receipt never affects a code. A delivery outweighs a failure, in whichever order they come.
