@@ -438,7 +438,7 @@ export fn Guide.request(edit self, id: Str, channel: Channel, time: Moment) -> D
         or (old @inboxes).recent(signup.number, @policy.first_countdown, now) == 0
       :send(@send(id, route))
     }
-    :held(hold) => :hold(@with_advice(hold, signup, channel, now))
+    :held(hold) => :hold(@shown(hold, signup, channel, now))
   }
 }
 
@@ -612,6 +612,15 @@ fn Guide.offer(self, signup: Signup, channel: Channel, now: Moment) -> Offer {
   offers.choose(candidates, now)
 }
 
+// Returns an offer's hold as it's shown. Its wait ends one grace after a request would be granted,
+// so a tap that's a moment early gets its code even where a limit allows no slack.
+fn Guide.shown(self, hold: Hold, signup: Signup, channel: Channel, now: Moment) -> Hold {
+  Hold {
+    ..@with_advice(hold, signup, channel, now),
+    wait: hold.wait.map(wait => wait + @policy.grace),
+  }
+}
+
 // Adds to a hold whether vouching would help, by trying it.
 fn Guide.with_advice(self, hold: Hold, signup: Signup, channel: Channel, now: Moment) -> Hold {
   proved require now >= @ledger.now and hold.can_end(now)
@@ -693,9 +702,15 @@ fn Guide.candidate(
     candidate.delay(@ledger.zone_affordable_at(at, zone_cents), :zone_allowance)
   }
 
-  if not signup.is_vouched { candidate.delay(@pacing.next_at(range), :range_slowed) }
-  candidate.delay(opens_at, :texts_not_stuck)
-  candidate.delay(timing.countdown_end(attempts, route, @policy), :countdown)
+  // Only these three waits may be cut short. The others keep limits that must always hold.
+  grace = @policy.grace
+  if not signup.is_vouched {
+    candidate.delay(@pacing.next_at(range), :range_slowed, grace)
+  }
+
+  candidate.delay(opens_at, :texts_not_stuck, grace)
+  candidate.delay(timing.countdown_end(attempts, route, @policy), :countdown, grace)
+
   if attempts.is_empty() {
     candidate.delay(@inboxes.room_at(signup.number, 1, @policy.first_countdown), :countdown)
   }
@@ -862,7 +877,7 @@ pub data Status {
   voice: Hold?,
   // The messages whose codes would be accepted now.
   live_messages: List<Int>,
-  // A countdown that ends after this is of no use to this signup.
+  // A countdown is of no use to this signup if its grace begins after this.
   expires_at: Moment,
   guesses_left: Int,
   spent_cents: Int,
@@ -936,7 +951,7 @@ fn Guide.hold_on(self, signup: Signup, channel: Channel, now: Moment) -> Hold? {
 
   if signup.state(now) != :open { return Hold { reason: :signup_closed } }
   if @offer(signup, channel, now) is :held(hold) {
-    @with_advice(hold, signup, channel, now)
+    @shown(hold, signup, channel, now)
   } else {
     none
   }

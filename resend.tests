@@ -47,6 +47,7 @@ test "a bad policy is refused" {
     Policy { ..usual, rating_window: 0s },
     Policy { ..usual, first_countdown: 0s },
     Policy { ..usual, longest_countdown: 29s },
+    Policy { ..usual, grace: each(-1ms, 30s) },
     Policy { ..usual, stuck_after: 0s },
     Policy { ..usual, texts_before_call: -1 },
     Policy { ..usual, unslowed_messages: 0 },
@@ -517,6 +518,69 @@ test "a new signup with an old one's id isn't vouched for" {
   guide.vouch("ann", second(0))
   guide.start("ann", ann, second(3600))
   expect not guide.status("ann", second(3600)).is_vouched
+}
+
+const lenient = Policy { ..usual, grace: 2s }
+
+test "a resend is granted from the grace before its countdown ends, and the next runs from then" {
+  grace = each(0s, 2s, 29_999ms)
+  var guide = guide_for_ann(Policy { ..usual, grace })
+  _ = guide.order("ann", 0)
+  expect guide.status("ann", second(0)).text == Hold { reason: :countdown, wait: 30s }
+
+  early = second(30) - grace
+  expect guide.request("ann", :text, early - 1us) == held(:countdown, grace + 1us)
+  expect guide.status("ann", early).text is none
+  expect guide.request("ann", :text, early) is :send(order) and order.expires_at == early + 10m
+  expect guide.request("ann", :text, early) == held(:countdown, 1m)
+}
+
+test "no limit gives way to the grace, so its wait is shown that much longer" {
+  brief = Policy { ..lenient, range_window: 100s }
+  (policy, reason) = each(
+    (Policy { ..brief, messages_per_number: 1 }, Reason.number_limit),
+    (Policy { ..brief, range_allowance_cents: 2 }, Reason.range_allowance),
+    (Policy { ..brief, zones: [zone("+", 2)] }, Reason.zone_allowance),
+  )
+
+  var guide = guide_for_ann(policy)
+  _ = guide.order("ann", 0)
+  expect guide.status("ann", second(0)).text == Hold { reason, wait: 102s }
+  expect guide.request("ann", :text, second(100) - 1us) == held(reason, 2s + 1us)
+  expect guide.order("ann", 100).message == 1
+}
+
+test "nor does the wait after another signup's message" {
+  var guide = guide_for_ann(lenient)
+  guide.start("again", ann, second(0))
+  _ = guide.order("ann", 0)
+  expect guide.request("again", :text, second(28)) == held(:countdown, 4s)
+  expect guide.order("again", 30).message == 0
+}
+
+test "a limit that lifts within the grace of a countdown's end lengthens the wait" {
+  (lifts_at, reason, wait) = each(
+    (27, Reason.countdown, 30s),
+    (28, Reason.number_limit, 30s),
+    (29, Reason.number_limit, 31s),
+  )
+
+  var guide =
+    guide_for_ann(Policy { ..lenient, messages_per_number: 1, range_window: 1s * lifts_at })
+  _ = guide.order("ann", 0)
+  expect guide.request("ann", :text, second(0)) == held(reason, wait)
+  expect guide.request("ann", :text, second(0) + wait - 2s) is :send(_)
+}
+
+test "the grace neither lengthens nor shortens the life of a code or a signup" {
+  var guide = guide_for_ann(Policy { ..lenient, code_lifetime: 20s, signup_lifetime: 29s })
+  _ = guide.order("ann", 0)
+  expect guide.status("ann", second(20) - 1us).live_messages == [0]
+  expect guide.enter("ann", [0], second(20)) == :expired_code
+
+  var later = copy guide
+  expect later.request("ann", :text, second(29)) fails :signup_expired
+  expect guide.order("ann", 28).expires_at == second(48)
 }
 
 test "a restart keeps what was spent, even if the allowances are lowered" {

@@ -43,14 +43,15 @@ pub data Merit {
   completion_rate: ratings.Rate,
 }
 
-// Holds a candidate back until `time`, unless something else already holds it longer.
-pub fn Candidate.delay(edit self, time: Moment?, reason: Reason) {
-  if time is some(until) and until > @ready_at {
-    @ready_at = until
+// Holds a candidate back until `grace` before `time`, unless it's already held longer.
+pub fn Candidate.delay(edit self, time: Moment?, reason: Reason, grace: Duration = 0s) {
+  if time is some(until) and until - grace > @ready_at {
+    @ready_at = until - grace
     @reason = reason
   }
 }
 
+// Here a hold's wait ends just when a request would be granted.
 pub type Offer = ready(Route) | held(Hold)
 
 // Says whether an offer would give a message sooner than a hold would.

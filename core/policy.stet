@@ -42,6 +42,9 @@ pub data Policy {
   first_countdown: Duration = 30s,
   longest_countdown: Duration = 5m,
 
+  // A request is granted if it comes no more than this before the end of the wait that was shown.
+  grace: Duration = 0s,
+
   // A call is offered once a text has failed, or has had no receipt for stuck_after, or once
   // texts_before_call have been sent.
   stuck_after: Duration = 45s,
@@ -99,6 +102,10 @@ pub fn fault_in(policy: Policy) -> Text? {
   if policy.first_countdown <= 0s { return "the first countdown must be positive" }
   if policy.longest_countdown < policy.first_countdown {
     return "the longest countdown can't be shorter than the first"
+  }
+
+  if not 0s <= policy.grace < policy.first_countdown {
+    return "the grace must be at least 0, and shorter than the first countdown"
   }
 
   if policy.stuck_after <= 0s { return "the time until a text is stuck must be positive" }

@@ -107,6 +107,7 @@ fn draw_policy(edit rng: random.Rng, range_digits: Int) -> Policy {
     rating_window: pick(edit rng, [30s, 4m, 1h]),
     first_countdown,
     longest_countdown: first_countdown * pick(edit rng, [1, 3, 10]),
+    grace: pick(edit rng, [0s, 0s, 2s, first_countdown - 5s, first_countdown - 1us]),
     stuck_after: pick(edit rng, [10s, 40s, 3m]),
     texts_before_call: pick(edit rng, [0, 1, 2, 4]),
     unslowed_messages: pick(edit rng, [1, 3, 10]),
@@ -266,10 +267,12 @@ fn Model.obstacles(self, user: Int, route: Route, time: Moment) -> List<Reason> 
   can_text = @routes_to(number, :text)
     .any(text => text.price_cents <= min(left, min(limited.range_allowance_cents, zone_limit)))
 
+  // A slowed range, the wait for a call and a resend countdown forgive a request that's early.
+  on_time = time + @policy.grace
   is_stuck = tried.size >= @policy.texts_before_call or tried.any(sent => {
     sent.route.channel == :voice
       or sent.has_failed()
-      or (not sent.is_delivered and time - sent.at >= @policy.stuck_after)
+      or (not sent.is_delivered and on_time - sent.at >= @policy.stuck_after)
   })
 
   var reasons = List<Reason>()
@@ -277,7 +280,7 @@ fn Model.obstacles(self, user: Int, route: Route, time: Moment) -> List<Reason> 
   if @is_at_limit(user, time) { reasons.push(:number_limit) }
   if route.price_cents > range_left { reasons.push(:range_allowance) }
   if route.price_cents > zone_limit - zone_spent { reasons.push(:zone_allowance) }
-  if time < (@slowed_until.get(@range(number)) else time) and not @users[user].is_vouched() {
+  if on_time < (@slowed_until.get(@range(number)) else time) and not @users[user].is_vouched() {
     reasons.push(:range_slowed)
   }
 
@@ -285,7 +288,7 @@ fn Model.obstacles(self, user: Int, route: Route, time: Moment) -> List<Reason> 
   if tried.last() is some(latest) {
     countdown = min(@policy.first_countdown * 2.pow(tried.size - 1), @policy.longest_countdown)
     is_skipped = latest.has_failed() and tried.all(sent => not sent.took(route))
-    if time - latest.at < countdown and not is_skipped { reasons.push(:countdown) }
+    if on_time - latest.at < countdown and not is_skipped { reasons.push(:countdown) }
   } else if @count_recent(number, @policy.first_countdown, time) > 0 {
     reasons.push(:countdown)
   }
@@ -332,7 +335,7 @@ fn Model.request(edit self, edit guide: Guide, user: Int, channel: Channel) {
     }
     :hold(hold) => {
       expect shown_hold == hold
-      last_held = @now + (hold.wait else 1_000h) - 1us
+      last_held = @now + (hold.wait else 1_000h) - @policy.grace - 1us
       expect @allowed(user, channel, last_held).is_empty()
       routes = @routes_to(number, channel)
       expect (hold.reason == :no_carrier) == routes.is_empty()
@@ -351,15 +354,23 @@ fn Model.request(edit self, edit guide: Guide, user: Int, channel: Channel) {
         @seen.add("{hold.reason}, until vouched for")
       }
 
-      // The countdown is kept: when it ends, the library itself grants the request.
+      // The countdown is kept: from the grace before its end, the library itself grants the
+      // request.
       if hold.wait is some(wait) {
-        var later = copy guide
-        expect wait > 0s
-        if @now + wait < @ends_at(user) {
-          expect later.request("{user}", channel, @now + wait) is :send(_)
-        } else {
-          expect later.request("{user}", channel, @now + wait) fails :signup_expired
-            | :unknown_signup
+        expect wait > @policy.grace
+        var strict = copy self
+        strict.policy.grace = 0s
+        for time in [@now + wait - @policy.grace, @now + wait] {
+          var later = copy guide
+          if time < @ends_at(user) {
+            :send(order) = later.request("{user}", channel, time) else panic("it's still held")
+            expect @obstacles(user, order.route, time) == []
+            for reason in strict.obstacles(user, order.route, time) {
+              @seen.add("{reason}, forgiven")
+            }
+          } else {
+            expect later.request("{user}", channel, time) fails :signup_expired | :unknown_signup
+          }
         }
       }
     }
@@ -569,7 +580,7 @@ fn run(policy: Policy, edit rng: random.Rng, changes_policy: Bool = false) -> Mo
 
 test "long runs with restarts agree with the model, and keep within the allowances" {
   var rng = random.new(u64(each(0..40)))
-  expect run(tight, edit rng).log.size > 20
+  expect run(Policy { ..tight, grace: each(0s, 10s) }, edit rng).log.size > 20
 }
 
 test "so do runs with all sorts of policies, which meet every outcome" {
@@ -596,6 +607,9 @@ test "so do runs with all sorts of policies, which meet every outcome" {
     "number_limit",
     "countdown",
     "texts_not_stuck",
+    "range_slowed, forgiven",
+    "countdown, forgiven",
+    "texts_not_stuck, forgiven",
     "wrong_code",
     "expired_code",
     "canceled_code",
