@@ -91,6 +91,11 @@ func cMoment(t time.Time) (C.resend_Moment, error) {
 }
 
 func cPolicy(p Policy, pins *runtime.Pinner) (C.resend_Policy, error) {
+	// The library counts whole microseconds, and would take a few negative nanoseconds for 0.
+	if p.Grace < 0 {
+		return C.resend_Policy{}, fmt.Errorf("%w: the grace can't be negative", ErrInvalidPolicy)
+	}
+
 	routes := make([]C.resend_Route, len(p.Routes))
 	for i, route := range p.Routes {
 		channel, err := cChannel(route.Channel)
@@ -138,6 +143,7 @@ func cPolicy(p Policy, pins *runtime.Pinner) (C.resend_Policy, error) {
 		rating_window:           cDuration(p.RatingWindow),
 		first_countdown:         cDuration(p.FirstCountdown),
 		longest_countdown:       cDuration(p.LongestCountdown),
+		grace:                   cDuration(p.Grace),
 		stuck_after:             cDuration(p.StuckAfter),
 		texts_before_call:       C.int64_t(p.TextsBeforeCall),
 		unslowed_messages:       C.int64_t(p.UnslowedMessages),
@@ -164,6 +170,7 @@ func DefaultPolicy() Policy {
 		RatingWindow:          goDuration(p.rating_window),
 		FirstCountdown:        goDuration(p.first_countdown),
 		LongestCountdown:      goDuration(p.longest_countdown),
+		Grace:                 goDuration(p.grace),
 		StuckAfter:            goDuration(p.stuck_after),
 		TextsBeforeCall:       int(p.texts_before_call),
 		UnslowedMessages:      int(p.unslowed_messages),

@@ -177,6 +177,16 @@ var settings = map[string]struct {
 			f.held("ann", Text, Countdown, 37*time.Second)
 		},
 	},
+	"Grace": {
+		func(p *Policy) { p.Grace = 7 * time.Second },
+		func(f *fixture) {
+			f.order("ann", Text)
+			f.wait(23*time.Second - time.Microsecond)
+			f.held("ann", Text, Countdown, 7*time.Second+time.Microsecond)
+			f.wait(time.Microsecond)
+			f.order("ann", Text)
+		},
+	},
 	"StuckAfter": {
 		func(p *Policy) { p.StuckAfter = 77 * time.Second },
 		func(f *fixture) {

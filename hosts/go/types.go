@@ -65,6 +65,9 @@ type Policy struct {
 	// A signup's first message to a number also waits this long after any other signup's.
 	FirstCountdown   time.Duration
 	LongestCountdown time.Duration
+	// A request is granted if it comes no more than Grace before the end of the wait that was shown.
+	// It's at least 0, and shorter than FirstCountdown.
+	Grace time.Duration
 	// A call is offered once a text has failed, or has had no receipt for StuckAfter, or once
 	// TextsBeforeCall have been sent.
 	StuckAfter      time.Duration
@@ -105,7 +108,8 @@ const (
 // Hold stands in the way of a message. Request returns one as its error.
 type Hold struct {
 	Reason Reason
-	// Wait is the countdown to show. It's 0 if time alone won't help.
+	// Wait is the countdown to show. A request is granted from the policy's Grace before it ends. It's 0
+	// if time alone won't help.
 	Wait time.Duration
 	// VouchingHelps says when to show a CAPTCHA. After Vouch, the request would be granted, or would have
 	// a shorter wait, or a wait where now it has none.
@@ -139,7 +143,7 @@ type Status struct {
 	Text, Voice *Hold
 	// LiveMessages are the messages whose codes would be accepted now.
 	LiveMessages []int
-	// ExpiresAt is when the signup ends. A countdown that ends later is of no use to it.
+	// ExpiresAt is when the signup ends. A countdown is of no use to it if its grace begins later.
 	ExpiresAt   time.Time
 	GuessesLeft int
 	SpentCents  int64
