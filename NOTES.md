@@ -40,7 +40,8 @@
   only as it would in a new signup, but going back to an earlier number skips no wait.
 - A resend countdown, the wait for a call and a slowed range's gap are shown in full, and a request is
   granted up to the grace before they end. Any other wait is shown longer by the grace. The status shows no
-  hold once a request would be granted, and a hold with no wait isn't affected.
+  hold once a request would be granted, and a hold with no wait isn't affected. In Go a wait stops at the
+  longest `time.Duration`.
 - An early message is an ordinary one. Its code's lifetime, the next countdown and its range's gap run from
   when it was ordered. The grace doesn't lengthen the life of a code or a signup.
 - A policy is invalid if its grace is negative, or isn't shorter than `FirstCountdown`. A restart may change

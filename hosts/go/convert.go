@@ -5,6 +5,7 @@ import "C"
 
 import (
 	"fmt"
+	"math"
 	"runtime"
 	"time"
 	"unicode/utf8"
@@ -184,7 +185,14 @@ func goString(t C.resend_Text) string {
 	return string(unsafe.Slice((*byte)(unsafe.Pointer(t.data)), t.size))
 }
 
-func goDuration(d C.resend_Duration) time.Duration { return time.Duration(d) * time.Microsecond }
+// goDuration stops at the longest Duration, as Time.Sub does. A window that long, with the grace added,
+// would otherwise make a negative wait.
+func goDuration(d C.resend_Duration) time.Duration {
+	if d > cDuration(math.MaxInt64) {
+		return math.MaxInt64
+	}
+	return time.Duration(d) * time.Microsecond
+}
 
 func goSetupError(e *C.resend_SetupError) error {
 	return fmt.Errorf("%w: %s", setupErrors[e.kind], goString(*payload[C.resend_Text](&e.anon0)))

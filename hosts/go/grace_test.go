@@ -2,6 +2,7 @@ package resend
 
 import (
 	"fmt"
+	"math"
 	"os"
 	"testing"
 	"time"
@@ -134,6 +135,12 @@ func TestWhichGracesAreValid(t *testing.T) {
 	for _, policy.Grace = range []time.Duration{0, 29_999 * time.Millisecond} {
 		setUp(t, policy)
 	}
+}
+
+func TestAWaitThatTheGraceMakesTooLongForADurationIsTheLongest(t *testing.T) {
+	policy := lenient()
+	policy.RangeWindow, policy.MessagesPerNumber = math.MaxInt64, 1
+	setUpTexted(t, policy).held("ann", Text, NumberLimit, math.MaxInt64)
 }
 
 func TestRacingEarlyTapsGetOneMessage(t *testing.T) {
