@@ -19,6 +19,8 @@ fn looked(guide: Guide, id: Str, time: Moment) -> (Status?, Guide) {
 
 // The same for a request that comes just after the signup has been vouched for.
 fn vouched_and_requested(guide: Guide, id: Str, channel: Channel, time: Moment) -> Decision? {
+  proved require guide.policy.grace_fits(max(time, guide.ledger.now))
+
   spec now = max(time, guide.ledger.now)
 
   claim (result is not none) == guide.is_open(id, now)
@@ -56,9 +58,9 @@ spec fn Guide.leads_to(
   now: Moment,
 ) -> Bool {
   :hold(hold) = decision else return @can_send(signup, channel, now)
-  hold.can_end(now) and every later: Moment {
+  hold.less(@policy.grace).can_end(now) and every later: Moment {
     if later >= now {
-      @can_send(signup, channel, later) == hold.is_over(now, later)
+      @can_send(signup, channel, later) == hold.less(@policy.grace).is_over(now, later)
     }
   }
 }
@@ -85,7 +87,12 @@ proof fn advice_is_right(
   claim hold.vouching_helps == improves_on(decision, hold)
 
   // This is the first moment at which the vouched signup can have a message, if there is one.
-  first = if decision is :hold(next) { now + (next.wait else 0s) } else { now }
+  first = if decision is :hold(next) and next.wait is some(wait) {
+    now + (wait - guide.policy.grace)
+  } else {
+    now
+  }
+
   prove if improves_on(decision, hold) {
     first >= now
       and guide.can_send(signup.vouched(), channel, first)
@@ -93,8 +100,9 @@ proof fn advice_is_right(
   }
 }
 
-// When the countdown that a request was given has ended, the same request is granted, then or at
-// any later time before the signup expires, and not sooner. `now` is the Guide's time.
+// Within the grace of the end of the countdown that a request was given, the same request is
+// granted, then or at any later time before the signup expires, and not sooner. `now` is the
+// Guide's time.
 pub proof fn countdown_gives_a_code(
   guide: Guide,
   id: Str,
@@ -102,12 +110,14 @@ pub proof fn countdown_gives_a_code(
   time: Moment,
   later: Moment,
 ) {
+  require guide.policy.grace_fits(max(time, guide.ledger.now))
+
   spec now = max(time, guide.ledger.now)
 
   claim if requested(guide, id, channel, time) returns (some(:hold(hold)), after) {
     if hold.wait is some(wait) and now <= later < guide.signups[id].ends_at {
       if requested(after, id, channel, later) returns (decision, _) {
-        (decision is some(:send(_))) == (later - now >= wait)
+        (decision is some(:send(_))) == (later - now >= wait - guide.policy.grace)
       }
     }
   }
@@ -115,13 +125,16 @@ pub proof fn countdown_gives_a_code(
 
 // So it is with a countdown on the screen, and at once if the screen shows no hold.
 pub proof fn screen_is_right(guide: Guide, id: Str, channel: Channel, time: Moment, later: Moment) {
+  require guide.policy.grace_fits(max(time, guide.ledger.now))
+
   spec now = max(time, guide.ledger.now)
 
   claim if looked(guide, id, time) returns (some(status), after) {
     shown = if channel == :text { status.text } else { status.voice }
     if status.state == :open and now <= later < status.expires_at {
       if requested(after, id, channel, later) returns (decision, _) {
-        (decision is some(:send(_))) == (shown is not some(hold) or hold.is_over(now, later))
+        (decision is some(:send(_)))
+          == (shown is not some(hold) or hold.less(guide.policy.grace).is_over(now, later))
       }
     }
   }
@@ -129,6 +142,8 @@ pub proof fn screen_is_right(guide: Guide, id: Str, channel: Channel, time: Mome
 
 // A hold says that vouching helps just when the same request would then do better.
 pub proof fn vouching_helps_as_told(guide: Guide, id: Str, channel: Channel, time: Moment) {
+  require guide.policy.grace_fits(max(time, guide.ledger.now))
+
   claim if requested(guide, id, channel, time) returns (some(:hold(hold)), after) {
     if vouched_and_requested(after, id, channel, time) returns next {
       next is some(decision) and hold.vouching_helps == improves_on(decision, hold)
@@ -138,6 +153,8 @@ pub proof fn vouching_helps_as_told(guide: Guide, id: Str, channel: Channel, tim
 
 // So does a hold on the screen.
 pub proof fn vouching_helps_as_shown(guide: Guide, id: Str, channel: Channel, time: Moment) {
+  require guide.policy.grace_fits(max(time, guide.ledger.now))
+
   claim if looked(guide, id, time) returns (some(status), after) {
     shown = if channel == :text { status.text } else { status.voice }
     if shown is some(hold) and vouched_and_requested(after, id, channel, time) returns next {

@@ -145,7 +145,7 @@ spec fn Guide.would_grant(self, id: Text, channel: Channel, time: Moment) -> Boo
 spec fn Guide.can_send(self, signup: Signup, channel: Channel, time: Moment) -> Bool {
   (channel == :text
       or not @has_text_route(signup)
-      or timing.is_stuck(signup.attempts(), @policy, time))
+      or timing.is_stuck(signup.attempts(), @policy, time + @policy.grace))
     and any route in @policy.routes {
       @is_usable(signup, route, channel) and @is_ready(signup, route, time)
     }
@@ -162,13 +162,14 @@ spec fn Guide.gains_by_vouching(self, signup: Signup, channel: Channel, now: Mom
   }
 }
 
-// Says that a hold lasts just as long as it says, and is right about whether vouching would help.
+// Says that a hold lasts until just the grace before its wait ends, and is right about whether
+// vouching would help.
 spec fn Guide.explains(self, hold: Hold, signup: Signup, channel: Channel, now: Moment) -> Bool {
-  hold.can_end(now)
+  hold.less(@policy.grace).can_end(now)
     and hold.vouching_helps == @gains_by_vouching(signup, channel, now)
     and every later: Moment {
       if later >= now {
-        @can_send(signup, channel, later) == hold.is_over(now, later)
+        @can_send(signup, channel, later) == hold.less(@policy.grace).is_over(now, later)
       }
     }
 }
@@ -194,8 +195,8 @@ spec fn Guide.is_ready(self, signup: Signup, route: Route, time: Moment) -> Bool
   @ledger.owed(range, time) + route.price_cents <= @range_limit(signup)
     and (@zone_of(signup) is not some(zone)
       or @ledger.zone_owed(zone, time) + route.price_cents <= @zone_limit(signup, zone))
-    and (signup.is_vouched or @pacing.allows(range, time))
-    and time >= (timing.countdown_end(signup.attempts(), route, @policy) else time)
+    and (signup.is_vouched or @pacing.allows(range, time + @policy.grace))
+    and time + @policy.grace >= (timing.countdown_end(signup.attempts(), route, @policy) else time)
     and @inboxes.recent(signup.number, @policy.range_window, time) < @number_limit(signup)
     and (not signup.attempts().is_empty()
       or @inboxes.recent(signup.number, @policy.first_countdown, time) == 0)
@@ -354,11 +355,12 @@ export fn Guide.request(edit self, id: Str, channel: Channel, time: Moment) -> D
   claim succeeds == (old self).is_open(id, @ledger.now)
   claim (succeeds and result is :send(_)) == (old self).would_grant(id, channel, @ledger.now)
 
-  // A hold lasts just as long as it says.
-  claim if succeeds and result is :hold(hold) {
-    every later: Moment {
+  // A hold lasts until just the grace before its wait ends.
+  claim if succeeds and result is :hold(hold) and @policy.grace_fits(@ledger.now) {
+    hold.less(@policy.grace).can_end(@ledger.now) and every later: Moment {
       if later >= @ledger.now {
-        @can_send(@signups[id], channel, later) == hold.is_over(@ledger.now, later)
+        @can_send(@signups[id], channel, later)
+          == hold.less(@policy.grace).is_over(@ledger.now, later)
       }
     }
   }
@@ -413,8 +415,7 @@ export fn Guide.request(edit self, id: Str, channel: Channel, time: Moment) -> D
 
   // A hold says whether vouching would help. What that comes to is proved in laws.stet.
   claim if succeeds and result is :hold(hold) {
-    hold.can_end(@ledger.now)
-      and hold.vouching_helps == @gains_by_vouching(@signups[id], channel, @ledger.now)
+    hold.vouching_helps == @gains_by_vouching(@signups[id], channel, @ledger.now)
   }
 
   // Starting over skips no countdown.
@@ -605,7 +606,8 @@ fn Guide.offer(self, signup: Signup, channel: Channel, now: Moment) -> Offer {
   prove every later: Moment {
     if later >= now {
       candidates.any(each => each.ready_at <= later)
-        == (later >= opens_at and any route in usable { @is_ready(signup, route, later) })
+        == (later + @policy.grace >= opens_at
+          and any route in usable { @is_ready(signup, route, later) })
     }
   }
 
@@ -615,6 +617,16 @@ fn Guide.offer(self, signup: Signup, channel: Channel, now: Moment) -> Offer {
 // Returns an offer's hold as it's shown. Its wait ends one grace after a request would be granted,
 // so a tap that's a moment early gets its code even where a limit allows no slack.
 fn Guide.shown(self, hold: Hold, signup: Signup, channel: Channel, now: Moment) -> Hold {
+  proved require now >= @ledger.now and hold.can_end(now)
+  proved require every later: Moment {
+    if later >= now {
+      @can_send(signup, channel, later) == hold.is_over(now, later)
+    }
+  }
+
+  claim result.vouching_helps == @gains_by_vouching(signup, channel, now)
+  claim if @policy.grace_fits(now) { @explains(result, signup, channel, now) }
+
   Hold {
     ..@with_advice(hold, signup, channel, now),
     wait: hold.wait.map(wait => wait + @policy.grace),
@@ -670,7 +682,8 @@ fn Guide.candidate(
   claim result.route == route
   claim every later: Moment {
     if later >= @ledger.now {
-      (result.ready_at <= later) == (later >= opens_at and @is_ready(signup, route, later))
+      (result.ready_at <= later)
+        == (later + @policy.grace >= opens_at and @is_ready(signup, route, later))
     }
   }
 
@@ -938,15 +951,11 @@ fn Guide.hold_on(self, signup: Signup, channel: Channel, now: Moment) -> Hold? {
   }
 
   claim if signup.state(now) == :open and result is some(hold) {
-    hold.can_end(now) and hold.vouching_helps == @gains_by_vouching(signup, channel, now)
+    hold.vouching_helps == @gains_by_vouching(signup, channel, now)
   }
 
-  claim if signup.state(now) == :open and result is some(hold) {
-    every later: Moment {
-      if later >= now {
-        @can_send(signup, channel, later) == hold.is_over(now, later)
-      }
-    }
+  claim if signup.state(now) == :open and result is some(hold) and @policy.grace_fits(now) {
+    @explains(hold, signup, channel, now)
   }
 
   if signup.state(now) != :open { return Hold { reason: :signup_closed } }

@@ -34,6 +34,12 @@ pub spec fn Hold.can_end(self, now: Moment) -> Bool {
   @wait is not some(wait) or (wait > 0s and now + wait - now == wait)
 }
 
+// Returns the hold with a wait that's shorter by the grace, if it has one.
+pub spec fn Hold.less(self, grace: Duration) -> Hold {
+  wait = @wait else return self
+  Hold { ..self, wait: wait - grace }
+}
+
 // A route that a signup can afford, with when it may be used and what holds it up until then.
 pub data Candidate { route: Route, ready_at: Moment, reason: Reason, merit: Merit }
 

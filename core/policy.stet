@@ -70,6 +70,7 @@ pub spec fn Policy.is_sound(self) -> Bool {
     and @max_wrong_guesses >= 1
     and 1 <= @range_digits <= phone.max_digits
     and 0 <= @number_reserve < @messages_per_number
+    and 0s <= @grace < @first_countdown <= @longest_countdown
     and @unslowed_messages >= 1
     and @messages_per_completion >= 1
     and every route in @routes { route.price_cents >= 1 }
@@ -77,6 +78,10 @@ pub spec fn Policy.is_sound(self) -> Bool {
       0 <= zone.reserve_cents <= zone.allowance_cents and zone.prefix.size - 1 <= @range_digits
     }
 }
+
+// Says that the grace doesn't reach back past the earliest Moment, 18,000 years ago. If it does, a
+// Duration may be too short to hold a wait with the grace added.
+pub spec fn Policy.grace_fits(self, now: Moment) -> Bool { now - @grace + @grace == now }
 
 // Says what's wrong with a policy, if anything is.
 pub fn fault_in(policy: Policy) -> Text? {
