@@ -140,6 +140,27 @@ pub proof fn screen_is_right(guide: Guide, id: Str, channel: Channel, time: Mome
   }
 }
 
+// The grace doesn't flood a phone. Unless the signup's last message to it failed, a resend gains no
+// more than the grace on the shortest countdown.
+pub proof fn resends_stay_apart(guide: Guide, id: Str, channel: Channel, time: Moment) {
+  spec now = max(time, guide.ledger.now)
+
+  claim if requested(guide, id, channel, time) returns (some(:send(_)), _) {
+    if guide.signups[id].attempts().last() is some(latest) and latest.delivery != :failed {
+      now + guide.policy.grace >= latest.sent_at + guide.policy.first_countdown
+    }
+  }
+}
+
+// Someone who can be texted tries a text first, unless the policy asks for none before a call.
+pub proof fn text_comes_first(guide: Guide, id: Str, time: Moment) {
+  claim if requested(guide, id, :voice, time) returns (some(:send(order)), _) {
+    guide.signups[id].messages.any(message => message.to == order.to)
+      or not guide.has_text_route(guide.signups[id])
+      or guide.policy.texts_before_call <= 0
+  }
+}
+
 // A hold says that vouching helps just when the same request would then do better.
 pub proof fn vouching_helps_as_told(guide: Guide, id: Str, channel: Channel, time: Moment) {
   require guide.policy.grace_fits(max(time, guide.ledger.now))

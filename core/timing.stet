@@ -18,6 +18,8 @@ pub fn countdown_end(attempts: [Message], route: Route, policy: Policy) -> Momen
 
 // The countdown doubles with each message, up to a limit.
 fn countdown(sent: Int, policy: Policy) -> Duration {
+  claim if policy.is_sound() { result >= policy.first_countdown }
+
   var wait = policy.first_countdown
   for _ in 1..sent { wait *= 2 }
   min(wait, policy.longest_countdown)
