@@ -96,11 +96,16 @@ The numbers here are the defaults in [`Policy`](hosts/go/types.go).
   number, then the best completion rate over the last hour, then the cheapest.
 - **Countdown.** 30 seconds, doubling up to 5 minutes. If the last message failed, a route that hasn't
   been tried can be used at once.
+- **Grace.** It's 0, unless you set one that's shorter than the first countdown. A request is granted if it
+  comes no more than the grace before the end of the wait that was shown, and `Status` then shows no hold.
+  A resend countdown, the wait for a call and a slowed range's gap are shown in full, and may be cut short.
+  Allowances, reserves and the two rules for numbers never give way, so their waits are shown longer by the
+  grace. An early message is an ordinary one, and `Restore` takes a changed grace at once.
 - **Numbers.** Over all signups and both channels, a number gets at most 10 messages in any 24 hours, and
   a signup's first message to it waits until 30 seconds after its last. No failure, correction,
   verification or restart lifts either rule. A limit that's changed at `Restore` applies at once.
 - **Calls.** One is offered when a text has failed or has had no receipt for 45 seconds, after two
-  texts, or if the number can't be texted.
+  texts, or if the number can't be texted. So vouching takes a call away if it makes a text affordable.
 - **Ranges.** A range is the numbers with the same first 7 digits. In 24 hours it gets 20 messages at
   full speed, and 4 more for each finished signup. Then the gap between its messages grows by 30
   seconds with each, up to 30 minutes.
@@ -182,9 +187,12 @@ the latest time that it has been given.
   restart keeps the count. No order takes a number past the limit that's then in force. A signup's first
   message to a number isn't ordered within `FirstCountdown` of another, unless a restart has lengthened
   that countdown after the other was forgotten.
-- **Countdowns.** When the wait that `Request` or `Status` gave has ended, the request is granted, then
-  or later, and not sooner. That's if the signup hasn't expired, and no other call came between. If
-  `Status` shows no hold, a request is granted, and if it shows one with no wait, time won't help.
+- **Countdowns.** Once the wait that `Request` or `Status` gave has no more than the grace left, the request
+  is granted, then or later, and not sooner. That's if the signup hasn't expired, and no other call came
+  between. If `Status` shows no hold, a request is granted, and if it shows one with no wait, time won't
+  help. A resend never comes sooner than `FirstCountdown`, less the grace, after the signup's last message to
+  that number, unless that one failed.
+- **Calls.** A signup's first message to a number that it could text is a text, unless `TextsBeforeCall` is 0.
 - **Status** shows the signup's real state, number, vouching, end, guesses left, spending and live codes.
 - **Restarts.** `Restore` takes what `Save` returned, given a valid policy with the same ranges and
   window, and a clock that's at most 5 seconds behind. Every signup is then as it was, with its spending,
@@ -197,13 +205,15 @@ The claims are beside the code, and those about several calls are in [laws.stet]
 
 **Where the proofs stop.** They take your word for which codes an entry matches. They say nothing of
 what happened after the snapshot that you restore, and can't tell if it's an old one. The checksum
-catches accidents and not forgery.
+catches accidents and not forgery. What they say of a hold's wait leaves out a grace that reaches back over
+18,000 years before 1970, which Go can't give.
 
 **Only tested:** reading a number; which policies are valid; completion rates, and which carrier is chosen;
 how long a countdown should be; when a range is slowed, and by how much; the reason that a hold or a refused
-call gives; that what's over is forgotten; that an earlier version's snapshot opens; damage to more than one
-byte of a snapshot; and all the Go code, including that each setting arrives, the real clock, and calls that
-race. Long random runs with many policies compare the decisions with a [plain model](tests/model.tests).
+call gives; that what's over is forgotten; that an earlier version's snapshot opens; that with no grace
+every answer is as it was before there was one; damage to more than one byte of a snapshot; and all the Go
+code, including that each setting arrives, the real clock, and calls that race. Long random runs with many
+policies compare the decisions with a [plain model](tests/model.tests).
 
 **Checked at run time:** that an account's running total doesn't overflow. If it did, or memory ran out, the
 Guide would lose its state and return `ErrBroken` from then on.

@@ -79,8 +79,8 @@ pub spec fn Policy.is_sound(self) -> Bool {
     }
 }
 
-// Says that the grace doesn't reach back past the earliest Moment, 18,000 years ago. If it does, a
-// Duration may be too short to hold a wait with the grace added.
+// Says that the grace doesn't reach back past the earliest Moment, 18,000 years before 1970. If
+// it does, a Duration may be too short to hold a wait with the grace added.
 pub spec fn Policy.grace_fits(self, now: Moment) -> Bool { now - @grace + @grace == now }
 
 // Says what's wrong with a policy, if anything is.
