@@ -28,11 +28,7 @@ fn Account.of(charges: [Charge]) -> Account {
   claim result.charges == charges
 
   var account = Account {}
-  for at, charge in charges {
-    invariant account.charges == charges[..at]
-
-    account.add(charge)
-  }
+  for charge in charges { account.add(charge) }
 
   account
 }
