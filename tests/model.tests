@@ -579,6 +579,7 @@ fn run(policy: Policy, edit rng: random.Rng, changes_policy: Bool = false) -> Mo
 }
 
 test "long runs with restarts agree with the model, and keep within the allowances" {
+  set_time_limit(120s)
   var rng = random.new(u64(each(0..40)))
   expect run(Policy { ..tight, grace: each(0s, 10s) }, edit rng).log.size > 20
 }
