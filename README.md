@@ -156,8 +156,8 @@ policy.RangeReserveCents, policy.NumberReserve = 200, 2
 These hold for every sequence of calls on the Stet library. Times are by the Guide's clock, which is
 the latest time that it has been given.
 - **Codes.** A new code works for its whole lifetime, unless its own signup's number is changed or that
-  signup is verified or locked. No call about another signup affects it. The one exception is an entry
-  that also matches a canceled code, which is refused.
+  signup is verified or locked. But an entry that also matches a canceled code is refused. No call about
+  another signup affects a code.
 - **Guesses.** In an open signup, each entry is accepted or adds one wrong guess, unless you name a
   message that doesn't exist. Nothing else changes the count before the signup has expired. Only the
   last allowed guess locks a signup, and only an accepted code verifies it.
@@ -167,56 +167,62 @@ the latest time that it has been given.
 - **Routes.** An order goes to the signup's number by the channel that was asked for. Its route is in
   the policy, and is that carrier's longest matching prefix.
 - **Receipts.** A receipt marks the message that it names and no other, and a delivery outweighs a failure.
-- **Credit.** When a code is entered, only a route that carried it is credited, and not for a message that
-  failed if another didn't.
+- **Credit.** The route that's picked to be credited with an entered code is one that carried it. A failed
+  message is picked only if all that carried the code failed.
 - **Spending.** Every order is charged in full to its signup and its range. A signup never costs more
   than its allowance, and nor does a range, in any window of time, even one that spans restarts. If a
   restart lowers the allowance, no order takes a window past the new one.
 - **Zones.** Every order is charged in full to the zone with its number's longest matching prefix, and to no
   other. No order takes a zone past the allowance that's then in force, in any window, even one that spans
-  restarts. Whatever zones a restart brings, each owes just what its numbers have cost within the window.
-  The report gives that for each zone, up to the largest `int64`, in the policy's order, and changes
-  nothing but the time.
-- **Reserves.** After an order for a signup that isn't vouched for, the reserves of its number, its range
-  and its zone are all whole. A vouched signup is held to the full limits, and not by a slowed range.
+  restarts. What counts against a zone is just what its numbers have cost within the window, even if a
+  restart changed the zones. `ZoneReport` gives that for each zone, up to the largest `int64`, in the
+  policy's order, and changes nothing but the time.
+- **Reserves.** A signup that isn't vouched for takes nothing from the reserve of its number, its range or
+  its zone. A vouched signup may use them all, and doesn't wait for a slowed range.
 - **Vouching.** Any open signup can be vouched for, and no other. Nothing else makes a signup vouched for.
-  Until it expires, it stays so just until its number changes. A hold, from `Request` or `Status`, says that
+  That lasts until it expires or its number changes. A hold, from `Request` or `Status`, says that
   vouching helps just when vouching at that moment would get the request granted, or a shorter wait, or a
   wait where there was none.
 - **Numbers.** Every order counts against its number for a whole window, whatever happens next, and a
   restart keeps the count. No order takes a number past the limit that's then in force. A signup's first
-  message to a number isn't ordered within `FirstCountdown` of another, unless a restart has lengthened
-  that countdown after the other was forgotten.
-- **Countdowns.** Once the wait that `Request` or `Status` gave has no more than the grace left, the request
-  is granted, then or later, and not sooner. That's if the signup hasn't expired, and no other call came
-  between. If `Status` shows no hold, a request is granted, and if it shows one with no wait, time won't
-  help. A resend never comes sooner than `FirstCountdown`, less the grace, after the signup's last message to
-  that number, unless that one failed.
-- **Calls.** A signup's first message to a number that it could text is a text, unless `TextsBeforeCall` is 0.
+  message to a number comes at least `FirstCountdown` after that number's last one, unless a restart
+  lengthened the countdown when that one was already forgotten. Another signup's resend may follow at once.
+- **Countdowns.** When `Request` or `Status` shows a wait, a request is granted from one grace before it
+  ends, and no sooner. If `Status` shows no hold, a request is granted, and if it shows one with no wait, time
+  won't help. All that assumes that the signup hasn't expired, and that the Guide got no other call meanwhile.
+- **Resends.** A resend waits at least `FirstCountdown`, less the grace, after the message that's found to be
+  the signup's last to that number, unless that one failed. Finding that message, and keeping its time and
+  receipt through a correction, are only tested.
+- **Calls.** Someone who can be texted tries a text first, unless `TextsBeforeCall` is 0. That's proved of a
+  signup's first message to a number. If that was a call, because no text was possible then, more calls may
+  follow with no text.
 - **Status** shows the signup's real state, number, vouching, end, guesses left, spending and live codes.
 - **Restarts.** `Restore` takes what `Save` returned, given a valid policy with the same ranges and
   window, and a clock that's at most 5 seconds behind. Every signup is then as it was, with its spending,
-  wrong guesses, vouching and canceled codes, every range owes what it did, and time hasn't gone back. Otherwise
-  the error blames the policy if that's at fault, or else the clock, and never the snapshot. If any one
-  byte has changed, it's refused, and as damaged if the policy is valid.
-- The library can't panic, except at the check named below.
+  wrong guesses, vouching and canceled codes. Every range's spending still counts, and time hasn't gone back.
+- **Snapshots.** A good snapshot is never called damaged. If it's refused, the error blames the policy if
+  that's at fault, or else the clock. One with a single changed byte is always refused, and is called
+  damaged if the policy is valid.
+- **Panics.** The library's own code never indexes out of range or overflows, except for the running total
+  named below. That no call panics for another reason is only tested.
 
 The claims are beside the code, and those about several calls are in [laws.stet](laws.stet).
 
 **Where the proofs stop.** They take your word for which codes an entry matches. They say nothing of
 what happened after the snapshot that you restore, and can't tell if it's an old one. The checksum
-catches accidents and not forgery. What they say of a hold's wait leaves out a grace that reaches back over
-18,000 years before 1970, which Go can't give.
+catches accidents and not forgery. What they say of holds leaves out a grace of many thousands of years,
+which Go can't give.
 
 **Only tested:** reading a number; which policies are valid; completion rates, and which carrier is chosen;
-how long a countdown should be; when a range is slowed, and by how much; the reason that a hold or a refused
-call gives; that what's over is forgotten; that an earlier version's snapshot opens; that with no grace
-every answer is as it was before there was one; damage to more than one byte of a snapshot; and all the Go
-code, including that each setting arrives, the real clock, and calls that race. Long random runs with many
+how long a countdown should be; when a range is slowed, and by how much; the reason for a hold, or for any
+error but `Restore`'s; that what's over is forgotten; that an earlier version's snapshot opens; that with no
+grace every answer is as it was before there was one; damage to more than one byte of a snapshot; and all the
+Go code, including that each setting arrives, the real clock, and calls that race. Long random runs with many
 policies compare the decisions with a [plain model](tests/model.tests).
 
-**Checked at run time:** that an account's running total doesn't overflow. If it did, or memory ran out, the
-Guide would lose its state and return `ErrBroken` from then on.
+**Checked at run time:** that the running total of a range's or a zone's spending doesn't overflow, and that
+a hold with a wait has a route to wait for. If either check failed, or memory ran out, the Guide would lose
+its state and return `ErrBroken` from then on.
 
 After two hours at a million signups an hour, a signup took about 10 µs and the Guide held 1.7 GB. One
 call a minute took up to 120 ms to forget old signups, and `Save` took 2 seconds. Each number is kept, and
