@@ -63,6 +63,10 @@ pub type Guide {
   // Only a request spends anything.
   claim every pub method except [request] { @ledger.history == old @ledger.history }
 
+  // Only a request counts against a carrier, and only an entry counts for one.
+  claim every pub method except [request] { Ratings.add never called }
+  claim every pub method except [enter] { Ratings.complete never called }
+
   // No failure, correction or verification changes what a number has been sent.
   claim every pub method except [request] { @counts_order(old self, none) }
 
@@ -422,6 +426,18 @@ export fn Guide.request(edit self, id: Str, channel: Channel, time: Moment) -> D
   claim if succeeds and result is :send(order) {
     (old @signups)[id].messages.any(message => message.to == order.to)
       or (old @inboxes).recent(order.to, @policy.first_countdown, @ledger.now) == 0
+  }
+
+  // A resend by the same channel never counts toward a carrier's rate. A message that isn't counted
+  // is marked so, and then `enter` gives no credit for it.
+  claim before Ratings.add(_, _, _) {
+    every earlier in (old @signups)[id].messages {
+      earlier.to != (old @signups)[id].number or earlier.route.channel != channel
+    }
+  }
+
+  claim if succeeds and result is :send(order) {
+    @signups[id].messages[order.message].is_rated == (Ratings.add called)
   }
 
   now = @advance(time)
@@ -853,12 +869,13 @@ export fn Guide.enter(edit self, id: Str, matches: [Int], time: Moment) -> Verdi
       == (old @signups)[id].wrong_guesses + if result == :accepted { 0 } else { 1 }
   }
 
-  // A route only gains if it carried the code. If it's known to have failed, so must all the others
-  // have.
+  // A route only gains if it carried the code, in a message that counts toward its rate. If that's
+  // known to have failed, so must all the others have.
   claim before Ratings.complete(_, route, _) {
     messages = (old @signups)[id].messages
     any at in matches {
       messages[at].route == route
+        and messages[at].is_rated
         and (messages[at].delivery != :failed
           or matches.all(other => messages[other].delivery == :failed))
     }

@@ -47,8 +47,8 @@ pub type Signup {
 
 pub Signup is Bytes
 
-// Says that no guess was given back, no limit raised, no message dropped and no canceled code
-// revived.
+// Says that no guess was given back, no limit raised, no message dropped or rated anew, and no
+// canceled code revived.
 pub spec fn Signup.continues(self, before: Signup) -> Bool {
   @wrong_guesses >= before.wrong_guesses
     and @max_wrong_guesses == before.max_wrong_guesses
@@ -62,6 +62,7 @@ pub spec fn Signup.continues(self, before: Signup) -> Bool {
       message.to == was.to
         and message.route == was.route
         and message.expires_at == was.expires_at
+        and message.is_rated == was.is_rated
         and (message.is_canceled or not was.is_canceled)
     }
 }

@@ -320,6 +320,9 @@ fn Model.request(edit self, edit guide: Guide, user: Int, channel: Channel) {
       expect order.to == number and order.message == @positions(user).size
       expect order.expires_at == @now + @policy.code_lifetime
 
+      // Only a signup's first text to a number, and its first call to it, count for a carrier.
+      alike =
+        @log.count(sent => (sent.user, sent.to, sent.route.channel) == (user, number, channel))
       @log.push(Sent {
         user,
         to: number,
@@ -327,7 +330,7 @@ fn Model.request(edit self, edit guide: Guide, user: Int, channel: Channel) {
         at: @now,
         expires_at: order.expires_at,
         policy: @policy,
-        is_rated: @gap(number) == 0s,
+        is_rated: alike == 0 and @gap(number) == 0s,
         is_vouched: @users[user].is_vouched(),
       })
 
