@@ -24,6 +24,7 @@
 12. A signup that isn't vouched for never takes anything from a reserve.
 13. With no grace, every answer is as it was before there was one.
 14. Someone who can be texted tries a text first, unless the policy's `TextsBeforeCall` is 0.
+15. A resend by the same channel never counts toward a carrier's rate, unless an earlier version counted it.
 
 ## Other rules
 - A number is a plus sign and 7 to 15 digits. Spaces and dashes of any kind, invisible marks, dots, round
@@ -73,9 +74,14 @@
 - A late delivery receipt withdraws the offer of a call, unless a call or enough texts have been sent.
 - A carrier has a rate for each of its routes, so list it by country to rate it by country. Each route
   is credited with five completed messages, so one that's new or has been idle gets tried.
-- A message counts as uncompleted from when it's sent, for its carrier and for its range.
-- Messages to a slowed range don't count toward a carrier's rate, vouched for or not. Calls are slowed as
-  texts are, and honest users in the range wait along with everyone else until they're vouched for.
+- A later text or call to the same number counts toward a carrier's rate neither as sent nor as completed,
+  and its code credits no other message's carrier. Going back to an earlier number starts nothing afresh.
+  A message in a snapshot counts as it did when it was saved.
+- Every message and completion counts toward its range's slowdown. A message is uncompleted from when it's
+  sent, for its range and for any carrier that it counts toward.
+- Messages to a slowed range don't count toward a carrier's rate, vouched for or not, and no later one takes
+  their place. Calls are slowed as texts are, and honest users in the range wait along with everyone else
+  until they're vouched for.
 - If the best carrier has to wait or costs too much, and another can send now, the other is used. If two are
   equal in every way, the first in the policy is.
 - If the clock goes back, the Guide's time stands still until it catches up, and so do its countdowns.

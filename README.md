@@ -93,7 +93,8 @@ which refills every allowance. It gives the first of these that applies:
 The numbers here are the defaults in [`Policy`](hosts/go/types.go).
 
 - **Carrier.** Of those that it can afford, it takes the one that this signup has tried least on this
-  number, then the best completion rate over the last hour, then the cheapest.
+  number, then the best completion rate over the last hour, then the cheapest. Only a signup's first text
+  to a number, and its first call to it, count toward a rate.
 - **Countdown.** 30 seconds, doubling up to 5 minutes. If the last message failed, a route that hasn't
   been tried can be used at once.
 - **Grace.** It's 0, unless you set one that's shorter than the first countdown. A request is granted if it

@@ -523,8 +523,10 @@ fn Guide.send(edit self, id: Str, route: Route) -> Order {
     }
   }
 
-  // It isn't the carrier's fault that nobody finishes in a slowed range.
-  is_rated = not @pacing.is_slowed(range, @policy, now)
+  // It isn't the carrier's fault that nobody finishes in a slowed range. Nor that many resends go
+  // to people who can't be reached, which would keep the carrier in second place there for good.
+  is_rated =
+    not @pacing.is_slowed(range, @policy, now) and not @signups[id].has_tried(route.channel)
   if is_rated { @ratings.add(route, now) }
   @pacing.add(range, @policy, now)
 

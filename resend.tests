@@ -206,7 +206,9 @@ test "traffic leaves a carrier whose codes aren't entered, and tries it again la
 test "a resend switches carrier, even to one that's dearer and rated lower" {
   var guide = guide_for_ann()
   guide.start("bob", bob, second(0))
+  guide.start("cam", "+998900000000", second(0))
   expect guide.order("bob", 0).route.carrier == "acme"
+  expect guide.order("cam", 0).route.carrier == "bolt"
   expect guide.order("bob", 100).route.carrier == "bolt"
   expect guide.enter("bob", [0], second(101)) == :accepted
 

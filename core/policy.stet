@@ -34,7 +34,7 @@ pub data Policy {
   signup_lifetime: Duration = 1h,
   max_wrong_guesses: Int = 5,
 
-  // Carriers are rated by the messages that they were given within this time.
+  // Carriers are rated by the first texts and calls that they were given within this time.
   rating_window: Duration = 1h,
 
   // The wait after a number's first message. It doubles with each one, up to longest_countdown.

@@ -2,7 +2,7 @@
 
 import bytes { Bytes }
 import ./phone
-import ./routes { Route }
+import ./routes { Channel, Route }
 
 pub type Delivery = unknown | failed | delivered
 
@@ -128,6 +128,11 @@ pub fn Signup.live_messages(self, now: Moment) -> List<Int> {
 // Returns the messages to the present number, including any from before it was changed and changed
 // back.
 pub fn Signup.attempts(self) -> List<Message> { @messages.filter(message => message.to == @number) }
+
+// Says whether any of its attempts went by a channel.
+pub fn Signup.has_tried(self, channel: Channel) -> Bool {
+  @messages.any(message => message.to == @number and message.route.channel == channel)
+}
 
 // Says that a signup has had one more message, and is otherwise as it was.
 pub spec fn Signup.has_sent(

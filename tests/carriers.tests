@@ -107,11 +107,39 @@ test "a second text's code earns its carrier nothing" {
   expect begin(edit guide, "c", number(2), 41) == "acme"
 }
 
+test "nor does it earn the first text's carrier anything" {
+  var guide = Guide.new(rivals, second(0))
+  expect begin(edit guide, "a", number(0), 0) == "acme"
+  expect send(edit guide, "a", 30) == "bolt"
+  expect guide.enter("a", [1], second(40)) == :accepted
+  expect begin(edit guide, "b", number(1), 41) == "bolt"
+}
+
 test "the first text to a corrected number counts" {
   var guide = guide_with_two_texts(1)
   guide.change_number("a", number(3), second(30))
   expect send(edit guide, "a", 30) == "acme"
   expect begin(edit guide, "c", number(2), 41) == "bolt"
+}
+
+test "going back to an earlier number starts nothing afresh" {
+  var guide = Guide.new(rivals, second(0))
+  expect begin(edit guide, "a", number(0), 0) == "acme"
+  guide.change_number("a", number(3), second(10))
+  guide.change_number("a", number(0), second(20))
+  expect send(edit guide, "a", 30) == "bolt"
+  expect begin(edit guide, "b", number(1), 31) == "bolt"
+}
+
+test "no later text takes the place of a first one that went to a slowed range" {
+  var guide = Guide.new(Policy { ..rivals, unslowed_messages: 1 }, second(0))
+  expect begin(edit guide, "a", "+14155550001", 0) == "acme"
+  expect begin(edit guide, "b", "+14155550002", 30) == "bolt"
+
+  // This ends the slowdown, and leaves both carriers with a perfect rate.
+  expect guide.enter("a", [0], second(31)) == :accepted
+  expect send(edit guide, "b", 60) == "acme"
+  expect begin(edit guide, "c", number(2), 61) == "acme"
 }
 
 test "a first call counts, and a second doesn't" {

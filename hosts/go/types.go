@@ -59,7 +59,7 @@ type Policy struct {
 	// A signup expires SignupLifetime after it starts, or with its last code if that's later.
 	SignupLifetime  time.Duration
 	MaxWrongGuesses int
-	// Carriers are rated by the messages that they were given within the last RatingWindow.
+	// Carriers are rated by the first texts and calls that they were given within the last RatingWindow.
 	RatingWindow time.Duration
 	// FirstCountdown follows a number's first message. It doubles with each, up to LongestCountdown.
 	// A signup's first message to a number also waits this long after any other signup's.
