@@ -11,10 +11,10 @@ func Example() {
 	// 09:00:48  That text fails, so she takes a call   voice to +14155550123 by acme
 	// 09:00:58  The slow text arrives after all        accepted
 	// Her signup is verified, and cost 17 cents.
-	// In a day, bots in one range ask for 8640 texts. They get 97, for 206 cents.
+	// In a day, bots in one range ask for 8640 texts. They get 97, for 219 cents.
 	// 09:00:58  Bea signs up in the bots' range        resend: held for 18m20s: range slowed
 	// 09:00:58  She's shown a CAPTCHA                  solved
 	// 09:00:58  She's vouched for                      text to +882123409999 by acme
 	// 09:01:18  She enters her code                    accepted
-	// The zone +882 has used 202 of its 500 cents.
+	// The zone +882 has used 215 of its 500 cents.
 }
