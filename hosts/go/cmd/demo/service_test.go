@@ -3,6 +3,8 @@ package main
 import (
 	"errors"
 	"fmt"
+	"math/rand/v2"
+	"slices"
 	"testing"
 	"time"
 
@@ -102,5 +104,49 @@ func TestMyOldCodeDoesNotVerifySomeoneElsesNumber(t *testing.T) {
 		f.is(verdict, resend.ErrWrongCode)
 		f.hasGuessesLeft(id, 3)
 		f.is(f.checkCode(id, f.lastCode), nil)
+	}
+}
+
+// Signups follow each other at once or much later, and the service may stop or crash between them
+// and keep its codes. Earlier codes are tried before and after each of a signup's own texts.
+func TestNoSignupTakesAnEarlierOnesCode(t *testing.T) {
+	gaps := []time.Duration{0, time.Minute, time.Hour, time.Hour + 2*time.Minute, 48 * time.Hour}
+	for seed := range uint64(100) {
+		f, rng := setUp(t), rand.New(rand.NewPCG(seed, 0))
+		var earlier []string
+		for n := range 20 {
+			f.now = f.now.Add(gaps[rng.IntN(len(gaps))])
+			switch rng.IntN(6) {
+			case 0:
+				saved, err := f.guide.Save()
+				f.is(err, nil)
+				guide, err := resend.RestoreWithClock(usual(), saved, f.clock)
+				f.is(err, nil)
+				f.serve(guide, f.codes)
+			case 1:
+				guide, err := resend.NewWithClock(usual(), f.clock)
+				f.is(err, nil)
+				f.serve(guide, f.codes)
+			}
+
+			id, guesses := f.begin(fmt.Sprintf("+1%d0000", 200_000+n)), 5
+			var own []string
+			for range rng.IntN(5) {
+				if len(earlier) == 0 || rng.IntN(2) == 0 {
+					f.now = f.now.Add(2 * time.Minute)
+					f.is(f.sendCode(id, resend.Text), nil)
+					own = append(own, f.lastCode)
+				} else if code := earlier[rng.IntN(len(earlier))]; !slices.Contains(own, code) {
+					f.is(f.checkCode(id, code), resend.ErrWrongCode)
+					guesses--
+				}
+			}
+
+			f.hasGuessesLeft(id, guesses)
+			if len(own) > 0 && rng.IntN(2) == 0 {
+				f.is(f.checkCode(id, own[rng.IntN(len(own))]), nil)
+			}
+			earlier = append(earlier, own...)
+		}
 	}
 }
