@@ -25,6 +25,7 @@
 13. With no grace, every answer is as it was before there was one.
 14. Someone who can be texted tries a text first, unless the policy's `TextsBeforeCall` is 0.
 15. A resend by the same channel never counts toward a carrier's rate, unless an earlier version counted it.
+16. In the small caller, an earlier signup's code is a wrong guess in a later one.
 
 ## Other rules
 - A number is a plus sign and 7 to 15 digits. Spaces and dashes of any kind, invisible marks, dots, round
@@ -36,7 +37,7 @@
 - A code is accepted once. After that the signup takes only receipts.
 - A signup lasts until its last code expires, if that's after its own lifetime, so resends can keep it
   open until its allowance is spent. Once it ends it may be forgotten at any moment, and its id is then
-  unknown and free again.
+  unknown. `Start` would take that id again, but a service mustn't give it one twice.
 - Each number in a signup has its own countdown, which texts and calls share. A corrected number waits
   only as it would in a new signup, but going back to an earlier number skips no wait.
 - A resend countdown, the wait for a call and a slowed range's gap are shown in full, and a request is

@@ -24,6 +24,7 @@ your own module, run `go mod edit -require resend@v0.0.0 -replace resend=PATH/ho
 package main
 
 import (
+	"crypto/rand"
 	"errors"
 	"fmt"
 	"log"
@@ -43,10 +44,11 @@ func main() {
 	}
 	defer guide.Close()
 
-	if err := guide.Start("signup-1", "+44 7700 900123"); err != nil {
+	id := rand.Text() // Never use an id twice.
+	if err := guide.Start(id, "+44 7700 900123"); err != nil {
 		log.Fatal(err)
 	}
-	order, err := guide.Request("signup-1", resend.Text)
+	order, err := guide.Request(id, resend.Text)
 	if err != nil {
 		log.Fatal(err)
 	}
@@ -54,19 +56,19 @@ func main() {
 	fmt.Println(order.Route.Carrier, order.To) // acme +447700900123
 
 	var hold *resend.Hold
-	if _, err := guide.Request("signup-1", resend.Text); errors.As(err, &hold) {
+	if _, err := guide.Request(id, resend.Text); errors.As(err, &hold) {
 		fmt.Println(hold.Reason) // countdown, and hold.Wait says for how long
 	}
 
 	// Pass the messages whose code equals what was typed. Only nil means verified.
-	fmt.Println(guide.Enter("signup-1", nil))                  // resend: wrong code
-	fmt.Println(guide.Enter("signup-1", []int{order.Message})) // <nil>
+	fmt.Println(guide.Enter(id, nil))                  // resend: wrong code
+	fmt.Println(guide.Enter(id, []int{order.Message})) // <nil>
 }
 ```
 
 | Call | When |
 |-|-|
-| `Start` | Someone gives a number. Use a new id for each signup. |
+| `Start` | Someone gives a number. Use a new id for each signup, such as a random one. |
 | `Request` | They want a text or a call. You get an `Order` to send, or a `*Hold` that says why not, for how long, and whether vouching would help. |
 | `Vouch` | They've shown that they're real, say by a CAPTCHA. Ask for one when a hold has `VouchingHelps`. |
 | `Receipt` | A carrier says that a message was delivered, or wasn't. |
@@ -135,6 +137,12 @@ policy.RangeReserveCents, policy.NumberReserve = 200, 2
   each have their own allowances. A crash forgets later messages, spending, guesses and corrections, so an
   old number and its canceled code can come back. Drop the codes that you hold then, and always take a
   verified number from `Status`.
+- **If you use an id again, an old code can verify someone else's number.** `Start` only refuses an id that
+  it still remembers, and each signup numbers its messages from 0. So an old code that you've kept passes for
+  the new signup's message in the same position, and is accepted if that one is live. Until there is one, it
+  gives `ErrUnknownMessage` and costs no guess, so it can be tried until it works. A late receipt marks the
+  new signup's message too, which can withdraw the offer of a call or skip a countdown. service.go makes a
+  random id for each signup.
 - **A range is its leading digits, over a sliding window.** Every range has the same allowance.
 - **A failed message is charged.** It's counted when it's ordered, and nothing is refunded.
 - **The service makes a new code for each message.** If it sends one again, the Guide has to guess which

@@ -137,6 +137,9 @@ func (g *Guide) Save() (saved []byte, err error) {
 }
 
 // Start begins a signup under an id that you choose. Nothing is sent until it's requested.
+//
+// Never use an id twice. Once a signup is forgotten its id is taken again, and the Guide can't tell
+// its codes and late receipts from the new signup's.
 func (g *Guide) Start(id, number string) error {
 	if !utf8.ValidString(number) {
 		return ErrInvalidNumber

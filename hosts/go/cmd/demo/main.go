@@ -6,7 +6,6 @@ import (
 	"errors"
 	"fmt"
 	"log"
-	"strings"
 	"time"
 
 	"resend"
@@ -18,6 +17,8 @@ type demo struct {
 	// sent and sentCodes are what the carriers were given.
 	sent      []resend.Order
 	sentCodes []string
+	// bea is the only signup that can solve a CAPTCHA.
+	bea string
 }
 
 func main() {
@@ -40,7 +41,7 @@ func main() {
 		return nil
 	}
 	d.challenge = func(id string) bool {
-		if strings.HasPrefix(id, "bot") {
+		if id != d.bea {
 			return false
 		}
 		d.say("She's shown a CAPTCHA", "solved")
@@ -53,22 +54,28 @@ func main() {
 }
 
 func (d *demo) awkwardSignup() {
-	must(d.guide.Start("ann", "+1 415 555 0132"))
-	d.press("ann", 0, "Ann mistypes her number", resend.Text)
+	ann := d.begin("+1 415 555 0132")
+	d.press(ann, 0, "Ann mistypes her number", resend.Text)
 
-	must(d.guide.ChangeNumber("ann", "+1 415 555 0123"))
-	d.press("ann", 15, "She corrects it", resend.Text)
-	d.enter("ann", 5, "The first code is tried", d.sentCodes[0])
-	d.press("ann", 5, "Nothing has come, so she resends", resend.Text)
-	d.press("ann", 20, "The countdown ends", resend.Text)
+	must(d.guide.ChangeNumber(ann, "+1 415 555 0123"))
+	d.press(ann, 15, "She corrects it", resend.Text)
+	d.enter(ann, 5, "The first code is tried", d.sentCodes[0])
+	d.press(ann, 5, "Nothing has come, so she resends", resend.Text)
+	d.press(ann, 20, "The countdown ends", resend.Text)
 
-	must(d.guide.Receipt("ann", 2, false))
-	d.press("ann", 3, "That text fails, so she takes a call", resend.Voice)
-	d.enter("ann", 10, "The slow text arrives after all", d.sentCodes[1])
+	must(d.guide.Receipt(ann, 2, false))
+	d.press(ann, 3, "That text fails, so she takes a call", resend.Voice)
+	d.enter(ann, 10, "The slow text arrives after all", d.sentCodes[1])
 
-	status, err := d.guide.Status("ann")
+	status, err := d.guide.Status(ann)
 	must(err)
 	fmt.Printf("Her signup is %s, and cost %d cents.\n", status.State, status.SpentCents)
+}
+
+func (d *demo) begin(number string) string {
+	id, err := d.start(number)
+	must(err)
+	return id
 }
 
 func (d *demo) press(id string, seconds time.Duration, story string, channel resend.Channel) {
@@ -99,8 +106,7 @@ func (d *demo) dayOfBots() {
 	d.sent, d.sentCodes = nil, nil
 	for i := range bots {
 		d.now = d.now.Add(10 * time.Second)
-		id := fmt.Sprint("bot ", i)
-		must(d.guide.Start(id, fmt.Sprintf("+88212340%04d", i)))
+		id := d.begin(fmt.Sprintf("+88212340%04d", i))
 		var hold *resend.Hold
 		if err := d.sendCode(id, resend.Text); !errors.As(err, &hold) {
 			must(err)
@@ -115,12 +121,12 @@ func (d *demo) dayOfBots() {
 }
 
 func (d *demo) personAmongBots() {
-	must(d.guide.Start("bea", "+882 1234 09999"))
-	status, err := d.guide.Status("bea")
+	d.bea = d.begin("+882 1234 09999")
+	status, err := d.guide.Status(d.bea)
 	must(err)
 	d.say("Bea signs up in the bots' range", status.Text)
-	d.press("bea", 0, "She's vouched for", resend.Text)
-	d.enter("bea", 20, "She enters her code", d.sentCodes[len(d.sentCodes)-1])
+	d.press(d.bea, 0, "She's vouched for", resend.Text)
+	d.enter(d.bea, 20, "She enters her code", d.sentCodes[len(d.sentCodes)-1])
 
 	report, err := d.guide.ZoneReport()
 	must(err)

@@ -24,6 +24,16 @@ type service struct {
 	codes map[string]map[int]string
 }
 
+// start begins a signup, and returns its id. No id is used twice, even across a restart. If one
+// were, the earlier signup's codes and late receipts would pass for the new one's.
+func (s *service) start(number string) (string, error) {
+	id := rand.Text()
+	if err := s.guide.Start(id, number); err != nil {
+		return "", err
+	}
+	return id, nil
+}
+
 // sendCode handles the buttons "Send code", "Resend" and "Call me".
 func (s *service) sendCode(id string, channel resend.Channel) error {
 	n, err := rand.Int(rand.Reader, big.NewInt(1_000_000))

@@ -62,16 +62,11 @@ func (f *fixture) is(got, want error) {
 	}
 }
 
-// begin starts a signup under the first id that the service allows.
 func (f *fixture) begin(number string) string {
 	f.t.Helper()
-	for i := 0; ; i++ {
-		id := fmt.Sprint(i)
-		if err := f.guide.Start(id, number); !errors.Is(err, resend.ErrDuplicateSignup) {
-			f.is(err, nil)
-			return id
-		}
-	}
+	id, err := f.start(number)
+	f.is(err, nil)
+	return id
 }
 
 func (f *fixture) hasGuessesLeft(id string, want int) {
