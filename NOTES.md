@@ -26,6 +26,7 @@
 14. Someone who can be texted tries a text first, unless the policy's `TextsBeforeCall` is 0.
 15. A resend by the same channel never counts toward a carrier's rate, unless an earlier version counted it.
 16. In the small caller, an earlier signup's code is a wrong guess in a later one.
+17. A planned stop, by `SaveAndClose`, loses no code, cent, guess or correction.
 
 ## Other rules
 - A number is a plus sign and 7 to 15 digits. Spaces and dashes of any kind, invisible marks, dots, round
@@ -91,5 +92,6 @@
   A slowed range serves out its present gap, and a longer rating window brings back no forgotten message.
   Nor does a longer `FirstCountdown`, but a number's messages are kept for at least `RangeWindow`.
 - Messages in a snapshot from before `MessagesPerNumber` don't count toward it, or hold up another signup.
+- If `SaveAndClose` can't save, it doesn't close. On a Guide that's closed, it gives `ErrClosed`.
 - A snapshot is dated by the clock at `Save`, or by the Guide's time if that's later.
 - A snapshot from before they had a checksum counts as damaged.

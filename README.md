@@ -76,9 +76,24 @@ func main() {
 | `Enter` | They type a code, right or wrong. |
 | `Status` | You draw the screen: countdowns, whether to offer a call, and guesses left. |
 | `ZoneReport` | You want to see what counts against each zone now. |
-| `Save`, `Restore` | The service stops and starts. |
+| `Save` | Now and then, in case of a crash. The Guide keeps running, and the snapshot misses whatever comes after. |
+| `SaveAndClose`, `Restore` | The service stops and starts. |
 
 A Guide is safe for many goroutines.
+
+To stop, call `SaveAndClose`, and not `Save` and then `Close`. Each call that races it is either wholly in the
+snapshot, or returns `ErrClosed` and changes nothing, so it can be tried again after the restart.
+
+```go
+saved, err := guide.SaveAndClose()
+if err != nil {
+	return err // It hasn't closed the Guide.
+}
+// This is the only copy. Write it to a new file, sync that, and rename it over the last one.
+return store(saved)
+```
+
+The snapshot has no codes. So let your handlers finish sending what was ordered, and then save your codes too.
 
 `Restore` takes a clock that's up to 5 seconds behind the snapshot. The Guide's time, and so each
 countdown, then stands still until the clock catches up. If it refuses, don't just fall back on `New`,

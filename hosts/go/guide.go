@@ -48,9 +48,9 @@ func NewWithClock(policy Policy, clock func() time.Time) (*Guide, error) {
 	})
 }
 
-// Restore returns a Guide that carries on from what Save returned. The policy may have changed,
-// apart from RangeDigits and RangeWindow. The clock may be up to 5 seconds behind the snapshot, and
-// the Guide's time then stands still until it has caught up.
+// Restore returns a Guide that carries on from what Save or SaveAndClose returned. The policy may have
+// changed, apart from RangeDigits and RangeWindow. The clock may be up to 5 seconds behind the snapshot,
+// and the Guide's time then stands still until it has caught up.
 //
 // The error is the first that applies of ErrInvalidPolicy for a policy that's invalid in itself,
 // ErrInvalidSnapshot for damage, ErrInvalidPolicy for other range settings, and ErrClockBehind.
@@ -113,6 +113,10 @@ func steadyClock() func() time.Time {
 func (g *Guide) Close() {
 	g.mu.Lock()
 	defer g.mu.Unlock()
+	g.closeLocked()
+}
+
+func (g *Guide) closeLocked() {
 	if g.dead == ErrClosed {
 		return
 	}
@@ -123,17 +127,34 @@ func (g *Guide) Close() {
 }
 
 // Save returns everything that the Guide remembers, apart from its policy, for Restore. That includes
-// phone numbers. Other calls wait while it runs.
+// phone numbers. Other calls wait while it runs, and the snapshot misses them. To stop, use SaveAndClose.
 func (g *Guide) Save() (saved []byte, err error) {
 	err = g.call(func(now C.resend_Moment) error {
-		var list C.resend_U8List
-		if err := g.check(C.resend_try_Guide_save(g.heap, g.handle, now, &list)); err != nil {
-			return err
-		}
-		saved = bytes.Clone(unsafe.Slice((*byte)(list.data), list.size))
-		return g.check(C.resend_try_drop_U8List(g.heap, &list))
+		saved, err = g.saveLocked(now)
+		return err
 	})
 	return saved, err
+}
+
+// SaveAndClose is Save and Close in one step, for a planned stop. Any other call is either wholly in the
+// snapshot, or returns ErrClosed and changes nothing. If it can't save, it doesn't close.
+func (g *Guide) SaveAndClose() (saved []byte, err error) {
+	err = g.call(func(now C.resend_Moment) error {
+		if saved, err = g.saveLocked(now); err == nil {
+			g.closeLocked()
+		}
+		return err
+	})
+	return saved, err
+}
+
+func (g *Guide) saveLocked(now C.resend_Moment) ([]byte, error) {
+	var list C.resend_U8List
+	if err := g.check(C.resend_try_Guide_save(g.heap, g.handle, now, &list)); err != nil {
+		return nil, err
+	}
+	saved := bytes.Clone(unsafe.Slice((*byte)(list.data), list.size))
+	return saved, g.check(C.resend_try_drop_U8List(g.heap, &list))
 }
 
 // Start begins a signup under an id that you choose. Nothing is sent until it's requested.

@@ -432,6 +432,7 @@ func TestEveryCallWaitsForTheLock(t *testing.T) {
 		"Status":       func(g *Guide) { g.Status("ann") },
 		"ZoneReport":   func(g *Guide) { g.ZoneReport() },
 		"Save":         func(g *Guide) { g.Save() },
+		"SaveAndClose": func(g *Guide) { g.SaveAndClose() },
 		"Close":        func(g *Guide) { g.Close() },
 	}
 	methods := reflect.TypeFor[*Guide]()

@@ -12,8 +12,8 @@ import (
 const callers = 16
 
 // stopAmid has the callers each repeat a job until it fails, which only ErrClosed may cause. Once
-// they've done so many between them, it stops the Guide. It then restores it, and returns the old one.
-func (f *fixture) stopAmid(jobs int64, job func(caller int) error) *Guide {
+// they've done so many between them, it stops the Guide. It then restores it.
+func (f *fixture) stopAmid(jobs int64, job func(caller int) error) {
 	f.t.Helper()
 	var done atomic.Int64
 
@@ -46,18 +46,18 @@ func (f *fixture) stopAmid(jobs int64, job func(caller int) error) *Guide {
 		f.t.Fatal(err)
 	}
 	time.Sleep(10 * time.Millisecond)
-	saved, err := f.Save()
-	f.Close()
+	saved, err := f.SaveAndClose()
 	f.is(err, nil)
 	for range callers {
 		f.is(<-failures, ErrClosed)
 	}
 
-	old := f.Guide
+	_, err = f.SaveAndClose()
+	f.is(err, ErrClosed)
+
 	f.Guide, err = RestoreWithClock(usual(), saved, f.clock)
 	f.is(err, nil)
 	f.t.Cleanup(f.Guide.Close)
-	return old
 }
 
 // numberSource gives each number a range of its own.
@@ -175,4 +175,25 @@ func TestACallThatRacesAStopIsInTheSnapshotOrRefused(t *testing.T) {
 			}
 		}
 	}
+}
+
+func TestOnlyOneOfSeveralStopsGetsTheSnapshot(t *testing.T) {
+	f := setUp(t, usual())
+	f.equal(together(200, func(int) error {
+		_, err := f.SaveAndClose()
+		return err
+	}), 1)
+}
+
+func TestAPlainSaveOrAStopThatFailsLeavesTheGuideRunning(t *testing.T) {
+	f := setUp(t, usual())
+	_, err := f.Save()
+	f.is(err, nil)
+
+	f.now = time.Date(50_000, 1, 1, 0, 0, 0, 0, time.UTC)
+	_, err = f.SaveAndClose()
+	f.is(err, ErrInvalidArgument)
+
+	f.at(0)
+	f.order("ann", Text)
 }
