@@ -94,6 +94,25 @@ test "a signup expires, and is then forgotten" {
   expect guide.enter("ann", [], second(3660)) fails :unknown_signup
 }
 
+test "a number that's verified at the last moment can be read for a minute more" {
+  var guide = guide_for_ann()
+  _ = guide.order("ann", 3300)
+  guide.start("bob", bob, second(3840))
+  expect guide.enter("ann", [0], second(3900) - 1ms) == :accepted
+  guide.start("cam", "+998900000000", second(3900) + 1ms)
+
+  soon = guide.status("ann", second(3900) + 1ms)
+  expect (soon.state, soon.number, soon.expires_at) == (:verified, ann, second(3900))
+  if each(false, true) {
+    guide = Guide.restore(usual, guide.save(second(3930)), second(3930))
+  }
+
+  expect guide.start("ann", ann, second(3960) - 1ms) fails :duplicate_signup
+  expect guide.status("ann", second(3960) - 1ms) == soon
+  guide.start("dan", "+998910000000", second(7200))
+  expect guide.status("ann", second(7200)) fails :unknown_signup
+}
+
 test "the first code still works after a resend, and only once" {
   var guide = guide_for_ann()
   first = Order { message: 0, to: ann, route: route("acme", :text, 2), expires_at: second(600) }
