@@ -17,7 +17,21 @@ fn looked(guide: Guide, id: Str, time: Moment) -> (Status?, Guide) {
   (status, after)
 }
 
-// The same for a request that comes just after the signup has been vouched for.
+// Returns the Guide after an entry, if that's accepted.
+fn accepted(guide: Guide, id: Str, matches: [Int], time: Moment) -> Guide? {
+  var after = copy guide
+  verdict = after.enter(id, matches, time) catch _ { return none }
+  if verdict == :accepted { after } else { none }
+}
+
+// Returns the Guide after a start, whether or not that's refused.
+fn started(guide: Guide, id: Str, number: Str, time: Moment) -> Guide {
+  var after = copy guide
+  after.start(id, number, time) catch _ {}
+  after
+}
+
+// Returns what a request decides just after the signup has been vouched for.
 fn vouched_and_requested(guide: Guide, id: Str, channel: Channel, time: Moment) -> Decision? {
   proved require guide.policy.grace_fits(max(time, guide.ledger.now))
 
@@ -211,6 +225,26 @@ pub proof fn number_is_in_its_ranges_zone(guide: Guide, id: Str) {
 
   claim zones.find(guide.ledger.zones, phone.range_of(number, guide.policy.range_digits))
     == zones.find(guide.policy.zones, number)
+}
+
+// For a minute after my code is accepted, the service can read the number that I verified, even if
+// someone starts a signup meanwhile, under any id. Guide's own claims extend that to other calls.
+pub proof fn verified_number_can_be_read(
+  guide: Guide,
+  id: Str,
+  matches: [Int],
+  time: Moment,
+  other_id: Str,
+  other_number: Str,
+  later: Moment,
+) {
+  require later - max(time, guide.ledger.now) <= 1m
+
+  claim if accepted(guide, id, matches, time) returns some(verified) {
+    if looked(started(verified, other_id, other_number, later), id, later) returns (shown, _) {
+      shown is some(status) and status.state == :verified and status.number == guide.signups[id].number
+    }
+  }
 }
 
 // A restart keeps every signup as it was, with its spending, its wrong guesses and its canceled

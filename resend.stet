@@ -113,6 +113,17 @@ pub type Guide {
     }
   }
 
+  // For a minute past its end, no call forgets a verified signup, or changes its number or its end.
+  claim every pub method {
+    every id, before in old @signups {
+      if before.is_verified and @ledger.now - before.ends_at < 1m {
+        @signups.get(id) is some(after)
+          and after.is_verified
+          and (after.number, after.ends_at) == (before.number, before.ends_at)
+      }
+    }
+  }
+
   // Only the service's word makes a signup vouched for, and only for the number that it has then.
   claim every pub method except [vouch] {
     every id, after in @signups {

@@ -435,6 +435,11 @@ fn Model.ends_at(self, user: Int) -> Moment {
   end
 }
 
+// A verified signup is remembered for a minute past its end, and any other until its end.
+fn Model.kept_until(self, user: Int) -> Moment {
+  @ends_at(user) + if @users[user].is_verified { 1m } else { 0s }
+}
+
 fn Model.state(self, user: Int) -> State {
   if @users[user].is_verified { return :verified }
   if @users[user].wrong_guesses >= @users[user].max_wrong_guesses { return :locked }
@@ -446,8 +451,8 @@ fn is_known(edit guide: Guide, user: Int, now: Moment) -> Bool {
   true
 }
 
-// A signup that's closed refuses every call but a receipt, and is forgotten within a minute of its
-// end.
+// A signup that's closed refuses every call but a receipt, and is forgotten within a minute of when
+// it may be.
 fn Model.try_closed(edit self, edit guide: Guide, user: Int) {
   var refusals = List<Problem>()
   _ = guide.request("{user}", :text, @now) catch e { refusals.push(e) }
@@ -462,12 +467,12 @@ fn Model.try_closed(edit self, edit guide: Guide, user: Int) {
   }
 
   expect refusals.map(problem => copy problem.name) == List.filled(4, expected)
-  expect @now < @ends_at(user) + 1m or expected == "unknown_signup"
+  expect @now < @kept_until(user) + 1m or expected == "unknown_signup"
   @seen.add(expected)
 }
 
 fn Model.compare(self, edit guide: Guide, user: Int, clock: Moment) {
-  if @now >= @ends_at(user) and not is_known(edit guide, user, clock) { return }
+  if @now >= @kept_until(user) and not is_known(edit guide, user, clock) { return }
 
   own = @log.filter(sent => sent.user == user)
   status = guide.status("{user}", clock)
