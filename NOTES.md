@@ -27,6 +27,7 @@
 15. A resend by the same channel never counts toward a carrier's rate, unless an earlier version counted it.
 16. In the small caller, an earlier signup's code is a wrong guess in a later one.
 17. A planned stop, by `SaveAndClose`, loses no code, cent, guess or correction.
+18. For at least a minute after my code is accepted, the service can read the number that I verified.
 
 ## Other rules
 - A number is a plus sign and 7 to 15 digits. Spaces and dashes of any kind, invisible marks, dots, round
@@ -39,6 +40,8 @@
 - A signup lasts until its last code expires, if that's after its own lifetime, so resends can keep it
   open until its allowance is spent. Once it ends it may be forgotten at any moment, and its id is then
   unknown. `Start` would take that id again, but a service mustn't give it one twice.
+- A verified signup is remembered for at least a minute past its end, even across a restart. Its id stays
+  taken meanwhile, and the end that its status shows doesn't move.
 - Each number in a signup has its own countdown, which texts and calls share. A corrected number waits
   only as it would in a new signup, but going back to an earlier number skips no wait.
 - A resend countdown, the wait for a call and a slowed range's gap are shown in full, and a request is

@@ -74,7 +74,7 @@ func main() {
 | `Receipt` | A carrier says that a message was delivered, or wasn't. |
 | `ChangeNumber` | They correct the number. |
 | `Enter` | They type a code, right or wrong. |
-| `Status` | You draw the screen: countdowns, whether to offer a call, and guesses left. |
+| `Status` | You draw the screen: countdowns, whether to offer a call, and guesses left. Read a verified number here, within a minute of the entry. |
 | `ZoneReport` | You want to see what counts against each zone now. |
 | `Save` | Now and then, in case of a crash. The Guide keeps running, and the snapshot misses whatever comes after. |
 | `SaveAndClose`, `Restore` | The service stops and starts. |

@@ -242,7 +242,9 @@ pub proof fn verified_number_can_be_read(
 
   claim if accepted(guide, id, matches, time) returns some(verified) {
     if looked(started(verified, other_id, other_number, later), id, later) returns (shown, _) {
-      shown is some(status) and status.state == :verified and status.number == guide.signups[id].number
+      shown is some(status)
+        and status.state == :verified
+        and status.number == guide.signups[id].number
     }
   }
 }

@@ -1043,7 +1043,7 @@ fn Guide.advance(edit self, time: Moment) -> Moment {
   @ledger.advance(time)
   now = @ledger.now
   if now >= @next_sweep {
-    @signups.retain((_, signup) => now < signup.ends_at)
+    @signups.retain((_, signup) => signup.is_kept(now))
     @ledger.sweep()
     @ratings.sweep(@policy.rating_window, now)
     @pacing.sweep(@policy, now)

@@ -89,6 +89,14 @@ pub fn Signup.state(self, now: Moment) -> State {
   if now >= @ends_at { :expired } else { :open }
 }
 
+// A code may be accepted at the last moment, and the service then has to read the number.
+const verified_kept_for = 1m
+
+// Says whether it still has to be remembered.
+pub fn Signup.is_kept(self, now: Moment) -> Bool {
+  now < @ends_at or (@is_verified and now - @ends_at < verified_kept_for)
+}
+
 pub fn Signup.can_afford(self, route: Route) -> Bool {
   route.price_cents <= @allowance_cents - @spent_cents
 }
