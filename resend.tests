@@ -155,6 +155,21 @@ test "a correction cancels the codes, but another spelling doesn't" {
   expect guide.enter("ann", [1], second(3)) == :accepted
 }
 
+test "minus signs and full-width brackets are another spelling, but full-width digits aren't" {
+  typed = each("+1 415\u{2212}555\u{2212}0123", "+1（415）5550123")
+  var guide = guide_for_ann()
+  guide.start("again", typed, second(0))
+  expect guide.status("again", second(0)).number == ann
+
+  _ = guide.order("ann", 0)
+  guide.change_number("ann", typed, second(1))
+  expect guide.status("ann", second(1)).live_messages == [0]
+
+  guide.start("kim", "+44（0）20 7946 0123", second(1))
+  expect guide.status("kim", second(1)).number == "+442079460123"
+  expect guide.start("wide", "＋１４１５５５５０１２３", second(1)) fails :invalid_number
+}
+
 test "an order is priced by the number that it goes to, even after a correction" {
   mobile = route("acme", :text, 9, "+447")
   var guide = guide_for_ann(Policy {
