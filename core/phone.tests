@@ -17,7 +17,7 @@ test "so does one that was pasted from a page or an address book" {
 // Every space, dash and invisible mark in Unicode's own lists.
 fn blanks_and_dashes() -> Set<Int> {
   var codes = Set<Int>()
-  for name in ["White_Space", "Dash_Punctuation", "Default_Ignorable_Code_Point"] {
+  for name in ["White_Space", "Dash", "Default_Ignorable_Code_Point"] {
     ranges = unicode.property_ranges(name) else panic("Unicode has it")
     for range in ranges.chunks(2) {
       for code in range[0]..=range[1] { codes.add(code) }
@@ -37,11 +37,18 @@ test "no space, dash or invisible mark changes a number, wherever it's put" {
   }
 }
 
+test "a round bracket reads the same at either width" {
+  (open, close) = (each("(", "（"), each(")", "）"))
+  expect parse("+44{open}0{close}20 7946 0123") == "+442079460123"
+  expect parse("+44 {open} 0 {close} {open}20{close} 7946 0123") == "+442079460123"
+  expect parse("{open}+44{close} 2{open}07{close}946 0123") == "+442079460123"
+}
+
 test "apart from a dot or a bracket, no other character is dropped from a number" {
   ignored = blanks_and_dashes()
   for code in 0..0x20000 {
     c = Char.of(u32(code)) else continue
-    if ignored.has(code) or c is '.' | '(' | ')' { continue }
+    if ignored.has(code) or c is '.' | '(' | ')' | '（' | '）' { continue }
     expect (parse("+4420{c}7946") is none) == (c is not '0'..='9')
   }
 }
@@ -49,6 +56,10 @@ test "apart from a dot or a bracket, no other character is dropped from a number
 test "what isn't an international number is refused" {
   typed = each("", "+", "4155550123", "+04155550123", "++14155550123", "+1415555012x", "+١٢٣٤٥٦٧٨")
   expect parse(typed) is none
+}
+
+test "so is one with a full-width plus sign or digit" {
+  expect parse(each("＋14155550123", "+1415555012３", "+44（０）2079460123")) is none
 }
 
 test "a number has 7 to 15 digits" {
