@@ -30,8 +30,8 @@
 18. For at least a minute after my code is accepted, the service can read the number that I verified.
 
 ## Other rules
-- A number is a plus sign and 7 to 15 digits. Spaces and dashes of any kind, invisible marks, dots, round
-  brackets and "(0)" are ignored.
+- A number is a plus sign and 7 to 15 digits. Spaces of any kind, every character with Unicode's Dash
+  property, invisible marks, dots, round brackets and "(0)" are ignored. The brackets may be full-width.
 - An expired or canceled code uses up a guess. The last wrong guess locks the signup for good.
 - An entry that matches a canceled code is refused, even if the same digits were sent again later.
 - A code that went in several messages is credited to the last of them. One that has failed is passed

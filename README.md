@@ -166,6 +166,9 @@ policy.RangeReserveCents, policy.NumberReserve = 200, 2
 - **The service puts numbers in standard form,** as no country's numbering plan is known here.
   "+44 07700…" and "+44 7700…" are two numbers in two ranges, each with its own limit and allowance. "(0)"
   is always dropped, even where a country needs it, as in "+39 (0)6…".
+- **A number's digits and its plus sign must be the plain ones,** `0` to `9` and `+`. Full-width ones, and
+  those of other scripts, give `ErrInvalidNumber`. Any dash or minus sign is ignored, and full-width round
+  brackets are read as plain ones.
 - **A slowed range's next message goes to whoever asks first,** so bots can shut out of it anyone who
   isn't vouched for.
 - **A stranger can use up your number's messages.** `NumberReserve` keeps some from a stranger who isn't

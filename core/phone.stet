@@ -17,7 +17,7 @@ pub fn is_prefix(text: Str) -> Bool {
 
 // Reads an international number, with or without the usual punctuation.
 pub fn parse(typed: Str) -> Number? {
-  joined = Text.from_chars(typed.chars.filter(c => not is_separator(c)))
+  joined = Text.from_chars(typed.chars.filter(c => not is_separator(c)).map(narrowed))
 
   // In "+44 (0) 20", the 0 isn't dialed from abroad. Keeping it would give one phone two numbers.
   Number.of(joined.replace("(0)", "").replace("(", "").replace(")", ""))
@@ -25,10 +25,23 @@ pub fn parse(typed: Str) -> Number? {
 
 // A number that's pasted often has no-break spaces and hyphens, and marks for its direction.
 fn is_separator(c: Char) -> Bool {
-  c == '.'
-    or c.is_space()
-    or unicode.category(c) == :dash_punctuation
-    or unicode.is_default_ignorable(c)
+  c == '.' or c.is_space() or is_dash(c) or unicode.is_default_ignorable(c)
+}
+
+// The first and last code point of each run. Unlike the category of dashes, this has minus signs.
+const dash_runs: List<Int> = unicode.property_ranges("Dash") else panic("Unicode has it")
+
+fn is_dash(c: Char) -> Bool {
+  // The first bound that isn't below a dash is the dash itself, or else the end of its run.
+  at = dash_runs.partition_point(bound => bound < Int(c))
+  at % 2 == 1 or dash_runs.get(at) == Int(c)
+}
+
+// Reads a full-width round bracket as a plain one.
+table narrowed(c: Char) -> Char {
+  '（' => '('
+  '）' => ')'
+  else => c
 }
 
 // Names a number's range by its leading digits. Dropping the last few instead would let a sender
