@@ -1,10 +1,9 @@
 # Notes
 
 ## Open questions
-- **Should the wait for a limit be shown longer by the grace?** Here it is. No message may go early past an
-  allowance, a reserve, a number's limit or another signup's message (rules 5 and 9 to 12), and yet a tap
-  within the grace must get its code (rule 6). Both hold only if such a wait is shown to end one grace
-  after the limit lifts. So with a grace of 2 seconds, a range that has room in 20 shows 22, and grants at 20.
+- **If one code went in a first text and again in a resend, should the first text's carrier be credited?**
+  Here the code is still credited to the resend, so no carrier gains, unless the resend failed and the first
+  text didn't. A service that makes a new code for each message, as README.md asks, never meets this.
 
 ## Rules that must always hold
 1. Asking for another code never stops one that hasn't expired from working.
@@ -22,12 +21,12 @@
 10. A signup's first message to my number waits until `FirstCountdown` after the last one that I got.
 11. No order takes a zone past its allowance, in any window, even one that spans restarts.
 12. A signup that isn't vouched for never takes anything from a reserve.
-13. With no grace, every answer is as it was before there was one.
-14. Someone who can be texted tries a text first, unless the policy's `TextsBeforeCall` is 0.
-15. A resend by the same channel never counts toward a carrier's rate, unless an earlier version counted it.
-16. In the small caller, an earlier signup's code is a wrong guess in a later one.
-17. A planned stop, by `SaveAndClose`, loses no code, cent, guess or correction.
-18. For at least a minute after my code is accepted, the service can read the number that I verified.
+13. If I can be texted, my signup's first message to my number is a text, unless the policy's
+    `TextsBeforeCall` is 0. If it had to be a call, more calls may follow.
+14. A resend by the same channel never counts toward a carrier's rate, unless an earlier version counted it.
+15. In the small caller, an earlier signup's code is a wrong guess in a later one.
+16. A planned stop, by `SaveAndClose`, loses no code, cent, guess or correction.
+17. For at least a minute after my code is accepted, the service can read the number that I verified.
 
 ## Other rules
 - A number is a plus sign and 7 to 15 digits. Spaces of any kind, every character with Unicode's Dash
@@ -72,7 +71,7 @@
   toward that smaller limit.
 - Vouching may take a call away. If a reserve leaves too little for any text, but enough for a cheaper call,
   a signup that isn't vouched for is offered the call at once. Once it's vouched for it can be texted, and
-  so tries that first.
+  so tries that first, unless it has already had the call.
 - A hold says that vouching helps just when the request would then be granted, or have a shorter wait, or a
   wait where now it has none. That's so even if the signup would expire during the shorter wait.
 - A receipt never affects a code. A delivery outweighs a failure, in whichever order they come.

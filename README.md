@@ -242,9 +242,9 @@ which Go can't give.
 
 **Only tested:** reading a number; which policies are valid; completion rates, and which carrier is chosen;
 how long a countdown should be; when a range is slowed, and by how much; the reason for a hold, or for any
-error but `Restore`'s; that what's over is forgotten; that an earlier version's snapshot opens; that with no
-grace every answer is as it was before there was one; damage to more than one byte of a snapshot; and all the
-Go code, including that each setting arrives, the real clock, and calls that race. Long random runs with many
+error but `Restore`'s; that what's over is forgotten; that an earlier version's snapshot opens; damage to more
+than one byte of a snapshot; and all the Go code, including that each setting arrives, the real clock, and
+calls that race. Long random runs with many
 policies compare the decisions with a [plain model](tests/model.tests).
 
 **Checked at run time:** that the running total of a range's or a zone's spending doesn't overflow, and that

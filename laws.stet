@@ -166,7 +166,8 @@ pub proof fn resends_stay_apart(guide: Guide, id: Str, channel: Channel, time: M
   }
 }
 
-// Someone who can be texted tries a text first, unless the policy asks for none before a call.
+// A signup's first message to a number that can be texted is a text, unless the policy asks for
+// none before a call. If it had to be a call, more calls may follow.
 pub proof fn text_comes_first(guide: Guide, id: Str, time: Moment) {
   claim if requested(guide, id, :voice, time) returns (some(:send(order)), _) {
     guide.signups[id].messages.any(message => message.to == order.to)
