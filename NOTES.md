@@ -78,9 +78,9 @@
 - A late delivery receipt withdraws the offer of a call, unless a call or enough texts have been sent.
 - A carrier has a rate for each of its routes, so list it by country to rate it by country. Each route
   is credited with five completed messages, so one that's new or has been idle gets tried.
-- A later text or call to the same number counts toward a carrier's rate neither as sent nor as completed,
-  and its code credits no other message's carrier. Going back to an earlier number starts nothing afresh.
-  A message in a snapshot counts as it did when it was saved.
+- A resend by the same channel counts toward a carrier's rate neither as sent nor as completed, and its code
+  credits no other message's carrier. Going back to an earlier number starts nothing afresh. A message in a
+  snapshot counts as it did when it was saved.
 - Every message and completion counts toward its range's slowdown. A message is uncompleted from when it's
   sent, for its range and for any carrier that it counts toward.
 - Messages to a slowed range don't count toward a carrier's rate, vouched for or not, and no later one takes

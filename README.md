@@ -161,7 +161,7 @@ policy.RangeReserveCents, policy.NumberReserve = 200, 2
 - **A range is its leading digits, over a sliding window.** Every range has the same allowance.
 - **A failed message is charged.** It's counted when it's ordered, and nothing is refunded.
 - **The service makes a new code for each message.** If it sends one again, the Guide has to guess which
-  carrier got it there, and one that drops texts with no receipt can take a slow one's credit. A code
+  carrier got it there, and a slow one can lose its credit to a resend that never came. A code
   that's kept after a correction is refused.
 - **The service puts numbers in standard form,** as no country's numbering plan is known here.
   "+44 07700…" and "+44 7700…" are two numbers in two ranges, each with its own limit and allowance. "(0)"
@@ -196,6 +196,11 @@ the latest time that it has been given.
 - **Receipts.** A receipt marks the message that it names and no other, and a delivery outweighs a failure.
 - **Credit.** The route that's picked to be credited with an entered code is one that carried it. A failed
   message is picked only if all that carried the code failed.
+- **Rates.** A message is only counted toward a carrier's rate if it's the signup's first to that number by
+  that channel. An entry only credits a route that carried its code in a message that was counted. What an
+  earlier version counted stays so. That first messages do count, and what the rate then is, are only tested.
+- **Verified numbers.** A verified signup is kept, with its number and its end, until a minute past that end.
+  So `Status` shows the number for at least a minute after the code is accepted.
 - **Spending.** Every order is charged in full to its signup and its range. A signup never costs more
   than its allowance, and nor does a range, in any window of time, even one that spans restarts. If a
   restart lowers the allowance, no order takes a window past the new one.
@@ -243,9 +248,9 @@ which Go can't give.
 **Only tested:** reading a number; which policies are valid; completion rates, and which carrier is chosen;
 how long a countdown should be; when a range is slowed, and by how much; the reason for a hold, or for any
 error but `Restore`'s; that what's over is forgotten; that an earlier version's snapshot opens; damage to more
-than one byte of a snapshot; and all the Go code, including that each setting arrives, the real clock, and
-calls that race. Long random runs with many
-policies compare the decisions with a [plain model](tests/model.tests).
+than one byte of a snapshot; and all the Go code, including that each setting arrives, the real clock, calls
+that race, that `SaveAndClose` loses nothing, and that the small caller takes no earlier signup's code. Long
+random runs with many policies compare the decisions with a [plain model](tests/model.tests).
 
 **Checked at run time:** that the running total of a range's or a zone's spending doesn't overflow, and that
 a hold with a wait has a route to wait for. If either check failed, or memory ran out, the Guide would lose
