@@ -1,10 +1,5 @@
 # Notes
 
-## Open questions
-- **If one code went in a first text and again in a resend, should the first text's carrier be credited?**
-  Here the code is still credited to the resend, so no carrier gains, unless the resend failed and the first
-  text didn't. A service that makes a new code for each message, as README.md asks, never meets this.
-
 ## Rules that must always hold
 1. Asking for another code never stops one that hasn't expired from working.
 2. Nobody gets their wrong guesses back, by resending or by changing the number.
@@ -34,7 +29,8 @@
 - An expired or canceled code uses up a guess. The last wrong guess locks the signup for good.
 - An entry that matches a canceled code is refused, even if the same digits were sent again later.
 - A code that went in several messages is credited to the last of them. One that has failed is passed
-  over if another hasn't, and then so is one that has expired.
+  over if another hasn't, and then so is one that has expired. So a code that went in a first text and a
+  resend is credited to the resend, and no carrier gains.
 - A code is accepted once. After that the signup takes only receipts.
 - A signup lasts until its last code expires, if that's after its own lifetime, so resends can keep it
   open until its allowance is spent. Once it ends it may be forgotten at any moment, and its id is then
