@@ -8,7 +8,7 @@ pub module
 // A panic would cost the service every signup in progress.
 must only panic explicitly
 
-part laws, specs
+part laws, offering, specs
 
 import ./core/inboxes { Inboxes }
 import ./core/ledger { Ledger }
@@ -441,210 +441,6 @@ fn Guide.send(edit self, id: Str, route: Route) -> Order {
   Order { message: signup.messages.size - 1, to: signup.number, route, expires_at }
 }
 
-fn Guide.range_of(self, signup: Signup) -> Text {
-  phone.range_of(signup.number, @policy.range_digits)
-}
-
-// No zone's prefix is longer than a range, so a number is in its range's zone.
-fn Guide.zone_of(self, signup: Signup) -> Int? { zones.find(@policy.zones, @range_of(signup)) }
-
-// For a signup that isn't vouched for, each of these three limits is smaller by its reserve.
-fn Guide.range_limit(self, signup: Signup) -> Int {
-  @policy.range_allowance_cents - signup.withheld(@policy.range_reserve_cents)
-}
-
-fn Guide.zone_limit(self, signup: Signup, zone: Int?) -> Int {
-  proved require zone is not some(at) or 0 <= at < @policy.zones.size
-
-  // No price is too high for a number that's in no zone.
-  at = zone else return Int.max_value()
-  @policy.zones[at].allowance_cents - signup.withheld(@policy.zones[at].reserve_cents)
-}
-
-fn Guide.number_limit(self, signup: Signup) -> Int {
-  @policy.messages_per_number - signup.withheld(@policy.number_reserve)
-}
-
-// Both `request` and `status` ask this, so that a screen shows what a request would get.
-fn Guide.offer(self, signup: Signup, channel: Channel, now: Moment) -> Offer {
-  proved require now >= @ledger.now
-
-  claim every later: Moment {
-    if later >= now {
-      @can_send(signup, channel, later) == (result is not :held(hold) or hold.is_over(now, later))
-    }
-  }
-
-  claim if result is :held(hold) { not hold.is_over(now, now) and hold.can_end(now) }
-  claim if result is :ready(route) { route.price_cents > 0 and signup.can_afford(route) }
-  claim if result is :ready(route) { route.applies(@policy.routes, signup.number, channel) }
-  claim if result is :ready(route) { @is_ready(signup, route, now) }
-  claim if result is :ready(route) and now == @ledger.now {
-    @ledger.has_room(@range_of(signup), route.price_cents)
-      and @ledger.zone_has_room(@range_of(signup), route.price_cents)
-  }
-
-  serving = routes.serving(@policy.routes, signup.number, channel)
-  if serving.is_empty() { return :held(Hold { reason: :no_carrier }) }
-
-  affordable = serving.filter(route => signup.can_afford(route))
-  if affordable.is_empty() { return :held(Hold { reason: :signup_allowance }) }
-
-  range_limit = @range_limit(signup)
-  fitting = affordable.filter(route => route.price_cents <= range_limit)
-  if fitting.is_empty() { return :held(Hold { reason: :range_allowance }) }
-
-  zone = @zone_of(signup)
-  zone_limit = @zone_limit(signup, zone)
-  usable = fitting.filter(route => route.price_cents <= zone_limit)
-  prove every route in @policy.routes {
-    if @is_usable(signup, route, channel) { usable.has(route) }
-  }
-
-  if usable.is_empty() { return :held(Hold { reason: :zone_allowance }) }
-
-  prove every route in usable {
-    @policy.routes.has(route) and @is_usable(signup, route, channel)
-  }
-
-  var opens_at = now
-  if channel == :voice and @can_text(signup, zone) {
-    stuck_from = timing.stuck_from(signup.attempts(), @policy, now)
-    opens_at = stuck_from else return :held(Hold { reason: :texts_not_stuck })
-  }
-
-  // Without this, the proof of what `candidate` requires is lost after unrelated edits.
-  prove every route in usable { 0 < route.price_cents <= min(range_limit, zone_limit) }
-
-  candidates = usable.map(route => @candidate(signup, zone, route, opens_at, now))
-  prove every later: Moment {
-    if later >= now {
-      candidates.any(each => each.ready_at <= later)
-        == (later + @policy.grace >= opens_at
-          and any route in usable { @is_ready(signup, route, later) })
-    }
-  }
-
-  offers.choose(candidates, now)
-}
-
-// Returns an offer's hold as it's shown. Its wait ends one grace after a request would be granted,
-// so a tap that's a moment early gets its code even where a limit allows no slack.
-fn Guide.shown(self, hold: Hold, signup: Signup, channel: Channel, now: Moment) -> Hold {
-  proved require now >= @ledger.now and hold.can_end(now)
-  proved require every later: Moment {
-    if later >= now {
-      @can_send(signup, channel, later) == hold.is_over(now, later)
-    }
-  }
-
-  claim result.vouching_helps == @gains_by_vouching(signup, channel, now)
-  claim if @policy.grace_fits(now) { @explains(result, signup, channel, now) }
-
-  Hold {
-    ..@with_advice(hold, signup, channel, now),
-    wait: hold.wait.map(wait => wait + @policy.grace),
-  }
-}
-
-// Adds to a hold whether vouching would help, by trying it.
-fn Guide.with_advice(self, hold: Hold, signup: Signup, channel: Channel, now: Moment) -> Hold {
-  proved require now >= @ledger.now and hold.can_end(now)
-  proved require every later: Moment {
-    if later >= now {
-      @can_send(signup, channel, later) == hold.is_over(now, later)
-    }
-  }
-
-  claim result.reason == hold.reason and result.wait == hold.wait
-  claim result.vouching_helps == @gains_by_vouching(signup, channel, now)
-
-  if signup.is_vouched { return Hold { ..hold, vouching_helps: false } }
-
-  offer = @offer(signup.vouched(), channel, now)
-  spec first = if offer is :held(own) { now + (own.wait else 0s) } else { now }
-  prove if offer.beats(hold) {
-    first >= now
-      and @can_send(signup.vouched(), channel, first)
-      and not @can_send(signup, channel, first)
-  }
-
-  Hold { ..hold, vouching_helps: offer.beats(hold) }
-}
-
-fn Guide.can_text(self, signup: Signup, zone: Int?) -> Bool {
-  proved require zone == @zone_of(signup)
-
-  claim result == @has_text_route(signup)
-
-  limit = min(@range_limit(signup), @zone_limit(signup, zone))
-  routes.serving(@policy.routes, signup.number, :text)
-    .any(route => { signup.can_afford(route) and route.price_cents <= limit })
-}
-
-fn Guide.candidate(
-  self,
-  signup: Signup,
-  zone: Int?,
-  route: Route,
-  opens_at: Moment,
-  now: Moment,
-) -> Candidate {
-  proved require zone == @zone_of(signup)
-  proved require 0 < route.price_cents <= min(@range_limit(signup), @zone_limit(signup, zone))
-
-  claim result.route == route
-  claim every later: Moment {
-    if later >= @ledger.now {
-      (result.ready_at <= later)
-        == (later + @policy.grace >= opens_at and @is_ready(signup, route, later))
-    }
-  }
-
-  claim if result.ready_at <= @ledger.now {
-    @ledger.has_room(@range_of(signup), route.price_cents)
-      and @ledger.zone_has_room(@range_of(signup), route.price_cents)
-  }
-
-  range = @range_of(signup)
-  attempts = signup.attempts()
-
-  // Of waits that end together, the first here gives the reason.
-  room_at = @inboxes.room_at(signup.number, @number_limit(signup), @policy.range_window)
-  var candidate = Candidate {
-    route,
-    ready_at: room_at else @ledger.now,
-    reason: :number_limit,
-    merit: Merit {
-      tries: attempts.count(message => message.route.id() == route.id()),
-      completion_rate: @ratings.rate(route, @policy.rating_window, now),
-    },
-  }
-
-  // An account has to afford both the price and the reserve that this signup must leave.
-  range_cents = route.price_cents + signup.withheld(@policy.range_reserve_cents)
-  candidate.delay(@ledger.affordable_at(range, range_cents), :range_allowance)
-  if zone is some(at) {
-    zone_cents = route.price_cents + signup.withheld(@policy.zones[at].reserve_cents)
-    candidate.delay(@ledger.zone_affordable_at(at, zone_cents), :zone_allowance)
-  }
-
-  // Only these three waits may be cut short. The others keep limits that must always hold.
-  grace = @policy.grace
-  if not signup.is_vouched {
-    candidate.delay(@pacing.next_at(range), :range_slowed, grace)
-  }
-
-  candidate.delay(opens_at, :texts_not_stuck, grace)
-  candidate.delay(timing.countdown_end(attempts, route, @policy), :countdown, grace)
-
-  if attempts.is_empty() {
-    candidate.delay(@inboxes.room_at(signup.number, 1, @policy.first_countdown), :countdown)
-  }
-
-  candidate
-}
-
 // Reports a carrier's receipt for a message. If the carrier refused to take it, report a failure.
 export fn Guide.receipt(edit self, id: Str, message: Int, is_delivered: Bool, time: Moment)
     fails Problem {
@@ -853,31 +649,6 @@ export fn Guide.status(edit self, id: Str, time: Moment) -> Status fails Problem
     expires_at: signup.ends_at,
     guesses_left: signup.max_wrong_guesses - signup.wrong_guesses,
     spent_cents: signup.spent_cents,
-  }
-}
-
-fn Guide.hold_on(self, signup: Signup, channel: Channel, now: Moment) -> Hold? {
-  proved require now >= @ledger.now
-
-  claim if signup.state(now) == :open {
-    (result is none) == @can_send(signup, channel, now)
-  } else {
-    result == Hold { reason: :signup_closed }
-  }
-
-  claim if signup.state(now) == :open and result is some(hold) {
-    hold.vouching_helps == @gains_by_vouching(signup, channel, now)
-  }
-
-  claim if signup.state(now) == :open and result is some(hold) and @policy.grace_fits(now) {
-    @explains(hold, signup, channel, now)
-  }
-
-  if signup.state(now) != :open { return Hold { reason: :signup_closed } }
-  if @offer(signup, channel, now) is :held(hold) {
-    @shown(hold, signup, channel, now)
-  } else {
-    none
   }
 }
 
