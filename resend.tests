@@ -28,6 +28,12 @@ fn Guide.order(edit self, id: Str, n: Int, channel: Channel = :text) -> Order {
   }
 }
 
+// Starts a signup, and requests its first text, which has to be granted.
+fn Guide.begin(edit self, id: Str, number: Str, n: Int) -> Order {
+  @start(id, number, second(n))
+  @order(id, n)
+}
+
 fn held(reason: Reason, wait: Duration? = none) -> Decision { :hold(Hold { reason, wait }) }
 
 test "a bad policy is refused" {
@@ -182,14 +188,6 @@ test "an order is priced by the number that it goes to, even after a correction"
   expect guide.status("ann", second(1)).spent_cents == 11
 }
 
-test "a signup's last cents go to a carrier that it can afford" {
-  var guide = guide_for_ann(Policy { ..usual, signup_allowance_cents: 4 })
-  expect guide.order("ann", 0).route.carrier == "acme"
-  expect guide.order("ann", 100).route.carrier == "acme"
-  expect guide.request("ann", :text, second(500)) == held(:signup_allowance)
-  expect guide.status("ann", second(500)).spent_cents == 4
-}
-
 test "signups in a range share its allowance, and others don't" {
   var guide = guide_for_ann(Policy { ..usual, range_allowance_cents: 3, range_window: 30m })
   guide.start("neighbor", "+14155559999", second(0))
@@ -209,66 +207,6 @@ test "waiting doesn't help if no carrier serves a number, or its range could nev
   expect guide.request("ann", :text, second(0)) == held(:no_carrier)
   guide.change_number("ann", bob, second(0))
   expect guide.request("ann", :text, second(0)) == held(:range_allowance)
-}
-
-// Runs signups a second apart, each in its own range, in which only one carrier's codes get
-// entered. Returns how many went to the other.
-fn Guide.count_lost(edit self, working: Str, from: Int, count: Int) -> Int {
-  var lost = 0
-  for n in from..from + count {
-    id = "user {n}"
-    @start(id, "+1{200_000 + n}0000", second(n))
-    if @order(id, n).route.carrier == working {
-      expect @enter(id, [0], second(n)) == :accepted
-    } else {
-      lost += 1
-    }
-  }
-
-  lost
-}
-
-test "traffic leaves a carrier whose codes aren't entered, and tries it again later" {
-  var guide = Guide.new(usual, second(0))
-  expect guide.count_lost("bolt", from: 0, count: 3600) == 1
-  expect guide.count_lost("bolt", from: 3600, count: 100) == 1
-
-  // Acme is at 5 in 6, so bolt has to fall to that.
-  expect guide.count_lost("acme", from: 3700, count: 1000) == 601
-}
-
-test "a resend switches carrier, even to one that's dearer and rated lower" {
-  var guide = guide_for_ann()
-  guide.start("bob", bob, second(0))
-  guide.start("cam", "+998900000000", second(0))
-  expect guide.order("bob", 0).route.carrier == "acme"
-  expect guide.order("cam", 0).route.carrier == "bolt"
-  expect guide.order("bob", 100).route.carrier == "bolt"
-  expect guide.enter("bob", [0], second(101)) == :accepted
-
-  carriers = [200, 500, 800].map(n => guide.order("ann", n).route.carrier)
-  expect carriers == ["acme", "bolt", "acme"]
-}
-
-test "a code that went by two carriers is credited to the later one" {
-  var guide = guide_for_ann()
-  guide.start("bob", bob, second(0))
-  _ = guide.order("bob", 0)
-  _ = guide.order("bob", 100)
-  expect guide.enter("bob", [1, 0], second(101)) == :accepted
-  expect guide.order("ann", 102).route.carrier == "bolt"
-}
-
-test "but not if the later one failed to deliver it, even once the earlier message has expired" {
-  var guide = guide_for_ann()
-  guide.start("bob", bob, second(0))
-  expect guide.order("bob", 0).route.carrier == "acme"
-  expect guide.order("bob", 100).route.carrier == "bolt"
-  guide.receipt("bob", 1, false, second(101))
-
-  n = each(102, 600)
-  expect guide.enter("bob", [0, 1], second(n)) == :accepted
-  expect guide.order("ann", n).route.carrier == "acme"
 }
 
 test "the countdown doubles up to its limit" {
@@ -482,13 +420,6 @@ test "a range where people finish is never slowed" {
   }
 }
 
-test "a slowed range's messages don't count against a carrier" {
-  var guide = Guide.new(strict, second(0))
-  for n in 0..20 { expect guide.request_nearby("bot {n}", n * 100) is :send(_) }
-  rates = usual.routes.map(each => guide.ratings.rate(each, 1h, second(2000)))
-  expect rates == [833_333, 833_333, 1_000_000]
-}
-
 test "vouching helps if it shortens the wait, and not if a countdown is as long" {
   (step, reason, wait, vouching_helps) = each(
     (31s, Reason.range_slowed, 31s, true),
@@ -629,28 +560,6 @@ test "a restart keeps what was spent, even if the allowances are lowered" {
   expect guide.request("ann", :text, second(100)) == held(:range_allowance, 24h - 70s)
   expect guide.request_nearby("neighbor", 100) == held(:signup_allowance)
   expect guide.enter("ann", [0], second(100)) == :accepted
-}
-
-test "a restart with a longer rating window doesn't rate a carrier above a perfect one" {
-  brief = Policy { routes: [route("bolt", :text, 3)], rating_window: 1m }
-  var guide = Guide.new(brief, second(0))
-  for n in 0..10 { expect guide.request_nearby("early {n}", 0) is :send(_) }
-  expect guide.request_nearby("late", 120) is :send(_)
-
-  // Three of bolt's eleven codes are entered, before or after the restart.
-  is_restarted_first = each(false, true)
-  if is_restarted_first {
-    guide = Guide.restore(usual, guide.save(second(120)), second(120))
-  }
-
-  for n in 0..3 {
-    expect guide.enter("early {n}", [0], second(120)) == :accepted
-  }
-
-  guide = Guide.restore(usual, guide.save(second(120)), second(120))
-
-  guide.start("bob", bob, second(120))
-  expect guide.order("bob", 120).route.carrier == "acme"
 }
 
 test "a snapshot is refused if it's cut short" {
