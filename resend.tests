@@ -1,3 +1,8 @@
+// Tests of the Guide's calls, by topic. The choice of carrier is tested in offering.tests, and
+// tests/model.tests compares long random runs with a plain model.
+
+// ---- Helpers ----
+
 const ann = "+14155550123"
 const bob = "+447700900123"
 
@@ -13,10 +18,33 @@ const usual = Policy {
   routes: [route("acme", :text, 2), route("bolt", :text, 3), route("acme", :voice, 10)],
 }
 
+// A range is slowed from its second message.
+const strict = Policy {
+  ..usual,
+  unslowed_messages: 2,
+  messages_per_completion: 2,
+  longest_slowdown: 80s,
+}
+
+const lenient = Policy { ..usual, grace: 2s }
+
+// A range can pay for one text.
+const tight = Policy { ..usual, range_allowance_cents: 2 }
+
 // Has one signup, "ann", which began at second 0.
 fn guide_for_ann(policy: Policy = usual) -> Guide {
   var guide = Guide.new(policy, second(0))
   guide.start("ann", ann, second(0))
+  guide
+}
+
+// Ann has made two wrong guesses, and has a canceled code and a live one. Her first range is full.
+fn guide_with_a_past() -> Guide {
+  var guide = guide_for_ann(tight)
+  _ = guide.order("ann", 0)
+  for _ in 0..2 { _ = guide.enter("ann", [], second(1)) }
+  guide.change_number("ann", bob, second(2))
+  _ = guide.order("ann", 2)
   guide
 }
 
@@ -34,7 +62,26 @@ fn Guide.begin(edit self, id: Str, number: Str, n: Int) -> Order {
   @order(id, n)
 }
 
+// Starts a signup with a number of its own in Ann's range, and requests its first text.
+fn Guide.request_nearby(edit self, id: Str, n: Int) -> Decision {
+  @start(id, "+1415555{9999 - @signups.size}", second(n))
+  @request(id, :text, second(n))
+}
+
 fn held(reason: Reason, wait: Duration? = none) -> Decision { :hold(Hold { reason, wait }) }
+
+// What `guide_with_a_past` saved before snapshots had a checksum, and since. Don't remake them.
+const bare_snapshot: [u8] = embed "tests/golden/bare.snapshot"
+const checked_snapshot: [u8] = embed "tests/golden/checked.snapshot"
+
+// Restores a snapshot that was taken at second 2, with a cent charged at each of these seconds.
+fn restore_with_charges(seconds: [Int], policy: Policy = tight) -> Guide {
+  var snapshot = snapshots.decode(checked_snapshot) else panic("it's a snapshot")
+  snapshot.charges["+1415555"] = seconds.map(n => ledger.Charge { at: second(n), cents: 1 })
+  Guide.restore(policy, snapshot.encode(), second(10))
+}
+
+// ---- Bad input ----
 
 test "a bad policy is refused" {
   policy = each(
@@ -83,6 +130,8 @@ test "a caller's mistakes are refused, and cost no guess" {
   expect guide.status("ann", second(1)) == before
 }
 
+// ---- A signup's life ----
+
 test "a locked signup can't be reopened" {
   var guide = guide_for_ann()
   for _ in 0..5 { expect guide.enter("ann", [], second(1)) == :wrong_code }
@@ -118,6 +167,18 @@ test "a number that's verified at the last moment can be read for a minute more"
   guide.start("dan", "+998910000000", second(7200))
   expect guide.status("ann", second(7200)) fails :unknown_signup
 }
+
+test "once everything is over, nothing is kept and the id is free" {
+  var guide = guide_with_a_past()
+  expect guide.enter("ann", [1], second(3)) == :accepted
+  guide.start("ann", ann, second(100_000))
+
+  var fresh = Guide.new(tight, second(100_000))
+  fresh.start("ann", ann, second(100_000))
+  expect guide.save(second(100_000)) == fresh.save(second(100_000))
+}
+
+// ---- Codes and corrections ----
 
 test "the first code still works after a resend, and only once" {
   var guide = guide_for_ann()
@@ -188,6 +249,8 @@ test "an order is priced by the number that it goes to, even after a correction"
   expect guide.status("ann", second(1)).spent_cents == 11
 }
 
+// ---- Allowances and zones ----
+
 test "signups in a range share its allowance, and others don't" {
   var guide = guide_for_ann(Policy { ..usual, range_allowance_cents: 3, range_window: 30m })
   guide.start("neighbor", "+14155559999", second(0))
@@ -208,6 +271,66 @@ test "waiting doesn't help if no carrier serves a number, or its range could nev
   guide.change_number("ann", bob, second(0))
   expect guide.request("ann", :text, second(0)) == held(:range_allowance)
 }
+
+test "in a tie, a zone's allowance comes after the range's, and before a slowed range" {
+  tied = Policy { ..usual, zones: [zone("+", 2)], range_window: 30s, unslowed_messages: 1 }
+  (policy, reason) = each(
+    (Policy { ..tied, messages_per_number: 1 }, Reason.number_limit),
+    (Policy { ..tied, range_allowance_cents: 2 }, Reason.range_allowance),
+    (tied, Reason.zone_allowance),
+  )
+
+  var guide = guide_for_ann(policy)
+  _ = guide.order("ann", 0)
+  expect guide.request("ann", :text, second(1)) == held(reason, 29s)
+
+  guide = guide_for_ann(Policy { ..usual, zones: [zone("+", 1)], range_allowance_cents: 1 })
+  expect guide.request("ann", :text, second(0)) == held(:range_allowance)
+}
+
+test "a zone's prefix may be a whole number, if ranges are that long" {
+  var guide = guide_for_ann(Policy { ..usual, range_digits: 15, zones: [zone(ann, 0)] })
+  expect guide.request("ann", :text, second(0)) == held(:zone_allowance)
+  expect guide.request_nearby("neighbor", 0) is :send(_)
+}
+
+test "the report follows each charge out of the window, and changes nothing but the time" {
+  var guide = guide_for_ann(Policy { ..usual, zones: [zone("+44", 7), zone("+1", 9)] })
+  _ = guide.order("ann", 0)
+  _ = guide.order("ann", 30)
+  saved = guide.save(second(86_430))
+
+  for (n, spent_cents) in [(86_399, 5), (86_400, 3), (30, 3), (86_430, 0)] {
+    expect guide.zone_report(second(n)) == [
+      ZoneSpending { zone: zone("+44", 7), spent_cents: 0 },
+      ZoneSpending { zone: zone("+1", 9), spent_cents },
+    ]
+  }
+
+  expect guide.save(second(0)) == saved
+}
+
+test "a new zone may inherit more cents than an Int holds" {
+  most = Int.max_value()
+  lavish = Policy {
+    routes: [route("acme", :text, most)],
+    signup_allowance_cents: most,
+    range_allowance_cents: most,
+  }
+
+  var guide = guide_for_ann(lavish)
+  guide.start("bob", bob, second(0))
+  _ = guide.order("ann", 0)
+  _ = guide.order("bob", 10)
+
+  guide =
+    Guide.restore(Policy { ..lavish, zones: [zone("+", most)] }, guide.save(second(10)), second(10))
+  expect guide.zone_report(second(10))[0].spent_cents == most
+  guide.start("cam", "+998900000000", second(10))
+  expect guide.request("cam", :text, second(10)) == held(:zone_allowance, 24h)
+}
+
+// ---- Countdowns ----
 
 test "the countdown doubles up to its limit" {
   var guide = guide_for_ann(), n = 0
@@ -265,6 +388,8 @@ test "a delivery outweighs a failure, in either order" {
   expect guide.request("ann", :text, second(2)) == held(:countdown, 28s)
 }
 
+// ---- Calls ----
+
 test "a call is offered when a text has had no receipt, and leaves its code working" {
   var guide = guide_for_ann()
   expect guide.request("ann", :voice, second(0)) == held(:texts_not_stuck)
@@ -311,6 +436,8 @@ test "so is one whose zone could never pay for a text" {
   expect guide.order("ann", 0, :voice).message == 0
 }
 
+// ---- A number's limits ----
+
 test "starting over doesn't flood a phone" {
   var guide = Guide.new(usual, second(0)), sent_at = List<Int>()
   for n in List.filled(20, 0) + List.filled_by(1_440, minute => minute * 60) {
@@ -340,28 +467,6 @@ test "the number's limit gives the reason if no other wait is longer" {
   expect guide.request("ann", :text, second(1)) == held(:countdown, 29s)
 }
 
-test "in a tie, a zone's allowance comes after the range's, and before a slowed range" {
-  tied = Policy { ..usual, zones: [zone("+", 2)], range_window: 30s, unslowed_messages: 1 }
-  (policy, reason) = each(
-    (Policy { ..tied, messages_per_number: 1 }, Reason.number_limit),
-    (Policy { ..tied, range_allowance_cents: 2 }, Reason.range_allowance),
-    (tied, Reason.zone_allowance),
-  )
-
-  var guide = guide_for_ann(policy)
-  _ = guide.order("ann", 0)
-  expect guide.request("ann", :text, second(1)) == held(reason, 29s)
-
-  guide = guide_for_ann(Policy { ..usual, zones: [zone("+", 1)], range_allowance_cents: 1 })
-  expect guide.request("ann", :text, second(0)) == held(:range_allowance)
-}
-
-test "a zone's prefix may be a whole number, if ranges are that long" {
-  var guide = guide_for_ann(Policy { ..usual, range_digits: 15, zones: [zone(ann, 0)] })
-  expect guide.request("ann", :text, second(0)) == held(:zone_allowance)
-  expect guide.request_nearby("neighbor", 0) is :send(_)
-}
-
 test "a countdown that's longer than the window outlasts the signup that began it" {
   var guide = guide_for_ann(Policy {
     ..usual,
@@ -377,18 +482,7 @@ test "a countdown that's longer than the window outlasts the signup that began i
   expect guide.order("ann", 300).message == 0
 }
 
-// Starts a signup with a number of its own in Ann's range, and requests its first text.
-fn Guide.request_nearby(edit self, id: Str, n: Int) -> Decision {
-  @start(id, "+1415555{9999 - @signups.size}", second(n))
-  @request(id, :text, second(n))
-}
-
-const strict = Policy {
-  ..usual,
-  unslowed_messages: 2,
-  messages_per_completion: 2,
-  longest_slowdown: 80s,
-}
+// ---- Slowed ranges ----
 
 test "a range where nobody finishes gets slower, up to a limit, and recovers with time" {
   var guide = guide_for_ann(strict), n = 0
@@ -419,6 +513,8 @@ test "a range where people finish is never slowed" {
     expect guide.enter("user {n}", [0], second(0)) == :accepted
   }
 }
+
+// ---- Vouching and reserves ----
 
 test "vouching helps if it shortens the wait, and not if a countdown is as long" {
   (step, reason, wait, vouching_helps) = each(
@@ -487,7 +583,7 @@ test "a new signup with an old one's id isn't vouched for" {
   expect not guide.status("ann", second(3600)).is_vouched
 }
 
-const lenient = Policy { ..usual, grace: 2s }
+// ---- The grace ----
 
 test "a resend is granted from the grace before its countdown ends, and the next runs from then" {
   grace = each(0s, 2s, 29_999ms)
@@ -550,6 +646,8 @@ test "the grace neither lengthens nor shortens the life of a code or a signup" {
   expect guide.order("ann", 28).expires_at == second(48)
 }
 
+// ---- Restarts and snapshots ----
+
 test "a restart keeps what was spent, even if the allowances are lowered" {
   var before = guide_for_ann()
   _ = before.order("ann", 0)
@@ -586,18 +684,6 @@ test "a restart blames the policy itself, then damage, then other ranges, and th
   expect Guide.restore(usual, saved, second(15)) succeeds
 }
 
-// Ann has made two wrong guesses, and has a canceled code and a live one. Her first range is full.
-const tight = Policy { ..usual, range_allowance_cents: 2 }
-
-fn guide_with_a_past() -> Guide {
-  var guide = guide_for_ann(tight)
-  _ = guide.order("ann", 0)
-  for _ in 0..2 { _ = guide.enter("ann", [], second(1)) }
-  guide.change_number("ann", bob, second(2))
-  _ = guide.order("ann", 2)
-  guide
-}
-
 test "a snapshot is refused if any bit is flipped" {
   saved = guide_with_a_past().save(second(2))
   for at in 0..saved.size {
@@ -618,10 +704,6 @@ test "a snapshot is refused if a stretch of it is zeroed, lost or repeated" {
     }
   }
 }
-
-// What `guide_with_a_past` saved before snapshots had a checksum, and since. Don't remake them.
-const bare_snapshot: [u8] = embed "tests/golden/bare.snapshot"
-const checked_snapshot: [u8] = embed "tests/golden/checked.snapshot"
 
 test "what an earlier version saved keeps its guesses, canceled codes and spending" {
   var guide = Guide.restore(tight, checked_snapshot, second(10))
@@ -644,13 +726,6 @@ test "a snapshot from before the checksum is refused, since damage to it can't b
   expect Guide.restore(tight, bare_snapshot, second(10)) fails :bad_snapshot(_)
 }
 
-// Restores a snapshot that was taken at second 2, with a cent charged at each of these seconds.
-fn restore_with_charges(seconds: [Int], policy: Policy = tight) -> Guide {
-  var snapshot = snapshots.decode(checked_snapshot) else panic("it's a snapshot")
-  snapshot.charges["+1415555"] = seconds.map(n => ledger.Charge { at: second(n), cents: 1 })
-  Guide.restore(policy, snapshot.encode(), second(10))
-}
-
 test "a snapshot is refused if its charges are out of order, or later than itself" {
   expect restore_with_charges([0, 1, 1, 2]) succeeds
   expect restore_with_charges([1, 0]) fails :bad_snapshot(_)
@@ -658,15 +733,7 @@ test "a snapshot is refused if its charges are out of order, or later than itsel
   expect restore_with_charges([0, 3], Policy { ..tight, range_digits: 6 }) fails :bad_snapshot(_)
 }
 
-test "once everything is over, nothing is kept and the id is free" {
-  var guide = guide_with_a_past()
-  expect guide.enter("ann", [1], second(3)) == :accepted
-  guide.start("ann", ann, second(100_000))
-
-  var fresh = Guide.new(tight, second(100_000))
-  fresh.start("ann", ann, second(100_000))
-  expect guide.save(second(100_000)) == fresh.save(second(100_000))
-}
+// ---- A clock that goes wrong ----
 
 test "if the clock goes back, no code revives and no countdown is skipped" {
   var guide = guide_for_ann()
@@ -689,40 +756,4 @@ test "time that only the screen has seen isn't taken back either, even by a rest
   var restored = Guide.restore(usual, guide.save(second(5)), second(595))
   expect restored.enter("ann", [0], second(595)) == :expired_code
   expect guide.enter("ann", [0], second(5)) == :expired_code
-}
-
-test "the report follows each charge out of the window, and changes nothing but the time" {
-  var guide = guide_for_ann(Policy { ..usual, zones: [zone("+44", 7), zone("+1", 9)] })
-  _ = guide.order("ann", 0)
-  _ = guide.order("ann", 30)
-  saved = guide.save(second(86_430))
-
-  for (n, spent_cents) in [(86_399, 5), (86_400, 3), (30, 3), (86_430, 0)] {
-    expect guide.zone_report(second(n)) == [
-      ZoneSpending { zone: zone("+44", 7), spent_cents: 0 },
-      ZoneSpending { zone: zone("+1", 9), spent_cents },
-    ]
-  }
-
-  expect guide.save(second(0)) == saved
-}
-
-test "a new zone may inherit more cents than an Int holds" {
-  most = Int.max_value()
-  lavish = Policy {
-    routes: [route("acme", :text, most)],
-    signup_allowance_cents: most,
-    range_allowance_cents: most,
-  }
-
-  var guide = guide_for_ann(lavish)
-  guide.start("bob", bob, second(0))
-  _ = guide.order("ann", 0)
-  _ = guide.order("bob", 10)
-
-  guide =
-    Guide.restore(Policy { ..lavish, zones: [zone("+", most)] }, guide.save(second(10)), second(10))
-  expect guide.zone_report(second(10))[0].spent_cents == most
-  guide.start("cam", "+998900000000", second(10))
-  expect guide.request("cam", :text, second(10)) == held(:zone_allowance, 24h)
 }
