@@ -211,16 +211,26 @@ test "a restart with a longer rating window doesn't rate a carrier above a perfe
 
 // ---- A code that went in several messages ----
 
-test "a code that went by two carriers is credited to the later one" {
-  var guide = guide_for_ann()
-  guide.start("bob", bob, second(0))
-  _ = guide.order("bob", 0)
-  _ = guide.order("bob", 100)
-  expect guide.enter("bob", [1, 0], second(101)) == :accepted
-  expect guide.order("ann", 102).route.carrier == "bolt"
+test "a code that went in a first text and a resend earns neither carrier anything" {
+  has_rival_text = each(true, false)
+  var guide = Guide.new(usual, second(0))
+  expect guide.begin("a", ann, 0).route.carrier == "acme"
+  if has_rival_text { expect guide.begin("b", kim, 1).route.carrier == "bolt" }
+  expect guide.order("a", 30).route.carrier == "bolt"
+  expect guide.enter("a", each([0, 1], [1, 0]), second(40)) == :accepted
+
+  // With b's text the rates tie, so a gain for bolt would show. Without it, one for acme would.
+  expect guide.begin("c", lola, 41).route.carrier == if has_rival_text { "acme" } else { "bolt" }
 }
 
-test "but not if the later one failed to deliver it, even once the earlier message has expired" {
+test "a code that went in a first text and a first call is credited to the call" {
+  var guide = guide_with_two_texts(0)
+  expect guide.order("a", 45, :voice).route.carrier == "acme"
+  expect guide.enter("a", each([0, 1], [1, 0]), second(50)) == :accepted
+  expect guide.order("b", 51, :voice).route.carrier == "acme"
+}
+
+test "a first text is credited if the resend with its code failed, even once it has expired" {
   var guide = guide_for_ann()
   guide.start("bob", bob, second(0))
   expect guide.order("bob", 0).route.carrier == "acme"

@@ -5,6 +5,8 @@
 
 const ann = "+14155550123"
 const bob = "+447700900123"
+const kim = "+442079460123"
+const lola = "+998901234567"
 
 fn second(n: Int) -> Moment { Moment.epoch() + 1s * n }
 
@@ -233,7 +235,7 @@ test "minus signs and full-width brackets are another spelling, but full-width d
   expect guide.status("ann", second(1)).live_messages == [0]
 
   guide.start("kim", "+44（0）20 7946 0123", second(1))
-  expect guide.status("kim", second(1)).number == "+442079460123"
+  expect guide.status("kim", second(1)).number == kim
   expect guide.start("wide", "＋１４１５５５５０１２３", second(1)) fails :invalid_number
 }
 
