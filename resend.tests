@@ -20,6 +20,8 @@ const usual = Policy {
   routes: [route("acme", :text, 2), route("bolt", :text, 3), route("acme", :voice, 10)],
 }
 
+const cheap_calls = Policy { routes: [route("acme", :text, 10), route("acme", :voice, 2)] }
+
 // A range is slowed from its second message.
 const strict = Policy {
   ..usual,
@@ -211,6 +213,14 @@ test "a code outlasts every wrong guess but the last, and whatever other signups
   for _ in 0..5 { _ = guide.enter("locked", [], second(91)) }
   expect guide.enter("verified", [0], second(91)) == :accepted
   expect guide.enter("ann", [0], second(599)) == :accepted
+}
+
+test "an expired code, entered five times, locks a signup that has a live one" {
+  var guide = guide_for_ann()
+  _ = guide.order("ann", 0)
+  _ = guide.order("ann", 500)
+  for n in 601..=605 { expect guide.enter("ann", [0], second(n)) == :expired_code }
+  expect guide.enter("ann", [1], second(610)) fails :signup_locked
 }
 
 test "a correction cancels the codes, but another spelling doesn't" {
@@ -438,6 +448,36 @@ test "so is one whose zone could never pay for a text" {
   expect guide.order("ann", 0, :voice).message == 0
 }
 
+test "a full zone can hold both a text and a call that would fit" {
+  var guide = guide_for_ann(Policy { ..cheap_calls, zones: [zone("+", 15)] })
+  _ = guide.order("ann", 0)
+  guide.start("kim", kim, second(1))
+  expect guide.request("kim", :text, second(1)) == held(:zone_allowance, 86_399s)
+  expect guide.request("kim", :voice, second(1)) == held(:texts_not_stuck)
+}
+
+test "a first call may be followed by another, even once a text is possible" {
+  reserved = Zone { ..zone("+", 100), reserve_cents: 95 }
+  var guide = guide_for_ann(Policy { ..cheap_calls, zones: [reserved] })
+  _ = guide.order("ann", 0, :voice)
+  guide.vouch("ann", second(1))
+
+  status = guide.status("ann", second(30))
+  expect status.text is none and status.voice is none
+  expect guide.order("ann", 30, :voice).message == 1
+}
+
+test "a dear resend can take the money for a call" {
+  var guide = guide_for_ann(Policy {
+    routes: [route("acme", :text, 8), route("bolt", :text, 35), route("acme", :voice, 10)],
+  })
+
+  expect guide.order("ann", 0).route.carrier == "acme"
+  expect guide.order("ann", 30).route.carrier == "bolt"
+  expect guide.status("ann", second(90)).spent_cents == 43
+  expect guide.request("ann", each(Channel.all), second(90)) == held(:signup_allowance)
+}
+
 // ---- A number's limits ----
 
 test "starting over doesn't flood a phone" {
@@ -514,6 +554,18 @@ test "a range where people finish is never slowed" {
     expect guide.request_nearby("user {n}", 0) is :send(_)
     expect guide.enter("user {n}", [0], second(0)) == :accepted
   }
+}
+
+test "a resend's code ends a slowdown, as a first text's does" {
+  var guide = guide_for_ann(Policy { ..usual, unslowed_messages: 2 })
+  _ = guide.order("ann", 0)
+  _ = guide.order("ann", 30)
+  guide.start("neighbor", "+14155550124", second(31))
+  expect guide.request("neighbor", :text, second(31))
+    == :hold(Hold { reason: :range_slowed, wait: 29s, vouching_helps: true })
+
+  expect guide.enter("ann", [1], second(40)) == :accepted
+  expect guide.order("neighbor", 40).route.carrier == "bolt"
 }
 
 // ---- Vouching and reserves ----
@@ -758,4 +810,15 @@ test "time that only the screen has seen isn't taken back either, even by a rest
   var restored = Guide.restore(usual, guide.save(second(5)), second(595))
   expect restored.enter("ann", [0], second(595)) == :expired_code
   expect guide.enter("ann", [0], second(5)) == :expired_code
+}
+
+test "a restart on a clock that's a year ahead refills a zone, and its snapshot is then refused" {
+  policy = Policy { ..usual, zones: [zone("+", 2)] }
+  year = 31_536_000
+  var guide = guide_for_ann(policy)
+  _ = guide.order("ann", 0)
+
+  guide = Guide.restore(policy, guide.save(second(0)), second(year))
+  expect guide.begin("kim", kim, year).to == kim
+  expect Guide.restore(policy, guide.save(second(year)), second(100)) fails :clock_behind(_)
 }
