@@ -8,23 +8,6 @@ import (
 	"time"
 )
 
-// lenient has a grace of 2 seconds.
-func lenient() Policy {
-	policy := zoned()
-	policy.Grace = 2 * time.Second
-	return policy
-}
-
-// setUpTexted has "ann" get a text at second 0.
-func setUpTexted(t *testing.T, policy Policy) *fixture {
-	f := setUp(t, policy)
-	f.order("ann", Text)
-	return f
-}
-
-// atMilli sets the clock to so many milliseconds after the fixture's start.
-func (f *fixture) atMilli(milli int64) { f.now = time.UnixMilli(startSecond*1_000 + milli) }
-
 func TestAnEarlyResendIsAnOrdinaryOne(t *testing.T) {
 	f := setUpTexted(t, lenient())
 	f.at(10)

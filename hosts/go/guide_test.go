@@ -7,119 +7,9 @@ import (
 	"reflect"
 	"slices"
 	"strings"
-	"sync"
-	"sync/atomic"
 	"testing"
 	"time"
 )
-
-const ann, bob = "+14155550123", "+447700900123"
-
-var acme, bolt, call = Route{"acme", Text, "+", 2}, Route{"bolt", Text, "+", 3}, Route{"acme", Voice, "+1", 10}
-
-func usual() Policy {
-	policy := DefaultPolicy()
-	policy.Routes = []Route{acme, bolt, call}
-	return policy
-}
-
-const startSecond = 1_800_000_000
-
-// fixture has a clock that moves only when it's told to.
-type fixture struct {
-	*Guide
-	t   testing.TB
-	now time.Time
-}
-
-// setUp returns a fixture with one signup, "ann".
-func setUp(t testing.TB, policy Policy) *fixture {
-	f := setUpEmpty(t, policy)
-	f.is(f.Start("ann", ann), nil)
-	return f
-}
-
-func setUpEmpty(t testing.TB, policy Policy) *fixture {
-	f := &fixture{t: t, now: time.Unix(startSecond, 0)}
-	guide, err := NewWithClock(policy, f.clock)
-	f.is(err, nil)
-	t.Cleanup(guide.Close)
-	f.Guide = guide
-	return f
-}
-
-func (f *fixture) restart(policy Policy) {
-	f.t.Helper()
-	saved, err := f.Save()
-	f.is(err, nil)
-	f.Guide, err = RestoreWithClock(policy, saved, f.clock)
-	f.is(err, nil)
-	f.t.Cleanup(f.Guide.Close)
-}
-
-func (f *fixture) clock() time.Time     { return f.now }
-func (f *fixture) wait(d time.Duration) { f.now = f.now.Add(d) }
-
-func (f *fixture) is(got, want error) {
-	f.t.Helper()
-	if !errors.Is(got, want) {
-		f.t.Fatalf("got error %v, want %v", got, want)
-	}
-}
-
-func (f *fixture) equal(got, want any) {
-	f.t.Helper()
-	if !reflect.DeepEqual(got, want) {
-		f.t.Fatalf("got %+v, want %+v", got, want)
-	}
-}
-
-func (f *fixture) order(id string, channel Channel) Order {
-	f.t.Helper()
-	order, err := f.Request(id, channel)
-	f.is(err, nil)
-	return order
-}
-
-// held expects a hold that vouching wouldn't help with.
-func (f *fixture) held(id string, channel Channel, reason Reason, wait time.Duration) {
-	f.t.Helper()
-	_, err := f.Request(id, channel)
-	f.equal(err, &Hold{reason, wait, false})
-}
-
-// heldUnvouched expects one that it would help with, in the status too.
-func (f *fixture) heldUnvouched(id string, channel Channel, reason Reason, wait time.Duration) {
-	f.t.Helper()
-	want, status := &Hold{reason, wait, true}, f.status(id)
-	f.equal(map[Channel]*Hold{Text: status.Text, Voice: status.Voice}[channel], want)
-	_, err := f.Request(id, channel)
-	f.equal(err, want)
-}
-
-func (f *fixture) status(id string) Status {
-	f.t.Helper()
-	status, err := f.Status(id)
-	f.is(err, nil)
-	return status
-}
-
-// together runs n calls at once, and counts those that succeed.
-func together(n int, f func(i int) error) int {
-	var group sync.WaitGroup
-	var succeeded atomic.Int64
-	for i := range n {
-		group.Add(1)
-		go func() {
-			defer group.Done()
-			if f(i) == nil {
-				succeeded.Add(1)
-			}
-		}()
-	}
-	group.Wait()
-	return int(succeeded.Load())
-}
 
 func TestResendAndCorrection(t *testing.T) {
 	f := setUp(t, usual())

@@ -1,35 +1,10 @@
 package resend
 
 import (
-	"fmt"
 	"reflect"
 	"testing"
 	"time"
 )
-
-// nearby starts a signup in Ann's range, and returns its id.
-func (f *fixture) nearby(n int) string {
-	f.t.Helper()
-	id := fmt.Sprint("neighbor ", n)
-	f.is(f.Start(id, fmt.Sprintf("+1415555%04d", n)), nil)
-	return id
-}
-
-// crowd has n of Ann's neighbors order a text each, as soon as they may.
-func (f *fixture) crowd(n int) {
-	f.t.Helper()
-	for i := range n {
-		f.orderWhenReady(f.nearby(i))
-	}
-}
-
-func (f *fixture) orderWhenReady(id string) {
-	f.t.Helper()
-	if hold := f.status(id).Text; hold != nil {
-		f.wait(hold.Wait)
-	}
-	f.order(id, Text)
-}
 
 // dear costs half of a range's usual allowance.
 var dear = Route{"acme", Text, "+", 1_000}

@@ -4,66 +4,9 @@ import (
 	"errors"
 	"fmt"
 	"math/rand/v2"
-	"sync/atomic"
 	"testing"
 	"time"
 )
-
-const callers = 16
-
-// stopAmid has the callers each repeat a job until it fails, which only ErrClosed may cause. Once
-// they've done so many between them, it stops the Guide. It then restores it.
-func (f *fixture) stopAmid(jobs int64, job func(caller int) error) {
-	f.t.Helper()
-	var done atomic.Int64
-
-	// A mutex goes to its waiters in turn once they've waited a millisecond. So with slow calls, the
-	// callers get into any gap that the stop leaves.
-	f.Guide.clock = func() time.Time {
-		if done.Load() >= jobs {
-			time.Sleep(2 * time.Millisecond)
-		}
-		return f.now
-	}
-
-	busy, failures := make(chan struct{}), make(chan error, callers)
-	for caller := range callers {
-		go func() {
-			var err error
-			for err == nil {
-				err = job(caller)
-				if done.Add(1) == jobs {
-					close(busy)
-				}
-			}
-			failures <- err
-		}()
-	}
-
-	select {
-	case <-busy:
-	case err := <-failures:
-		f.t.Fatal(err)
-	}
-	time.Sleep(10 * time.Millisecond)
-	saved, err := f.SaveAndClose()
-	f.is(err, nil)
-	for range callers {
-		f.is(<-failures, ErrClosed)
-	}
-
-	_, err = f.SaveAndClose()
-	f.is(err, ErrClosed)
-
-	f.Guide, err = RestoreWithClock(usual(), saved, f.clock)
-	f.is(err, nil)
-	f.t.Cleanup(f.Guide.Close)
-}
-
-// numberSource gives each number a range of its own.
-type numberSource struct{ count atomic.Int64 }
-
-func (s *numberSource) next() string { return fmt.Sprintf("+%d0000", 1_000_000+s.count.Add(1)) }
 
 func TestAPlannedStopLosesNoSignupThatWasOrderedACode(t *testing.T) {
 	for range 10 {

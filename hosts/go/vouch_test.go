@@ -6,12 +6,6 @@ import (
 	"time"
 )
 
-func (f *fixture) vouch(id string) string {
-	f.t.Helper()
-	f.is(f.Vouch(id), nil)
-	return id
-}
-
 func TestAVouchedSignupSkipsASlowedRangeUntilItsNumberChanges(t *testing.T) {
 	f := setUpEmpty(t, zoned())
 	f.crowd(20)

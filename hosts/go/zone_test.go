@@ -7,51 +7,6 @@ import (
 	"time"
 )
 
-var anyCall = Route{"acme", Voice, "+", 10}
-
-// zoned has one route for texts, at 2 cents, and one for calls, at 10.
-func zoned(zones ...Zone) Policy {
-	policy := DefaultPolicy()
-	policy.Routes, policy.Zones = []Route{acme, anyCall}, zones
-	return policy
-}
-
-func zone(prefix string, cents int64) Zone { return Zone{Prefix: prefix, AllowanceCents: cents} }
-
-// uzbek returns a number in +998, in a range of its own.
-func uzbek(n int) string { return fmt.Sprintf("+998%04d00000", 9000+n) }
-
-// at sets the clock to so many seconds after the fixture's start.
-func (f *fixture) at(second int64) { f.now = time.Unix(startSecond+second, 0) }
-
-// begin starts a signup at some second, and returns its id.
-func (f *fixture) begin(second int64, id, number string) string {
-	f.t.Helper()
-	f.at(second)
-	f.is(f.Start(id, number), nil)
-	return id
-}
-
-// threeUzbeks has signups "a", "b" and "c" get texts at 0, 10 and 20.
-func (f *fixture) threeUzbeks() {
-	f.t.Helper()
-	for i, id := range []string{"a", "b", "c"} {
-		f.order(f.begin(int64(10*i), id, uzbek(i)), Text)
-	}
-}
-
-// reports checks the cents that the report gives for each zone.
-func (f *fixture) reports(want ...int64) {
-	f.t.Helper()
-	report, err := f.ZoneReport()
-	f.is(err, nil)
-	var cents []int64
-	for _, line := range report {
-		cents = append(cents, line.SpentCents)
-	}
-	f.equal(cents, want)
-}
-
 func TestAZoneIsHeldUntilItHasRoom(t *testing.T) {
 	f := setUpEmpty(t, zoned(zone("+998", 6), zone("+", 4)))
 	f.threeUzbeks()
