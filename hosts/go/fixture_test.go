@@ -5,6 +5,7 @@ package resend
 import (
 	"errors"
 	"fmt"
+	"os"
 	"reflect"
 	"sync"
 	"sync/atomic"
@@ -72,10 +73,7 @@ func setUp(t testing.TB, policy Policy) *fixture {
 
 func setUpEmpty(t testing.TB, policy Policy) *fixture {
 	f := &fixture{t: t, now: time.Unix(startSecond, 0)}
-	guide, err := NewWithClock(policy, f.clock)
-	f.is(err, nil)
-	t.Cleanup(guide.Close)
-	f.Guide = guide
+	f.use(NewWithClock(policy, f.clock))
 	return f
 }
 
@@ -84,6 +82,14 @@ func setUpTexted(t *testing.T, policy Policy) *fixture {
 	f := setUp(t, policy)
 	f.order("ann", Text)
 	return f
+}
+
+// use has the fixture call a Guide that has just been made, and closes that when the test ends.
+func (f *fixture) use(guide *Guide, err error) {
+	f.t.Helper()
+	f.is(err, nil)
+	f.t.Cleanup(guide.Close)
+	f.Guide = guide
 }
 
 // ---- Its clock ----
@@ -161,13 +167,30 @@ func (f *fixture) status(id string) Status {
 
 // ---- Restarts ----
 
-func (f *fixture) restart(policy Policy) {
+func (f *fixture) save() []byte {
 	f.t.Helper()
 	saved, err := f.Save()
 	f.is(err, nil)
-	f.Guide, err = RestoreWithClock(policy, saved, f.clock)
+	return saved
+}
+
+// golden returns what an earlier version saved.
+func (f *fixture) golden(name string) []byte {
+	f.t.Helper()
+	saved, err := os.ReadFile("../../tests/golden/" + name + ".snapshot")
 	f.is(err, nil)
-	f.t.Cleanup(f.Guide.Close)
+	return saved
+}
+
+// restore carries on from a snapshot, on the fixture's clock.
+func (f *fixture) restore(policy Policy, saved []byte) {
+	f.t.Helper()
+	f.use(RestoreWithClock(policy, saved, f.clock))
+}
+
+func (f *fixture) restart(policy Policy) {
+	f.t.Helper()
+	f.restore(policy, f.save())
 }
 
 // ---- Checks ----
@@ -279,7 +302,5 @@ func (f *fixture) stopAmid(jobs int64, job func(caller int) error) {
 	_, err = f.SaveAndClose()
 	f.is(err, ErrClosed)
 
-	f.Guide, err = RestoreWithClock(usual(), saved, f.clock)
-	f.is(err, nil)
-	f.t.Cleanup(f.Guide.Close)
+	f.restore(usual(), saved)
 }

@@ -3,7 +3,6 @@ package resend
 import (
 	"fmt"
 	"math"
-	"os"
 	"testing"
 	"time"
 )
@@ -84,18 +83,14 @@ func TestAnEarlyResendSwitchesCarrierAndNoCodeLastsLonger(t *testing.T) {
 func TestARestartChangesTheGraceAtOnce(t *testing.T) {
 	f := setUpTexted(t, zoned())
 	f.at(20)
-	fresh, err := f.Save()
-	f.is(err, nil)
+	fresh := f.save()
 
 	// The version before the grace saved this after the same calls.
-	earlier, err := os.ReadFile("../../tests/golden/graceless.snapshot")
-	f.is(err, nil)
+	earlier := f.golden("graceless")
 
 	for _, saved := range [][]byte{fresh, earlier} {
 		f.at(20)
-		f.Guide, err = RestoreWithClock(lenient(), saved, f.clock)
-		f.is(err, nil)
-		t.Cleanup(f.Guide.Close)
+		f.restore(lenient(), saved)
 		f.held("ann", Text, Countdown, 10*time.Second)
 		f.at(28)
 		f.order("ann", Text)

@@ -3,7 +3,6 @@ package resend
 import (
 	"errors"
 	"fmt"
-	"os"
 	"reflect"
 	"slices"
 	"strings"
@@ -80,8 +79,7 @@ func TestARestartKeepsCodesGuessesAndSpending(t *testing.T) {
 	f.order("ann", Text)
 	f.is(f.Enter("ann", nil), ErrWrongCode)
 	before := f.status("ann")
-	saved, err := f.Save()
-	f.is(err, nil)
+	saved := f.save()
 
 	damages := [][]byte{nil, saved[:len(saved)/2]}
 	for bit := range 8 * len(saved) {
@@ -90,13 +88,11 @@ func TestARestartKeepsCodesGuessesAndSpending(t *testing.T) {
 		damages = append(damages, flipped)
 	}
 	for _, damaged := range damages {
-		_, err = RestoreWithClock(usual(), damaged, f.clock)
+		_, err := RestoreWithClock(usual(), damaged, f.clock)
 		f.is(err, ErrInvalidSnapshot)
 	}
 
-	f.Guide, err = RestoreWithClock(usual(), saved, f.clock)
-	f.is(err, nil)
-	defer f.Close()
+	f.restore(usual(), saved)
 	clear(saved)
 	f.equal(f.status("ann"), before)
 	f.is(f.Enter("ann", []int{0}), nil)
@@ -108,13 +104,10 @@ func TestARestartOnAClockThatIsALittleBehind(t *testing.T) {
 		f.order("ann", Text)
 		f.wait(20 * time.Second)
 		f.status("ann")
-		saved, err := f.Save()
-		f.is(err, nil)
+		saved := f.save()
 
 		f.wait(-behind)
-		f.Guide, err = RestoreWithClock(usual(), saved, f.clock)
-		f.is(err, nil)
-		defer f.Close()
+		f.restore(usual(), saved)
 		f.equal(f.status("ann").Text, &Hold{Countdown, 10 * time.Second, false})
 		f.wait(behind)
 		f.equal(f.status("ann").Text, &Hold{Countdown, 10 * time.Second, false})
@@ -127,17 +120,14 @@ func TestARestartRevivesNoCodeThatExpiredBeforeTheSave(t *testing.T) {
 	f := setUp(t, usual())
 	f.order("ann", Text)
 	f.wait(10*time.Minute + time.Second)
-	saved, err := f.Save()
-	f.is(err, nil)
+	saved := f.save()
 
 	f.wait(-2 * time.Second)
-	f.Guide, err = RestoreWithClock(usual(), saved, f.clock)
-	f.is(err, nil)
-	defer f.Close()
+	f.restore(usual(), saved)
 	f.is(f.Enter("ann", []int{0}), ErrExpiredCode)
 
 	f.wait(-time.Minute)
-	_, err = RestoreWithClock(usual(), saved, f.clock)
+	_, err := RestoreWithClock(usual(), saved, f.clock)
 	f.is(err, ErrClockBehind)
 }
 
@@ -149,14 +139,11 @@ func TestARestartShowsWhatWasTrueAtTheSave(t *testing.T) {
 				f := setUp(t, usual())
 				f.order("ann", Text)
 				f.wait(idle)
-				saved, err := f.Save()
-				f.is(err, nil)
+				saved := f.save()
 				want := f.status("ann")
 
 				f.wait(-behind)
-				f.Guide, err = RestoreWithClock(usual(), saved, f.clock)
-				f.is(err, nil)
-				defer f.Close()
+				f.restore(usual(), saved)
 				f.equal(f.status("ann"), want)
 			}
 		}
@@ -169,11 +156,10 @@ func TestARefusedRestartSaysWhatToMend(t *testing.T) {
 	f.order("ann", Text)
 	f.wait(20 * time.Second)
 	f.status("ann")
-	saved, err := f.Save()
-	f.is(err, nil)
+	saved := f.save()
 
 	f.wait(-5*time.Second - time.Microsecond)
-	_, err = RestoreWithClock(usual(), saved, f.clock)
+	_, err := RestoreWithClock(usual(), saved, f.clock)
 	f.is(err, ErrClockBehind)
 	f.equal(errors.Is(err, ErrInvalidSnapshot), false)
 	f.equal(strings.Contains(err.Error(), "by 5.000001s"), true)
@@ -197,16 +183,10 @@ func TestSnapshotsFromEarlierVersions(t *testing.T) {
 	f, policy := &fixture{t: t, now: time.Unix(10, 0)}, usual()
 	policy.RangeAllowanceCents = 2
 
-	bare, err := os.ReadFile("../../tests/golden/bare.snapshot")
-	f.is(err, nil)
-	_, err = RestoreWithClock(policy, bare, f.clock)
+	_, err := RestoreWithClock(policy, f.golden("bare"), f.clock)
 	f.is(err, ErrInvalidSnapshot)
 
-	checked, err := os.ReadFile("../../tests/golden/checked.snapshot")
-	f.is(err, nil)
-	f.Guide, err = RestoreWithClock(policy, checked, f.clock)
-	f.is(err, nil)
-	defer f.Close()
+	f.restore(policy, f.golden("checked"))
 	status := f.status("ann")
 	f.equal([]any{status.GuessesLeft, status.SpentCents}, []any{3, int64(4)})
 	f.is(f.Enter("ann", []int{0}), ErrCanceledCode)
@@ -303,10 +283,8 @@ func TestRacingSavesEachHaveTheirCode(t *testing.T) {
 	}), len(snapshots))
 
 	for i, saved := range snapshots {
-		restored, err := RestoreWithClock(usual(), saved, f.clock)
-		f.is(err, nil)
-		f.is(restored.Enter(fmt.Sprint(i), []int{0}), nil)
-		restored.Close()
+		f.restore(usual(), saved)
+		f.is(f.Enter(fmt.Sprint(i), []int{0}), nil)
 	}
 }
 

@@ -32,15 +32,12 @@ func TestLoad(t *testing.T) {
 	f.is(err, ErrUnknownSignup)
 
 	began = time.Now()
-	saved, err := f.Save()
-	f.is(err, nil)
+	saved := f.save()
 	t.Logf("%v to save %d bytes, with %d in memory", time.Since(began), len(saved), f.heap.size)
 
 	last := fmt.Sprint("user ", 2**signups-5)
 	before := f.status(last)
-	f.Guide, err = RestoreWithClock(usual(), saved, f.clock)
-	f.is(err, nil)
-	defer f.Close()
+	f.restore(usual(), saved)
 	f.equal(f.status(last), before)
 }
 

@@ -74,10 +74,9 @@ func TestANumbersLimitSpansRestarts(t *testing.T) {
 	f.restart(policy)
 	f.order("11", Text)
 
-	saved, err := f.Save()
-	f.is(err, nil)
+	saved := f.save()
 	policy.MessagesPerNumber = 0
-	_, err = RestoreWithClock(policy, saved, f.clock)
+	_, err := RestoreWithClock(policy, saved, f.clock)
 	f.is(err, ErrInvalidPolicy)
 }
 

@@ -240,17 +240,12 @@ func TestEverySettingTakesEffect(t *testing.T) {
 func TestNewAndRestorePassThePolicyOn(t *testing.T) {
 	f, policy := &fixture{t: t}, usual()
 	policy.MaxWrongGuesses = 3
-	first, err := New(policy)
-	f.is(err, nil)
-	defer first.Close()
-	f.is(first.Start("ann", ann), nil)
-	saved, err := first.Save()
-	f.is(err, nil)
+	f.use(New(policy))
+	f.is(f.Start("ann", ann), nil)
+	saved := f.save()
 
 	policy.MaxWrongGuesses = 7
-	f.Guide, err = Restore(policy, saved)
-	f.is(err, nil)
-	defer f.Close()
+	f.use(Restore(policy, saved))
 	f.is(f.Start("bob", bob), nil)
 	f.equal([]int{f.status("ann").GuessesLeft, f.status("bob").GuessesLeft}, []int{3, 7})
 }
@@ -267,17 +262,11 @@ func TestTimePassesOnTheRealClock(t *testing.T) {
 		f.order(id, Text)
 	}
 
-	var err error
-	f.Guide, err = New(policy)
-	f.is(err, nil)
-	defer f.Close()
+	f.use(New(policy))
 	outwait("ann", ann)
 
-	saved, err := f.Save()
-	f.is(err, nil)
-	f.Guide, err = Restore(policy, saved)
-	f.is(err, nil)
-	defer f.Close()
+	saved := f.save()
+	f.use(Restore(policy, saved))
 	outwait("bob", bob)
 }
 

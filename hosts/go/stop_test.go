@@ -130,11 +130,10 @@ func TestOnlyOneOfSeveralStopsGetsTheSnapshot(t *testing.T) {
 
 func TestAPlainSaveOrAStopThatFailsLeavesTheGuideRunning(t *testing.T) {
 	f := setUp(t, usual())
-	_, err := f.Save()
-	f.is(err, nil)
+	f.save()
 
 	f.now = time.Date(50_000, 1, 1, 0, 0, 0, 0, time.UTC)
-	_, err = f.SaveAndClose()
+	_, err := f.SaveAndClose()
 	f.is(err, ErrInvalidArgument)
 
 	f.at(0)

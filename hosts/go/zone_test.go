@@ -2,7 +2,6 @@ package resend
 
 import (
 	"fmt"
-	"os"
 	"testing"
 	"time"
 )
@@ -55,19 +54,15 @@ func TestANewZoneCountsWhatWasSpent(t *testing.T) {
 	f := setUpEmpty(t, zoned())
 	f.threeUzbeks()
 	f.order(f.begin(30, "d", bob), Text)
-	fresh, err := f.Save()
-	f.is(err, nil)
+	fresh := f.save()
 
 	// The version before zones saved this after the same calls, which began at second 0 of 1970.
-	earlier, err := os.ReadFile("../../tests/golden/unzoned.snapshot")
-	f.is(err, nil)
+	earlier := f.golden("unzoned")
 
 	for start, saved := range map[int64][]byte{startSecond: fresh, 0: earlier} {
 		f.now = time.Unix(start+40, 0)
 		restore := func(zones ...Zone) {
-			f.Guide, err = RestoreWithClock(zoned(zones...), saved, f.clock)
-			f.is(err, nil)
-			t.Cleanup(f.Guide.Close)
+			f.restore(zoned(zones...), saved)
 			f.is(f.Start("ann", ann), nil)
 			for _, id := range []string{"a", "b", "c", "d", "ann"} {
 				f.equal(f.status(id).Vouched, false)
