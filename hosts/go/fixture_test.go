@@ -256,6 +256,25 @@ func together(n int, f func(i int) error) int {
 	return int(succeeded.Load())
 }
 
+// startAndRequest starts a signup and asks for its text. It returns any error, since only the test's own
+// goroutine may fail the test.
+func (f *fixture) startAndRequest(id, number string) error {
+	if err := f.Start(id, number); err != nil {
+		return err
+	}
+	_, err := f.Request(id, Text)
+	return err
+}
+
+// vouchAndRequest vouches for a signup, and asks for a text in the same way.
+func (f *fixture) vouchAndRequest(id string) error {
+	if err := f.Vouch(id); err != nil {
+		return err
+	}
+	_, err := f.Request(id, Text)
+	return err
+}
+
 const callers = 16
 
 // stopAmid has the callers each repeat a job until it fails, which only ErrClosed may cause. Once

@@ -230,12 +230,7 @@ func TestRacingSignupsShareOneAllowance(t *testing.T) {
 	policy.Routes, policy.RangeAllowanceCents = []Route{acme}, 21
 	f := setUp(t, policy)
 	f.equal(together(200, func(i int) error {
-		id := fmt.Sprint(i)
-		if err := f.Start(id, fmt.Sprintf("+1415555%04d", i)); err != nil {
-			return err
-		}
-		_, err := f.Request(id, Text)
-		return err
+		return f.startAndRequest(fmt.Sprint(i), fmt.Sprintf("+1415555%04d", i))
 	}), 10)
 	f.held("ann", Text, RangeAllowance, 24*time.Hour)
 	f.equal(f.status("ann").ExpiresAt, f.now.Add(time.Hour))
@@ -271,11 +266,7 @@ func TestRacingSavesEachHaveTheirCode(t *testing.T) {
 	f := setUpEmpty(t, usual())
 	snapshots := make([][]byte, 200)
 	f.equal(together(len(snapshots), func(i int) (err error) {
-		id := fmt.Sprint(i)
-		if err = f.Start(id, fmt.Sprintf("+1%06d0000", 200_000+i)); err != nil {
-			return err
-		}
-		if _, err = f.Request(id, Text); err != nil {
+		if err = f.startAndRequest(fmt.Sprint(i), fmt.Sprintf("+1%06d0000", 200_000+i)); err != nil {
 			return err
 		}
 		snapshots[i], err = f.Save()

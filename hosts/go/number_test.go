@@ -84,12 +84,7 @@ func TestRacingSignupsShareANumbersCountdownAndLimit(t *testing.T) {
 	f := setUpEmpty(t, usual())
 	for round, want := range []int{1, 1, 1, 1, 1, 1, 1, 1, 1, 1, 0, 0} {
 		f.equal(together(20, func(i int) error {
-			id := fmt.Sprint(round, " ", i)
-			if err := f.Start(id, ann); err != nil {
-				return err
-			}
-			_, err := f.Request(id, Text)
-			return err
+			return f.startAndRequest(fmt.Sprint(round, " ", i), ann)
 		}), want)
 		f.wait(30 * time.Second)
 	}

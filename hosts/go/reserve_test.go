@@ -85,20 +85,11 @@ func TestRacingSignupsLeaveAZonesReserveToThoseVouchedFor(t *testing.T) {
 	reserved := Zone{"+998", 31, 10}
 	f := setUpEmpty(t, zoned(reserved))
 	f.equal(together(200, func(i int) error {
-		id := fmt.Sprint(i)
-		if err := f.Start(id, uzbek(i)); err != nil {
-			return err
-		}
-		_, err := f.Request(id, Text)
-		return err
+		return f.startAndRequest(fmt.Sprint(i), uzbek(i))
 	}), 10)
 
 	f.equal(together(200, func(i int) error {
-		if err := f.Vouch(fmt.Sprint(i)); err != nil {
-			return err
-		}
-		_, err := f.Request(fmt.Sprint(i), Text)
-		return err
+		return f.vouchAndRequest(fmt.Sprint(i))
 	}), 5)
 
 	report, err := f.ZoneReport()

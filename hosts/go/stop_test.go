@@ -15,10 +15,7 @@ func TestAPlannedStopLosesNoSignupThatWasOrderedACode(t *testing.T) {
 		var ordered [callers][]string
 		f.stopAmid(2_000, func(caller int) error {
 			id := numbers.next()
-			if err := f.Start(id, id); err != nil {
-				return err
-			}
-			if _, err := f.Request(id, Text); err != nil {
+			if err := f.startAndRequest(id, id); err != nil {
 				return err
 			}
 			ordered[caller] = append(ordered[caller], id)

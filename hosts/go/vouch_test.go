@@ -57,10 +57,6 @@ func TestRacingVouchedSignupsShareOneAllowance(t *testing.T) {
 		if err := f.Start(id, fmt.Sprintf("+1415555%04d", i)); err != nil {
 			return err
 		}
-		if err := f.Vouch(id); err != nil {
-			return err
-		}
-		_, err := f.Request(id, Text)
-		return err
+		return f.vouchAndRequest(id)
 	}), 50)
 }

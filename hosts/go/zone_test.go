@@ -112,12 +112,7 @@ func TestWhichZonesAreValid(t *testing.T) {
 func TestRacingSignupsShareOneZone(t *testing.T) {
 	f := setUpEmpty(t, zoned(zone("+998", 21)))
 	f.equal(together(200, func(i int) error {
-		id := fmt.Sprint(i)
-		if err := f.Start(id, uzbek(i)); err != nil {
-			return err
-		}
-		_, err := f.Request(id, Text)
-		return err
+		return f.startAndRequest(fmt.Sprint(i), uzbek(i))
 	}), 10)
 	f.reports(20)
 }
