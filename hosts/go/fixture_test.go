@@ -5,6 +5,7 @@ package resend
 import (
 	"errors"
 	"fmt"
+	"math"
 	"os"
 	"reflect"
 	"sync"
@@ -31,24 +32,32 @@ var acme, bolt, call = Route{"acme", Text, "+", 2}, Route{"bolt", Text, "+", 3},
 
 var anyCall = Route{"acme", Voice, "+", 10}
 
+// usual has two carriers for texts, and only calls numbers in +1.
 func usual() Policy {
 	policy := DefaultPolicy()
 	policy.Routes = []Route{acme, bolt, call}
 	return policy
 }
 
-// zoned has one route for texts, at 2 cents, and one for calls, at 10.
-func zoned(zones ...Zone) Policy {
+// oneCarrier has one route for texts, at 2 cents, and one for calls, at 10. Both reach every number.
+func oneCarrier() Policy {
 	policy := DefaultPolicy()
-	policy.Routes, policy.Zones = []Route{acme, anyCall}, zones
+	policy.Routes = []Route{acme, anyCall}
+	return policy
+}
+
+// zoned is oneCarrier with these zones.
+func zoned(zones ...Zone) Policy {
+	policy := oneCarrier()
+	policy.Zones = zones
 	return policy
 }
 
 func zone(prefix string, cents int64) Zone { return Zone{Prefix: prefix, AllowanceCents: cents} }
 
-// lenient has a grace of 2 seconds.
+// lenient is oneCarrier with a grace of 2 seconds.
 func lenient() Policy {
-	policy := zoned()
+	policy := oneCarrier()
 	policy.Grace = 2 * time.Second
 	return policy
 }
@@ -97,16 +106,15 @@ func (f *fixture) use(guide *Guide, err error) {
 func (f *fixture) clock() time.Time     { return f.now }
 func (f *fixture) wait(d time.Duration) { f.now = f.now.Add(d) }
 
-// at sets the clock to so many seconds after the fixture's start.
-func (f *fixture) at(second int64) { f.now = time.Unix(startSecond+second, 0) }
-
-// atMilli sets the clock to so many milliseconds after the fixture's start.
-func (f *fixture) atMilli(milli int64) { f.now = time.UnixMilli(startSecond*1_000 + milli) }
+// at sets the clock to so many seconds after the fixture's start, to the nearest microsecond.
+func (f *fixture) at(second float64) {
+	f.now = time.UnixMicro(startSecond*1e6 + int64(math.Round(second*1e6)))
+}
 
 // ---- Calls that have to succeed ----
 
 // begin starts a signup at some second, and returns its id.
-func (f *fixture) begin(second int64, id, number string) string {
+func (f *fixture) begin(second float64, id, number string) string {
 	f.t.Helper()
 	f.at(second)
 	f.is(f.Start(id, number), nil)
@@ -148,7 +156,7 @@ func (f *fixture) crowd(n int) {
 func (f *fixture) threeUzbeks() {
 	f.t.Helper()
 	for i, id := range []string{"a", "b", "c"} {
-		f.order(f.begin(int64(10*i), id, uzbek(i)), Text)
+		f.order(f.begin(float64(10*i), id, uzbek(i)), Text)
 	}
 }
 

@@ -11,14 +11,14 @@ func TestAnEarlyResendIsAnOrdinaryOne(t *testing.T) {
 	f := setUpTexted(t, lenient())
 	f.at(10)
 	f.held("ann", Text, Countdown, 20*time.Second)
-	f.atMilli(27_999)
+	f.at(27.999)
 	f.held("ann", Text, Countdown, 2_001*time.Millisecond)
 	f.at(28)
 	f.equal(f.order("ann", Text).ExpiresAt, time.Unix(startSecond+628, 0))
 	f.held("ann", Text, Countdown, 60*time.Second)
 	f.at(85)
 	f.held("ann", Text, Countdown, 3*time.Second)
-	f.atMilli(86_500)
+	f.at(86.5)
 	f.order("ann", Text)
 
 	status := f.status("ann")
@@ -30,15 +30,15 @@ func TestTheStatusShowsNoHoldWithinTheGrace(t *testing.T) {
 	f := setUpTexted(t, lenient())
 	f.at(27)
 	f.equal(f.status("ann").Text, &Hold{Countdown, 3 * time.Second, false})
-	for _, milli := range []int64{28_000, 29_700} {
-		f.atMilli(milli)
+	for _, second := range []float64{28, 29.7} {
+		f.at(second)
 		f.equal(f.status("ann").Text, (*Hold)(nil))
 	}
 }
 
 func TestWithNoGraceAnEarlyTapIsHeld(t *testing.T) {
-	f := setUpTexted(t, zoned())
-	f.atMilli(29_700)
+	f := setUpTexted(t, oneCarrier())
+	f.at(29.7)
 	f.held("ann", Text, Countdown, 300*time.Millisecond)
 	f.at(30)
 	f.order("ann", Text)
@@ -81,7 +81,7 @@ func TestAnEarlyResendSwitchesCarrierAndNoCodeLastsLonger(t *testing.T) {
 }
 
 func TestARestartChangesTheGraceAtOnce(t *testing.T) {
-	f := setUpTexted(t, zoned())
+	f := setUpTexted(t, oneCarrier())
 	f.at(20)
 	fresh := f.save()
 
@@ -98,13 +98,13 @@ func TestARestartChangesTheGraceAtOnce(t *testing.T) {
 
 	f = setUpTexted(t, lenient())
 	f.at(20)
-	f.restart(zoned())
+	f.restart(oneCarrier())
 	f.at(28)
 	f.held("ann", Text, Countdown, 2*time.Second)
 }
 
 func TestWhichGracesAreValid(t *testing.T) {
-	f, policy := &fixture{t: t}, zoned()
+	f, policy := &fixture{t: t}, oneCarrier()
 	for _, policy.Grace = range []time.Duration{-time.Millisecond, -time.Nanosecond, 30 * time.Second} {
 		_, err := New(policy)
 		f.is(err, ErrInvalidPolicy)

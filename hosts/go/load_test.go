@@ -66,7 +66,7 @@ func TestLoadOnOneNumber(t *testing.T) {
 // A zone is the last of 250, and half of it is reserved. It's filled over half a day, and so a signup
 // that isn't vouched for has to wait for half of its messages to leave the window.
 func TestLoadOnAFullZone(t *testing.T) {
-	messages, policy := *signups, zoned()
+	messages, policy := *signups, oneCarrier()
 	for i := range 249 {
 		policy.Zones = append(policy.Zones, zone(fmt.Sprint("+", 700+i), 0))
 	}

@@ -21,7 +21,7 @@ func TestOnlyVouchedSignupsUseAReserveOfCents(t *testing.T) {
 	}{
 		{zoned(reserved), uzbek, ZoneAllowance},
 		{withRangeReserve(zoned(reserved)), inOneRange, RangeAllowance},
-		{withRangeReserve(zoned()), inOneRange, RangeAllowance},
+		{withRangeReserve(oneCarrier()), inOneRange, RangeAllowance},
 	} {
 		f := setUpEmpty(t, c.policy)
 		f.order(f.begin(0, "a", c.number(0)), Text)
@@ -37,11 +37,11 @@ func TestOnlyVouchedSignupsUseAReserveOfCents(t *testing.T) {
 }
 
 func TestOnlyVouchedSignupsUseANumbersReserve(t *testing.T) {
-	policy := zoned()
+	policy := oneCarrier()
 	policy.NumberReserve = 2
 	f := setUpEmpty(t, policy)
-	for i := range int64(8) {
-		f.order(f.begin(30*i, fmt.Sprint(i+1), ann), Text)
+	for i := range 8 {
+		f.order(f.begin(float64(30*i), fmt.Sprint(i+1), ann), Text)
 	}
 
 	f.heldUnvouched(f.begin(220, "9", ann), Text, NumberLimit, 86_180*time.Second)
@@ -70,7 +70,7 @@ func TestWhichReservesAreValid(t *testing.T) {
 		{func(p *Policy) { p.RangeDigits = 15 }, nil},
 	} {
 		t.Run(fmt.Sprint(i), func(t *testing.T) {
-			f, policy := &fixture{t: t}, zoned()
+			f, policy := &fixture{t: t}, oneCarrier()
 			c.set(&policy)
 			guide, err := New(policy)
 			f.is(err, c.want)

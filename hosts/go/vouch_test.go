@@ -7,14 +7,14 @@ import (
 )
 
 func TestAVouchedSignupSkipsASlowedRangeUntilItsNumberChanges(t *testing.T) {
-	f := setUpEmpty(t, zoned())
+	f := setUpEmpty(t, oneCarrier())
 	f.crowd(20)
 	f.heldUnvouched(f.begin(10, "x", ann), Text, RangeSlowed, 20*time.Second)
 	f.order(f.vouch("x"), Text)
 	f.heldUnvouched(f.begin(10, "y", "+14155550124"), Text, RangeSlowed, 60*time.Second)
 
 	f.at(20)
-	f.restart(zoned())
+	f.restart(oneCarrier())
 	status := f.status("x")
 	f.equal([]any{status.Vouched, status.Text}, []any{true, &Hold{Countdown, 20 * time.Second, false}})
 	f.is(f.ChangeNumber("x", ann), nil)
@@ -28,7 +28,7 @@ func TestAVouchedSignupSkipsASlowedRangeUntilItsNumberChanges(t *testing.T) {
 }
 
 func TestOnlyAnOpenSignupCanBeVouchedFor(t *testing.T) {
-	f := setUp(t, zoned())
+	f := setUp(t, oneCarrier())
 	f.is(f.Vouch("nobody"), ErrUnknownSignup)
 	f.is(f.Vouch("\xff"), ErrInvalidArgument)
 
@@ -49,7 +49,7 @@ func TestOnlyAnOpenSignupCanBeVouchedFor(t *testing.T) {
 }
 
 func TestRacingVouchedSignupsShareOneAllowance(t *testing.T) {
-	policy := zoned()
+	policy := oneCarrier()
 	policy.RangeAllowanceCents = 101
 	f := setUpEmpty(t, policy)
 	f.equal(together(200, func(i int) error {

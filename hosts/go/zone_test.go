@@ -51,7 +51,7 @@ func TestARouteThatFitsTheZoneIsUsed(t *testing.T) {
 }
 
 func TestANewZoneCountsWhatWasSpent(t *testing.T) {
-	f := setUpEmpty(t, zoned())
+	f := setUpEmpty(t, oneCarrier())
 	f.threeUzbeks()
 	f.order(f.begin(30, "d", bob), Text)
 	fresh := f.save()
@@ -85,7 +85,7 @@ func TestARestartWithoutAZoneRefillsNothing(t *testing.T) {
 	policy := zoned(zone("+998", 6))
 	f := setUpEmpty(t, policy)
 	f.threeUzbeks()
-	f.restart(zoned())
+	f.restart(oneCarrier())
 	f.reports()
 	f.order(f.begin(30, "d", uzbek(3)), Text)
 	f.restart(policy)
