@@ -270,6 +270,39 @@ func TestTimePassesOnTheRealClock(t *testing.T) {
 	outwait("bob", bob)
 }
 
+// A busy machine may oversleep, so a refusal only counts if the code can't really have expired.
+func TestTheRealClockDoesNotRunFast(t *testing.T) {
+	policy := usual()
+	policy.CodeLifetime = 2 * time.Second
+	for name, open := range map[string]func(saved []byte) (*Guide, error){
+		"New":     func([]byte) (*Guide, error) { return New(policy) },
+		"Restore": func(saved []byte) (*Guide, error) { return Restore(policy, saved) },
+	} {
+		t.Run(name, func(t *testing.T) {
+			t.Parallel()
+			for range 10 {
+				f := &fixture{t: t}
+				f.use(New(policy))
+				f.use(open(f.save()))
+				f.is(f.Start("ann", ann), nil)
+
+				began := time.Now()
+				f.order("ann", Text)
+				time.Sleep(1200 * time.Millisecond)
+				err := f.Enter("ann", []int{0})
+
+				// The library counts whole microseconds.
+				overslept := time.Since(began) >= policy.CodeLifetime-time.Microsecond
+				if err != ErrExpiredCode || !overslept {
+					f.is(err, nil)
+					return
+				}
+			}
+			t.Skip("the machine was too busy to enter a code in time")
+		})
+	}
+}
+
 func TestTheDefaultsAreThoseInTheReadme(t *testing.T) {
 	want := Policy{
 		SignupAllowanceCents:  50,
