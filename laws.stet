@@ -72,11 +72,7 @@ spec fn Guide.leads_to(
   now: Moment,
 ) -> Bool {
   :hold(hold) = decision else return @can_send(signup, channel, now)
-  hold.less(@policy.grace).can_end(now) and every later: Moment {
-    if later >= now {
-      @can_send(signup, channel, later) == hold.less(@policy.grace).is_over(now, later)
-    }
-  }
+  @lasts_as_shown(hold, signup, channel, now)
 }
 
 // Says that a decision grants a request, or has a shorter wait than a hold, or has a wait where the
@@ -148,7 +144,8 @@ pub proof fn screen_is_right(guide: Guide, id: Str, channel: Channel, time: Mome
     if status.state == :open and now <= later < status.expires_at {
       if requested(after, id, channel, later) returns (decision, _) {
         (decision is some(:send(_)))
-          == (shown is not some(hold) or hold.less(guide.policy.grace).is_over(now, later))
+          == (shown is not some(hold)
+            or (hold.wait is some(wait) and later - now >= wait - guide.policy.grace))
       }
     }
   }

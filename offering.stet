@@ -30,13 +30,14 @@ fn Guide.number_limit(self, signup: Signup) -> Int {
 fn Guide.offer(self, signup: Signup, channel: Channel, now: Moment) -> Offer {
   proved require now >= @ledger.now
 
-  claim every later: Moment {
-    if later >= now {
-      @can_send(signup, channel, later) == (result is not :held(hold) or hold.is_over(now, later))
+  claim if result is :blocked(obstacle) {
+    @is_held_until(obstacle.lifts_at, signup, channel, now)
+  } else {
+    every later: Moment {
+      if later >= now { @can_send(signup, channel, later) }
     }
   }
 
-  claim if result is :held(hold) { not hold.is_over(now, now) and hold.can_end(now) }
   claim if result is :ready(route) { route.price_cents > 0 and signup.can_afford(route) }
   claim if result is :ready(route) { route.applies(@policy.routes, signup.number, channel) }
   claim if result is :ready(route) { @is_ready(signup, route, now) }
@@ -46,14 +47,14 @@ fn Guide.offer(self, signup: Signup, channel: Channel, now: Moment) -> Offer {
   }
 
   serving = routes.serving(@policy.routes, signup.number, channel)
-  if serving.is_empty() { return :held(Hold { reason: :no_carrier }) }
+  if serving.is_empty() { return :blocked(Obstacle { reason: :no_carrier }) }
 
   affordable = serving.filter(route => signup.can_afford(route))
-  if affordable.is_empty() { return :held(Hold { reason: :signup_allowance }) }
+  if affordable.is_empty() { return :blocked(Obstacle { reason: :signup_allowance }) }
 
   range_limit = @range_limit(signup)
   fitting = affordable.filter(route => route.price_cents <= range_limit)
-  if fitting.is_empty() { return :held(Hold { reason: :range_allowance }) }
+  if fitting.is_empty() { return :blocked(Obstacle { reason: :range_allowance }) }
 
   zone = @zone_of(signup)
   zone_limit = @zone_limit(signup, zone)
@@ -62,7 +63,7 @@ fn Guide.offer(self, signup: Signup, channel: Channel, now: Moment) -> Offer {
     if @is_usable(signup, route, channel) { usable.has(route) }
   }
 
-  if usable.is_empty() { return :held(Hold { reason: :zone_allowance }) }
+  if usable.is_empty() { return :blocked(Obstacle { reason: :zone_allowance }) }
 
   prove every route in usable {
     @policy.routes.has(route) and @is_usable(signup, route, channel)
@@ -71,7 +72,7 @@ fn Guide.offer(self, signup: Signup, channel: Channel, now: Moment) -> Offer {
   var opens_at = now
   if channel == :voice and @can_text(signup, zone) {
     stuck_from = timing.stuck_from(signup.attempts(), @policy, now)
-    opens_at = stuck_from else return :held(Hold { reason: :texts_not_stuck })
+    opens_at = stuck_from else return :blocked(Obstacle { reason: :texts_not_stuck })
   }
 
   // Without this, the proof of what `candidate` requires is lost after unrelated edits.
@@ -87,50 +88,6 @@ fn Guide.offer(self, signup: Signup, channel: Channel, now: Moment) -> Offer {
   }
 
   offers.choose(candidates, now)
-}
-
-// Returns an offer's hold as it's shown. Its wait ends one grace after a request would be granted,
-// so a tap that's a moment early gets its code even where a limit allows no slack.
-fn Guide.shown(self, hold: Hold, signup: Signup, channel: Channel, now: Moment) -> Hold {
-  proved require now >= @ledger.now and hold.can_end(now)
-  proved require every later: Moment {
-    if later >= now {
-      @can_send(signup, channel, later) == hold.is_over(now, later)
-    }
-  }
-
-  claim result.vouching_helps == @gains_by_vouching(signup, channel, now)
-  claim if @policy.grace_fits(now) { @explains(result, signup, channel, now) }
-
-  Hold {
-    ..@with_advice(hold, signup, channel, now),
-    wait: hold.wait.map(wait => wait + @policy.grace),
-  }
-}
-
-// Adds to a hold whether vouching would help, by trying it.
-fn Guide.with_advice(self, hold: Hold, signup: Signup, channel: Channel, now: Moment) -> Hold {
-  proved require now >= @ledger.now and hold.can_end(now)
-  proved require every later: Moment {
-    if later >= now {
-      @can_send(signup, channel, later) == hold.is_over(now, later)
-    }
-  }
-
-  claim result.reason == hold.reason and result.wait == hold.wait
-  claim result.vouching_helps == @gains_by_vouching(signup, channel, now)
-
-  if signup.is_vouched { return Hold { ..hold, vouching_helps: false } }
-
-  offer = @offer(signup.vouched(), channel, now)
-  spec first = if offer is :held(own) { now + (own.wait else 0s) } else { now }
-  prove if offer.beats(hold) {
-    first >= now
-      and @can_send(signup.vouched(), channel, first)
-      and not @can_send(signup, channel, first)
-  }
-
-  Hold { ..hold, vouching_helps: offer.beats(hold) }
 }
 
 fn Guide.can_text(self, signup: Signup, zone: Int?) -> Bool {
@@ -206,6 +163,7 @@ fn Guide.candidate(
   candidate
 }
 
+// Returns the hold that the screen shows for a channel, or none if a request would be granted.
 fn Guide.hold_on(self, signup: Signup, channel: Channel, now: Moment) -> Hold? {
   proved require now >= @ledger.now
 
@@ -224,9 +182,48 @@ fn Guide.hold_on(self, signup: Signup, channel: Channel, now: Moment) -> Hold? {
   }
 
   if signup.state(now) != :open { return Hold { reason: :signup_closed } }
-  if @offer(signup, channel, now) is :held(hold) {
-    @shown(hold, signup, channel, now)
-  } else {
-    none
+  :blocked(obstacle) = @offer(signup, channel, now) else return none
+  @hold_for(obstacle, signup, channel, now)
+}
+
+// Returns the hold that's shown for an obstacle. Its wait ends one grace after the obstacle lifts,
+// so a tap that's a moment early gets its code even where a limit allows no slack.
+fn Guide.hold_for(self, obstacle: Obstacle, signup: Signup, channel: Channel, now: Moment) -> Hold {
+  proved require now >= @ledger.now and @is_held_until(obstacle.lifts_at, signup, channel, now)
+
+  claim result.vouching_helps == @gains_by_vouching(signup, channel, now)
+  claim if @policy.grace_fits(now) { @lasts_as_shown(result, signup, channel, now) }
+
+  Hold {
+    reason: obstacle.reason,
+    wait: obstacle.lifts_at.map(end => end - now + @policy.grace),
+    vouching_helps: @vouching_helps(obstacle, signup, channel, now),
   }
+}
+
+// Says whether vouching would get a signup past an obstacle any sooner, by trying it.
+fn Guide.vouching_helps(
+  self,
+  obstacle: Obstacle,
+  signup: Signup,
+  channel: Channel,
+  now: Moment,
+) -> Bool {
+  proved require now >= @ledger.now and @is_held_until(obstacle.lifts_at, signup, channel, now)
+
+  claim result == @gains_by_vouching(signup, channel, now)
+
+  if signup.is_vouched { return false }
+  offer = @offer(signup.vouched(), channel, now)
+
+  // The claim needs a moment at which only the vouched signup can have a message. This is the
+  // first.
+  spec first = if offer is :blocked(own) { own.lifts_at else now } else { now }
+  prove if offer.beats(obstacle) {
+    first >= now
+      and @can_send(signup.vouched(), channel, first)
+      and not @can_send(signup, channel, first)
+  }
+
+  offer.beats(obstacle)
 }

@@ -18,7 +18,7 @@ part bookkeeping, laws, offering, specs
 
 import ./core/inboxes { Inboxes }
 import ./core/ledger { Ledger }
-import ./core/offers { Candidate, Merit, Offer }
+import ./core/offers { Candidate, Merit, Obstacle, Offer }
 import ./core/pacing { Pacing }
 import ./core/phone
 import ./core/policy as policies
@@ -33,7 +33,6 @@ pub type Policy = policies.Policy
 pub type Route = routes.Route
 pub type Zone = zones.Zone
 pub type Channel = routes.Channel
-pub type Hold = offers.Hold
 pub type Reason = offers.Reason
 pub type State = signups.State
 pub type Verdict = signups.Verdict
@@ -266,6 +265,17 @@ pub data Order {
   expires_at: Moment,
 }
 
+// Why a message can't be sent now, as the service should show it.
+pub data Hold {
+  reason: Reason,
+  // A request is granted from the policy's grace before this ends. It's none if time alone won't
+  // help.
+  wait: Duration? = none,
+  // Whether a vouched signup would be granted its request, or have a shorter wait, or have a wait
+  // where this has none.
+  vouching_helps: Bool = false,
+}
+
 pub type Decision = send(Order) | hold(Hold)
 
 // Asks for a code to be sent, for the first time or again.
@@ -282,12 +292,7 @@ export fn Guide.request(edit self, id: Str, channel: Channel, time: Moment) -> D
 
   // A hold lasts until just the grace before its wait ends.
   claim if succeeds and result is :hold(hold) and @policy.grace_fits(@ledger.now) {
-    hold.less(@policy.grace).can_end(@ledger.now) and every later: Moment {
-      if later >= @ledger.now {
-        @can_send(@signups[id], channel, later)
-          == hold.less(@policy.grace).is_over(@ledger.now, later)
-      }
-    }
+    @lasts_as_shown(hold, @signups[id], channel, @ledger.now)
   }
 
   // The new code works for its whole lifetime.
@@ -376,7 +381,7 @@ export fn Guide.request(edit self, id: Str, channel: Channel, time: Moment) -> D
         or (old @inboxes).recent(signup.number, @policy.first_countdown, now) == 0
       :send(@send(id, route))
     }
-    :held(hold) => :hold(@shown(hold, signup, channel, now))
+    :blocked(obstacle) => :hold(@hold_for(obstacle, signup, channel, now))
   }
 }
 

@@ -38,16 +38,40 @@ spec fn Guide.gains_by_vouching(self, signup: Signup, channel: Channel, now: Mom
   }
 }
 
-// Says that a hold lasts until just the grace before its wait ends, and is right about whether
-// vouching would help.
-spec fn Guide.explains(self, hold: Hold, signup: Signup, channel: Channel, now: Moment) -> Bool {
-  hold.less(@policy.grace).can_end(now)
-    and hold.vouching_helps == @gains_by_vouching(signup, channel, now)
-    and every later: Moment {
-      if later >= now {
-        @can_send(signup, channel, later) == hold.less(@policy.grace).is_over(now, later)
-      }
+// Says that a signup can't have a message now, and can from just `end` on. With none, it never can.
+spec fn Guide.is_held_until(
+  self,
+  end: Moment?,
+  signup: Signup,
+  channel: Channel,
+  now: Moment,
+) -> Bool {
+  not @can_send(signup, channel, now) and every later: Moment {
+    if later >= now {
+      @can_send(signup, channel, later) == (end is some(first) and later >= first)
     }
+  }
+}
+
+// Says that a hold lasts until just the grace before its wait ends, or for good if it has no wait.
+spec fn Guide.lasts_as_shown(
+  self,
+  hold: Hold,
+  signup: Signup,
+  channel: Channel,
+  now: Moment,
+) -> Bool {
+  wait = hold.wait else return @is_held_until(none, signup, channel, now)
+  end = now + (wait - @policy.grace)
+
+  // A sum stops at the last Moment, so this says that the wait doesn't go past that.
+  end - now == wait - @policy.grace and @is_held_until(end, signup, channel, now)
+}
+
+// Says that a hold is right about how long it lasts, and about whether vouching would help.
+spec fn Guide.explains(self, hold: Hold, signup: Signup, channel: Channel, now: Moment) -> Bool {
+  @lasts_as_shown(hold, signup, channel, now)
+    and hold.vouching_helps == @gains_by_vouching(signup, channel, now)
 }
 
 spec fn Guide.has_text_route(self, signup: Signup) -> Bool {

@@ -15,29 +15,11 @@ pub type Reason =
   | number_limit
   | zone_allowance
 
-pub data Hold {
+// What stands in the way of a message.
+pub data Obstacle {
   reason: Reason,
-  // This is none if time alone won't help.
-  wait: Duration? = none,
-  // Whether a vouched signup would be granted its request, or have a shorter wait, or have a wait
-  // where this has none.
-  vouching_helps: Bool = false,
-}
-
-// Says whether a hold that was given at `now` has ended by some time.
-pub spec fn Hold.is_over(self, now: Moment, time: Moment) -> Bool {
-  @wait is some(wait) and time - now >= wait
-}
-
-// Says that its wait, if it has one, ends at some later moment.
-pub spec fn Hold.can_end(self, now: Moment) -> Bool {
-  @wait is not some(wait) or (wait > 0s and now + wait - now == wait)
-}
-
-// Returns the hold with a wait that's shorter by the grace, if it has one.
-pub spec fn Hold.less(self, grace: Duration) -> Hold {
-  wait = @wait else return self
-  Hold { ..self, wait: wait - grace }
+  // The first moment at which a request would be granted. This is none if time alone won't help.
+  lifts_at: Moment? = none,
 }
 
 // A route that a signup can afford, with when it may be used and what holds it up until then.
@@ -57,13 +39,12 @@ pub fn Candidate.delay(edit self, time: Moment?, reason: Reason, grace: Duration
   }
 }
 
-// Here a hold's wait ends just when a request would be granted.
-pub type Offer = ready(Route) | held(Hold)
+pub type Offer = ready(Route) | blocked(Obstacle)
 
-// Says whether an offer would give a message sooner than a hold would.
-pub fn Offer.beats(self, hold: Hold) -> Bool {
-  :held(own) = self else return true
-  own.wait is some(wait) and (hold.wait is not some(other) or wait < other)
+// Says whether an offer would give a message before an obstacle lifts.
+pub fn Offer.beats(self, obstacle: Obstacle) -> Bool {
+  :blocked(own) = self else return true
+  own.lifts_at is some(end) and (obstacle.lifts_at is not some(other) or end < other)
 }
 
 // Picks the best route that's ready. If none is, says when the first one will be.
@@ -75,19 +56,17 @@ pub fn choose(candidates: [Candidate], now: Moment) -> Offer {
     candidates.any(each => each.route == route and each.ready_at <= now)
   }
 
-  claim if result is :held(hold) {
-    every later: Moment {
-      hold.is_over(now, later) == candidates.any(each => each.ready_at <= later)
+  claim if result is :blocked(obstacle) {
+    obstacle.lifts_at is some(end) and every later: Moment {
+      (later >= end) == candidates.any(each => each.ready_at <= later)
     }
   }
-
-  claim if result is :held(hold) { hold.can_end(now) }
 
   ready = candidates.filter(each => each.ready_at <= now)
   if ready.min_by(rank) is some(best) { return :ready(best.route) }
 
   first = candidates.min_by(each => each.ready_at) else panic("there's a candidate")
-  :held(Hold { reason: first.reason, wait: first.ready_at - now })
+  :blocked(Obstacle { reason: first.reason, lifts_at: first.ready_at })
 }
 
 // The lowest rank wins. A resend goes to another carrier if there's one, since the first may be
