@@ -139,12 +139,11 @@ fn Guide.candidate(
     },
   }
 
-  // An account has to afford both the price and the reserve that this signup must leave.
-  range_cents = route.price_cents + signup.withheld(@policy.range_reserve_cents)
-  candidate.delay(@ledger.affordable_at(range, range_cents), :range_allowance)
+  range_at = @ledger.affordable_at(range, route.price_cents, @range_limit(signup))
+  candidate.delay(range_at, :range_allowance)
   if zone is some(at) {
-    zone_cents = route.price_cents + signup.withheld(@policy.zones[at].reserve_cents)
-    candidate.delay(@ledger.zone_affordable_at(at, zone_cents), :zone_allowance)
+    zone_at = @ledger.zone_affordable_at(at, route.price_cents, @zone_limit(signup, at))
+    candidate.delay(zone_at, :zone_allowance)
   }
 
   // Only these three waits may be cut short. The others keep limits that must always hold.

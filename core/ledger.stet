@@ -95,19 +95,17 @@ pub spec fn Ledger.has_room(self, range: Text, cents: Int) -> Bool {
   counted(@accounts, range, @window, @now) + cents <= @allowance_cents
 }
 
-// Returns the first time, from now on, at which a range can afford a price.
-pub fn Ledger.affordable_at(self, range: Str, cents: Int) -> Moment {
-  require 0 < cents <= @allowance_cents
+// Returns the first time, from now on, at which a price wouldn't take a range past a limit.
+pub fn Ledger.affordable_at(self, range: Str, cents: Int, limit: Int) -> Moment {
+  require 0 < cents <= limit <= @allowance_cents
 
   claim if result <= @now { @has_room(range, cents) }
   claim every time: Moment {
-    if time >= @now {
-      (result <= time) == (@owed(range, time) + cents <= @allowance_cents)
-    }
+    if time >= @now { (result <= time) == (@owed(range, time) + cents <= limit) }
   }
 
   account = @accounts.get(range) else return @now
-  account.falls_to(@allowance_cents - cents, @window, @now)
+  account.falls_to(limit - cents, @window, @now)
 }
 
 // What still counts against a zone at some time, from now on. A zone is named by its position.
@@ -139,17 +137,17 @@ pub fn Ledger.zone_spent(self, zone: Int) -> i128 {
   account.total - earlier
 }
 
-// Returns the first time, from now on, at which a zone can afford a price.
-pub fn Ledger.zone_affordable_at(self, zone: Int, cents: Int) -> Moment {
-  require 0 <= zone < @zones.size and 0 < cents <= @zones[zone].allowance_cents
+// Returns the first time, from now on, at which a price wouldn't take a zone past a limit.
+pub fn Ledger.zone_affordable_at(self, zone: Int, cents: Int, limit: Int) -> Moment {
+  require 0 <= zone < @zones.size and 0 < cents <= limit <= @zones[zone].allowance_cents
 
   claim every time: Moment {
     if time >= @now {
-      (result <= time) == (@zone_owed(zone, time) + cents <= @zones[zone].allowance_cents)
+      (result <= time) == (@zone_owed(zone, time) + cents <= limit)
     }
   }
 
-  @zone_accounts[zone].falls_to(@zones[zone].allowance_cents - cents, @window, @now)
+  @zone_accounts[zone].falls_to(limit - cents, @window, @now)
 }
 
 pub fn Ledger.charge(edit self, range: Str, cents: Int) {

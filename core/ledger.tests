@@ -9,10 +9,11 @@ test "a range's cents come back as each charge leaves the window" {
   var ledger = Ledger.new(10, [], 1h, minute(0))
   ledger.charge_at(0, "+1", 3)
   ledger.charge_at(20, "+1", 5)
-  expect ledger.affordable_at("+1", 2) == minute(20)
-  expect ledger.affordable_at("+1", each(3..=5)) == minute(60)
-  expect ledger.affordable_at("+1", each(6..=10)) == minute(80)
-  expect ledger.affordable_at("+2", 10) == minute(20)
+  expect ledger.affordable_at("+1", 2, limit: 10) == minute(20)
+  expect ledger.affordable_at("+1", each(3..=5), limit: 10) == minute(60)
+  expect ledger.affordable_at("+1", each(6..=10), limit: 10) == minute(80)
+  expect ledger.affordable_at("+2", 10, limit: 10) == minute(20)
+  expect ledger.affordable_at("+1", 2, limit: 9) == minute(60)
 }
 
 test "a sweep drops only what no longer counts" {
@@ -23,21 +24,21 @@ test "a sweep drops only what no longer counts" {
   ledger.advance(minute(60))
   ledger.sweep()
   expect ledger.accounts.keys() == ["+1"]
-  expect ledger.affordable_at("+1", 5) == minute(60)
-  expect ledger.affordable_at("+1", 6) == minute(61)
+  expect ledger.affordable_at("+1", 5, limit: 10) == minute(60)
+  expect ledger.affordable_at("+1", 6, limit: 10) == minute(61)
 }
 
 test "a clock that goes back doesn't backdate a charge" {
   var ledger = Ledger.new(10, [], 1h, minute(100))
   ledger.charge_at(0, "+1", 10)
-  expect ledger.affordable_at("+1", 1) == minute(160)
+  expect ledger.affordable_at("+1", 1, limit: 10) == minute(160)
 }
 
 test "the largest allowance can be spent in each window, with no sweep between" {
   var ledger = Ledger.new(Int.max_value(), [], 1m, minute(0))
   for n in 0..3 {
     ledger.charge_at(n, "+1", Int.max_value())
-    expect ledger.affordable_at("+1", 1) == minute(n + 1)
+    expect ledger.affordable_at("+1", 1, limit: Int.max_value()) == minute(n + 1)
   }
 }
 
@@ -53,7 +54,7 @@ test "every price waits for just the right charge, with ties, and before or afte
   for price in 1..=21 {
     var n = now
     while price + charges.sum(((at, cents)) => if n < at + 60 { cents } else { 0 }) > 21 { n += 1 }
-    expect ledger.affordable_at("+1", price) == minute(n)
+    expect ledger.affordable_at("+1", price, limit: 21) == minute(n)
   }
 }
 
@@ -69,9 +70,10 @@ test "a zone's cents come back in order of time, over all its ranges, even after
     ledger = Ledger.resume(10, one_zone, 1h, minute(20), ledger.charges())
   }
 
-  expect ledger.zone_affordable_at(0, 1) == minute(60)
-  expect ledger.zone_affordable_at(0, each(2, 3)) == minute(70)
-  expect ledger.zone_affordable_at(0, each(4, 10)) == minute(80)
+  expect ledger.zone_affordable_at(0, 1, limit: 10) == minute(60)
+  expect ledger.zone_affordable_at(0, each(2, 3), limit: 10) == minute(70)
+  expect ledger.zone_affordable_at(0, each(4, 10), limit: 10) == minute(80)
+  expect ledger.zone_affordable_at(0, 1, limit: 9) == minute(70)
 
   ledger.advance(minute(70))
   ledger.sweep()
