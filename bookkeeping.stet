@@ -43,9 +43,9 @@ fn Guide.send(edit self, id: Str, route: Route) -> Order {
   @ledger.charge(range, route.price_cents)
 
   // This is the zone's part of the claim about reserves.
-  prove if @zone_of(before) is some(at) and (old self).is_ready(before, route, now) {
+  prove if @zone_limit(before) is some(zone) and (old self).is_ready(before, route, now) {
     every later: Moment {
-      if later >= now { @ledger.zone_owed(at, later) <= @zone_limit(before, at) }
+      if later >= now { @ledger.zone_owed(zone.at, later) <= zone.cents }
     }
   }
 

@@ -197,7 +197,7 @@ pub proof fn vouching_helps_as_shown(guide: Guide, id: Str, channel: Channel, ti
 }
 
 // The claims about when a request is granted use these limits, so this says what they are.
-pub proof fn reserves_are_for_the_vouched(guide: Guide, id: Str, at: Int) {
+pub proof fn reserves_are_for_the_vouched(guide: Guide, id: Str) {
   require guide.signups.has(id)
 
   spec signup = guide.signups[id]
@@ -208,10 +208,10 @@ pub proof fn reserves_are_for_the_vouched(guide: Guide, id: Str, at: Int) {
   claim policy.messages_per_number - guide.number_limit(signup)
     == if signup.is_vouched { 0 } else { policy.number_reserve }
   claim guide.zone_of(signup) == zones.find(policy.zones, signup.number)
-  claim guide.zone_limit(signup, none) == Int.max_value()
-  claim if policy.zones.get(at) is some(zone) {
-    zone.allowance_cents - guide.zone_limit(signup, at)
-      == if signup.is_vouched { 0 } else { zone.reserve_cents }
+  claim guide.zone_limit(signup)?.at == guide.zone_of(signup)
+  claim if guide.zone_limit(signup) is some(limit) {
+    zone = policy.zones[limit.at]
+    zone.allowance_cents - limit.cents == if signup.is_vouched { 0 } else { zone.reserve_cents }
   }
 }
 

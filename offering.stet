@@ -2,6 +2,10 @@
 
 part of resend
 
+// A zone's position in the policy, and how much of its allowance one signup may use. Finding a zone
+// searches the whole list, so an offer does that once, and passes this along beside the signup.
+data ZoneLimit { at: Int, cents: Int }
+
 fn Guide.range_of(self, signup: Signup) -> Text {
   phone.range_of(signup.number, @policy.range_digits)
 }
@@ -14,12 +18,11 @@ fn Guide.range_limit(self, signup: Signup) -> Int {
   @policy.range_allowance_cents - signup.withheld(@policy.range_reserve_cents)
 }
 
-fn Guide.zone_limit(self, signup: Signup, zone: Int?) -> Int {
-  proved require zone is not some(at) or 0 <= at < @policy.zones.size
-
-  // No price is too high for a number that's in no zone.
-  at = zone else return Int.max_value()
-  @policy.zones[at].allowance_cents - signup.withheld(@policy.zones[at].reserve_cents)
+// Returns none for a number that's in no zone.
+fn Guide.zone_limit(self, signup: Signup) -> ZoneLimit? {
+  at = try @zone_of(signup)
+  zone = @policy.zones[at]
+  ZoneLimit { at, cents: zone.allowance_cents - signup.withheld(zone.reserve_cents) }
 }
 
 fn Guide.number_limit(self, signup: Signup) -> Int {
@@ -47,18 +50,18 @@ fn Guide.offer(self, signup: Signup, channel: Channel, now: Moment) -> Offer {
   }
 
   serving = routes.serving(@policy.routes, signup.number, channel)
-  if serving.is_empty() { return :blocked(Obstacle { reason: :no_carrier }) }
+  cheapest = serving.min_by(route => route.price_cents)
+    else return :blocked(Obstacle { reason: :no_carrier })
 
-  affordable = serving.filter(route => signup.can_afford(route))
-  if affordable.is_empty() { return :blocked(Obstacle { reason: :signup_allowance }) }
+  // The first limit that rules out even the cheapest route gives the reason. The zone comes last,
+  // and isn't looked for until then.
+  if not signup.can_afford(cheapest) { return :blocked(Obstacle { reason: :signup_allowance }) }
+  if cheapest.price_cents > @range_limit(signup) {
+    return :blocked(Obstacle { reason: :range_allowance })
+  }
 
-  range_limit = @range_limit(signup)
-  fitting = affordable.filter(route => route.price_cents <= range_limit)
-  if fitting.is_empty() { return :blocked(Obstacle { reason: :range_allowance }) }
-
-  zone = @zone_of(signup)
-  zone_limit = @zone_limit(signup, zone)
-  usable = fitting.filter(route => route.price_cents <= zone_limit)
+  zone = @zone_limit(signup)
+  usable = serving.filter(route => @could_pay(signup, zone, route))
   prove every route in @policy.routes {
     if @is_usable(signup, route, channel) { usable.has(route) }
   }
@@ -76,7 +79,7 @@ fn Guide.offer(self, signup: Signup, channel: Channel, now: Moment) -> Offer {
   }
 
   // Without this, the proof of what `candidate` requires is lost after unrelated edits.
-  prove every route in usable { 0 < route.price_cents <= min(range_limit, zone_limit) }
+  prove every route in usable { route.price_cents > 0 and @could_pay(signup, zone, route) }
 
   candidates = usable.map(route => @candidate(signup, zone, route, opens_at, now))
   prove every later: Moment {
@@ -90,26 +93,32 @@ fn Guide.offer(self, signup: Signup, channel: Channel, now: Moment) -> Offer {
   offers.choose(candidates, now)
 }
 
-fn Guide.can_text(self, signup: Signup, zone: Int?) -> Bool {
-  proved require zone == @zone_of(signup)
+// Says whether a signup could ever pay for a route, however long it had to wait.
+fn Guide.could_pay(self, signup: Signup, zone: ZoneLimit?, route: Route) -> Bool {
+  signup.can_afford(route)
+    and route.price_cents <= @range_limit(signup)
+    and (zone is not some(limit) or route.price_cents <= limit.cents)
+}
+
+fn Guide.can_text(self, signup: Signup, zone: ZoneLimit?) -> Bool {
+  proved require zone == @zone_limit(signup)
 
   claim result == @has_text_route(signup)
 
-  limit = min(@range_limit(signup), @zone_limit(signup, zone))
-  routes.serving(@policy.routes, signup.number, :text)
-    .any(route => { signup.can_afford(route) and route.price_cents <= limit })
+  routes.serving(@policy.routes, signup.number, :text).any(route => @could_pay(signup, zone, route))
 }
 
+// Works out when a route may be used. `opens_at` is when its channel may be.
 fn Guide.candidate(
   self,
   signup: Signup,
-  zone: Int?,
+  zone: ZoneLimit?,
   route: Route,
   opens_at: Moment,
   now: Moment,
 ) -> Candidate {
-  proved require zone == @zone_of(signup)
-  proved require 0 < route.price_cents <= min(@range_limit(signup), @zone_limit(signup, zone))
+  proved require zone == @zone_limit(signup)
+  proved require route.price_cents > 0 and @could_pay(signup, zone, route)
 
   claim result.route == route
   claim every later: Moment {
@@ -141,8 +150,8 @@ fn Guide.candidate(
 
   range_at = @ledger.affordable_at(range, route.price_cents, @range_limit(signup))
   candidate.delay(range_at, :range_allowance)
-  if zone is some(at) {
-    zone_at = @ledger.zone_affordable_at(at, route.price_cents, @zone_limit(signup, at))
+  if zone is some(limit) {
+    zone_at = @ledger.zone_affordable_at(limit.at, route.price_cents, limit.cents)
     candidate.delay(zone_at, :zone_allowance)
   }
 

@@ -85,7 +85,7 @@ spec fn Guide.is_usable(self, signup: Signup, route: Route, channel: Channel) ->
   route.applies(@policy.routes, signup.number, channel)
     and signup.spent_cents + route.price_cents <= signup.allowance_cents
     and route.price_cents <= @range_limit(signup)
-    and route.price_cents <= @zone_limit(signup, @zone_of(signup))
+    and (@zone_limit(signup) is not some(zone) or route.price_cents <= zone.cents)
 }
 
 spec fn Guide.is_ready(self, signup: Signup, route: Route, time: Moment) -> Bool {
@@ -93,8 +93,8 @@ spec fn Guide.is_ready(self, signup: Signup, route: Route, time: Moment) -> Bool
 
   range = phone.range_of(signup.number, @policy.range_digits)
   @ledger.owed(range, time) + route.price_cents <= @range_limit(signup)
-    and (@zone_of(signup) is not some(zone)
-      or @ledger.zone_owed(zone, time) + route.price_cents <= @zone_limit(signup, zone))
+    and (@zone_limit(signup) is not some(zone)
+      or @ledger.zone_owed(zone.at, time) + route.price_cents <= zone.cents)
     and (signup.is_vouched or @pacing.allows(range, time + @policy.grace))
     and time + @policy.grace >= (timing.countdown_end(signup.attempts(), route, @policy) else time)
     and @inboxes.recent(signup.number, @policy.range_window, time) < @number_limit(signup)
