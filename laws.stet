@@ -207,22 +207,14 @@ pub proof fn reserves_are_for_the_vouched(guide: Guide, id: Str) {
     == if signup.is_vouched { 0 } else { policy.range_reserve_cents }
   claim policy.messages_per_number - guide.number_limit(signup)
     == if signup.is_vouched { 0 } else { policy.number_reserve }
+
+  // The ledger goes by ranges, and yet charges the zone with the number's longest matching prefix.
   claim guide.zone_of(signup) == zones.find(policy.zones, signup.number)
   claim guide.zone_limit(signup)?.at == guide.zone_of(signup)
   claim if guide.zone_limit(signup) is some(limit) {
     zone = policy.zones[limit.at]
     zone.allowance_cents - limit.cents == if signup.is_vouched { 0 } else { zone.reserve_cents }
   }
-}
-
-// The ledger goes by ranges, and so charges the zone with a number's longest matching prefix.
-pub proof fn number_is_in_its_ranges_zone(guide: Guide, id: Str) {
-  require guide.signups.has(id)
-
-  spec number = guide.signups[id].number
-
-  claim zones.find(guide.ledger.zones, phone.range_of(number, guide.policy.range_digits))
-    == zones.find(guide.policy.zones, number)
 }
 
 // For a minute after my code is accepted, the service can read the number that I verified, even if

@@ -482,12 +482,8 @@ export fn Guide.enter(edit self, id: Str, matches: [Int], time: Moment) -> Verdi
     every at in matches { not (old @signups)[id].messages[at].is_canceled }
   }
 
-  // A live code is accepted.
-  claim if matches is [at] and (old self).accepts(id, at, @ledger.now) {
-    succeeds and result == :accepted
-  }
-
-  // So is a code that went in several messages, if one of them is live and none was canceled.
+  // A live code is accepted, even if it also went in other messages, unless one of those was
+  // canceled.
   claim if matches.any(at => (old self).accepts(id, at, @ledger.now)) {
     messages = (old @signups)[id].messages
     if matches.all(at => 0 <= at < messages.size and not messages[at].is_canceled) {
