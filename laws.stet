@@ -38,6 +38,8 @@ fn vouched_and_requested(guide: Guide, id: Str, channel: Channel, time: Moment) 
   spec now = max(time, guide.ledger.now)
 
   claim (result is not none) == guide.is_open(id, now)
+
+  // Any hold that was right beforehand has told truly whether this request does better.
   claim every hold: Hold {
     if result is some(decision) and guide.explains(hold, guide.signups[id], channel, now) {
       hold.vouching_helps == improves_on(decision, hold)
@@ -48,8 +50,13 @@ fn vouched_and_requested(guide: Guide, id: Str, channel: Channel, time: Moment) 
   after.vouch(id, time) catch _ { return none }
   spec between = after
   decision = after.request(id, channel, time) catch _ { return none }
+
+  // `request` speaks of the Guide after the vouching, and the hold of the one before. Vouching
+  // changes only the signup, so these two steps restate the decision for the earlier Guide.
   prove between.leads_to(decision, between.signups[id], channel, now)
   prove guide.leads_to(decision, guide.signups[id].vouched(), channel, now)
+
+  // The lemma is about one hold, so this applies it to each.
   prove every hold: Hold {
     if guide.explains(hold, guide.signups[id], channel, now) {
       hold.vouching_helps == improves_on(decision, hold)
@@ -83,6 +90,9 @@ spec fn improves_on(decision: Decision, hold: Hold) -> Bool {
   hold.wait is not some(longer) or wait < longer
 }
 
+// `vouching_helps` is defined by whether there's a moment when only a vouched signup could have a
+// message. This shows that it comes to what a service sees, which is a better decision after
+// vouching.
 proof fn advice_is_right(
   guide: Guide,
   signup: Signup,
@@ -96,7 +106,8 @@ proof fn advice_is_right(
 
   claim hold.vouching_helps == improves_on(decision, hold)
 
-  // This is the first moment at which the vouched signup can have a message, if there is one.
+  // The prover can't guess that moment, so the step names one. It's the first at which the vouched
+  // signup can have a message, and if the decision is better, the hold hasn't ended by then.
   first = if decision is :hold(next) and next.wait is some(wait) {
     now + (wait - guide.policy.grace)
   } else {

@@ -331,7 +331,8 @@ fn accounts_of(charges: Map<Text, List<Charge>>) -> Map<Text, Account> {
   accounts
 }
 
-// Makes each zone's account from the charges of its ranges.
+// Makes each zone's account from the charges of its ranges. Only the proof uses `_now`: it has to
+// show that no charge is later than the new ledger's clock, as Ledger claims.
 fn zone_accounts_of(
   charges: Map<Text, List<Charge>>,
   zones: [Zone],

@@ -25,6 +25,10 @@ pub Snapshot is Bytes
 
 // What's saved is this mark, the snapshot, and a checksum of both. One flipped bit often leaves a
 // snapshot that's valid in itself, with a guess given back or a charge moved to another range.
+//
+// The 2 numbers this wrapping. The first was a bare snapshot, with no mark or checksum, and is now
+// refused. Adding a field doesn't change the number, as the encoding allows for that (see saved/).
+// Changing it would refuse every snapshot so far.
 const mark: [u8] = "resend 2"
 const checksum_size = 8
 
