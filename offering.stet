@@ -222,16 +222,5 @@ fn Guide.vouching_helps(
   claim result == @gains_by_vouching(signup, channel, now)
 
   if signup.is_vouched { return false }
-  offer = @offer(signup.vouched(), channel, now)
-
-  // The claim needs a moment at which only the vouched signup can have a message. This is the
-  // first.
-  spec first = if offer is :blocked(own) { own.lifts_at else now } else { now }
-  prove if offer.beats(obstacle) {
-    first >= now
-      and @can_send(signup.vouched(), channel, first)
-      and not @can_send(signup, channel, first)
-  }
-
-  offer.beats(obstacle)
+  @offer(signup.vouched(), channel, now).beats(obstacle)
 }
