@@ -1,24 +1,30 @@
 # resend
 
-Decides how and when to send a signup code again. It picks a carrier by recent completion rates, sets
-the resend countdown, offers a call when texts seem stuck, follows corrected numbers, slows down
-number ranges where nobody finishes, and keeps each country to a budget, with some kept for real people.
-It's written in Stet, for a service in Go.
+People give up on a signup when its confirmation code never comes, and every text message costs money.
+This library decides how and when to send a code again. It picks the carrier whose codes people have been
+entering, sets the resend countdown, and offers a call when texts seem stuck. It follows a corrected
+number, keeps spending within your budgets, and slows down for numbers that use up messages without
+finishing a signup. It's written in Stet, for a service in Go.
 
 Your service makes and compares the codes, and talks to the carriers. It reports what happens to a
 `Guide`, and sends only what the Guide orders. The Guide never sees a code. Read its
 [limits](#limits) before you use it.
 
 ## Build it and try it
-You need Stet, Go 1.24 or later, and a C compiler.
+You need Stet, Go 1.24 or later, and a C compiler. From the top of this repository, these commands build the
+library, run a short demonstration, and run the Go tests.
 
     stet release resend.stet --lib c -o hosts/go/lib
     cd hosts/go
     go run ./cmd/demo
     go test ./...
 
-[service.go](hosts/go/cmd/demo/service.go) is a small caller to start from. To use the package from
-your own module, run `go mod edit -require resend@v0.0.0 -replace resend=PATH/hosts/go`.
+The program below takes one signup from its first text to an accepted code. Save it as main.go in a new
+folder, and run it there, with PATH replaced by the path to this repository.
+
+    go mod init example
+    go mod edit -require resend@v0.0.0 -replace resend=PATH/hosts/go
+    go run .
 
 ```go
 package main
@@ -55,9 +61,10 @@ func main() {
 	// Make a code, keep it under order.Message, and send it.
 	fmt.Println(order.Route.Carrier, order.To) // acme +447700900123
 
+	// It's too soon for another text, so the Guide answers with a hold, which says why and for how long.
 	var hold *resend.Hold
 	if _, err := guide.Request(id, resend.Text); errors.As(err, &hold) {
-		fmt.Println(hold.Reason) // countdown, and hold.Wait says for how long
+		fmt.Println(hold.Reason) // countdown
 	}
 
 	// Pass the messages whose code equals what was typed. Only nil means verified.
@@ -66,21 +73,44 @@ func main() {
 }
 ```
 
-| Call | When |
+[service.go](hosts/go/cmd/demo/service.go) is a small caller to start from, which also makes and compares
+the codes.
+
+## The words used here
+- A **signup** is one person's attempt to verify a number, and a **message** is a text or a call that
+  carries a code.
+- A **route** is one carrier's price for reaching some numbers by one **channel**, which is text or voice.
+- An **order** tells you to send a message now. A **hold** is the other answer to a request. It says why
+  nothing may be sent yet, and how long to wait if waiting would help.
+- A **range** is all the numbers that begin with the same 7 digits. A **zone** is a group of ranges that you
+  name by a prefix, such as a country's.
+- An **allowance** is the most that a signup, a range or a zone may cost, in whole cents. For a range or a
+  zone, it applies to every **window**, which is any stretch of 24 hours.
+- You **vouch** for a signup to say that a real person is behind it, say after a CAPTCHA. A **reserve** is the
+  part of a limit that only vouched signups may use.
+- The **grace** is how long before the end of a wait a request is still granted.
+- A **snapshot** is what the Guide remembers, as bytes that you keep across a restart.
+
+The 7 digits, the 24 hours and the other settings on this page are the defaults in
+[`Policy`](hosts/go/types.go).
+
+## The calls
+| Call | When to make it |
 |-|-|
 | `Start` | Someone gives a number. Use a new id for each signup, such as a random one. |
-| `Request` | They want a text or a call. You get an `Order` to send, or a `*Hold` that says why not, for how long, and whether vouching would help. |
-| `Vouch` | They've shown that they're real, say by a CAPTCHA. Ask for one when a hold has `VouchingHelps`. |
+| `Request` | They want a text or a call. You get an `Order` to send, or a `*Hold` as the error. |
+| `Vouch` | They've shown that they're real. Ask them to when a hold has `VouchingHelps`. |
 | `Receipt` | A carrier says that a message was delivered, or wasn't. |
 | `ChangeNumber` | They correct the number. |
 | `Enter` | They type a code, right or wrong. |
-| `Status` | You draw the screen: countdowns, whether to offer a call, and guesses left. Read a verified number here, within a minute of the entry. |
+| `Status` | You draw the screen, with its countdowns, any offer of a call, and the guesses left. Read a verified number here, within a minute of the entry. |
 | `ZoneReport` | You want to see what counts against each zone now. |
-| `Save` | Now and then, in case of a crash. The Guide keeps running, and the snapshot misses whatever comes after. |
+| `Save` | You want a snapshot in case of a crash. The Guide keeps running, and the snapshot misses whatever comes after. |
 | `SaveAndClose`, `Restore` | The service stops and starts. |
 
 A Guide is safe for many goroutines.
 
+### Stopping and starting
 To stop, call `SaveAndClose`, and not `Save` and then `Close`. Each call that races it is either wholly in the
 snapshot, or returns `ErrClosed` and changes nothing, so it can be tried again after the restart.
 
@@ -107,37 +137,39 @@ which refills every allowance. It gives the first of these that applies:
 | `ErrClockBehind` | The clock is further behind. The text says by how much. |
 
 ## How it decides
-The numbers here are the defaults in [`Policy`](hosts/go/types.go).
-
-- **Carrier.** Of those that it can afford, it takes the one that this signup has tried least on this
-  number, then the best completion rate over the last hour, then the cheapest. Only a signup's first text
-  to a number, and its first call to it, count toward a rate.
-- **Countdown.** 30 seconds, doubling up to 5 minutes. If the last message failed, a route that hasn't
-  been tried can be used at once.
+- **Carrier.** Of the routes that it can afford, the Guide takes the one that this signup has tried least on
+  this number, then the one with the best completion rate, and then the cheapest. The rate is the share of a
+  route's messages in the last hour whose code was entered. Only a signup's first text to a number, and its
+  first call to it, count toward a rate.
+- **Countdown.** A resend waits 30 seconds, and the wait doubles with each message, up to 5 minutes. If the
+  last message failed, a route that hasn't been tried can be used at once.
 - **Grace.** It's 0, unless you set one that's shorter than the first countdown. A request is granted if it
   comes no more than the grace before the end of the wait that was shown, and `Status` then shows no hold.
   A resend countdown, the wait for a call and a slowed range's gap are shown in full, and may be cut short.
   Allowances, reserves and the two rules for numbers never give way, so their waits are shown longer by the
-  grace. An early message is an ordinary one, and `Restore` takes a changed grace at once.
+  grace. An early message is an ordinary one, timed from when it's ordered. `Restore` takes a changed grace
+  at once.
 - **Numbers.** Over all signups and both channels, a number gets at most 10 messages in any 24 hours, and
   a signup's first message to it waits until 30 seconds after its last. No failure, correction,
   verification or restart lifts either rule. A limit that's changed at `Restore` applies at once.
-- **Calls.** One is offered when a text has failed or has had no receipt for 45 seconds, after two
+- **Calls.** A call is offered when a text has failed or has had no receipt for 45 seconds, after two
   texts, or if the number can't be texted. So vouching takes a call away if it makes a text affordable.
-- **Ranges.** A range is the numbers with the same first 7 digits. In 24 hours it gets 20 messages at
-  full speed, and 4 more for each finished signup. Then the gap between its messages grows by 30
-  seconds with each, up to 30 minutes.
-- **Allowances.** A signup has 50 cents, 5 wrong guesses and an hour, or until its last code expires. A range
-  has 2,000 cents in any 24 hours. A code lasts 10 minutes.
+- **Ranges.** In 24 hours a range gets 20 messages at full speed, and 4 more for each finished signup. Then
+  it's slowed, and the gap between its messages grows by 30 seconds with each, up to 30 minutes.
+- **Codes.** A code lasts 10 minutes. A signup lasts an hour, or until its last code expires. It's locked for
+  good by its fifth wrong guess, and an expired or canceled code counts as one.
+- **Allowances.** A signup has 50 cents, and a range has 2,000 cents in any 24 hours.
 - **Zones.** There are none, unless you list some, each with a prefix and an allowance for any 24 hours. A
   number is in the zone with its longest matching prefix, and no other, so "+" is the rest of the world.
-  An allowance of 0 blocks a zone. `Restore` takes new or changed zones at once, and counts what was spent
-  within the window toward the zone that its number is now in.
+  A number in no zone has no such limit, and an allowance of 0 blocks a zone. `Restore` takes new or changed
+  zones at once, and counts what was spent within the window toward the zone that its number is now in.
 - **Vouching.** A vouched signup doesn't wait for a slowed range, and may use the reserves. Every other
   rule applies to it. That lasts until its number changes, and survives a restart.
 - **Reserves.** You can keep some cents of each zone, some cents of every range, and some of every number's
-  messages for vouched signups. All are 0. For any other signup, each limit is smaller by its reserve, and
-  everyone's messages count toward that smaller limit.
+  messages for vouched signups. Each is 0 by default. For any other signup, a limit is smaller by its reserve,
+  and everyone's messages count toward that smaller limit.
+
+For example, this gives +998 a small budget of its own, and keeps part of every limit for vouched signups.
 
 ```go
 policy.Zones = []resend.Zone{
@@ -148,18 +180,13 @@ policy.RangeReserveCents, policy.NumberReserve = 200, 2
 ```
 
 ## Limits
-- **The service is one process, and a crash loses everything since the last `Save`.** Two Guides would
-  each have their own allowances. A crash forgets later messages, spending, guesses and corrections, so an
-  old number and its canceled code can come back. Drop the codes that you hold then, and always take a
-  verified number from `Status`.
+### What your service has to do
 - **If you use an id again, an old code can verify someone else's number.** `Start` only refuses an id that
   it still remembers, and each signup numbers its messages from 0. So an old code that you've kept passes for
   the new signup's message in the same position, and is accepted if that one is live. Until there is one, it
   gives `ErrUnknownMessage` and costs no guess, so it can be tried until it works. A late receipt marks the
   new signup's message too, which can withdraw the offer of a call or skip a countdown. service.go makes a
   random id for each signup.
-- **A range is its leading digits, over a sliding window.** Every range has the same allowance.
-- **A failed message is charged.** It's counted when it's ordered, and nothing is refunded.
 - **The service makes a new code for each message.** If it sends one again, the Guide has to guess which
   carrier got it there, and a slow one can lose its credit to a resend that never came. A code
   that's kept after a correction is refused.
@@ -169,15 +196,45 @@ policy.RangeReserveCents, policy.NumberReserve = 200, 2
 - **A number's digits and its plus sign must be the plain ones,** `0` to `9` and `+`. Full-width ones, and
   those of other scripts, give `ErrInvalidNumber`. Any dash or minus sign is ignored, and full-width round
   brackets are read as plain ones.
+
+### Restarts and clocks
+- **The service is one process, and a crash loses everything since the last `Save`.** Two Guides would
+  each have their own allowances. A crash forgets later messages, spending, guesses and corrections, so an
+  old number and its canceled code can come back. Drop the codes that you hold then, and always take a
+  verified number from `Status`.
+- **A clock that's far ahead refills the allowances,** at a restart or even for one reading. Once the clock is
+  right again, the Guide's time stands still until it catches up, and a snapshot that was saved meanwhile
+  gives `ErrClockBehind`.
+- **A countdown goes by the Guide's time.** After a restart on a clock that's behind, it really lasts up to 5
+  seconds longer than it shows.
+- **A version from before zones can't read what's saved now,** and calls it invalid. Keep an
+  older snapshot if you may roll back.
+- **`Restore` is slow with very many zones.** It takes about 5 seconds with 20,000 zones and 200,000 ranges.
+
+### Where an honest person can be held up
+- **A failed message is charged, and uses up its number's limit.** It's counted when it's ordered, and nothing is
+  refunded. So a carrier's outage can shut a number out for a day.
+- **Someone can be left with no text and no call.** Where calls are cheaper, a full zone can hold both a text
+  and a call that would fit, since a text has to come first. And a resend by a dear carrier can take the money
+  that would have paid for a call.
+- **An expired code, entered five times, locks a signup,** even one that has a live code.
+- **A countdown can outlast its signup,** so compare the wait with the status's `ExpiresAt`.
+
+### What bots and strangers can do
 - **A slowed range's next message goes to whoever asks first,** so bots can shut out of it anyone who
   isn't vouched for.
 - **A stranger can use up your number's messages.** `NumberReserve` keeps some from a stranger who isn't
   vouched for, but a vouched one can still use them all. So it is with the other reserves, which are only as
   safe as your CAPTCHA.
-- **A countdown goes by the Guide's time.** After a restart on a clock that's behind, it really lasts up to 5
-  seconds longer than it shows.
-- **A version from before zones can't read what's saved now,** and calls it invalid. Keep an
-  older snapshot if you may roll back.
+- **Any grace favors bots,** which ask within it while a person waits for zero. A long grace all but removes
+  the first countdown.
+- **A number with digits added escapes the number's limit,** though some networks ignore those digits. It still
+  counts toward its range.
+
+### What the spending rules leave out
+- **A range is its leading digits, over a sliding window.** Every range has the same allowance.
+- **The cheaper carrier doesn't always win.** Of two that deliver equally well, the dearer may hold the traffic
+  for hours.
 
 ## What's proved
 These hold for every sequence of calls on the Stet library. Times are by the Guide's clock, which is
