@@ -237,84 +237,105 @@ policy.RangeReserveCents, policy.NumberReserve = 200, 2
   for hours.
 
 ## What's proved
-These hold for every sequence of calls on the Stet library. Times are by the Guide's clock, which is
-the latest time that it has been given.
-- **Codes.** A new code works for its whole lifetime, unless its own signup's number is changed or that
-  signup is verified or locked. But an entry that also matches a canceled code is refused. No call about
-  another signup affects a code.
-- **Guesses.** In an open signup, each entry is accepted or adds one wrong guess, unless you name a
-  message that doesn't exist. Nothing else changes the count before the signup has expired. Only the
-  last allowed guess locks a signup, and only an accepted code verifies it.
-- **Corrections.** An open signup's number can always be changed. That cancels every code so far, and
-  nothing revives one. An entry is accepted only for an unexpired, uncanceled code that went to the
-  present number, in a signup that has guesses left.
-- **Routes.** An order goes to the signup's number by the channel that was asked for. Its route is in
-  the policy, and is that carrier's longest matching prefix.
-- **Receipts.** A receipt marks the message that it names and no other, and a delivery outweighs a failure.
-- **Credit.** The route that's picked to be credited with an entered code is one that carried it. A failed
-  message is picked only if all that carried the code failed.
-- **Rates.** A message is only counted toward a carrier's rate if it's the signup's first to that number by
-  that channel. An entry only credits a route that carried its code in a message that was counted. What an
-  earlier version counted stays so. That first messages do count, and what the rate then is, are only tested.
-- **Verified numbers.** A verified signup is kept, with its number and its end, until a minute past that end.
-  So `Status` shows the number for at least a minute after the code is accepted.
-- **Spending.** Every order is charged in full to its signup and its range. A signup never costs more
-  than its allowance, and nor does a range, in any window of time, even one that spans restarts. If a
-  restart lowers the allowance, no order takes a window past the new one.
-- **Zones.** Every order is charged in full to the zone with its number's longest matching prefix, and to no
-  other. No order takes a zone past the allowance that's then in force, in any window, even one that spans
-  restarts. What counts against a zone is just what its numbers have cost within the window, even if a
-  restart changed the zones. `ZoneReport` gives that for each zone, up to the largest `int64`, in the
-  policy's order, and changes nothing but the time.
-- **Reserves.** A signup that isn't vouched for takes nothing from the reserve of its number, its range or
-  its zone. A vouched signup may use them all, and doesn't wait for a slowed range.
-- **Vouching.** Any open signup can be vouched for, and no other. Nothing else makes a signup vouched for.
-  That lasts until it expires or its number changes. A hold, from `Request` or `Status`, says that
-  vouching helps just when vouching at that moment would get the request granted, or a shorter wait, or a
-  wait where there was none.
-- **Numbers.** Every order counts against its number for a whole window, whatever happens next, and a
-  restart keeps the count. No order takes a number past the limit that's then in force. A signup's first
-  message to a number comes at least `FirstCountdown` after that number's last one, unless a restart
-  lengthened the countdown when that one was already forgotten. Another signup's resend may follow at once.
-- **Countdowns.** When `Request` or `Status` shows a wait, a request is granted from one grace before it
-  ends, and no sooner. If `Status` shows no hold, a request is granted, and if it shows one with no wait, time
-  won't help. All that assumes that the signup hasn't expired, and that the Guide got no other call meanwhile.
-- **Resends.** A resend waits at least `FirstCountdown`, less the grace, after the message that's found to be
-  the signup's last to that number, unless that one failed. Finding that message, and keeping its time and
-  receipt through a correction, are only tested.
-- **Calls.** Someone who can be texted tries a text first, unless `TextsBeforeCall` is 0. That's proved of a
-  signup's first message to a number. If that was a call, because no text was possible then, more calls may
-  follow with no text.
-- **Status** shows the signup's real state, number, vouching, end, guesses left, spending and live codes.
-- **Restarts.** `Restore` takes what `Save` returned, given a valid policy with the same ranges and
-  window, and a clock that's at most 5 seconds behind. Every signup is then as it was, with its spending,
-  wrong guesses, vouching and canceled codes. Every range's spending still counts, and time hasn't gone back.
-- **Snapshots.** A good snapshot is never called damaged. If it's refused, the error blames the policy if
-  that's at fault, or else the clock. One with a single changed byte is always refused, and is called
-  damaged if the policy is valid.
-- **Panics.** The library's own code never indexes out of range or overflows, except for the running total
-  named below. That no call panics for another reason is only tested.
+The compiler proves these for every sequence of calls on the Stet library. Times are by the Guide's clock,
+which is the latest time that it has been given.
 
-The claims are beside the code, and those about several calls are in [laws.stet](laws.stet).
+### The three main promises
+1. **Resending never invalidates an unexpired code, or resets the count of wrong guesses.** A code works for
+   its whole lifetime, unless its own signup is verified, is locked or has its number changed. But an entry
+   that also matches a canceled code is refused. Until a signup has expired, only an entry changes its count
+   of wrong guesses, and never downward.
+2. **Changing the number cancels every code that was sent to the old one.** An open signup's number can always
+   be changed, and nothing revives a canceled code. An entry is accepted only for an unexpired, uncanceled
+   code that went to the present number, in a signup that has guesses left.
+3. **Spending never exceeds the allowance for a signup or a range.** Every order is charged in full to both. For
+   a range, that holds in any window, even one that spans restarts. If a restart lowers the range's allowance,
+   no order takes a window past the new one.
 
-**Where the proofs stop.** They take your word for which codes an entry matches. They say nothing of
-what happened after the snapshot that you restore, and can't tell if it's an old one. The checksum
-catches accidents and not forgery. What they say of holds leaves out a grace of many thousands of years,
-which Go can't give.
+### The other limits
+- **No order takes a zone past the allowance that's then in force,** in any window, even one that spans
+  restarts. An order is charged in full to the zone with its number's longest matching prefix, and to no other.
+- **What counts against a zone is just what its numbers have cost within the window,** even if a restart changed
+  the zones. `ZoneReport` gives that for each zone, in the policy's order and up to the largest `int64`. It
+  changes nothing but the time.
+- **No order takes a number past the limit that's then in force.** Every order counts against its number for a
+  whole window, whatever happens next, and a restart keeps the count.
+- **A signup that isn't vouched for takes nothing from a reserve.** A vouched one may use the reserves of its
+  number, its range and its zone, and doesn't wait for a slowed range.
 
-**Only tested:** reading a number; which policies are valid; completion rates, and which carrier is chosen;
-how long a countdown should be; when a range is slowed, and by how much; the reason for a hold, or for any
-error but `Restore`'s; that what's over is forgotten; that an earlier version's snapshot opens; damage to more
-than one byte of a snapshot; and all the Go code, including that each setting arrives, the real clock, calls
-that race, that `SaveAndClose` loses nothing, and that the small caller takes no earlier signup's code. Long
-random runs with many policies compare the decisions with a [plain model](tests/model.tests).
+### When a message may be sent
+- **A wait is as long as it says.** When `Request` or `Status` shows one, a request is granted from one grace
+  before it ends, and no sooner. If `Status` shows no hold, a request is granted, and if it shows a hold with no
+  wait, time won't help. All that assumes that the signup hasn't expired, and that the Guide got no other call
+  meanwhile.
+- **A hold says truly whether vouching helps.** It says so just when vouching at that moment would get the
+  request granted, or a shorter wait, or a wait where there was none.
+- **A resend waits at least `FirstCountdown`, less the grace,** after the message that's found to be the signup's
+  last to that number, unless that one failed. Finding that message, and keeping its time and receipt through
+  a correction, are only tested.
+- **Starting over skips no wait.** A signup's first message to a number comes at least `FirstCountdown` after
+  that number's last one, unless a restart lengthened the countdown when that one was already forgotten.
+  Another signup's resend may follow at once.
+- **A signup's first message to a number is a text,** if the number can be texted and `TextsBeforeCall` isn't 0.
+  If it had to be a call, more calls may follow with no text.
 
-**Checked at run time:** that the running total of a range's or a zone's spending doesn't overflow, and that
-a hold with a wait has a route to wait for. If either check failed, or memory ran out, the Guide would lose
-its state and return `ErrBroken` from then on.
+### A signup's state
+- **No wrong guess is free.** In an open signup, each entry is accepted or adds one wrong guess, unless you name
+  a message that doesn't exist. Only the last allowed guess locks a signup, and only an accepted code verifies it.
+- **Only `Vouch` makes a signup vouched for.** It takes any open signup and no other, and that lasts until the
+  signup expires or its number changes.
+- **`Status` shows the signup as it is,** with its state, number, vouching, end, guesses left, spending and live codes.
+- **A verified number can be read for at least a minute.** A verified signup is kept, with its number and its end,
+  until a minute past that end.
 
+### Carriers
+- **An order goes to the signup's number, by the channel that was asked for.** Its route is in the policy, and is
+  that carrier's longest matching prefix.
+- **A receipt marks the message that it names and no other,** and a delivery outweighs a failure.
+- **A resend by the same channel never counts toward a carrier's rate,** unless an earlier version counted it.
+  That first messages do count, and what the rate then is, are only tested.
+- **An entry only credits a route that carried its code,** in a message that was counted. A failed message is
+  credited only if all that carried the code failed.
+
+### Restarts and crashes
+- **`Restore` takes what `Save` returned,** given a valid policy with the same ranges and window, and a clock
+  that's at most 5 seconds behind. Every signup is then as it was, with its spending, wrong guesses, vouching
+  and canceled codes. Every range's spending still counts, and time hasn't gone back.
+- **A good snapshot is never called damaged.** If it's refused, the error blames the policy if that's at fault,
+  or else the clock.
+- **A snapshot with a single changed byte is always refused,** and is called damaged if the policy is valid.
+- **The library's own code never indexes out of range or overflows,** except for the running total named below.
+
+### Where the proofs stop
+They take your word for which codes an entry matches. They say nothing of what happened after the snapshot that
+you restore, and can't tell if it's an old one. The checksum catches accidents and not forgery. What they say
+of holds leaves out a grace of many thousands of years, which Go can't give.
+
+Two things are checked as the library runs. The running total of a range's or a zone's spending mustn't
+overflow, and a hold with a wait must have a route to wait for. If either check failed, or memory ran out, the
+Guide would lose its state and return `ErrBroken` from then on.
+
+## What's only tested
+- Tests check which carrier is chosen, what its completion rate is, how long a countdown should be, and when a
+  range is slowed and by how much. Long random runs with many policies compare these decisions with a
+  [plain model](tests/model.tests).
+- They check how a number is read, which policies are valid, and the reason for a hold or for any error but
+  `Restore`'s.
+- They check that what's over is forgotten, that an earlier version's snapshot opens, that one with more than
+  one damaged byte is refused, and that no call panics for a reason that the proofs leave out.
+- All the Go code is only tested. That includes that each setting arrives, the real clock, calls that race, that
+  `SaveAndClose` loses nothing, and that the small caller takes no earlier signup's code.
+
+## Speed and memory
 After two hours at a million signups an hour, a signup took about 10 µs and the Guide held 1.7 GB. One
 call a minute took up to 120 ms to forget old signups, and `Save` took 2 seconds. Each number is kept, and
 saved, for a whole window, at about 300 bytes of memory. So after a day at 100,000 an hour, the Guide held
 about 1 GB, and `Save` took 2 seconds. In the last of 250 zones, full with a million messages, a held request
 took 2 µs.
+
+## Changing the library
+[resend.stet](resend.stet) has the calls, each with the claims that are proved of it, and names the module's
+other parts. [laws.stet](laws.stet) has the claims about several calls, and core/ has the ledger and the other
+pieces that the Guide is made of. [NOTES.md](NOTES.md) lists the rules that must always hold, and the finer
+ones that this page leaves out. To check a change, run `stet prove --thorough`, and then
+`stet test --thorough --scripts`, which runs the Go tests too.
