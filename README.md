@@ -73,6 +73,13 @@ func main() {
 }
 ```
 
+It prints:
+
+    acme +447700900123
+    countdown
+    resend: wrong code
+    <nil>
+
 [service.go](hosts/go/cmd/demo/service.go) is a small caller to start from, which also makes and compares
 the codes.
 
@@ -273,9 +280,9 @@ which is the latest time that it has been given.
 - **A resend waits at least `FirstCountdown`, less the grace,** after the message that's found to be the signup's
   last to that number, unless that one failed. Finding that message, and keeping its time and receipt through
   a correction, are only tested.
-- **Starting over skips no wait.** A signup's first message to a number comes at least `FirstCountdown` after
-  that number's last one, unless a restart lengthened the countdown when that one was already forgotten.
-  Another signup's resend may follow at once.
+- **A signup's first message to a number comes at least `FirstCountdown` after that number's last one,** unless
+  a restart lengthened the countdown when that one was already forgotten. Another signup's resend may follow
+  at once.
 - **A signup's first message to a number is a text,** if the number can be texted and `TextsBeforeCall` isn't 0.
   If it had to be a call, more calls may follow with no text.
 
@@ -297,7 +304,7 @@ which is the latest time that it has been given.
 - **An entry only credits a route that carried its code,** in a message that was counted. A failed message is
   credited only if all that carried the code failed.
 
-### Restarts and crashes
+### Restarts and panics
 - **`Restore` takes what `Save` returned,** given a valid policy with the same ranges and window, and a clock
   that's at most 5 seconds behind. Every signup is then as it was, with its spending, wrong guesses, vouching
   and canceled codes. Every range's spending still counts, and time hasn't gone back.
